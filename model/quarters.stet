@@ -1,0 +1,27 @@
+// Divides time into quarter hours, which are the unit that everything is learned in.
+
+// A quarter hour, numbered from the start of 1970 (UTC). The range covers every Moment.
+pub type Quarter = Int where -700_000_000 <= it <= 700_000_000
+
+pub const micros_per_quarter = 900_000_000
+pub const per_hour = 4
+pub const per_day = 24 * per_hour
+pub const per_week = 7 * per_day
+
+// The piece of a span of time that lies in one quarter.
+pub data Piece { quarter: Quarter, micros: Int }
+
+pub fn containing(moment: Moment) -> Quarter { moment.micros().floor_div(micros_per_quarter) }
+
+// Cuts the time from start up to end wherever a new quarter begins.
+pub fn cut(start: Moment, end: Moment) -> List<Piece> {
+  if end <= start { return [] }
+
+  first = containing(start)
+  List.filled_by(containing(end - 1us) - first + 1, index => {
+    quarter = first + index
+    from = max(start.micros(), quarter * micros_per_quarter)
+    until = min(end.micros(), (quarter + 1) * micros_per_quarter)
+    Piece { quarter, micros: until - from }
+  })
+}
