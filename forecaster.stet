@@ -1,1 +1,32 @@
 // Learns a service's weekly rhythm from its request counts, and forecasts the coming hour.
+
+import tzdata
+import zone { Zone }
+import ./model/learner { Forecast, Learner, NoForecast, Part }
+import ./model/meter { Meter, Reading, Refusal }
+import ./model/quarters
+import ./model/week
+
+pub type Forecaster { local: Zone, meter: Meter, learner: Learner }
+
+// Starts with no history. The week is reckoned by the clocks of an IANA zone, such as
+// "Europe/Berlin" or "UTC". Returns none if there's no such zone.
+export fn Forecaster.new(zone_name: Str) -> Forecaster? {
+  Forecaster { local: try tzdata.load(zone_name), meter: Meter(), learner: Learner() }
+}
+
+// Learns from a reading. `now` is only used to refuse one that's dated in the future.
+export fn Forecaster.observe(edit self, reading: Reading, now: Moment) fails Refusal {
+  for measured in @meter.add(reading, now) {
+    @learner.learn(week.place(measured.quarter, @local), measured.load)
+  }
+}
+
+// Forecasts the hour that begins at `now`.
+export fn Forecaster.forecast(self, now: Moment) -> Forecast fails NoForecast {
+  if @meter.read_until is some(until) and now + 1h < until { fail :hour_is_past }
+
+  hour = quarters.cut(now, now + 1h)
+    .map(piece => Part { place: week.place(piece.quarter, @local), micros: piece.micros })
+  @learner.forecast(quarters.containing(now), hour)
+}

@@ -1,0 +1,84 @@
+// Decides what each finished quarter teaches, and whether enough is known to forecast.
+
+import ./normal { Normal }
+import ./quarters { Quarter, micros_per_quarter }
+import ./week { Place }
+
+// A slot's pattern is the mean of its first four weeks, and then moves a quarter of the way.
+const pattern_weeks = 4
+
+// A slot that hasn't been seen for this long has to be learned again.
+const slot_lifetime = 5 * quarters.per_week
+
+// Two sightings of a slot only count as different weeks if they're this far apart. When the clocks
+// go back, a slot comes twice in a night.
+const least_spacing = 6 * quarters.per_day
+
+// With no load measured for longer than this, the level could be anything.
+const longest_silence = quarters.per_week
+
+pub type NoForecast = not_enough_history | history_too_old | hour_is_past
+
+pub NoForecast is Shown {
+  fn text(self) -> Text {
+    match self {
+      :not_enough_history => "there isn't enough history for this hour of the week"
+      :history_too_old => "nothing has been measured for over a week"
+      :hour_is_past => "that hour ended before the last reading did"
+    }
+  }
+}
+
+// The requests that are expected in an hour.
+pub data Forecast { expected: F64 }
+
+// A part of the hour to forecast, which is this many microseconds of one quarter.
+pub data Part { place: Place, micros: Int }
+
+// What has been seen of one slot.
+data Sightings { last: Quarter, weeks: Int where 1 <= it <= pattern_weeks }
+
+pub type Learner {
+  normal: Normal,
+  sightings: [Sightings?; quarters.per_week],
+  last_measured: Quarter? = none,
+}
+
+pub fn Learner.new() -> Learner {
+  Learner { normal: Normal(), sightings: [none; quarters.per_week] }
+}
+
+fn Learner.remembered(self, place: Place) -> Sightings? {
+  seen = try @sightings[place.slot]
+  if place.quarter - seen.last > slot_lifetime { none } else { seen }
+}
+
+pub fn Learner.learn(edit self, place: Place, load: F64) {
+  @last_measured = place.quarter
+  seen = @remembered(place) else {
+    @normal.adopt(place, load)
+    @sightings[place.slot] = Sightings { last: place.quarter, weeks: 1 }
+    return
+  }
+
+  if place.quarter - seen.last < least_spacing { return }
+
+  weeks = min(seen.weeks + 1, pattern_weeks)
+  @normal.smooth(place, load, 1.0 / F64(weeks))
+  @sightings[place.slot] = Sightings { last: place.quarter, weeks }
+}
+
+fn Learner.knows(self, place: Place) -> Bool {
+  @remembered(place) is some(seen) and seen.weeks >= 2
+}
+
+// Forecasts the hour that begins in the quarter `now`.
+pub fn Learner.forecast(self, now: Quarter, hour: [Part]) -> Forecast fails NoForecast {
+  last_measured = @last_measured else fail :not_enough_history
+  if now - last_measured > longest_silence { fail :history_too_old }
+  if not hour.all(part => @knows(part.place)) { fail :not_enough_history }
+
+  Forecast { expected: hour.sum(part => part.share() * @normal.expected(part.place)) }
+}
+
+fn Part.share(self) -> F64 { F64(@micros) / F64(micros_per_quarter) }

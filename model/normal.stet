@@ -1,0 +1,83 @@
+// What normal traffic looks like: a level, a trend and a weekly pattern, each kept by exponential
+// smoothing (Holt-Winters). A quarter's load plus one is the level times its slot's pattern. The
+// one lets a slot with no traffic grow, and the factors are kept as logarithms so that they can't
+// drift out of range.
+
+import ./quarters { Quarter }
+import ./week { Place }
+
+// The level takes about two days to follow a change, and the trend about ten. A quicker level would
+// rise and fall with any fault in the pattern, which would then never be corrected.
+const level_rate = 0.005
+const trend_rate = 0.001
+
+// The swing is how much busier than usual the last few hours were. It does the quick following in
+// the level's place, and fades to half in about eight hours.
+const swing_rate = 0.15
+const swing_kept = 0.98
+
+// A trend says little about the far side of a long gap.
+const trend_reach = 2 * quarters.per_day
+
+// Below this many requests in a quarter, the luck of who arrives outweighs a change in demand.
+const quiet_load = 25.0
+
+// The level and the swing when they were last updated, and how much the level grows in a quarter.
+data Baseline { level: F64 = 0.0, trend: F64 = 0.0, swing: F64 = 0.0, updated: Quarter = 0 }
+
+fn Baseline.level_at(self, quarter: Quarter) -> F64 {
+  @level + @trend * F64(min(quarter - @updated, trend_reach))
+}
+
+fn Baseline.swing_at(self, quarter: Quarter) -> F64 {
+  @swing * swing_kept.pow(F64(max(quarter - @updated, 0)))
+}
+
+fn Baseline.usual(self, quarter: Quarter, pattern: F64) -> F64 {
+  max((@level_at(quarter) + pattern).expm1(), 0.0)
+}
+
+fn Baseline.expected(self, quarter: Quarter, pattern: F64) -> F64 {
+  @usual(quarter, pattern) * (1.0 + @swing_at(quarter))
+}
+
+pub type Normal { baseline: Baseline, pattern: [F64; quarters.per_week] }
+
+pub fn Normal.new() -> Normal {
+  Normal { baseline: Baseline {}, pattern: [0.0; quarters.per_week] }
+}
+
+// Returns the load by level, trend and pattern alone.
+pub fn Normal.usual(self, place: Place) -> F64 {
+  @baseline.usual(place.quarter, @pattern[place.slot])
+}
+
+// Returns the usual load, corrected by the swing.
+pub fn Normal.expected(self, place: Place) -> F64 {
+  @baseline.expected(place.quarter, @pattern[place.slot])
+}
+
+// Sets a slot's pattern so that this load is just what's usual.
+pub fn Normal.adopt(edit self, place: Place, load: F64) {
+  @pattern[place.slot] = load.log1p() - @baseline.level_at(place.quarter)
+}
+
+// Moves the baseline and the slot's pattern toward an ordinary load.
+pub fn Normal.smooth(edit self, place: Place, load: F64, pattern_rate: F64) {
+  usual = @usual(place)
+  error = (load - usual) / (usual + 1.0)
+
+  // Three requests at night in place of one don't mean that the morning will triple.
+  weight = usual / (usual + quiet_load)
+  level_step = (level_rate * weight * error).log1p()
+  swing = @baseline.swing_at(place.quarter)
+
+  @baseline = Baseline {
+    level: @baseline.level_at(place.quarter) + level_step,
+    trend: @baseline.trend + trend_rate * level_step,
+    swing: swing + swing_rate * weight * (error - swing),
+    updated: place.quarter,
+  }
+
+  @pattern[place.slot] += (pattern_rate * error).log1p()
+}

@@ -1,0 +1,86 @@
+// Gaps in the metrics, and forecasts that there's too little history for.
+
+import ./traffic { Service, day, hour, rush, week }
+
+test "there's no forecast for the first two weeks" {
+  var service = Service(noise: 0.05)
+  while service.now < 2 * week {
+    expect service.forecast() fails :not_enough_history
+    service.run_until(service.now + 1)
+  }
+
+  expect service.expects(1.0, percent: 10.0)
+}
+
+test "time that passes in a gap isn't history" {
+  var service = Service()
+  service.run_until(day)
+  service.now = 3 * week
+  service.run_until(3 * week + 2 * day)
+  expect service.forecast() fails :not_enough_history
+}
+
+test "an hour is unknown until each of its quarters has been seen in two weeks" {
+  var service = Service()
+  service.run_until(rush)
+  service.now += 1
+  service.run_until(2 * week)
+  expect service.forecast_at(2 * week + rush - 3) fails :not_enough_history
+  expect service.forecast_at(2 * week + rush - 4).expected > 0.0
+  expect service.forecast_at(2 * week + rush + 1).expected > 0.0
+
+  service.run_until(3 * week)
+  service.track_until(3 * week + day, 1.0, percent: 0.1)
+}
+
+test "the hour that comes twice when the clocks go back isn't two weeks" {
+  var service = Service(zone_name: "Europe/London")
+  repeated = 42 * week - day
+  service.now = repeated
+  service.run_until(repeated + 2 * week - 2 * hour)
+  service.now = repeated + 2 * week
+  expect service.forecast_at(repeated + 2 * week + hour).expected > 0.0
+
+  service = Service(zone_name: "Europe/London")
+  service.now = repeated - 2 * day
+  service.run_until(repeated + week)
+  expect service.forecast_at(repeated + week + hour) fails :not_enough_history
+}
+
+test "a gap neither lowers the forecast nor shifts it" {
+  var service = Service.trained()
+  service.run_until(4 * week + each(0, rush + 1, 3 * day + 7))
+  gap_end = service.now + each(1, 7, 5 * hour, 3 * day + 1, week + 13, 3 * week + 50)
+
+  blind_end = min(gap_end, service.now + week)
+  while service.now < blind_end {
+    expect service.expects(1.0, percent: 0.1)
+    service.now += 1
+  }
+
+  service.now = gap_end
+  service.run_until(gap_end + 1)
+  service.track_until(gap_end + 2 * week, 1.0, percent: 0.1)
+}
+
+test "after a week of silence there's no forecast, until readings come again" {
+  var service = Service.trained()
+  service.now += week
+  expect service.forecast() fails :history_too_old
+  service.run_until(service.now + 1)
+  expect service.expects(1.0, percent: 0.1)
+}
+
+test "a pattern that hasn't been seen for five weeks is learned again" {
+  var service = Service.trained()
+  service.now = 9 * week
+  service.run_until(11 * week - 1, times: 3.0)
+  expect service.forecast_at(11 * week - 1) fails :not_enough_history
+  service.run_until(11 * week, times: 3.0)
+  service.track_until(12 * week, 3.0, percent: 0.1)
+}
+
+test "an hour that's over isn't forecast" {
+  service = Service.trained()
+  expect service.forecast_at(service.now - hour - 1) fails :hour_is_past
+}

@@ -1,0 +1,63 @@
+import ../forecaster { Forecaster }
+import ./traffic { Service, day, hour, is_within, moment, rhythm, rhythm_of_hour, rush, week }
+
+expect Forecaster("Mars/Olympus_Mons") is none
+
+test "a steady rhythm is forecast exactly" {
+  var service = Service.trained()
+  service.track_until(5 * week, 1.0, percent: 0.1)
+}
+
+test "a noisy rhythm is forecast closely, Monday's rush included" {
+  var service = Service.trained(noise: 0.05, seed: each(1..4))
+  var squares = 0.0
+  while service.now < 6 * week {
+    error = service.forecast().expected / rhythm_of_hour(service.now) - 1.0
+    expect error.abs() < 0.1
+    squares += error * error
+    service.run_until(service.now + 1)
+  }
+
+  // Copying last week's hour would miss by 2.5%.
+  expect (squares / F64(2 * week)).sqrt() < 0.02
+}
+
+test "an hour that starts inside a quarter takes its share of five quarters" {
+  var service = Service.trained()
+  service.run_until(4 * week + rush - hour)
+  wanted = rhythm_of_hour(service.now) + (rhythm(rush) - rhythm(rush - hour)) / 3.0
+  expect is_within(0.1, service.forecaster.forecast(moment(service.now) + 5m).expected, wanted)
+}
+
+test "a trend is carried forward" {
+  yearly = each(0.02, 50.0)
+  var service = Service()
+  service.replay_until(10 * week + 3 * day, at => grown(at, yearly) * rhythm(at))
+
+  // In two days the level moves by 2%, which only the trend can foresee.
+  later = service.now + 2 * day
+  wanted = grown(later, yearly) * rhythm_of_hour(later)
+  expect is_within(0.7, service.forecast_at(later).expected, wanted)
+}
+
+fn grown(at: Int, yearly: F64) -> F64 { yearly.pow(F64(at) / F64(365 * day)) }
+
+test "the rush keeps to the local clock when the clocks change" {
+  // London's clocks go forward just before week 12, and back just before week 42.
+  var service = Service(zone_name: "Europe/London")
+  while service.now < 44 * week {
+    is_summer = 12 * week - 23 * hour <= service.now < 42 * week - 23 * hour
+    local = if is_summer { service.now + hour } else { service.now }
+    if service.now > 2 * week and local % week == rush {
+      expect is_within(1.0, service.forecast().expected, rhythm_of_hour(rush))
+    }
+
+    _ = service.report(rhythm(local))
+  }
+}
+
+test "a service with no traffic is forecast none" {
+  var service = Service()
+  service.run_until(3 * week, times: 0.0)
+  expect service.forecast().expected == 0.0
+}

@@ -1,0 +1,84 @@
+// Invented traffic, and a service that replays it a quarter hour at a time.
+
+import random
+import ../forecaster { Forecaster }
+import ../model/learner { Forecast }
+import ../model/meter { Reading }
+
+// Times in the tests count quarter hours from Monday, 5 January 2026 (UTC).
+pub const hour = 4
+pub const day = 24 * hour
+pub const week = 7 * day
+
+// The time of Monday's rush, within a week.
+pub const rush = 9 * hour
+
+pub fn moment(at: Int) -> Moment { Moment.from_seconds(1_767_571_200 + at * 900) }
+
+// The requests in a quarter: quiet nights, busy days, slower weekends and a rush on Monday morning.
+pub fn rhythm(at: Int) -> F64 {
+  in_week = at.floor_mod(week)
+  from_peak = F64(in_week % day - 13 * hour) / F64(4 * hour)
+  daytime = if in_week < 5 * day { 20_000.0 } else { 6_000.0 }
+  extra = if rush <= in_week < rush + 2 * hour { 30_000.0 } else { 0.0 }
+  2_000.0 + daytime * (-from_peak * from_peak).exp() + extra
+}
+
+pub fn rhythm_of_hour(at: Int) -> F64 {
+  rhythm(at) + rhythm(at + 1) + rhythm(at + 2) + rhythm(at + 3)
+}
+
+pub fn is_within(percent: F64, actual: F64, wanted: F64) -> Bool {
+  (actual - wanted).abs() <= wanted * percent / 100.0
+}
+
+// `noise` is the standard deviation of each count, as a share of it.
+pub data Service { forecaster: Forecaster, rng: random.Rng, noise: F64, now: Int = 0 }
+
+pub fn Service.new(noise: F64 = 0.0, seed: Int = 1, zone_name: Str = "UTC") -> Service {
+  forecaster = Forecaster(zone_name) else panic("a bad zone in a test")
+  Service { forecaster, rng: random.new(seed), noise }
+}
+
+// Returns a service that has had four ordinary weeks.
+pub fn Service.trained(noise: F64 = 0.0, seed: Int = 1) -> Service {
+  var service = Service(noise, seed)
+  service.run_until(4 * week)
+  service
+}
+
+// Reports one quarter, and returns its count.
+pub fn Service.report(edit self, load: F64) -> Int {
+  noisy = load * (@noise * @rng.normal() - @noise * @noise / 2.0).exp()
+  requests = noisy.round().to_int() else panic("too much traffic in a test")
+  reading = Reading { start: moment(@now), end: moment(@now + 1), requests }
+  @forecaster.observe(reading, reading.end)
+  @now += 1
+  requests
+}
+
+pub fn Service.replay_until(edit self, end: Int, load_at: fn(Int) -> F64) {
+  while @now < end { _ = @report(load_at(@now)) }
+}
+
+// Reports the usual rhythm, multiplied by `times`.
+pub fn Service.run_until(edit self, end: Int, times: F64 = 1.0) {
+  @replay_until(end, at => times * rhythm(at))
+}
+
+pub fn Service.forecast(self) -> Forecast { @forecast_at(@now) }
+
+pub fn Service.forecast_at(self, at: Int) -> Forecast { @forecaster.forecast(moment(at)) }
+
+// Returns true if the coming hour is expected to have `times` the usual traffic.
+pub fn Service.expects(self, times: F64, percent: F64) -> Bool {
+  is_within(percent, @forecast().expected, times * rhythm_of_hour(@now))
+}
+
+// Runs at `times` the usual traffic, and expects every forecast on the way to be near that.
+pub fn Service.track_until(edit self, end: Int, times: F64, percent: F64) {
+  while @now < end {
+    expect @expects(times, percent)
+    @run_until(@now + 1, times)
+  }
+}
