@@ -19,16 +19,6 @@ const longest_silence = quarters.per_week
 
 pub type NoForecast = not_enough_history | history_too_old | hour_is_past
 
-pub NoForecast is Shown {
-  fn text(self) -> Text {
-    match self {
-      :not_enough_history => "there isn't enough history for this hour of the week"
-      :history_too_old => "nothing has been measured for over a week"
-      :hour_is_past => "that hour ended before the last reading did"
-    }
-  }
-}
-
 // The requests that are expected in an hour.
 pub data Forecast { expected: F64 }
 

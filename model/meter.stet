@@ -17,18 +17,6 @@ pub data Reading { start: Moment, end: Moment, requests: Int }
 
 pub type Refusal = negative_count | no_duration | too_long | in_future | out_of_order
 
-pub Refusal is Shown {
-  fn text(self) -> Text {
-    match self {
-      :negative_count => "the count of requests is negative"
-      :no_duration => "the reading doesn't end after it starts"
-      :too_long => "the reading is longer than an hour"
-      :in_future => "the reading ends in the future"
-      :out_of_order => "the reading starts before the last one ended"
-    }
-  }
-}
-
 // A finished quarter. Its load is in requests, scaled up if readings only covered a part of it.
 pub data Measured { quarter: Quarter, load: F64 }
 

@@ -1,0 +1,133 @@
+package forecaster
+
+import (
+	"errors"
+	"math"
+	"sync"
+	"sync/atomic"
+	"testing"
+	"time"
+)
+
+const week = 7 * 24 * time.Hour
+
+var monday = time.Date(2026, 1, 5, 0, 0, 0, 0, time.UTC)
+
+// replay reports a steady load a minute at a time, and returns when it ended.
+func replay(t *testing.T, f *Forecaster, from time.Time, length time.Duration, perMinute int64) time.Time {
+	t.Helper()
+	end := from.Add(length)
+	for now := from; now.Before(end); now = now.Add(time.Minute) {
+		next := now.Add(time.Minute)
+		wantError(t, f.Observe(Reading{now, next, perMinute}, next), nil)
+	}
+	return end
+}
+
+// trained returns a Forecaster that has seen three weeks of 6,000 requests an hour, and their end.
+func trained(t *testing.T) (*Forecaster, time.Time) {
+	f := fresh(t)
+	return f, replay(t, f, monday, 3*week, 100)
+}
+
+func fresh(t *testing.T) *Forecaster {
+	f, err := New("Europe/Berlin")
+	wantError(t, err, nil)
+	t.Cleanup(f.Close)
+	return f
+}
+
+func wantError(t *testing.T, got, want error) {
+	t.Helper()
+	if !errors.Is(got, want) {
+		t.Fatalf("got the error %v, want %v", got, want)
+	}
+}
+
+func wantExpected(t *testing.T, f *Forecaster, now time.Time, want float64) {
+	t.Helper()
+	hour, err := f.Forecast(now)
+	wantError(t, err, nil)
+	if !(math.Abs(hour.Expected-want) <= want/1000) {
+		t.Fatalf("got %+v, want %v expected", hour, want)
+	}
+}
+
+func wantNoForecast(t *testing.T, f *Forecaster, now time.Time, want error) {
+	t.Helper()
+	hour, err := f.Forecast(now)
+	wantError(t, err, want)
+	if hour != nil {
+		t.Fatalf("got %+v beside an error", hour)
+	}
+}
+
+func TestSaysWhenItDoesNotKnow(t *testing.T) {
+	f := fresh(t)
+	wantNoForecast(t, f, monday, ErrNotEnoughHistory)
+	now := replay(t, f, monday, week, 100)
+	wantNoForecast(t, f, now, ErrNotEnoughHistory)
+	now = replay(t, f, now, week, 100)
+	wantExpected(t, f, now, 6000)
+
+	wantExpected(t, f, now.Add(week/2), 6000)
+	wantNoForecast(t, f, now.Add(2*week), ErrHistoryTooOld)
+	wantNoForecast(t, f, now.Add(2*week), ErrNotEnoughHistory)
+	wantNoForecast(t, f, time.Time{}, ErrHourIsPast)
+}
+
+func TestBadInputCostsNoHistory(t *testing.T) {
+	f, now := trained(t)
+	next, far := now.Add(time.Minute), now.AddDate(50_000, 0, 0)
+	wantError(t, f.Observe(Reading{now, next, -1}, next), ErrNegativeCount)
+	wantError(t, f.Observe(Reading{now, now, 1}, next), ErrNoDuration)
+	wantError(t, f.Observe(Reading{time.Time{}, next, 1}, next), ErrTooLong)
+	wantError(t, f.Observe(Reading{now.Add(week), next.Add(week), 1}, next), ErrInFuture)
+	wantError(t, f.Observe(Reading{now.Add(-time.Minute), now, 100}, next), ErrOutOfOrder)
+	wantError(t, f.Observe(Reading{far, far.Add(time.Minute), 1}, next), ErrBadTime)
+	wantError(t, f.Observe(Reading{now, next, 1}, far), ErrBadTime)
+	wantNoForecast(t, f, far, ErrBadTime)
+
+	wantExpected(t, f, replay(t, f, now, time.Hour, 100), 6000)
+}
+
+func TestUnknownZones(t *testing.T) {
+	for _, zone := range []string{"", "Mars/Olympus_Mons", "\xff", "UTC\x00"} {
+		_, err := New(zone)
+		wantError(t, err, ErrUnknownZone)
+	}
+}
+
+func TestClosed(t *testing.T) {
+	f, now := trained(t)
+	f.Close()
+	wantError(t, f.Observe(Reading{now, now.Add(time.Minute), 1}, now), ErrClosed)
+	wantNoForecast(t, f, now, ErrClosed)
+}
+
+// Several goroutines offer the same reading while they forecast, and just one gets it in.
+func TestGoroutinesAtOnce(t *testing.T) {
+	f, now := trained(t)
+	for range 500 {
+		reading := Reading{now, now.Add(time.Minute), 100}
+		var accepted atomic.Int32
+		var group sync.WaitGroup
+		for range 8 {
+			group.Add(1)
+			go func() {
+				defer group.Done()
+				if f.Observe(reading, reading.End) == nil {
+					accepted.Add(1)
+				}
+				if hour, err := f.Forecast(reading.End); err != nil || math.Abs(hour.Expected-6000) > 1 {
+					t.Errorf("got %+v and %v", hour, err)
+				}
+			}()
+		}
+		group.Wait()
+		if accepted.Load() != 1 {
+			t.Fatalf("a reading was accepted %d times", accepted.Load())
+		}
+		now = reading.End
+	}
+}

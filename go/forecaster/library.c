@@ -1,0 +1,2 @@
+#include "lib/forecaster_rt.c"
+#include "lib/forecaster_try.c"

@@ -1,0 +1,3 @@
+module nexthour
+
+go 1.24
