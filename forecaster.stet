@@ -2,7 +2,8 @@
 
 import tzdata
 import zone { Zone }
-import ./model/learner { Forecast, Learner, NoForecast, Part }
+import ./model/band { Forecast }
+import ./model/learner { Learner, NoForecast, Part }
 import ./model/meter { Meter, Reading, Refusal }
 import ./model/quarters
 import ./model/week

@@ -1,5 +1,6 @@
 // Decides what each finished quarter teaches, and whether enough is known to forecast.
 
+import ./band { Forecast }
 import ./normal { Normal }
 import ./quarters { Quarter, micros_per_quarter }
 import ./week { Place }
@@ -18,9 +19,6 @@ const least_spacing = 6 * quarters.per_day
 const longest_silence = quarters.per_week
 
 pub type NoForecast = not_enough_history | history_too_old | hour_is_past
-
-// The requests that are expected in an hour.
-pub data Forecast { expected: F64 }
 
 // A part of the hour to forecast, which is this many microseconds of one quarter.
 pub data Part { place: Place, micros: Int }
@@ -68,7 +66,8 @@ pub fn Learner.forecast(self, now: Quarter, hour: [Part]) -> Forecast fails NoFo
   if now - last_measured > longest_silence { fail :history_too_old }
   if not hour.all(part => @knows(part.place)) { fail :not_enough_history }
 
-  Forecast { expected: hour.sum(part => part.share() * @normal.expected(part.place)) }
+  expected = hour.sum(part => part.share() * @normal.expected(part.place))
+  @normal.band_around(expected, now) else fail :not_enough_history
 }
 
 fn Part.share(self) -> F64 { F64(@micros) / F64(micros_per_quarter) }

@@ -3,6 +3,7 @@
 // one lets a slot with no traffic grow, and the factors are kept as logarithms so that they can't
 // drift out of range.
 
+import ./band { Band, Forecast }
 import ./quarters { Quarter }
 import ./week { Place }
 
@@ -41,10 +42,20 @@ fn Baseline.expected(self, quarter: Quarter, pattern: F64) -> F64 {
   @usual(quarter, pattern) * (1.0 + @swing_at(quarter))
 }
 
-pub type Normal { baseline: Baseline, pattern: [F64; quarters.per_week] }
+// A quarter's load, with the baseline and the pattern as they were before it was known.
+data Outcome { quarter: Quarter, load: F64, baseline: Baseline, pattern: F64 }
+
+pub type Normal {
+  baseline: Baseline,
+  pattern: [F64; quarters.per_week],
+  band: Band,
+
+  // The latest ordinary quarters in a row, until they make an hour to score.
+  unscored: List<Outcome> = [],
+}
 
 pub fn Normal.new() -> Normal {
-  Normal { baseline: Baseline {}, pattern: [0.0; quarters.per_week] }
+  Normal { baseline: Baseline {}, pattern: [0.0; quarters.per_week], band: Band() }
 }
 
 // Returns the load by level, trend and pattern alone.
@@ -57,6 +68,11 @@ pub fn Normal.expected(self, place: Place) -> F64 {
   @baseline.expected(place.quarter, @pattern[place.slot])
 }
 
+// Returns none if too few hours have been scored to draw a band.
+pub fn Normal.band_around(self, expected: F64, now: Quarter) -> Forecast? {
+  @band.around(expected, max(now - @baseline.updated - 1, 0))
+}
+
 // Sets a slot's pattern so that this load is just what's usual.
 pub fn Normal.adopt(edit self, place: Place, load: F64) {
   @pattern[place.slot] = load.log1p() - @baseline.level_at(place.quarter)
@@ -64,6 +80,8 @@ pub fn Normal.adopt(edit self, place: Place, load: F64) {
 
 // Moves the baseline and the slot's pattern toward an ordinary load.
 pub fn Normal.smooth(edit self, place: Place, load: F64, pattern_rate: F64) {
+  @score(place, load)
+
   usual = @usual(place)
   error = (load - usual) / (usual + 1.0)
 
@@ -80,4 +98,22 @@ pub fn Normal.smooth(edit self, place: Place, load: F64, pattern_rate: F64) {
   }
 
   @pattern[place.slot] += (pattern_rate * error).log1p()
+}
+
+// Scores the hour that this quarter ends, against what would have been forecast as it began.
+fn Normal.score(edit self, place: Place, load: F64) {
+  if @unscored.last()?.quarter != place.quarter - 1 { @unscored.clear() }
+  @unscored.push(Outcome {
+    quarter: place.quarter,
+    load,
+    baseline: @baseline,
+    pattern: @pattern[place.slot],
+  })
+
+  if @unscored.size < quarters.per_hour { return }
+
+  at_start = @unscored[0].baseline
+  expected = @unscored.sum(each => at_start.expected(each.quarter, each.pattern))
+  @band.score(expected, @unscored.sum(each => each.load))
+  _ = @unscored.remove(0)
 }

@@ -2,7 +2,7 @@
 
 import random
 import ../forecaster { Forecaster }
-import ../model/learner { Forecast }
+import ../model/band { Forecast }
 import ../model/meter { Reading }
 
 // Times in the tests count quarter hours from Monday, 5 January 2026 (UTC).

@@ -68,9 +68,9 @@ type Reading struct {
 	Requests   int64
 }
 
-// A Forecast is in requests for the whole hour.
+// A Forecast is in requests for the whole hour. About 95% of ordinary hours fall from Low to High.
 type Forecast struct {
-	Expected float64
+	Low, Expected, High float64
 }
 
 // A Forecaster holds one service's history. Any number of goroutines may use it at once.
@@ -152,7 +152,7 @@ func (f *Forecaster) Forecast(now time.Time) (*Forecast, error) {
 		return nil, noForecasts[*(*C.forecaster_NoForecast)(unsafe.Pointer(&result.anon0))]
 	}
 	hour := (*C.forecaster_Forecast)(unsafe.Pointer(&result.anon0))
-	return &Forecast{Expected: float64(hour.expected)}, nil
+	return &Forecast{Low: float64(hour.low), Expected: float64(hour.expected), High: float64(hour.high)}, nil
 }
 
 // Close frees the history. It's safe to call twice.

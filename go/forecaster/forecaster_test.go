@@ -76,6 +76,18 @@ func TestSaysWhenItDoesNotKnow(t *testing.T) {
 	wantNoForecast(t, f, time.Time{}, ErrHourIsPast)
 }
 
+func TestBand(t *testing.T) {
+	f, now := trained(t)
+	for hour := range int64(48) {
+		now = replay(t, f, now, time.Hour, 90+10*(hour%3))
+	}
+	hour, err := f.Forecast(now)
+	wantError(t, err, nil)
+	if !(5000 < hour.Low && hour.Low < hour.Expected && hour.Expected < hour.High && hour.High < 7000) {
+		t.Fatalf("got %+v", hour)
+	}
+}
+
 func TestBadInputCostsNoHistory(t *testing.T) {
 	f, now := trained(t)
 	next, far := now.Add(time.Minute), now.AddDate(50_000, 0, 0)

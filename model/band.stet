@@ -1,0 +1,38 @@
+// Draws the error band from how far recent hours were from their forecasts.
+
+import sorted
+import ./misses
+import ./quarters
+
+// An hour ends with each quarter, so this is a week of hours, and a band needs a day of them.
+const most_hours = quarters.per_week
+const least_hours = quarters.per_day
+
+// The band is meant to hold 95% of ordinary hours.
+const tail = 0.025
+
+// The requests that are expected in an hour, and the band around them.
+pub data Forecast { low: F64, expected: F64, high: F64 }
+
+pub type Band { recent: List<F64> }
+
+pub fn Band.new() -> Band { Band { recent: [] } }
+
+pub fn Band.score(edit self, expected: F64, load: F64) {
+  @recent.push(misses.between(expected, load))
+  if @recent.size > most_hours { _ = @recent.remove(0) }
+}
+
+// Returns none until enough hours have been scored. The scores are of forecasts that had fresh
+// readings to go on, so the band widens with the time that has passed without any.
+pub fn Band.around(self, expected: F64, blind_quarters: Int) -> Forecast? {
+  if @recent.size < least_hours { return none }
+
+  ends = sorted.quantiles(@recent, [tail, 1.0 - tail]) else panic("a miss is NaN")
+  widening = (1.0 + F64(blind_quarters) / F64(quarters.per_day)).sqrt()
+  Forecast {
+    low: min(misses.load_at(expected, widening * ends[0]), expected),
+    expected,
+    high: max(misses.load_at(expected, widening * ends[1]), expected),
+  }
+}
