@@ -3,10 +3,14 @@
 import tzdata
 import zone { Zone }
 import ./model/band { Forecast }
-import ./model/learner { Learner, NoForecast, Part }
+import ./model/learner { Learner, NoForecast, Part, Verdict }
 import ./model/meter { Meter, Reading, Refusal }
 import ./model/quarters
 import ./model/week
+
+// What was made of the quarter hour that begins at `start`. Its requests are scaled up if readings
+// only covered a part of it.
+pub data Judgment { start: Moment, requests: F64, verdict: Verdict }
 
 pub type Forecaster { local: Zone, meter: Meter, learner: Learner }
 
@@ -16,11 +20,18 @@ export fn Forecaster.new(zone_name: Str) -> Forecaster? {
   Forecaster { local: try tzdata.load(zone_name), meter: Meter(), learner: Learner() }
 }
 
-// Learns from a reading. `now` is only used to refuse one that's dated in the future.
-export fn Forecaster.observe(edit self, reading: Reading, now: Moment) fails Refusal {
+// Learns from a reading, and returns a judgment of each quarter hour that it finishes. `now` is
+// only used to refuse a reading that's dated in the future.
+export fn Forecaster.observe(edit self, reading: Reading, now: Moment) -> List<Judgment>
+    fails Refusal {
+  var judgments = List<Judgment>()
   for measured in @meter.add(reading, now) {
-    @learner.learn(week.place(measured.quarter, @local), measured.load)
+    verdict = @learner.learn(week.place(measured.quarter, @local), measured.load)
+    start = quarters.start_of(measured.quarter)
+    judgments.push(Judgment { start, requests: measured.load, verdict })
   }
+
+  judgments
 }
 
 // Forecasts the hour that begins at `now`.

@@ -18,12 +18,14 @@ const least_spacing = 6 * quarters.per_day
 // With no load measured for longer than this, the level could be anything.
 const longest_silence = quarters.per_week
 
+pub type Verdict = unjudged | ordinary | spike | dip
+
 pub type NoForecast = not_enough_history | history_too_old | hour_is_past
 
 // A part of the hour to forecast, which is this many microseconds of one quarter.
 pub data Part { place: Place, micros: Int }
 
-// What has been seen of one slot.
+// When a slot was last seen, and how many weeks have agreed on its load.
 data Sightings { last: Quarter, weeks: Int where 1 <= it <= pattern_weeks }
 
 pub type Learner {
@@ -41,21 +43,29 @@ fn Learner.remembered(self, place: Place) -> Sightings? {
   if place.quarter - seen.last > slot_lifetime { none } else { seen }
 }
 
-pub fn Learner.learn(edit self, place: Place, load: F64) {
+// Judges a quarter, and learns from it. A spike or a dip is kept out of what's normal altogether.
+pub fn Learner.learn(edit self, place: Place, load: F64) -> Verdict {
   @last_measured = place.quarter
   seen = @remembered(place) else {
     @normal.adopt(place, load)
     @sightings[place.slot] = Sightings { last: place.quarter, weeks: 1 }
-    return
+    return :unjudged
   }
 
-  if place.quarter - seen.last < least_spacing { return }
+  if place.quarter - seen.last < least_spacing { return :unjudged }
+
+  if normal.departure(@normal.usual(place), load, @normal.tolerance()) is some(direction) {
+    @sightings[place.slot] = Sightings { ..seen, last: place.quarter }
+    return if direction is :above { :spike } else { :dip }
+  }
 
   weeks = min(seen.weeks + 1, pattern_weeks)
   @normal.smooth(place, load, 1.0 / F64(weeks))
   @sightings[place.slot] = Sightings { last: place.quarter, weeks }
+  :ordinary
 }
 
+// One week alone can't be trusted, since its load may have been the freak.
 fn Learner.knows(self, place: Place) -> Bool {
   @remembered(place) is some(seen) and seen.weeks >= 2
 }

@@ -4,6 +4,7 @@
 // drift out of range.
 
 import ./band { Band, Forecast }
+import ./misses
 import ./quarters { Quarter }
 import ./week { Place }
 
@@ -22,6 +23,16 @@ const trend_reach = 2 * quarters.per_day
 
 // Below this many requests in a quarter, the luck of who arrives outweighs a change in demand.
 const quiet_load = 25.0
+
+// A load is unusual if it misses by six times the typical miss, which is about five standard
+// deviations, and by at least 0.3, which is 35% above a large load. Until the typical miss has been
+// learned, it's taken to be large.
+const typical_misses_allowed = 6.0
+const least_tolerance = 0.3
+const first_typical_miss = 0.1
+const typical_miss_rate = 0.02
+
+pub type Direction = above | below
 
 // The level and the swing when they were last updated, and how much the level grows in a quarter.
 data Baseline { level: F64 = 0.0, trend: F64 = 0.0, swing: F64 = 0.0, updated: Quarter = 0 }
@@ -49,6 +60,7 @@ pub type Normal {
   baseline: Baseline,
   pattern: [F64; quarters.per_week],
   band: Band,
+  typical_miss: F64 = first_typical_miss,
 
   // The latest ordinary quarters in a row, until they make an hour to score.
   unscored: List<Outcome> = [],
@@ -68,6 +80,17 @@ pub fn Normal.expected(self, place: Place) -> F64 {
   @baseline.expected(place.quarter, @pattern[place.slot])
 }
 
+// Returns how far a load may miss the usual one, and still be ordinary.
+pub fn Normal.tolerance(self) -> F64 {
+  max(typical_misses_allowed * @typical_miss, least_tolerance)
+}
+
+// Returns the way in which a load is unusual, or none if it's ordinary.
+pub fn departure(usual: F64, load: F64, tolerance: F64) -> Direction? {
+  miss = misses.between(usual, load)
+  if miss > tolerance { :above } else if miss < -tolerance { :below } else { none }
+}
+
 // Returns none if too few hours have been scored to draw a band.
 pub fn Normal.band_around(self, expected: F64, now: Quarter) -> Forecast? {
   @band.around(expected, max(now - @baseline.updated - 1, 0))
@@ -84,6 +107,7 @@ pub fn Normal.smooth(edit self, place: Place, load: F64, pattern_rate: F64) {
 
   usual = @usual(place)
   error = (load - usual) / (usual + 1.0)
+  @typical_miss += typical_miss_rate * (misses.between(usual, load).abs() - @typical_miss)
 
   // Three requests at night in place of one don't mean that the morning will triple.
   weight = usual / (usual + quiet_load)

@@ -13,6 +13,8 @@ pub data Piece { quarter: Quarter, micros: Int }
 
 pub fn containing(moment: Moment) -> Quarter { moment.micros().floor_div(micros_per_quarter) }
 
+pub fn start_of(quarter: Quarter) -> Moment { Moment.epoch() + quarter * 15m }
+
 // Cuts the time from start up to end wherever a new quarter begins.
 pub fn cut(start: Moment, end: Moment) -> List<Piece> {
   if end <= start { return [] }

@@ -13,7 +13,7 @@ pub data Place { quarter: Quarter, slot: Slot }
 const first_slot = 3 * quarters.per_day
 
 pub fn place(quarter: Quarter, local: Zone) -> Place {
-  start = Moment.epoch() + quarter * 15m
+  start = quarters.start_of(quarter)
   offset = (local.offset_at(start).seconds * 1_000_000).floor_div(micros_per_quarter)
   Place { quarter, slot: (first_slot + quarter + offset).floor_mod(quarters.per_week) }
 }

@@ -3,6 +3,7 @@
 import random
 import ../forecaster { Forecaster }
 import ../model/band { Forecast }
+import ../model/learner { Verdict }
 import ../model/meter { Reading }
 
 // Times in the tests count quarter hours from Monday, 5 January 2026 (UTC).
@@ -33,7 +34,13 @@ pub fn is_within(percent: F64, actual: F64, wanted: F64) -> Bool {
 }
 
 // `noise` is the standard deviation of each count, as a share of it.
-pub data Service { forecaster: Forecaster, rng: random.Rng, noise: F64, now: Int = 0 }
+pub data Service {
+  forecaster: Forecaster,
+  rng: random.Rng,
+  noise: F64,
+  now: Int = 0,
+  verdicts: List<Verdict> = [],
+}
 
 pub fn Service.new(noise: F64 = 0.0, seed: Int = 1, zone_name: Str = "UTC") -> Service {
   forecaster = Forecaster(zone_name) else panic("a bad zone in a test")
@@ -52,7 +59,7 @@ pub fn Service.report(edit self, load: F64) -> Int {
   noisy = load * (@noise * @rng.normal() - @noise * @noise / 2.0).exp()
   requests = noisy.round().to_int() else panic("too much traffic in a test")
   reading = Reading { start: moment(@now), end: moment(@now + 1), requests }
-  @forecaster.observe(reading, reading.end)
+  for judgment in @forecaster.observe(reading, reading.end) { @verdicts.push(judgment.verdict) }
   @now += 1
   requests
 }
@@ -64,6 +71,10 @@ pub fn Service.replay_until(edit self, end: Int, load_at: fn(Int) -> F64) {
 // Reports the usual rhythm, multiplied by `times`.
 pub fn Service.run_until(edit self, end: Int, times: F64 = 1.0) {
   @replay_until(end, at => times * rhythm(at))
+}
+
+pub fn Service.last_verdicts_are(self, count: Int, verdict: Verdict) -> Bool {
+  @verdicts.last_items(count).count(each => each == verdict) == count
 }
 
 pub fn Service.forecast(self) -> Forecast { @forecast_at(@now) }

@@ -68,6 +68,31 @@ type Reading struct {
 	Requests   int64
 }
 
+// A Verdict is what the library made of a quarter hour.
+type Verdict string
+
+const (
+	Unjudged Verdict = "unjudged" // There was no earlier week to compare it with.
+	Ordinary Verdict = "ordinary"
+	Spike    Verdict = "spike"
+	Dip      Verdict = "dip"
+)
+
+var verdicts = map[C.forecaster_Verdict]Verdict{
+	C.forecaster_Verdict_unjudged: Unjudged,
+	C.forecaster_Verdict_ordinary: Ordinary,
+	C.forecaster_Verdict_spike:    Spike,
+	C.forecaster_Verdict_dip:      Dip,
+}
+
+// A Judgment is of the quarter hour that begins at Start. Its Requests are scaled up if readings
+// only covered a part of it.
+type Judgment struct {
+	Start    time.Time
+	Requests float64
+	Verdict  Verdict
+}
+
 // A Forecast is in requests for the whole hour. About 95% of ordinary hours fall from Low to High.
 type Forecast struct {
 	Low, Expected, High float64
@@ -107,11 +132,12 @@ func New(zone string) (*Forecaster, error) {
 	return f, nil
 }
 
-// Observe learns from a reading of up to an hour. Give readings in order, and give none for a time
-// when the metrics were down. The time now is only used to refuse a reading from the future.
-func (f *Forecaster) Observe(reading Reading, now time.Time) error {
+// Observe learns from a reading of up to an hour, and returns a judgment of each quarter hour that
+// it finishes. Give readings in order, and give none for a time when the metrics were down. The
+// time now is only used to refuse a reading from the future.
+func (f *Forecaster) Observe(reading Reading, now time.Time) ([]Judgment, error) {
 	if !inRange(reading.Start) || !inRange(reading.End) || !inRange(now) {
-		return ErrBadTime
+		return nil, ErrBadTime
 	}
 	input := C.forecaster_Reading{
 		start:    moment(reading.Start),
@@ -121,16 +147,25 @@ func (f *Forecaster) Observe(reading Reading, now time.Time) error {
 
 	f.mutex.Lock()
 	defer f.mutex.Unlock()
-	var result C.forecaster_NothingOrRefusal
+	var result C.forecaster_JudgmentListOrRefusal
 	if err := f.call(func() C.forecaster_TryStatus {
 		return C.forecaster_try_Forecaster_observe(f.heap, &f.handle.value, &input, moment(now), &result)
 	}); err != nil {
-		return err
+		return nil, err
 	}
-	if result.kind != C.forecaster_NothingOrRefusal_ok {
-		return refusals[*(*C.forecaster_Refusal)(unsafe.Pointer(&result.anon0))]
+	if result.kind != C.forecaster_JudgmentListOrRefusal_ok {
+		return nil, refusals[*(*C.forecaster_Refusal)(unsafe.Pointer(&result.anon0))]
 	}
-	return nil
+
+	list := (*C.forecaster_JudgmentList)(unsafe.Pointer(&result.anon0))
+	var judgments []Judgment
+	for _, each := range unsafe.Slice(list.data, list.size) {
+		start := time.UnixMicro(int64(each.start)).UTC()
+		judgments = append(judgments, Judgment{start, float64(each.requests), verdicts[each.verdict]})
+	}
+	return judgments, f.call(func() C.forecaster_TryStatus {
+		return C.forecaster_try_drop_JudgmentList(f.heap, list)
+	})
 }
 
 // Forecast returns the load of the hour that begins at now. On any error the Forecast is nil, so

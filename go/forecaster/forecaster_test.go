@@ -3,6 +3,7 @@ package forecaster
 import (
 	"errors"
 	"math"
+	"slices"
 	"sync"
 	"sync/atomic"
 	"testing"
@@ -19,7 +20,7 @@ func replay(t *testing.T, f *Forecaster, from time.Time, length time.Duration, p
 	end := from.Add(length)
 	for now := from; now.Before(end); now = now.Add(time.Minute) {
 		next := now.Add(time.Minute)
-		wantError(t, f.Observe(Reading{now, next, perMinute}, next), nil)
+		wantObserve(t, f, Reading{now, next, perMinute}, next, nil)
 	}
 	return end
 }
@@ -42,6 +43,12 @@ func wantError(t *testing.T, got, want error) {
 	if !errors.Is(got, want) {
 		t.Fatalf("got the error %v, want %v", got, want)
 	}
+}
+
+func wantObserve(t *testing.T, f *Forecaster, reading Reading, now time.Time, want error) {
+	t.Helper()
+	_, err := f.Observe(reading, now)
+	wantError(t, err, want)
 }
 
 func wantExpected(t *testing.T, f *Forecaster, now time.Time, want float64) {
@@ -88,16 +95,28 @@ func TestBand(t *testing.T) {
 	}
 }
 
+func TestSpikeDoesNotComeBack(t *testing.T) {
+	f, start := trained(t)
+	now := start.Add(30 * time.Minute)
+	judgments, err := f.Observe(Reading{start, now, 1_000_000}, now)
+	wantError(t, err, nil)
+	want := []Judgment{{start, 500_000, Spike}, {start.Add(15 * time.Minute), 500_000, Spike}}
+	if !slices.Equal(judgments, want) {
+		t.Fatalf("got %v, want %v", judgments, want)
+	}
+	wantExpected(t, f, replay(t, f, now, week-30*time.Minute, 100), 6000)
+}
+
 func TestBadInputCostsNoHistory(t *testing.T) {
 	f, now := trained(t)
 	next, far := now.Add(time.Minute), now.AddDate(50_000, 0, 0)
-	wantError(t, f.Observe(Reading{now, next, -1}, next), ErrNegativeCount)
-	wantError(t, f.Observe(Reading{now, now, 1}, next), ErrNoDuration)
-	wantError(t, f.Observe(Reading{time.Time{}, next, 1}, next), ErrTooLong)
-	wantError(t, f.Observe(Reading{now.Add(week), next.Add(week), 1}, next), ErrInFuture)
-	wantError(t, f.Observe(Reading{now.Add(-time.Minute), now, 100}, next), ErrOutOfOrder)
-	wantError(t, f.Observe(Reading{far, far.Add(time.Minute), 1}, next), ErrBadTime)
-	wantError(t, f.Observe(Reading{now, next, 1}, far), ErrBadTime)
+	wantObserve(t, f, Reading{now, next, -1}, next, ErrNegativeCount)
+	wantObserve(t, f, Reading{now, now, 1}, next, ErrNoDuration)
+	wantObserve(t, f, Reading{time.Time{}, next, 1}, next, ErrTooLong)
+	wantObserve(t, f, Reading{now.Add(week), next.Add(week), 1}, next, ErrInFuture)
+	wantObserve(t, f, Reading{now.Add(-time.Minute), now, 100}, next, ErrOutOfOrder)
+	wantObserve(t, f, Reading{far, far.Add(time.Minute), 1}, next, ErrBadTime)
+	wantObserve(t, f, Reading{now, next, 1}, far, ErrBadTime)
 	wantNoForecast(t, f, far, ErrBadTime)
 
 	wantExpected(t, f, replay(t, f, now, time.Hour, 100), 6000)
@@ -113,7 +132,7 @@ func TestUnknownZones(t *testing.T) {
 func TestClosed(t *testing.T) {
 	f, now := trained(t)
 	f.Close()
-	wantError(t, f.Observe(Reading{now, now.Add(time.Minute), 1}, now), ErrClosed)
+	wantObserve(t, f, Reading{now, now.Add(time.Minute), 1}, now, ErrClosed)
 	wantNoForecast(t, f, now, ErrClosed)
 }
 
@@ -128,7 +147,7 @@ func TestGoroutinesAtOnce(t *testing.T) {
 			group.Add(1)
 			go func() {
 				defer group.Done()
-				if f.Observe(reading, reading.End) == nil {
+				if _, err := f.Observe(reading, reading.End); err == nil {
 					accepted.Add(1)
 				}
 				if hour, err := f.Forecast(reading.End); err != nil || math.Abs(hour.Expected-6000) > 1 {
