@@ -23,16 +23,17 @@ pub fn Band.score(edit self, expected: F64, load: F64) {
   if @recent.size > most_hours { _ = @recent.remove(0) }
 }
 
-// Returns none until enough hours have been scored. The scores are of forecasts that had fresh
-// readings to go on, so the band widens with the time that has passed without any.
-pub fn Band.around(self, expected: F64, blind_quarters: Int) -> Forecast? {
+// Draws a band that holds both the expected load and an alternative to it, or returns none until
+// enough hours have been scored. The scores are of forecasts that had fresh readings to go on, so
+// the band widens with the time that has passed without any.
+pub fn Band.around(self, expected: F64, alternative: F64, blind_quarters: Int) -> Forecast? {
   if @recent.size < least_hours { return none }
 
   ends = sorted.quantiles(@recent, [tail, 1.0 - tail]) else panic("a miss is NaN")
   widening = (1.0 + F64(blind_quarters) / F64(quarters.per_day)).sqrt()
   Forecast {
-    low: min(misses.load_at(expected, widening * ends[0]), expected),
+    low: min(misses.load_at(min(expected, alternative), widening * ends[0]), expected),
     expected,
-    high: max(misses.load_at(expected, widening * ends[1]), expected),
+    high: max(misses.load_at(max(expected, alternative), widening * ends[1]), expected),
   }
 }

@@ -10,19 +10,20 @@ import ./week { Place }
 
 // The level takes about two days to follow a change, and the trend about ten. A quicker level would
 // rise and fall with any fault in the pattern, which would then never be corrected.
-const level_rate = 0.005
+const level_rate = 0.01
 const trend_rate = 0.001
 
 // The swing is how much busier than usual the last few hours were. It does the quick following in
 // the level's place, and fades to half in about eight hours.
-const swing_rate = 0.15
+const swing_rate = 0.2
 const swing_kept = 0.98
 
 // A trend says little about the far side of a long gap.
 const trend_reach = 2 * quarters.per_day
 
-// Below this many requests in a quarter, the luck of who arrives outweighs a change in demand.
-const quiet_load = 25.0
+// A quarter is quiet if it has less than half of the last two days' mean load, plus these requests.
+const quiet_margin = 10.0
+const mean_load_rate = 0.005
 
 // A load is unusual if it misses by six times the typical miss, which is about five standard
 // deviations, and by at least 0.3, which is 35% above a large load. Until the typical miss has been
@@ -61,6 +62,7 @@ pub type Normal {
   pattern: [F64; quarters.per_week],
   band: Band,
   typical_miss: F64 = first_typical_miss,
+  mean_load: F64 = 0.0,
 
   // The latest ordinary quarters in a row, until they make an hour to score.
   unscored: List<Outcome> = [],
@@ -92,13 +94,18 @@ pub fn departure(usual: F64, load: F64, tolerance: F64) -> Direction? {
 }
 
 // Returns none if too few hours have been scored to draw a band.
-pub fn Normal.band_around(self, expected: F64, now: Quarter) -> Forecast? {
-  @band.around(expected, max(now - @baseline.updated - 1, 0))
+pub fn Normal.band_around(self, expected: F64, alternative: F64, now: Quarter) -> Forecast? {
+  @band.around(expected, alternative, max(now - @baseline.updated - 1, 0))
 }
 
 // Sets a slot's pattern so that this load is just what's usual.
 pub fn Normal.adopt(edit self, place: Place, load: F64) {
   @pattern[place.slot] = load.log1p() - @baseline.level_at(place.quarter)
+}
+
+pub fn Normal.multiply_level(edit self, quarter: Quarter, factor: F64) {
+  level = @baseline.level_at(quarter) + factor.ln()
+  @baseline = Baseline { level, trend: @baseline.trend, swing: 0.0, updated: quarter }
 }
 
 // Moves the baseline and the slot's pattern toward an ordinary load.
@@ -109,8 +116,11 @@ pub fn Normal.smooth(edit self, place: Place, load: F64, pattern_rate: F64) {
   error = (load - usual) / (usual + 1.0)
   @typical_miss += typical_miss_rate * (misses.between(usual, load).abs() - @typical_miss)
 
-  // Three requests at night in place of one don't mean that the morning will triple.
-  weight = usual / (usual + quiet_load)
+  // A quiet quarter has little say: half the requests at night don't mean half in the morning.
+  @mean_load += mean_load_rate * (load - @mean_load)
+  quiet = @mean_load / 2.0 + quiet_margin
+  weight = usual * usual / (usual * usual + quiet * quiet)
+
   level_step = (level_rate * weight * error).log1p()
   swing = @baseline.swing_at(place.quarter)
 

@@ -72,17 +72,19 @@ type Reading struct {
 type Verdict string
 
 const (
-	Unjudged Verdict = "unjudged" // There was no earlier week to compare it with.
-	Ordinary Verdict = "ordinary"
-	Spike    Verdict = "spike"
-	Dip      Verdict = "dip"
+	Unjudged  Verdict = "unjudged" // There was no earlier week to compare it with.
+	Ordinary  Verdict = "ordinary"
+	Spike     Verdict = "spike"
+	Dip       Verdict = "dip"
+	NewNormal Verdict = "new normal" // It was unusual, but has lasted, and is now expected.
 )
 
 var verdicts = map[C.forecaster_Verdict]Verdict{
-	C.forecaster_Verdict_unjudged: Unjudged,
-	C.forecaster_Verdict_ordinary: Ordinary,
-	C.forecaster_Verdict_spike:    Spike,
-	C.forecaster_Verdict_dip:      Dip,
+	C.forecaster_Verdict_unjudged:   Unjudged,
+	C.forecaster_Verdict_ordinary:   Ordinary,
+	C.forecaster_Verdict_spike:      Spike,
+	C.forecaster_Verdict_dip:        Dip,
+	C.forecaster_Verdict_new_normal: NewNormal,
 }
 
 // A Judgment is of the quarter hour that begins at Start. Its Requests are scaled up if readings

@@ -107,6 +107,16 @@ func TestSpikeDoesNotComeBack(t *testing.T) {
 	wantExpected(t, f, replay(t, f, now, week-30*time.Minute, 100), 6000)
 }
 
+func TestLastingRise(t *testing.T) {
+	f, now := trained(t)
+	now = replay(t, f, now, 24*time.Hour-time.Minute, 300)
+	judgments, err := f.Observe(Reading{now, now.Add(time.Minute), 300}, now)
+	if err != nil || len(judgments) != 1 || judgments[0].Verdict != NewNormal {
+		t.Fatalf("got %v and %v", judgments, err)
+	}
+	wantExpected(t, f, now.Add(week/2), 18_000)
+}
+
 func TestBadInputCostsNoHistory(t *testing.T) {
 	f, now := trained(t)
 	next, far := now.Add(time.Minute), now.AddDate(50_000, 0, 0)

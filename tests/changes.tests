@@ -1,0 +1,122 @@
+// Rises and falls that last, and what's forecast while it's too early to tell.
+
+import ./traffic { Service, day, hour, is_within, rhythm, rhythm_of_hour, rush, week }
+
+test "a rise is in the band at once, followed after two hours, and normal after a day" {
+  var service = Service.trained()
+  start = 4 * week + each(0, rush, 4 * day + 20 * hour)
+  times = each(1.5, 3.0, 100.0)
+  service.run_until(start)
+
+  service.run_until(start + 1, times)
+  expect service.expects(1.0, percent: 0.1)
+  expect service.forecast().high > 0.99 * times * rhythm_of_hour(service.now)
+
+  service.run_until(start + 2 * hour - 1, times)
+  expect service.expects(1.0, percent: 0.1)
+  service.run_until(start + 2 * hour, times)
+  expect service.expects(times, percent: 0.1)
+
+  service.run_until(start + day, times)
+  expect service.last_verdicts_are(1, :new_normal)
+  service.track_until(start + week + 2 * day, times, percent: 0.1)
+  expect service.last_verdicts_are(week, :ordinary)
+}
+
+test "a rise of any size is accepted through noise" {
+  var service = Service.trained(noise: each(0.03, 0.1))
+  times = each(1.1, 1.25, 1.35, 1.5, 1.7, 2.0, 10.0)
+  service.run_until(4 * week + day, times)
+
+  // No day of the next two weeks is forecast more than 5% short, or 10% over.
+  while service.now < 6 * week {
+    var ratios = 0.0
+    for _ in 0..24 {
+      ratios += service.forecast().expected / (times * rhythm_of_hour(service.now))
+      service.run_until(service.now + hour, times)
+    }
+
+    expect 0.95 < ratios / 24.0 < 1.1
+  }
+}
+
+test "a spike on top of a lasting rise is left out of the new normal" {
+  var service = Service.trained()
+  service.run_until(4 * week + rush, times: 2.0)
+  service.run_until(4 * week + rush + 3 * hour, times: 500.0)
+  service.run_until(5 * week, times: 2.0)
+  service.track_until(5 * week + day, 2.0, percent: 0.1)
+}
+
+test "a surge that was followed is dropped as soon as it ends" {
+  var service = Service.trained()
+  service.run_until(4 * week + 6 * hour, times: 5.0)
+  service.run_until(service.now + 1)
+  service.track_until(5 * week + day, 1.0, percent: 0.1)
+}
+
+test "a surge that's cut off by a gap isn't next week's forecast" {
+  var service = Service.trained()
+  service.run_until(4 * week + 6 * hour, times: 5.0)
+  service.now = 5 * week
+  service.track_until(5 * week + day, 1.0, percent: 0.1)
+}
+
+test "a surge that was accepted and then ends is gone by next week" {
+  var service = Service.trained()
+  service.run_until(4 * week + day + hour, times: each(3.0, 100.0))
+  service.run_until(5 * week)
+  service.track_until(6 * week, 1.0, percent: 0.1)
+}
+
+test "a gap doesn't count toward a rise's lasting" {
+  var service = Service.trained()
+  service.run_until(4 * week + 1, times: 5.0)
+  service.now += 23 * hour
+  service.run_until(service.now + hour, times: 5.0)
+  expect service.expects(1.0, percent: 0.1)
+}
+
+test "nights with no traffic don't interrupt a rise" {
+  var service = Service()
+  service.replay_until(4 * week, office)
+  service.replay_until(4 * week + 3 * day, at => 2.0 * office(at))
+  expect service.verdicts.has(:new_normal)
+  expect is_within(0.1, service.forecast_at(5 * week + rush).expected, 8_000.0)
+  expect service.forecast_at(5 * week).expected < 5.0
+}
+
+fn office(at: Int) -> F64 {
+  if 9 * hour <= at % day < 17 * hour { 1_000.0 } else { 0.0 }
+}
+
+test "a night at half its load hardly lowers the morning's forecast" {
+  var service = Service()
+  service.replay_until(4 * week, at => office(at) + 20.0)
+  service.replay_until(4 * week + 9 * hour, _ => 10.0)
+  expect is_within(5.0, service.forecast().expected, 4_080.0)
+}
+
+test "a crowd at a dead hour isn't multiplied into the morning" {
+  var service = Service()
+  service.replay_until(4 * week + 6 * hour, office)
+  service.replay_until(4 * week + 9 * hour, _ => 100.0)
+  expect 4_400.0 <= service.forecast().expected < 6_000.0
+}
+
+test "a fall only lowers the band, until it has lasted two days" {
+  var service = Service.trained()
+  service.run_until(4 * week + 2 * day - 1, times: 0.4)
+  expect service.expects(1.0, percent: 0.1)
+  expect is_within(0.1, service.forecast().low, 0.4 * rhythm_of_hour(service.now))
+
+  service.run_until(4 * week + 2 * day, times: 0.4)
+  service.track_until(6 * week, 0.4, percent: 0.1)
+}
+
+test "the pattern survives three days of true zeros" {
+  var service = Service.trained()
+  service.run_until(4 * week + 3 * day, times: 0.0)
+  service.run_until(service.now + 2 * hour)
+  service.track_until(6 * week, 1.0, percent: 1.0)
+}
