@@ -4,6 +4,7 @@
 import sorted
 import ./normal { Direction, departure }
 import ./quarters { Quarter }
+import ./sightings { Unusual }
 
 // The forecast follows a rise after this many quarters, which is more than one reading can touch.
 const followed_after = 2 * quarters.per_hour
@@ -26,7 +27,9 @@ const most_growth = 4.0
 
 pub type Episode {
   pub readonly direction: Direction,
+  pub readonly first: Quarter,
   pub readonly last: Quarter,
+  length: Int = 0,
 
   // The usual and the actual load of the last few quarters, smoothed.
   recent_usual: F64,
@@ -35,27 +38,39 @@ pub type Episode {
   highest_usual: F64 = 0.0,
   highest_excess: F64 = 0.0,
 
-  // Each quarter's load as a multiple of its usual one.
-  ratios: List<F64> = [],
+  // The latest quarters that point to a change of level, up to as many as it takes to accept one.
+  evidence: List<Unusual> = [],
 }
 
 // Starts a run at this quarter, which then has to be added like any other.
-pub fn Episode.new(direction: Direction, quarter: Quarter, usual: F64, load: F64) -> Episode {
-  Episode { direction, last: quarter, recent_usual: usual, recent_load: load }
+pub fn Episode.new(first: Unusual) -> Episode {
+  Episode {
+    direction: first.direction,
+    first: first.quarter,
+    last: first.quarter,
+    recent_usual: first.usual,
+    recent_load: first.load,
+  }
 }
 
-pub fn Episode.add(edit self, quarter: Quarter, usual: F64, load: F64) {
-  @last = quarter
-  @recent_usual = (@recent_usual + usual) / 2.0
-  @recent_load = (@recent_load + load) / 2.0
-  @highest_usual = max(@highest_usual, usual)
-  @highest_excess = max(@highest_excess, load - usual)
-  @ratios.push((load + 1.0) / (usual + 1.0))
+// A quarter that the weekly pattern has been changed to explain doesn't also count toward a change
+// of level.
+pub fn Episode.add(edit self, next: Unusual, is_explained: Bool) {
+  @last = next.quarter
+  @length += 1
+  @recent_usual = (@recent_usual + next.usual) / 2.0
+  @recent_load = (@recent_load + next.load) / 2.0
+  @highest_usual = max(@highest_usual, next.usual)
+  @highest_excess = max(@highest_excess, next.load - next.usual)
+  if is_explained { return }
+
+  @evidence.push(next)
+  if @evidence.size > accepted_after(@direction) { _ = @evidence.remove(0) }
 }
 
 pub fn Episode.has_lapsed(self, now: Quarter) -> Bool { now - @last > lifetime }
 
-pub fn Episode.is_followed(self) -> Bool { @direction is :above and @ratios.size >= followed_after }
+pub fn Episode.is_followed(self) -> Bool { @direction is :above and @length >= followed_after }
 
 // Returns the load that a quarter will have if the run goes on.
 pub fn Episode.projected(self, usual: F64) -> F64 {
@@ -69,10 +84,20 @@ pub fn Episode.is_hidden_in(self, usual: F64, tolerance: F64) -> Bool {
   usual < @highest_usual / 4.0 and departure(usual, @projected(usual), tolerance) is none
 }
 
+// Returns true if the run mostly differs from the same time last week.
+pub fn Episode.is_novel(self) -> Bool {
+  @evidence.count(each => each.is_like_last_week) < @evidence.size / 2
+}
+
 // Returns what to multiply the level by, once the run has lasted. It's the median, so that a freak
-// spike on top of a lasting rise is left out.
+// spike on top of a lasting rise is left out. If one factor doesn't explain most of the run, the
+// traffic has changed its shape, and that's for the pattern to learn.
 pub fn Episode.lasting_change(self) -> F64? {
-  if @ratios.size < accepted_after(@direction) { return none }
-  median = sorted.quantiles(@ratios, [0.5]) else panic("a ratio is NaN")
-  max(median[0], deepest_fall)
+  if @evidence.size < accepted_after(@direction) { return none }
+
+  ratios = @evidence.map(each => (each.load + 1.0) / (each.usual + 1.0))
+  factor = (sorted.quantiles(ratios, [0.5]) else panic("a ratio is NaN"))[0]
+  misfits =
+    @evidence.count(each => departure(factor * each.usual, each.load, each.tolerance) is not none)
+  if misfits > @evidence.size / 4 { none } else { max(factor, deepest_fall) }
 }

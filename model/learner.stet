@@ -4,17 +4,8 @@ import ./band { Forecast }
 import ./episode { Episode }
 import ./normal { Direction, Normal, departure }
 import ./quarters { Quarter, micros_per_quarter }
+import ./sightings { Sightings, Unusual }
 import ./week { Place }
-
-// A slot's pattern is the mean of its first four weeks, and then moves a quarter of the way.
-const pattern_weeks = 4
-
-// A slot that hasn't been seen for this long has to be learned again.
-const slot_lifetime = 5 * quarters.per_week
-
-// Two sightings of a slot only count as different weeks if they're this far apart. When the clocks
-// go back, a slot comes twice in a night.
-const least_spacing = 6 * quarters.per_day
 
 // With no load measured for longer than this, the level could be anything.
 const longest_silence = quarters.per_week
@@ -26,14 +17,14 @@ pub type NoForecast = not_enough_history | history_too_old | hour_is_past
 // A part of the hour to forecast, which is this many microseconds of one quarter.
 pub data Part { place: Place, micros: Int }
 
-// When a slot was last seen, and how many weeks have agreed on its load.
-data Sightings { last: Quarter, weeks: Int where 1 <= it <= pattern_weeks }
-
 pub type Learner {
   normal: Normal,
   sightings: [Sightings?; quarters.per_week],
   episode: Episode? = none,
   last_measured: Quarter? = none,
+
+  // When the level last jumped for traffic that was unlike the week before.
+  last_novel_jump: Quarter? = none,
 }
 
 pub fn Learner.new() -> Learner {
@@ -42,7 +33,7 @@ pub fn Learner.new() -> Learner {
 
 fn Learner.remembered(self, place: Place) -> Sightings? {
   seen = try @sightings[place.slot]
-  if place.quarter - seen.last > slot_lifetime { none } else { seen }
+  if seen.has_lapsed(place.quarter) { none } else { seen }
 }
 
 // Judges a quarter, and learns from it. A spike or a dip is kept out of what's normal altogether.
@@ -50,25 +41,36 @@ pub fn Learner.learn(edit self, place: Place, load: F64) -> Verdict {
   @last_measured = place.quarter
   if @episode is some(run) and run.has_lapsed(place.quarter) { @episode = none }
 
-  seen = @remembered(place) else {
+  var seen = @remembered(place) else {
     @normal.adopt(place, load)
-    @sightings[place.slot] = Sightings { last: place.quarter, weeks: 1 }
+    @sightings[place.slot] = Sightings(place.quarter, load)
     return :unjudged
   }
 
-  if place.quarter - seen.last < least_spacing { return :unjudged }
+  if not seen.is_new_week(place.quarter) { return :unjudged }
 
   usual = @normal.usual(place)
+  tolerance = @normal.tolerance()
   if @unusual(usual, load) is some(direction) {
-    @sightings[place.slot] = Sightings { ..seen, last: place.quarter }
-    return @hold(place, load, direction)
+    is_like_last_week = seen.is_like_last_week(load, tolerance)
+    unusual = Unusual {
+      quarter: place.quarter,
+      direction,
+      load,
+      usual,
+      tolerance,
+      is_like_last_week,
+    }
+
+    recurring = seen.add_unusual(unusual)
+    @sightings[place.slot] = seen
+    return @hold(place, unusual, recurring)
   }
 
-  if @episode is some(run) and not run.is_hidden_in(usual, @normal.tolerance()) { @episode = none }
-
-  weeks = min(seen.weeks + 1, pattern_weeks)
-  @normal.smooth(place, load, 1.0 / F64(weeks))
-  @sightings[place.slot] = Sightings { last: place.quarter, weeks }
+  if @episode is some(run) and not run.is_hidden_in(usual, tolerance) { @episode = none }
+  @normal.learn_noise(usual, seen.last_load, load)
+  @normal.smooth(place, load, seen.add_ordinary(place.quarter, load))
+  @sightings[place.slot] = seen
   :ordinary
 }
 
@@ -82,28 +84,37 @@ fn Learner.unusual(self, usual: F64, load: F64) -> Direction? {
   departure(usual, load, tolerance)
 }
 
-// Adds an unusual quarter to the run of them, and accepts that run if it has now lasted.
-fn Learner.hold(edit self, place: Place, load: F64, direction: Direction) -> Verdict {
-  usual = @normal.usual(place)
+// Adds an unusual quarter to the run of them. It changes the pattern if it has a load that recurs
+// each week, and otherwise the level if the run has now lasted.
+fn Learner.hold(edit self, place: Place, unusual: Unusual, recurring: F64?) -> Verdict {
   var run = match @episode.take() {
-    some(ongoing) if ongoing.direction == direction => ongoing
-    else => Episode(direction, place.quarter, usual, load)
+    some(ongoing) if ongoing.direction == unusual.direction => ongoing
+    else => Episode(unusual)
   }
 
-  run.add(place.quarter, usual, load)
+  run.add(unusual, is_explained: recurring is not none)
 
-  if run.lasting_change() is some(factor) {
+  if recurring is some(load) {
+    @normal.adopt(place, load)
+    @episode = run
+    return :new_normal
+  }
+
+  // A run that's like last week is a fault in the pattern, and moving the level for it would only
+  // put other days out, week after week. But it may also be the end of a change that didn't last.
+  may_be_undoing = @last_novel_jump is some(jump) and place.quarter - jump < quarters.per_week
+  if (run.is_novel() or may_be_undoing) and run.lasting_change() is some(factor) {
+    if run.is_novel() { @last_novel_jump = place.quarter }
     @normal.multiply_level(place.quarter, factor)
     return :new_normal
   }
 
   @episode = run
-  if direction is :above { :spike } else { :dip }
+  if unusual.direction is :above { :spike } else { :dip }
 }
 
-// One week alone can't be trusted, since its load may have been the freak.
 fn Learner.knows(self, place: Place) -> Bool {
-  @remembered(place) is some(seen) and seen.weeks >= 2
+  @remembered(place) is some(seen) and seen.is_trusted()
 }
 
 // Forecasts the hour that begins in the quarter `now`.
@@ -121,11 +132,18 @@ pub fn Learner.forecast(self, now: Quarter, hour: [Part]) -> Forecast fails NoFo
 fn Learner.outlook(self, now: Quarter, hour: [Part]) -> (F64, F64) {
   if_normal = hour.sum(part => part.share() * @normal.expected(part.place))
   if @episode is some(run) and not run.has_lapsed(now) {
-    if_lasting = hour.sum(part => part.share() * run.projected(@normal.usual(part.place)))
+    if_lasting = hour.sum(part => part.share() * @projected(run, part.place))
     return if run.is_followed() { (if_lasting, if_normal) } else { (if_normal, if_lasting) }
   }
 
   (if_normal, if_normal)
+}
+
+// A run that has gone on for over a week may be in a slot's pattern already.
+fn Learner.projected(self, run: Episode, place: Place) -> F64 {
+  usual = @normal.usual(place)
+  is_learned = @remembered(place) is some(seen) and seen.has_learned_since(run.first)
+  if is_learned { usual } else { run.projected(usual) }
 }
 
 fn Part.share(self) -> F64 { F64(@micros) / F64(micros_per_quarter) }

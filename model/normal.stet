@@ -8,10 +8,10 @@ import ./misses
 import ./quarters { Quarter }
 import ./week { Place }
 
-// The level takes about two days to follow a change, and the trend about ten. A quicker level would
-// rise and fall with any fault in the pattern, which would then never be corrected.
+// The level takes about two days to follow a change, and the trend three weeks. A quicker level
+// would rise and fall with any fault in the pattern, which would then never be corrected.
 const level_rate = 0.01
-const trend_rate = 0.001
+const trend_rate = 0.0005
 
 // The swing is how much busier than usual the last few hours were. It does the quick following in
 // the level's place, and fades to half in about eight hours.
@@ -25,13 +25,13 @@ const trend_reach = 2 * quarters.per_day
 const quiet_margin = 10.0
 const mean_load_rate = 0.005
 
-// A load is unusual if it misses by six times the typical miss, which is about five standard
+// A load is unusual if it misses by seven times the typical miss, which is about five standard
 // deviations, and by at least 0.3, which is 35% above a large load. Until the typical miss has been
 // learned, it's taken to be large.
-const typical_misses_allowed = 6.0
+const typical_misses_allowed = 7.0
 const least_tolerance = 0.3
 const first_typical_miss = 0.1
-const typical_miss_rate = 0.02
+const typical_miss_rate = 0.005
 
 pub type Direction = above | below
 
@@ -108,13 +108,21 @@ pub fn Normal.multiply_level(edit self, quarter: Quarter, factor: F64) {
   @baseline = Baseline { level, trend: @baseline.trend, swing: 0.0, updated: quarter }
 }
 
+// Learns how noisy ordinary quarters are. A miss that's just like last week's isn't noise but a
+// fault in the pattern, and widening the tolerance for it would keep it from being corrected.
+pub fn Normal.learn_noise(edit self, usual: F64, last_week: F64, load: F64) {
+  miss = min(misses.between(usual, load).abs(), misses.between(last_week, load).abs())
+
+  // One miss only counts for so much, or the tolerance could keep pace with a rise as it ramps up.
+  @typical_miss += typical_miss_rate * (min(miss, @tolerance() / 3.0) - @typical_miss)
+}
+
 // Moves the baseline and the slot's pattern toward an ordinary load.
 pub fn Normal.smooth(edit self, place: Place, load: F64, pattern_rate: F64) {
   @score(place, load)
 
   usual = @usual(place)
   error = (load - usual) / (usual + 1.0)
-  @typical_miss += typical_miss_rate * (misses.between(usual, load).abs() - @typical_miss)
 
   // A quiet quarter has little say: half the requests at night don't mean half in the morning.
   @mean_load += mean_load_rate * (load - @mean_load)

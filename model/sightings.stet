@@ -1,0 +1,99 @@
+// What has been seen of one slot, week after week.
+
+import ./normal { Direction, departure }
+import ./quarters { Quarter }
+
+// A slot's pattern is the mean of its first four weeks, and then moves a quarter of the way.
+const pattern_weeks = 4
+
+// A slot that hasn't been seen for this long has to be learned again.
+const lifetime = 5 * quarters.per_week
+
+// Two sightings of a slot only count as different weeks if they're this far apart. When the clocks
+// go back, a slot comes twice in a night.
+const least_spacing = 6 * quarters.per_day
+
+// How many weeks running make an unusual load a part of the pattern. Two aren't enough for a dip,
+// since Christmas and New Year's Day are a week apart.
+table weeks_to_recur(direction: Direction) -> Int {
+  :above => 2
+  :below => 3
+}
+
+// The latest weeks in a row that were unusual in the same way, and the least unusual of their
+// loads.
+data Streak { direction: Direction, weeks: Int, mildest: F64 }
+
+pub type Sightings {
+  pub readonly last: Quarter,
+  pub readonly last_load: F64,
+  agreeing_weeks: Int where 1 <= it <= pattern_weeks = 1,
+  streak: Streak? = none,
+}
+
+pub fn Sightings.new(quarter: Quarter, load: F64) -> Sightings {
+  Sightings { last: quarter, last_load: load }
+}
+
+pub fn Sightings.has_lapsed(self, now: Quarter) -> Bool { now - @last > lifetime }
+
+pub fn Sightings.is_new_week(self, now: Quarter) -> Bool { now - @last >= least_spacing }
+
+// One week alone can't be trusted, since its load may have been the freak.
+pub fn Sightings.is_trusted(self) -> Bool { @agreeing_weeks >= 2 }
+
+// Returns true if the pattern has taken in a load that was seen at or after this quarter.
+pub fn Sightings.has_learned_since(self, quarter: Quarter) -> Bool {
+  @last >= quarter and @streak is none
+}
+
+pub fn Sightings.is_like_last_week(self, load: F64, tolerance: F64) -> Bool {
+  departure(@last_load, load, tolerance / 2.0) is none
+}
+
+// Returns the share of the way that the pattern should move toward this week's load.
+pub fn Sightings.add_ordinary(edit self, quarter: Quarter, load: F64) -> F64 {
+  agreeing_weeks = min(@agreeing_weeks + 1, pattern_weeks)
+  self = Sightings { last: quarter, last_load: load, agreeing_weeks }
+  1.0 / F64(@agreeing_weeks)
+}
+
+// An unusual quarter, and what it was judged by.
+pub data Unusual {
+  quarter: Quarter,
+  direction: Direction,
+  load: F64,
+  usual: F64,
+  tolerance: F64,
+  is_like_last_week: Bool,
+}
+
+// Returns the slot's new usual load if it has now been unusual for enough weeks running. That's the
+// mildest of them, so a freak spike on top of a new weekly peak is left out.
+pub fn Sightings.add_unusual(edit self, week: Unusual) -> F64? {
+  streak = match @streak {
+    some(earlier) if earlier.is_continued_by(week) => earlier.extended(week.load)
+    else => Streak { direction: week.direction, weeks: 1, mildest: week.load }
+  }
+
+  if streak.weeks >= weeks_to_recur(week.direction) {
+    self = Sightings { last: week.quarter, last_load: week.load, agreeing_weeks: 2 }
+    return streak.mildest
+  }
+
+  @last = week.quarter
+  @last_load = week.load
+  @streak = streak
+  none
+}
+
+// The earlier weeks don't count if a change of level has since explained them.
+fn Streak.is_continued_by(self, week: Unusual) -> Bool {
+  @direction == week.direction
+    and departure(week.usual, @mildest, week.tolerance / 2.0) == @direction
+}
+
+fn Streak.extended(self, load: F64) -> Streak {
+  mildest = if @direction is :above { min(@mildest, load) } else { max(@mildest, load) }
+  Streak { direction: @direction, weeks: @weeks + 1, mildest }
+}
