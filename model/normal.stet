@@ -21,9 +21,8 @@ const swing_kept = 0.98
 // A trend says little about the far side of a long gap.
 const trend_reach = 2 * quarters.per_day
 
-// A quarter is quiet if it has less than half of the last two days' mean load, plus these requests.
+// A quarter is quiet if it has less than half of the week's mean load, plus these requests.
 const quiet_margin = 10.0
-const mean_load_rate = 0.005
 
 // A load is unusual if it misses by seven times the typical miss, which is about five standard
 // deviations, and by at least 0.3, which is 35% above a large load. Until the typical miss has been
@@ -62,7 +61,6 @@ pub type Normal {
   pattern: [F64; quarters.per_week],
   band: Band,
   typical_miss: F64 = first_typical_miss,
-  mean_load: F64 = 0.0,
 
   // The latest ordinary quarters in a row, until they make an hour to score.
   unscored: List<Outcome> = [],
@@ -125,8 +123,7 @@ pub fn Normal.smooth(edit self, place: Place, load: F64, pattern_rate: F64) {
   error = (load - usual) / (usual + 1.0)
 
   // A quiet quarter has little say: half the requests at night don't mean half in the morning.
-  @mean_load += mean_load_rate * (load - @mean_load)
-  quiet = @mean_load / 2.0 + quiet_margin
+  quiet = @mean_load(place.quarter) / 2.0 + quiet_margin
   weight = usual * usual / (usual * usual + quiet * quiet)
 
   level_step = (level_rate * weight * error).log1p()
@@ -140,6 +137,16 @@ pub fn Normal.smooth(edit self, place: Place, load: F64, pattern_rate: F64) {
   }
 
   @pattern[place.slot] += (pattern_rate * error).log1p()
+}
+
+// Estimates the week's mean load from every seventh hour, which takes in each hour of the day once.
+fn Normal.mean_load(self, now: Quarter) -> F64 {
+  var total = 0.0
+  for slot in 0..quarters.per_week by 7 * quarters.per_hour {
+    total += @baseline.usual(now, @pattern[slot])
+  }
+
+  total / 24.0
 }
 
 // Scores the hour that this quarter ends, against what would have been forecast as it began.

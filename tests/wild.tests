@@ -34,6 +34,30 @@ test "whatever has happened, a forecast is sound, and the rhythm is learned agai
   stretches: [(Stretch, Length); 5],
 ) {
   set_time_limit(120s)
+  expect_recovery_from(stretches)
+}
+
+test "a huge load that's long gone doesn't keep the level from moving" {
+  expect_recovery_from([
+    (:gap, :brief),
+    (:gap, :brief),
+    (:flat(9), :weeks),
+    (:largest, :weeks),
+    (:zero, :weeks),
+  ])
+}
+
+test "a fall that changes the traffic's shape is learned in the end" {
+  expect_recovery_from([
+    (:gap, :brief),
+    (:flat(23), :weeks),
+    (:flat(27), :days),
+    (:gap, :hours),
+    (:largest, :weeks),
+  ])
+}
+
+fn expect_recovery_from(stretches: [(Stretch, Length)]) {
   var service = Service()
   service.run_until(2 * week)
   for (stretch, length) in stretches {
@@ -50,7 +74,9 @@ test "whatever has happened, a forecast is sound, and the rhythm is learned agai
     expect is_sound(forecast)
   }
 
-  service.run_until(service.now + 6 * week)
+  // A slot takes three weeks to come down, or six if it first settles on a wild load. The trend
+  // then takes another three to forget what it saw.
+  service.run_until(service.now + 9 * week)
   for _ in 0..7 {
     expect service.expects(1.0, percent: 10.0)
     service.run_until(service.now + day + hour)
