@@ -24,6 +24,9 @@ export fn Forecaster.new(zone_name: Str) -> Forecaster? {
 // only used to refuse a reading that's dated in the future.
 export fn Forecaster.observe(edit self, reading: Reading, now: Moment) -> List<Judgment>
     fails Refusal {
+  claim succeeds == meter.is_acceptable(reading, now, old @meter.read_until)
+  claim if fails { identical(self, old self) } else { @meter.read_until == reading.end }
+
   var judgments = List<Judgment>()
   for measured in @meter.add(reading, now) {
     verdict = @learner.learn(week.place(measured.quarter, @local), measured.load)

@@ -24,6 +24,12 @@ pub data Measured { quarter: Quarter, load: F64 }
 data Tally { quarter: Quarter, micros: Int = 0, requests: F64 = 0.0 }
 
 pub type Meter { pub readonly read_until: Moment? = none, open: Tally? = none }
+  claim if @open is some(tally) { ends_inside(@read_until, tally.quarter) }
+
+// Whether the last reading ended inside this quarter.
+pub spec fn ends_inside(until: Moment?, quarter: Int) -> Bool {
+  until is some(end) and quarters.overlaps(quarter, end, end)
+}
 
 pub fn Meter.new() -> Meter { Meter {} }
 
@@ -38,8 +44,26 @@ fn Meter.refusal(self, reading: Reading, now: Moment) -> Refusal? {
   none
 }
 
+pub spec fn is_acceptable(reading: Reading, now: Moment, read_until: Moment?) -> Bool {
+  reading.requests >= 0
+    and 0 < reading.end.micros() - reading.start.micros() <= 3_600_000_000
+    and reading.end.micros() <= now.micros() + 300_000_000
+    and (if read_until is some(until) { until <= reading.start } else { true })
+}
+
 // Spreads a reading evenly over its time, and returns the quarters that it finishes, oldest first.
 pub fn Meter.add(edit self, reading: Reading, now: Moment) -> List<Measured> fails Refusal {
+  claim succeeds == is_acceptable(reading, now, old @read_until)
+  claim if fails { identical(self, old self) } else { @read_until == reading.end }
+
+  // A quarter that lies wholly in a gap is never given a load, whether zero or any other.
+  claim if succeeds {
+    every each in result {
+      quarters.overlaps(each.quarter, reading.start, reading.end)
+        or ends_inside(old @read_until, each.quarter)
+    }
+  }
+
   if @refusal(reading, now) is some(refusal) { fail refusal }
 
   var tallies = List<Tally>()

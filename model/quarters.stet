@@ -15,8 +15,19 @@ pub fn containing(moment: Moment) -> Quarter { moment.micros().floor_div(micros_
 
 pub fn start_of(quarter: Quarter) -> Moment { Moment.epoch() + quarter * 15m }
 
+pub spec fn overlaps(quarter: Int, start: Moment, end: Moment) -> Bool {
+  quarter * 900_000_000 < end.micros() and start.micros() < (quarter + 1) * 900_000_000
+}
+
 // Cuts the time from start up to end wherever a new quarter begins.
 pub fn cut(start: Moment, end: Moment) -> List<Piece> {
+  claim every piece in result { overlaps(piece.quarter, start, end) }
+  claim every quarter: Quarter {
+    if start < end and overlaps(quarter, start, end) {
+      result[quarter - containing(start)].quarter == quarter
+    }
+  }
+
   if end <= start { return [] }
 
   first = containing(start)
