@@ -12,7 +12,7 @@ const least_hours = quarters.per_day
 const tail = 0.025
 
 // The requests that are expected in an hour, and the band around them.
-pub data Forecast { low: F64, expected: F64, high: F64 }
+pub data Forecast { low: F64, expected: F64, high: F64 } where 0.0 <= low <= expected <= high
 
 pub type Band { recent: List<F64> }
 

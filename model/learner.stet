@@ -5,7 +5,7 @@ import ./episode { Episode }
 import ./normal { Direction, Normal, departure }
 import ./quarters { Quarter, micros_per_quarter }
 import ./sightings { Sightings, Unusual }
-import ./week { Place }
+import ./week { Place, Slot }
 
 // With no load measured for longer than this, the level could be anything.
 const longest_silence = quarters.per_week
@@ -18,16 +18,22 @@ pub type NoForecast = not_enough_history | history_too_old | hour_is_past
 pub data Part { place: Place, micros: Int }
 
 pub type Learner {
-  normal: Normal,
+  pub readonly normal: Normal,
   sightings: [Sightings?; quarters.per_week],
-  episode: Episode? = none,
+  pub readonly episode: Episode? = none,
   last_measured: Quarter? = none,
 
   // When the level last jumped for traffic that was unlike the week before.
   last_novel_jump: Quarter? = none,
 }
 
+pub spec fn Learner.trusts(self, slot: Slot) -> Bool {
+  @sightings[slot] is some(seen) and seen.is_trusted()
+}
+
 pub fn Learner.new() -> Learner {
+  claim every slot: Slot { not result.trusts(slot) }
+
   Learner { normal: Normal(), sightings: [none; quarters.per_week] }
 }
 
@@ -38,6 +44,23 @@ fn Learner.remembered(self, place: Place) -> Sightings? {
 
 // Judges a quarter, and learns from it. A spike or a dip is kept out of what's normal altogether.
 pub fn Learner.learn(edit self, place: Place, load: F64) -> Verdict {
+  claim if result is :spike | :dip { identical(@normal, old @normal) }
+
+  // A quarter only ever changes its own slot.
+  claim every other: Slot {
+    other == place.slot
+      or (identical(@sightings[other], old @sightings[other])
+        and identical(@normal.pattern[other], old @normal.pattern[other]))
+  }
+
+  // A slot comes to be trusted only when it's seen again, six days or more later, and not by a
+  // freak.
+  claim if @trusts(place.slot) and not (old self).trusts(place.slot) {
+    result is :ordinary | :new_normal
+      and old @sightings[place.slot] is some(earlier)
+      and place.quarter - earlier.last >= 6 * 24 * 4
+  }
+
   @last_measured = place.quarter
   if @episode is some(run) and run.has_lapsed(place.quarter) { @episode = none }
 
@@ -119,6 +142,10 @@ fn Learner.knows(self, place: Place) -> Bool {
 
 // Forecasts the hour that begins in the quarter `now`.
 pub fn Learner.forecast(self, now: Quarter, hour: [Part]) -> Forecast fails NoForecast {
+  claim if succeeds {
+    every part in hour { @trusts(part.place.slot) }
+  }
+
   last_measured = @last_measured else fail :not_enough_history
   if now - last_measured > longest_silence { fail :history_too_old }
   if not hour.all(part => @knows(part.place)) { fail :not_enough_history }

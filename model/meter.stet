@@ -27,8 +27,8 @@ pub type Meter { pub readonly read_until: Moment? = none, open: Tally? = none }
   claim if @open is some(tally) { ends_inside(@read_until, tally.quarter) }
 
 // Whether the last reading ended inside this quarter.
-pub spec fn ends_inside(until: Moment?, quarter: Int) -> Bool {
-  until is some(end) and quarters.overlaps(quarter, end, end)
+spec fn ends_inside(until: Moment?, quarter: Int) -> Bool {
+  until is some(end) and quarters.overlaps(quarter, end, 0s)
 }
 
 pub fn Meter.new() -> Meter { Meter {} }
@@ -51,6 +51,12 @@ pub spec fn is_acceptable(reading: Reading, now: Moment, read_until: Moment?) ->
     and (if read_until is some(until) { until <= reading.start } else { true })
 }
 
+// Whether the quarter is one that this reading touches, or the one that the last reading ended in.
+pub spec fn may_finish(quarter: Int, reading: Reading, read_until: Moment?) -> Bool {
+  quarters.overlaps(quarter, reading.start, reading.end - reading.start)
+    or ends_inside(read_until, quarter)
+}
+
 // Spreads a reading evenly over its time, and returns the quarters that it finishes, oldest first.
 pub fn Meter.add(edit self, reading: Reading, now: Moment) -> List<Measured> fails Refusal {
   claim succeeds == is_acceptable(reading, now, old @read_until)
@@ -58,10 +64,7 @@ pub fn Meter.add(edit self, reading: Reading, now: Moment) -> List<Measured> fai
 
   // A quarter that lies wholly in a gap is never given a load, whether zero or any other.
   claim if succeeds {
-    every each in result {
-      quarters.overlaps(each.quarter, reading.start, reading.end)
-        or ends_inside(old @read_until, each.quarter)
-    }
+    every each in result { may_finish(each.quarter, reading, old @read_until) }
   }
 
   if @refusal(reading, now) is some(refusal) { fail refusal }
@@ -70,7 +73,7 @@ pub fn Meter.add(edit self, reading: Reading, now: Moment) -> List<Measured> fai
   if @open is some(open) { tallies.push(open) }
 
   duration = F64((reading.end - reading.start).micros())
-  for piece in quarters.cut(reading.start, reading.end) {
+  for piece in quarters.cut(reading.start, reading.end - reading.start) {
     if tallies.last()?.quarter != piece.quarter { tallies.push(Tally { quarter: piece.quarter }) }
     edit tally = tallies[tallies.size - 1]
     tally.micros += piece.micros

@@ -58,7 +58,7 @@ data Outcome { quarter: Quarter, load: F64, baseline: Baseline, pattern: F64 }
 
 pub type Normal {
   baseline: Baseline,
-  pattern: [F64; quarters.per_week],
+  pub readonly pattern: [F64; quarters.per_week],
   band: Band,
   typical_miss: F64 = first_typical_miss,
 

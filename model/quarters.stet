@@ -15,26 +15,25 @@ pub fn containing(moment: Moment) -> Quarter { moment.micros().floor_div(micros_
 
 pub fn start_of(quarter: Quarter) -> Moment { Moment.epoch() + quarter * 15m }
 
-pub spec fn overlaps(quarter: Int, start: Moment, end: Moment) -> Bool {
-  quarter * 900_000_000 < end.micros() and start.micros() < (quarter + 1) * 900_000_000
+pub spec fn overlaps(quarter: Int, start: Moment, length: Duration) -> Bool {
+  quarter * 900_000_000 < start.micros() + length.micros()
+    and start.micros() < (quarter + 1) * 900_000_000
 }
 
-// Cuts the time from start up to end wherever a new quarter begins.
-pub fn cut(start: Moment, end: Moment) -> List<Piece> {
-  claim every piece in result { overlaps(piece.quarter, start, end) }
+// Cuts a span of time wherever a new quarter begins.
+pub fn cut(start: Moment, length: Duration) -> List<Piece> {
+  require 0s < length <= 1h
+  claim every piece in result { overlaps(piece.quarter, start, length) }
   claim every quarter: Quarter {
-    if start < end and overlaps(quarter, start, end) {
-      result[quarter - containing(start)].quarter == quarter
-    }
+    if overlaps(quarter, start, length) { result[quarter - containing(start)].quarter == quarter }
   }
 
-  if end <= start { return [] }
-
   first = containing(start)
-  List.filled_by(containing(end - 1us) - first + 1, index => {
+  end = start.micros() + length.micros()
+  List.filled_by(end.ceil_div(micros_per_quarter) - first, index => {
     quarter = first + index
     from = max(start.micros(), quarter * micros_per_quarter)
-    until = min(end.micros(), (quarter + 1) * micros_per_quarter)
+    until = min(end, (quarter + 1) * micros_per_quarter)
     Piece { quarter, micros: until - from }
   })
 }
