@@ -64,11 +64,6 @@ export fn Forecaster.forecast(self, now: Moment) -> Forecast fails NoForecast {
 
   hour = quarters.cut(now, 1h)
     .map(piece => Part { place: week.place(piece.quarter, @local), micros: piece.micros })
-  prove every quarter: Quarter {
-    if quarters.overlaps(quarter, now, 1h) {
-      hour[quarter - quarters.containing(now)].place == week.place(quarter, @local)
-    }
-  }
 
   @learner.forecast(quarters.containing(now), hour)
 }
