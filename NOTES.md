@@ -12,3 +12,19 @@
 5. Until it has enough history, it tells me so, and gives me no number to act on.
 6. The band holds the expected load, never goes below zero, and is as wide as the recent errors.
 7. A reading that's refused changes nothing, and no request is counted twice.
+
+## Other rules
+- A quarter with under five minutes of readings is a gap. One with more is scaled up to the whole quarter.
+- A reading is spread evenly over its time. A burst too brief to make its whole quarter unusual is ordinary traffic.
+- A count of zero is real traffic, and is judged like any other.
+- The week follows the zone's local clock, by rules that are built into the library. When the clocks go back, the repeated hour is only learned from once.
+- A time of the week that's never measured is never forecast, and one that goes unmeasured for five weeks has to be learned again.
+- If the first two weeks disagree about a quarter, it has no forecast until later weeks settle it. That takes one more week if the freak was in the second, and two if it was a spike in the first.
+- There's no forecast until a day's worth of hours has been scored for the band.
+- An hour that ended before the last reading did isn't forecast.
+- The trend is carried at most two days past the last quarter that was learned from.
+- A run of spikes or dips goes on while quarters miss by half the usual test. Gaps, and quarters too quiet to show it, neither end it nor count toward its lasting, but it's over after a day with nothing added.
+- "Weeks running" skips a week in which that quarter wasn't measured. The pattern takes the mildest of those weeks.
+- The level falls by at most 95% at a time. A fall that changes the shape of the day is only learned as weekly dips are, and is overestimated until then.
+- A run that's like the same time last week doesn't move the level, unless the level jumped within the past week.
+- Go refuses times outside the years 1 to 9999.
