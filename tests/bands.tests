@@ -59,3 +59,25 @@ test "there's no forecast until there are errors to draw a band from" {
 
   expect service.forecast_at(2 * week) fails :not_enough_history
 }
+
+test "quarters on two sides of a gap aren't scored as one hour" {
+  // Every quarter is seen in at least two weeks, but no four in a row ever are.
+  var service = Service()
+  while service.now < 4 * week {
+    missing = if service.now < 2 * week { 0 } else { 2 }
+    if service.now % hour == missing {
+      service.now += 1
+    } else {
+      service.run_until(service.now + 1)
+    }
+  }
+
+  expect service.forecast() fails :not_enough_history
+
+  // The first three quarters finish no hour.
+  service.now += 1
+  service.run_until(service.now + day + 2)
+  expect service.forecast() fails :not_enough_history
+  service.run_until(service.now + 1)
+  expect service.expects(1.0, percent: 0.1)
+}

@@ -1,6 +1,6 @@
 // Gaps in the metrics, and forecasts that there's too little history for.
 
-import ./traffic { Service, day, hour, rush, week }
+import ./traffic { Service, day, hour, is_within, rhythm, rhythm_of_hour, rush, week }
 
 test "there's no forecast for the first two weeks" {
   var service = Service(noise: 0.05)
@@ -47,6 +47,16 @@ test "the hour that comes twice when the clocks go back isn't two weeks" {
   expect service.forecast_at(repeated + week + hour) fails :not_enough_history
 }
 
+test "the week that's an hour short when the clocks go forward is still a week" {
+  // London's clocks go forward 23 hours before week 12.
+  var service = Service(zone_name: "Europe/London")
+  service.now = 11 * week - day
+  service.run_until(12 * week - 23 * hour)
+  service.replay_until(13 * week, at => rhythm(at + hour))
+  expect service.last_verdicts_are(week, :ordinary)
+  expect is_within(0.1, service.forecast_at(13 * week + rush - hour).expected, rhythm_of_hour(rush))
+}
+
 test "a gap neither lowers the forecast nor shifts it" {
   var service = Service.trained()
   service.run_until(4 * week + each(0, rush + 1, 3 * day + 7))
@@ -69,6 +79,18 @@ test "after a week of silence there's no forecast, until readings come again" {
   expect service.forecast() fails :history_too_old
   service.run_until(service.now + 1)
   expect service.expects(1.0, percent: 0.1)
+}
+
+test "a week of silence ends the forecasts, even if a run of spikes or dips was open" {
+  var service = Service.trained()
+  times = each(0.0, 5.0)
+  service.run_until(4 * week + each(1, 3 * hour), times)
+  expect service.last_verdicts_are(1, if times > 1.0 { :spike } else { :dip })
+
+  service.now += week - 1
+  expect service.expects(1.0, percent: 0.1)
+  service.now += 1
+  expect service.forecast() fails :history_too_old
 }
 
 test "a pattern that hasn't been seen for five weeks is learned again" {

@@ -40,6 +40,17 @@ test "a trend is carried forward" {
   expect is_within(0.7, service.forecast_at(later).expected, wanted)
 }
 
+test "a trend is carried for two days, and no further" {
+  yearly = each(0.02, 50.0)
+  var service = Service()
+  service.replay_until(10 * week + 3 * day, at => grown(at, yearly) * rhythm(at))
+
+  // It would have moved by another 4% in these four days.
+  held = grown(service.now + 2 * day, yearly)
+  later = service.now + 6 * day
+  expect is_within(0.7, service.forecast_at(later).expected, held * rhythm_of_hour(later))
+}
+
 fn grown(at: Int, yearly: F64) -> F64 { yearly.pow(F64(at) / F64(365 * day)) }
 
 test "the rush keeps to the local clock when the clocks change" {
