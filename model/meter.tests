@@ -25,6 +25,9 @@ test "missing minutes aren't zeros, and nor are missing quarters" {
 test "a quarter with under five minutes of readings is a gap" {
   var meter = Meter()
   expect meter.feed(11, 15, 40) == []
+
+  just_under = Reading { start: minute(25) + 1us, end: minute(30), requests: 40 }
+  expect meter.add(just_under, minute(30)) == []
 }
 
 test "a count of zero is real" {

@@ -45,6 +45,15 @@ test "the band widens with recent errors, and narrows once they're old" {
   expect service.width(service.now) < 0.06
 }
 
+test "the band remembers errors for a week" {
+  var service = Service.trained(noise: 0.01)
+  service.noise = 0.08
+  service.run_until(4 * week + 2 * day)
+  service.noise = 0.01
+  service.run_until(5 * week)
+  expect service.width(service.now) > 0.1
+}
+
 test "the band widens in a gap" {
   service = Service.trained(noise: 0.05)
   expect service.width(service.now + 3 * day) > 1.8 * service.width(service.now)

@@ -77,6 +77,63 @@ test "a gap doesn't count toward a rise's lasting" {
   expect service.expects(1.0, percent: 0.1)
 }
 
+test "a run goes on across a gap of under a day, and starts again after a longer one" {
+  var service = Service.trained()
+  service.run_until(4 * week + 2 * hour - 1, times: 5.0)
+  gap = each(day - 1, day)
+  service.now += gap
+  service.run_until(service.now + 1, times: 5.0)
+  expect service.expects(if gap < day { 5.0 } else { 1.0 }, percent: 0.1)
+}
+
+test "while a rise is followed, the band reaches down to the old load" {
+  var service = Service.trained()
+  service.run_until(4 * week + 3 * hour, times: 5.0)
+  expect is_within(0.1, service.forecast().low, rhythm_of_hour(service.now))
+}
+
+test "a surge ends at an ordinary quarter as busy as its own, however slight it was" {
+  var service = Service()
+  service.replay_until(4 * week, _ => 1_000.0)
+
+  // It tails off until the next quarter of it wouldn't have stood out.
+  service.replay_until(service.now + 2 * hour, _ => 2_000.0)
+  service.replay_until(service.now + 2 * hour, _ => 1_300.0)
+  expect service.last_verdicts_are(4 * hour, :spike)
+  service.replay_until(service.now + 1, _ => 1_000.0)
+  expect is_within(0.1, service.forecast().expected, 4_000.0)
+}
+
+test "the new level is the median of the day that earned it" {
+  var service = Service.trained()
+  service.run_until(4 * week + 13 * hour, times: 2.0)
+  service.run_until(4 * week + day, times: 2.4)
+  expect service.last_verdicts_are(1, :new_normal)
+  expect service.expects(2.0, percent: 0.1)
+}
+
+test "a rise that's erratic at first is accepted once its last day has been steady" {
+  var service = Service.trained()
+  service.replay_until(4 * week + 2 * day, at => F64(10 + at % 3 * 40) * rhythm(at))
+  expect service.last_verdicts_are(2 * day, :spike)
+  service.run_until(4 * week + 3 * day, times: 3.0)
+  expect service.verdicts.has(:new_normal)
+  service.track_until(5 * week, 3.0, percent: 0.1)
+  expect service.last_verdicts_are(4 * day, :ordinary)
+}
+
+test "a few busy hours fade from the forecast, and aren't multiplied into a new level" {
+  var service = Service.trained()
+  service.run_until(4 * week + 10 * hour)
+  service.run_until(4 * week + 14 * hour, times: 1.2)
+  expect service.expects(1.2, percent: 3.0)
+  later = service.now + 2 * day
+  expect is_within(4.0, service.forecast_at(later).expected, rhythm_of_hour(later))
+
+  service.run_until(service.now + day, times: 3.0)
+  expect service.expects(3.0, percent: 1.0)
+}
+
 test "nights with no traffic don't interrupt a rise" {
   var service = Service()
   service.replay_until(4 * week, office)

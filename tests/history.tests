@@ -1,6 +1,6 @@
 // Gaps in the metrics, and forecasts that there's too little history for.
 
-import ./traffic { Service, day, hour, is_within, rhythm, rhythm_of_hour, rush, week }
+import ./traffic { Service, day, hour, is_within, moment, rhythm, rhythm_of_hour, rush, week }
 
 test "there's no forecast for the first two weeks" {
   var service = Service(noise: 0.05)
@@ -102,7 +102,40 @@ test "a pattern that hasn't been seen for five weeks is learned again" {
   service.track_until(12 * week, 3.0, percent: 0.1)
 }
 
+test "a time of the week is forgotten after five weeks unmeasured, though the rest is read" {
+  var service = Service.trained()
+  for start in 4 * week..8 * week by week {
+    service.run_until(start + rush)
+    service.now += 1
+  }
+
+  service.run_until(8 * week + rush)
+  expect service.expects(1.0, percent: 0.1)
+  service.now += 1
+  service.run_until(9 * week + rush)
+  expect service.forecast() fails :not_enough_history
+}
+
+test "a time of the week that's measured isn't forgotten, even if its load was a freak" {
+  var service = Service.trained()
+  service.run_until(4 * week + rush)
+  service.now += 1
+  for start in 5 * week..10 * week by week {
+    service.run_until(start + rush)
+    if start == 7 * week {
+      service.run_until(service.now + 1, times: 9.0)
+    } else {
+      service.now += 1
+    }
+  }
+
+  service.run_until(10 * week + rush)
+  expect service.expects(1.0, percent: 0.1)
+}
+
 test "an hour that's over isn't forecast" {
   service = Service.trained()
   expect service.forecast_at(service.now - hour - 1) fails :hour_is_past
+  expect service.forecaster.forecast(moment(service.now - hour) - 1us) fails :hour_is_past
+  expect service.forecast_at(service.now - hour).expected > 0.0
 }

@@ -47,6 +47,31 @@ test "two holidays running don't lower the pattern, but a third week does" {
   expect service.expects_at_noon(0.2)
 }
 
+test "a weekly dip is learned at its mildest" {
+  var service = Service.trained()
+  for times in each([0.5, 0.0, 0.2], [0.0, 0.5, 0.2], [0.2, 0.0, 0.5]) { service.run_week(times) }
+  expect service.expects_at_noon(0.5)
+}
+
+test "a spike and a dip a week apart are both freaks" {
+  var service = Service.trained()
+  for times in each([0.2, 3.0], [3.0, 0.2], [0.2, 0.2, 3.0], [0.2, 3.0, 0.2]) {
+    service.run_week(times)
+  }
+
+  expect service.expects_at_noon(1.0)
+}
+
+test "weeks running skip a week in which that time wasn't measured" {
+  var service = Service.trained()
+  service.run_week(3.0)
+  service.run_until(5 * week + noon)
+  service.now += hour
+  service.run_until(6 * week)
+  service.run_week(3.0)
+  expect service.expects_at_noon(3.0)
+}
+
 test "a spike a week after the level rose isn't taken for a weekly peak" {
   var service = Service.trained()
   service.run_until(4 * week + noon)

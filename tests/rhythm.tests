@@ -51,6 +51,17 @@ test "a trend is carried for two days, and no further" {
   expect is_within(0.7, service.forecast_at(later).expected, held * rhythm_of_hour(later))
 }
 
+test "a trend outlives a jump in the level" {
+  var service = Service()
+  service.replay_until(10 * week + 2 * day, at => grown(at, 50.0) * rhythm(at))
+  service.replay_until(service.now + day, at => 3.0 * grown(at, 50.0) * rhythm(at))
+  expect service.last_verdicts_are(1, :new_normal)
+
+  later = service.now + 2 * day
+  wanted = 3.0 * grown(later, 50.0) * rhythm_of_hour(later)
+  expect is_within(0.7, service.forecast_at(later).expected, wanted)
+}
+
 fn grown(at: Int, yearly: F64) -> F64 { yearly.pow(F64(at) / F64(365 * day)) }
 
 test "the rush keeps to the local clock when the clocks change" {
