@@ -45,8 +45,9 @@ fn Baseline.swing_at(self, quarter: Quarter) -> F64 {
   @swing * swing_kept.pow(F64(max(quarter - @updated, 0)))
 }
 
+// The level can rise without limit while one slot's pattern stands still, so the load is capped.
 fn Baseline.usual(self, quarter: Quarter, pattern: F64) -> F64 {
-  max((@level_at(quarter) + pattern).expm1(), 0.0)
+  (@level_at(quarter) + pattern).expm1().clamp(0.0, quarters.most_load)
 }
 
 fn Baseline.expected(self, quarter: Quarter, pattern: F64) -> F64 {

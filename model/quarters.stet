@@ -8,6 +8,10 @@ pub const per_hour = 4
 pub const per_day = 24 * per_hour
 pub const per_week = 7 * per_day
 
+// No quarter can be measured at more requests than this, even with the largest count in each of its
+// microseconds.
+pub const most_load = 1e28
+
 // The piece of a span of time that lies in one quarter.
 pub data Piece { quarter: Quarter, micros: Int }
 
