@@ -1,7 +1,7 @@
 // Turns readings of any length into the load of each quarter hour. Time that no reading covers is
 // unknown, so it adds nothing to a quarter's requests or to the time that they're divided by.
 
-import ./quarters { Quarter, micros_per_quarter }
+import ./quarters { Piece, Quarter, micros_per_quarter }
 
 // A longer reading would smear a morning's ramp flat.
 const longest_reading = 1h
@@ -23,8 +23,26 @@ pub data Measured { quarter: Quarter, load: F64 }
 // What has been read of a quarter that isn't finished.
 data Tally { quarter: Quarter, micros: Int = 0, requests: F64 = 0.0 }
 
-pub type Meter { pub readonly read_until: Moment? = none, open: Tally? = none }
+pub type Meter {
+  pub readonly read_until: Moment? = none,
+  open: Tally? = none,
+
+  // Every reading that was accepted. It's only for the claims, and takes no memory.
+  pub readonly accepted: ProofOnly<List<Reading>> = proof_only([]),
+}
   claim if @open is some(tally) { ends_inside(@read_until, tally.quarter) }
+  claim @read_until == @accepted.last()?.end
+
+  // The open tally has all that's been read of its quarter, and no later quarter has anything.
+  claim if @open is some(tally) { tally.is_of(@accepted) }
+  claim every quarter: Quarter {
+    has_ended(quarter, @read_until)
+      or @open?.quarter == quarter
+      or Tally { quarter }.is_of(@accepted)
+  }
+
+  // No moment is read twice, so a quarter is never covered for longer than it has lasted.
+  claim every quarter: Quarter { covered(quarter, @accepted) <= elapsed(quarter, @read_until) }
 
 // Whether the last reading ended inside this quarter.
 spec fn ends_inside(until: Moment?, quarter: Int) -> Bool {
@@ -67,26 +85,149 @@ pub fn Meter.add(edit self, reading: Reading, now: Moment) -> List<Measured> fai
     every each in result { may_finish(each.quarter, reading, old @read_until) }
   }
 
-  if @refusal(reading, now) is some(refusal) { fail refusal }
+  claim if succeeds { @accepted == old @accepted + [reading] }
 
-  var tallies = List<Tally>()
-  if @open is some(open) { tallies.push(open) }
-
-  duration = F64((reading.end - reading.start).micros())
-  for piece in quarters.cut(reading.start, reading.end - reading.start) {
-    if tallies.last()?.quarter != piece.quarter { tallies.push(Tally { quarter: piece.quarter }) }
-    edit tally = tallies[tallies.size - 1]
-    tally.micros += piece.micros
-    tally.requests += F64(reading.requests) * (F64(piece.micros) / duration)
+  // It gives out just the quarters that it completes, each once and with its own load.
+  claim if succeeds {
+    every each in result {
+      is_measured(each.quarter, @accepted)
+        and not has_ended(each.quarter, old @read_until)
+        and identical(each.load, load_in(each.quarter, @accepted))
+    }
   }
 
+  claim if succeeds {
+    every index in 1..result.size { result[index - 1].quarter < result[index].quarter }
+  }
+
+  claim if succeeds {
+    every quarter: Quarter {
+      if is_measured(quarter, @accepted) and not has_ended(quarter, old @read_until) {
+        any each in result { each.quarter == quarter }
+      }
+    }
+  }
+
+  if @refusal(reading, now) is some(refusal) { fail refusal }
+
+  var tallies = @tallies_with(reading)
   is_unfinished = tallies.last()?.quarter == quarters.containing(reading.end)
   @open = if is_unfinished { tallies.pop() } else { none }
   @read_until = reading.end
+  @accepted = proof_only(@accepted + [reading])
+  measured(tallies)
+}
+
+// Returns the tally of each quarter that the reading touches, after any open one that it skips.
+fn Meter.tallies_with(self, reading: Reading) -> List<Tally> {
+  proved require is_acceptable(reading, reading.end, @read_until)
+  claim every tally in result {
+    may_finish(tally.quarter, reading, @read_until)
+      and not has_ended(tally.quarter, @read_until)
+      and tally.is_of(@accepted + [reading])
+  }
+
+  claim every index in 0..result.size {
+    every earlier in 0..index { result[earlier].quarter < result[index].quarter }
+  }
+
+  claim every quarter: Quarter {
+    if reading.micros_in(quarter) > 0 or @open?.quarter == quarter {
+      any tally in result { tally.quarter == quarter }
+    }
+  }
+
+  pieces = quarters.cut(reading.start, reading.end - reading.start)
+  var tallies = pieces.map(piece => @tally_with(reading, piece))
+  if @open is some(open) and open.quarter != pieces[0].quarter { tallies.insert(0, open) }
+  tallies
+}
+
+fn Meter.tally_with(self, reading: Reading, piece: Piece) -> Tally {
+  claim result.quarter == piece.quarter
+  claim if not has_ended(piece.quarter, @read_until)
+      and piece.micros == reading.micros_in(piece.quarter)
+      and piece.micros > 0 {
+    result.is_of(@accepted + [reading])
+  }
+
+  var tally = match @open {
+    some(open) if open.quarter == piece.quarter => open
+    else => Tally { quarter: piece.quarter }
+  }
+
+  share = F64(piece.micros) / F64((reading.end - reading.start).micros())
+  tally.micros += piece.micros
+  tally.requests += F64(reading.requests) * share
+  tally
+}
+
+fn measured(tallies: [Tally]) -> List<Measured> {
+  proved require every index in 0..tallies.size {
+    every earlier in 0..index { tallies[earlier].quarter < tallies[index].quarter }
+  }
+
+  claim every each in result {
+    any tally in tallies { identical(tally.measured(), each) }
+  }
+
+  claim every tally in tallies {
+    tally.micros < least_coverage or any each in result { each.quarter == tally.quarter }
+  }
+
+  claim every index in 1..result.size { result[index - 1].quarter < result[index].quarter }
+
   tallies.filter_map(tally => tally.measured())
 }
 
 fn Tally.measured(self) -> Measured? {
   if @micros < least_coverage { return none }
   Measured { quarter: @quarter, load: @requests * (F64(micros_per_quarter) / F64(@micros)) }
+}
+
+// The rest is for claims. It works each quarter out from the whole history of readings.
+
+spec fn Reading.micros_in(self, quarter: Int) -> Int {
+  quarters.overlap(quarter, @start, @end - @start)
+}
+
+// How many microseconds of a quarter the readings cover.
+pub spec fn covered(quarter: Int, readings: [Reading]) -> Int {
+  claim result >= 0
+  claim (result == 0) == every reading in readings { reading.micros_in(quarter) == 0 }
+
+  last = readings.last() else return 0
+  covered(quarter, readings[..readings.size - 1]) + last.micros_in(quarter)
+}
+
+// The requests that fell in a quarter. A reading gives it the share that it has of its time.
+spec fn counted(quarter: Int, readings: [Reading]) -> F64 {
+  last = readings.last() else return 0.0
+  earlier = counted(quarter, readings[..readings.size - 1])
+  if last.micros_in(quarter) == 0 { return earlier }
+  earlier
+    + F64(last.requests) * (F64(last.micros_in(quarter)) / F64((last.end - last.start).micros()))
+}
+
+// A quarter's requests, scaled up from the time that was read. The rest of it counts for nothing.
+pub spec fn load_in(quarter: Int, readings: [Reading]) -> F64 {
+  counted(quarter, readings) * (900_000_000.0 / F64(covered(quarter, readings)))
+}
+
+pub spec fn has_ended(quarter: Int, read_until: Moment?) -> Bool {
+  read_until is some(until) and (quarter + 1) * 900_000_000 <= until.micros()
+}
+
+// Whether the readings have passed a quarter, and cover at least five minutes of it.
+pub spec fn is_measured(quarter: Int, readings: [Reading]) -> Bool {
+  has_ended(quarter, readings.last()?.end) and covered(quarter, readings) >= 300_000_000
+}
+
+spec fn elapsed(quarter: Int, read_until: Moment?) -> Int {
+  until = read_until else return 0
+  (until.micros() - quarter * 900_000_000).clamp(0, 900_000_000)
+}
+
+spec fn Tally.is_of(self, readings: [Reading]) -> Bool {
+  @micros == covered(@quarter, readings) and identical(@requests, counted(@quarter, readings))
 }

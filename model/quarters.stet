@@ -24,6 +24,12 @@ pub spec fn overlaps(quarter: Int, start: Moment, length: Duration) -> Bool {
     and start.micros() < (quarter + 1) * 900_000_000
 }
 
+// How many microseconds of a span lie in a quarter.
+pub spec fn overlap(quarter: Int, start: Moment, length: Duration) -> Int {
+  from = max(start.micros(), quarter * 900_000_000)
+  max(min(start.micros() + length.micros(), (quarter + 1) * 900_000_000) - from, 0)
+}
+
 // Cuts a span of time wherever a new quarter begins.
 pub fn cut(start: Moment, length: Duration) -> List<Piece> {
   require 0s < length <= 1h
@@ -31,6 +37,15 @@ pub fn cut(start: Moment, length: Duration) -> List<Piece> {
   claim every quarter: Quarter {
     if overlaps(quarter, start, length) { result[quarter - containing(start)].quarter == quarter }
   }
+
+  // The pieces are in order, and each microsecond of the span is in just one of them.
+  claim 1 <= result.size <= 5
+  claim every index, piece in result {
+    piece.quarter == containing(start) + index
+      and piece.micros == overlap(piece.quarter, start, length)
+  }
+
+  claim result.sum(piece => piece.micros) == length.micros()
 
   first = containing(start)
   end = start.micros() + length.micros()
