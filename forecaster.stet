@@ -3,6 +3,7 @@
 import tzdata
 import zone { Zone }
 import ./model/band { Forecast }
+import ./model/history { Lesson }
 import ./model/learner { Learner, NoForecast, Part, Verdict }
 import ./model/meter { Meter, Reading, Refusal }
 import ./model/quarters { Quarter }
@@ -12,11 +13,48 @@ import ./model/week { Slot }
 // only covered a part of it.
 pub data Judgment { start: Moment, requests: F64, verdict: Verdict }
 
-pub type Forecaster { local: Zone, meter: Meter, learner: Learner }
+pub type Forecaster {
+  local: Zone,
+  meter: Meter,
+  learner: Learner,
+
+  // Every quarter that was judged. It's only for the claims, and takes no memory.
+  lessons: ProofOnly<List<Lesson>> = proof_only([]),
+}
+  // The learner knows what it was taught, and nothing else.
+  claim identical(history.replayed(@lessons), some(@learner))
+
+  // It was taught each quarter that the readings measured, once, with that quarter's own load and
+  // place in the week. So it was taught nothing of a gap.
+  claim history.is_in_order(@lessons)
+  claim every lesson in @lessons { is_true_to(lesson, @meter.accepted, @local) }
+  claim every quarter: Quarter {
+    if meter.is_measured(quarter, @meter.accepted) {
+      any lesson in @lessons { lesson.place.quarter == quarter }
+    }
+  }
+
+spec fn is_true_to(lesson: Lesson, readings: [Reading], local: Zone) -> Bool {
+  meter.is_measured(lesson.place.quarter, readings)
+    and identical(lesson.load, meter.load_in(lesson.place.quarter, readings))
+    and lesson.place == week.place(lesson.place.quarter, local)
+}
+
+spec fn Judgment.tells_of(self, lesson: Lesson) -> Bool {
+  @start == quarters.start_of(lesson.place.quarter)
+    and identical(@requests, lesson.load)
+    and @verdict == lesson.verdict
+}
 
 // Starts with no history. The week is reckoned by the clocks of an IANA zone, such as
 // "Europe/Berlin" or "UTC". Returns none if there's no such zone.
 export fn Forecaster.new(zone_name: Str) -> Forecaster? {
+  claim if result is some(fresh) {
+    fresh.meter.accepted.is_empty()
+      and fresh.lessons.is_empty()
+      and identical(some(fresh.local), tzdata.load(zone_name))
+  }
+
   Forecaster { local: try tzdata.load(zone_name), meter: Meter(), learner: Learner() }
 }
 
@@ -26,6 +64,17 @@ export fn Forecaster.observe(edit self, reading: Reading, now: Moment) -> List<J
     fails Refusal {
   claim succeeds == meter.is_acceptable(reading, now, old @meter.read_until)
   claim if fails { identical(self, old self) } else { @meter.read_until == reading.end }
+
+  // The reading joins the history, and the judgments are just what the learner was taught from it.
+  claim if succeeds {
+    @meter.accepted == old @meter.accepted + [reading]
+      and identical(@local, old @local)
+      and @lessons.size == (old @lessons).size + result.size
+      and identical(@lessons[..(old @lessons).size], old @lessons)
+      and every index, judgment in result {
+        judgment.tells_of(@lessons[(old @lessons).size + index])
+      }
+  }
 
   // Spikes and dips, of any size, leave all that's been learned as it was.
   claim if succeeds and result.all(each => each.verdict is :spike | :dip) {
@@ -43,8 +92,21 @@ export fn Forecaster.observe(edit self, reading: Reading, now: Moment) -> List<J
   }
 
   var judgments = List<Judgment>()
-  for measured in @meter.add(reading, now) {
-    verdict = @learner.learn(week.place(measured.quarter, @local), measured.load)
+  finished = @meter.add(reading, now)
+  for at, measured in finished {
+    invariant identical(history.replayed(@lessons), some(@learner))
+    invariant @lessons.size == (old @lessons).size + at and judgments.size == at
+    invariant identical(@lessons[..(old @lessons).size], old @lessons)
+    invariant every index in 0..at {
+      lesson = @lessons[(old @lessons).size + index]
+      judgments[index].tells_of(lesson)
+        and lesson.place == week.place(finished[index].quarter, @local)
+        and identical(lesson.load, finished[index].load)
+    }
+
+    place = week.place(measured.quarter, @local)
+    verdict = @learner.learn(place, measured.load)
+    @lessons = proof_only(@lessons + [Lesson { place, load: measured.load, verdict }])
     start = quarters.start_of(measured.quarter)
     judgments.push(Judgment { start, requests: measured.load, verdict })
   }

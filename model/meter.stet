@@ -97,7 +97,9 @@ pub fn Meter.add(edit self, reading: Reading, now: Moment) -> List<Measured> fai
   }
 
   claim if succeeds {
-    every index in 1..result.size { result[index - 1].quarter < result[index].quarter }
+    every index in 0..result.size {
+      every earlier in 0..index { result[earlier].quarter < result[index].quarter }
+    }
   }
 
   claim if succeeds {
@@ -105,6 +107,14 @@ pub fn Meter.add(edit self, reading: Reading, now: Moment) -> List<Measured> fai
       if is_measured(quarter, @accepted) and not has_ended(quarter, old @read_until) {
         any each in result { each.quarter == quarter }
       }
+    }
+  }
+
+  // A quarter that had already ended is left as it was.
+  claim every quarter: Quarter {
+    if has_ended(quarter, old @read_until) {
+      is_measured(quarter, @accepted) == is_measured(quarter, old @accepted)
+        and identical(load_in(quarter, @accepted), load_in(quarter, old @accepted))
     }
   }
 
@@ -175,7 +185,9 @@ fn measured(tallies: [Tally]) -> List<Measured> {
     tally.micros < least_coverage or any each in result { each.quarter == tally.quarter }
   }
 
-  claim every index in 1..result.size { result[index - 1].quarter < result[index].quarter }
+  claim every index in 0..result.size {
+    every earlier in 0..index { result[earlier].quarter < result[index].quarter }
+  }
 
   tallies.filter_map(tally => tally.measured())
 }
