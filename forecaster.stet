@@ -116,10 +116,61 @@ export fn Forecaster.observe(edit self, reading: Reading, now: Moment) -> List<J
 
 // Forecasts the hour that begins at `now`.
 export fn Forecaster.forecast(self, now: Moment) -> Forecast fails NoForecast {
+  spec this_quarter = quarters.containing(now)
+  spec is_past = @meter.read_until is some(until) and now + 1h < until
+  spec is_fresh = @lessons.last() is some(last) and this_quarter - last.place.quarter <= 7 * 24 * 4
+  spec has_band = history.ordinary_hours(@lessons) >= 24 * 4
+
+  // There's no forecast after a week of silence, or before a day's worth of ordinary hours.
+  claim if succeeds { not is_past and is_fresh and has_band }
+
+  // Nor is there one unless readings have measured each quarter of the hour in two weeks, and in
+  // the last five.
   claim if succeeds {
     every quarter: Quarter {
-      if quarters.overlaps(quarter, now, 1h) { @learner.trusts(week.place(quarter, @local).slot) }
+      if quarters.overlaps(quarter, now, 1h) {
+        slot = week.place(quarter, @local).slot
+        @learner.trusts(slot) and @has_measured_twice(slot) and any latest: Quarter {
+          @has_measured(latest, slot) and quarter - latest <= 35 * 24 * 4
+        }
+      }
     }
+  }
+
+  // There is one otherwise, if each of those quarters has been ordinary in the last five weeks.
+  claim if not is_past and is_fresh and has_band and every quarter: Quarter {
+    if quarters.overlaps(quarter, now, 1h) {
+      any lesson in @lessons {
+        lesson.verdict is :ordinary
+          and lesson.place.slot == week.place(quarter, @local).slot
+          and this_quarter + 4 - lesson.place.quarter <= 35 * 24 * 4
+      }
+    }
+  } {
+    succeeds
+  }
+
+  proof history.band_follows(@lessons, @learner)
+  prove every slot: Slot {
+    if @learner.trusts(slot) {
+      @has_measured_twice(slot)
+        and @learner.sightings[slot] is some(seen)
+        and @has_measured(seen.last, slot)
+    }
+  } by {
+    history.trust_is_earned(@lessons, @learner, slot)
+  }
+
+  prove every index, lesson in @lessons {
+    if not is_past
+        and lesson.verdict is :ordinary
+        and this_quarter + 4 - lesson.place.quarter <= 35 * 24 * 4 {
+      @learner.trusts(lesson.place.slot)
+        and @learner.sightings[lesson.place.slot] is some(seen)
+        and seen.last >= lesson.place.quarter
+    }
+  } by {
+    history.trust_is_kept(@lessons, @learner, index)
   }
 
   if @meter.read_until is some(until) and now + 1h < until { fail :hour_is_past }
@@ -128,4 +179,16 @@ export fn Forecaster.forecast(self, now: Moment) -> Forecast fails NoForecast {
     .map(piece => Part { place: week.place(piece.quarter, @local), micros: piece.micros })
 
   @learner.forecast(quarters.containing(now), hour)
+}
+
+// Whether readings have measured this time of the week twice, at least six days apart.
+spec fn Forecaster.has_measured_twice(self, slot: Slot) -> Bool {
+  any first: Quarter {
+    @has_measured(first, slot)
+      and any second: Quarter { @has_measured(second, slot) and second - first >= 6 * 24 * 4 }
+  }
+}
+
+spec fn Forecaster.has_measured(self, quarter: Quarter, slot: Slot) -> Bool {
+  meter.is_measured(quarter, @meter.accepted) and week.place(quarter, @local).slot == slot
 }

@@ -14,7 +14,8 @@ const tail = 0.025
 // The requests that are expected in an hour, and the band around them.
 pub data Forecast { low: F64, expected: F64, high: F64 } where 0.0 <= low <= expected <= high
 
-pub type Band { recent: List<F64> }
+pub type Band { pub readonly recent: List<F64> }
+  claim @recent.size <= most_hours
 
 pub fn Band.new() -> Band { Band { recent: [] } }
 
@@ -27,6 +28,8 @@ pub fn Band.score(edit self, expected: F64, load: F64) {
 // enough hours have been scored. The scores are of forecasts that had fresh readings to go on, so
 // the band widens with the time that has passed without any.
 pub fn Band.around(self, expected: F64, alternative: F64, blind_quarters: Int) -> Forecast? {
+  claim (result is not none) == (@recent.size >= 24 * 4)
+
   if @recent.size < least_hours { return none }
 
   ends = sorted.quantiles(@recent, [tail, 1.0 - tail]) else panic("a miss is NaN")

@@ -19,9 +19,9 @@ pub data Part { place: Place, micros: Int }
 
 pub type Learner {
   pub readonly normal: Normal,
-  sightings: [Sightings?; quarters.per_week],
+  pub readonly sightings: [Sightings?; quarters.per_week],
   pub readonly episode: Episode? = none,
-  last_measured: Quarter? = none,
+  pub readonly last_measured: Quarter? = none,
 
   // When the level last jumped for traffic that was unlike the week before.
   last_novel_jump: Quarter? = none,
@@ -29,6 +29,12 @@ pub type Learner {
 
 pub spec fn Learner.trusts(self, slot: Slot) -> Bool {
   @sightings[slot] is some(seen) and seen.is_trusted()
+}
+
+pub spec fn Learner.is_ready_for(self, place: Place) -> Bool {
+  @trusts(place.slot)
+    and @sightings[place.slot] is some(seen)
+    and place.quarter - seen.last <= 35 * 24 * 4
 }
 
 pub fn Learner.new() -> Learner {
@@ -59,6 +65,44 @@ pub fn Learner.learn(edit self, place: Place, load: F64) -> Verdict {
     result is :ordinary | :new_normal
       and old @sightings[place.slot] is some(earlier)
       and place.quarter - earlier.last >= 6 * 24 * 4
+  }
+
+  // It's judged if its slot was last seen from six days to five weeks before.
+  spec is_repeat =
+    old @sightings[place.slot] is some(earlier) and place.quarter - earlier.last < 6 * 24 * 4
+  spec is_remembered =
+    old @sightings[place.slot] is some(earlier) and place.quarter - earlier.last <= 35 * 24 * 4
+  claim (result is :unjudged) == (is_repeat or not is_remembered)
+  claim @last_measured == place.quarter
+  claim if is_repeat {
+    identical(@sightings, old @sightings)
+  } else {
+    @sightings[place.slot]?.last == place.quarter
+  }
+
+  // An ordinary week earns a slot trust, and only five weeks unseen lose it.
+  claim if result is :ordinary or (is_remembered and (old self).trusts(place.slot)) {
+    @trusts(place.slot)
+  }
+
+  // Only ordinary quarters are scored for the band.
+  spec calm = (old @normal).calm_before(place.quarter) + 1
+  claim @normal.band.recent.size
+    == if result is :ordinary {
+      min(old @normal.band.recent.size + calm / 4, 7 * 24 * 4)
+    } else {
+      old @normal.band.recent.size
+    }
+
+  claim every quarter: Int {
+    @normal.calm_before(quarter)
+      == if result is not :ordinary {
+        (old @normal).calm_before(quarter)
+      } else if quarter == place.quarter + 1 {
+        min(calm, 3)
+      } else {
+        0
+      }
   }
 
   @last_measured = place.quarter
@@ -142,9 +186,11 @@ fn Learner.knows(self, place: Place) -> Bool {
 
 // Forecasts the hour that begins in the quarter `now`.
 pub fn Learner.forecast(self, now: Quarter, hour: [Part]) -> Forecast fails NoForecast {
-  claim if succeeds {
-    every part in hour { @trusts(part.place.slot) }
-  }
+  claim succeeds
+    == (@last_measured is some(last)
+      and now - last <= 7 * 24 * 4
+      and @normal.band.recent.size >= 24 * 4
+      and every part in hour { @is_ready_for(part.place) })
 
   last_measured = @last_measured else fail :not_enough_history
   if now - last_measured > longest_silence { fail :history_too_old }

@@ -60,11 +60,18 @@ data Outcome { quarter: Quarter, load: F64, baseline: Baseline, pattern: F64 }
 pub type Normal {
   baseline: Baseline,
   pub readonly pattern: [F64; quarters.per_week],
-  band: Band,
+  pub readonly band: Band,
   typical_miss: F64 = first_typical_miss,
 
   // The latest ordinary quarters in a row, until they make an hour to score.
   unscored: List<Outcome> = [],
+}
+  claim @unscored.size < quarters.per_hour
+  claim every index, each in @unscored { each.quarter == @unscored[0].quarter + index }
+
+// How many ordinary quarters in a row, up to three, lead up to this one.
+pub spec fn Normal.calm_before(self, quarter: Int) -> Int {
+  if @unscored.last() is some(last) and last.quarter == quarter - 1 { @unscored.size } else { 0 }
 }
 
 pub fn Normal.new() -> Normal {
@@ -118,6 +125,13 @@ pub fn Normal.learn_noise(edit self, usual: F64, last_week: F64, load: F64) {
 
 // Moves the baseline and the slot's pattern toward an ordinary load.
 pub fn Normal.smooth(edit self, place: Place, load: F64, pattern_rate: F64) {
+  // An hour is scored just when its four quarters were ordinary, with no gap among them.
+  spec calm = (old self).calm_before(place.quarter) + 1
+  claim @band.recent.size == min(old @band.recent.size + calm / 4, 7 * 24 * 4)
+  claim every quarter: Int {
+    @calm_before(quarter) == if quarter == place.quarter + 1 { min(calm, 3) } else { 0 }
+  }
+
   @score(place, load)
 
   usual = @usual(place)
