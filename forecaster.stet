@@ -14,12 +14,12 @@ import ./model/week { Slot }
 pub data Judgment { start: Moment, requests: F64, verdict: Verdict }
 
 pub type Forecaster {
-  local: Zone,
-  meter: Meter,
-  learner: Learner,
+  pub readonly local: Zone,
+  pub readonly meter: Meter,
+  pub readonly learner: Learner,
 
   // Every quarter that was judged. It's only for the claims, and takes no memory.
-  lessons: ProofOnly<List<Lesson>> = proof_only([]),
+  pub readonly lessons: ProofOnly<List<Lesson>> = proof_only([]),
 }
   // The learner knows what it was taught, and nothing else.
   claim identical(history.replayed(@lessons), some(@learner))

@@ -5,6 +5,8 @@ import ./week { Place, Slot }
 
 pub data Lesson { place: Place, load: F64, verdict: Verdict }
 
+pub spec fn Lesson.is_freak(self) -> Bool { @verdict is :spike | :dip }
+
 // Returns the learner that these lessons make, or none if it wouldn't have given their verdicts.
 pub spec fn replayed(lessons: [Lesson]) -> Learner? {
   last = lessons.last() else return Learner()

@@ -52,6 +52,10 @@ fn Learner.remembered(self, place: Place) -> Sightings? {
 pub fn Learner.learn(edit self, place: Place, load: F64) -> Verdict {
   claim if result is :spike | :dip { identical(@normal, old @normal) }
 
+  claim if result is :spike | :dip {
+    @episode?.last == place.quarter and @trusts(place.slot) == (old self).trusts(place.slot)
+  }
+
   // A quarter only ever changes its own slot.
   claim every other: Slot {
     other == place.slot

@@ -39,3 +39,29 @@ test "the rhythm is learned from a reading each minute" {
 
   expect is_within(0.1, forecaster.forecast(moment(2 * week + rush)).expected, rhythm_of_hour(rush))
 }
+
+test "a reading that finishes an ordinary quarter and a spike only teaches the first" {
+  var service = Service.trained(noise: 0.03)
+  service.run_until(4 * week + rush - 1)
+  start = moment(service.now)
+  usual = Reading {
+    start,
+    end: start + 10m,
+    requests: (rhythm(service.now) * 0.7).to_int_clamped(),
+  }
+
+  expect service.forecaster.observe(usual, usual.end) == []
+
+  var with_gap = copy service
+  spike = Reading { start: start + 15m, end: start + 30m, requests: 1_000_000 }
+  expect service.forecaster.observe(spike, spike.end).map(each => each.verdict)
+    == [:ordinary, :spike]
+
+  service.now += 2
+  with_gap.now += 2
+  while service.now < 5 * week + rush {
+    service.run_until(service.now + 1)
+    with_gap.run_until(with_gap.now + 1)
+    expect service.forecast() == with_gap.forecast()
+  }
+}

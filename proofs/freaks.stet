@@ -1,0 +1,72 @@
+// The steps of `freaks_are_forgotten`.
+
+part of proved
+
+// All that the freaks have left in `real` is their run, and a later sighting of their own slots.
+spec fn is_alike(real: Learner, twin: Learner, full: [Lesson], shared: Int) -> Bool {
+  identical(real.normal, twin.normal)
+    and twin.episode is none
+    and (if real.episode is some(run) {
+      any index, lesson in full {
+        index >= shared and lesson.is_freak() and lesson.place.quarter == run.last
+      }
+    } else {
+      true
+    })
+    and (if twin.last_measured is some(last) {
+      real.last_measured is some(later) and last <= later
+    } else {
+      true
+    })
+    and every slot: Slot {
+      identical(real.sightings[slot], twin.sightings[slot])
+        or (has_freak_at(slot, full, shared)
+          and real.trusts(slot) == twin.trusts(slot)
+          and real.sightings[slot] is some(seen)
+          and twin.sightings[slot] is some(unseen)
+          and unseen.last <= seen.last)
+    }
+}
+
+proof fn stays_alike(full: [Lesson], without: [Lesson], shared: Int, real: Learner, twin: Learner) {
+  require 0 <= shared <= full.size, history.is_in_order(full)
+  require history.replayed(full[..shared]) is some(start) and start.episode is none
+  require lacks_just_the_freaks(without, full, shared)
+  require identical(history.replayed(full), some(real))
+  require identical(history.replayed(without), some(twin))
+  claim is_alike(real, twin, full, shared)
+
+  if full.size == shared { return }
+  last = full[full.size - 1]
+  earlier = full[..full.size - 1]
+  before = history.replayed(earlier) else return
+  history.band_follows(earlier, before)
+  if last.is_freak() {
+    stays_alike(earlier, without, shared, before, twin)
+  } else if history.replayed(without[..without.size - 1]) is some(twin_before) {
+    stays_alike(earlier, without[..without.size - 1], shared, before, twin_before)
+    learns_alike(before, twin_before, last, without[without.size - 1], real, twin)
+  }
+}
+
+// A quarter that isn't a freak teaches both the same, whether or not a run is open.
+proof fn learns_alike(
+  real: Learner,
+  twin: Learner,
+  lesson: Lesson,
+  twin_lesson: Lesson,
+  real_after: Learner,
+  twin_after: Learner,
+) {
+  require identical(real.normal, twin.normal), twin.episode is none
+  require identical(real.sightings[lesson.place.slot], twin.sightings[lesson.place.slot])
+  require lesson.verdict is :ordinary | :unjudged
+  require twin_lesson.place == lesson.place, identical(twin_lesson.load, lesson.load)
+  require identical(history.taught(real, lesson), some(real_after))
+  require identical(history.taught(twin, twin_lesson), some(twin_after))
+  claim twin_lesson.verdict == lesson.verdict
+  claim identical(real_after.normal, twin_after.normal)
+  claim identical(real_after.sightings[lesson.place.slot], twin_after.sightings[lesson.place.slot])
+  claim twin_after.episode is none
+  claim real_after.episode is none or identical(real_after.episode, real.episode)
+}
