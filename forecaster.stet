@@ -175,10 +175,12 @@ export fn Forecaster.forecast(self, now: Moment) -> Forecast fails NoForecast {
 
   if @meter.read_until is some(until) and now + 1h < until { fail :hour_is_past }
 
-  hour = quarters.cut(now, 1h)
-    .map(piece => Part { place: week.place(piece.quarter, @local), micros: piece.micros })
+  @learner.forecast(quarters.containing(now), @hour_from(now))
+}
 
-  @learner.forecast(quarters.containing(now), hour)
+pub fn Forecaster.hour_from(self, now: Moment) -> List<Part> {
+  quarters.cut(now, 1h)
+    .map(piece => Part { place: week.place(piece.quarter, @local), micros: piece.micros })
 }
 
 // Whether readings have measured this time of the week twice, at least six days apart.

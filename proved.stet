@@ -1,10 +1,11 @@
 // Rules that compare several calls. Nothing calls these: they're here to be proved.
 
-part proofs/freaks
+part proofs/freaks, proofs/rises
 
 import ./forecaster { Forecaster }
 import ./model/history { Lesson }
 import ./model/learner { Learner, Part }
+import ./model/misses
 import ./model/quarters { Quarter }
 import ./model/week { Place, Slot }
 
@@ -77,4 +78,57 @@ pub fn freak_is_forgotten(
   }
 
   proof_only(identical(with_freak, without_freak))
+}
+
+// After two hours of spikes, the forecast is of their going on, until a day passes without one.
+pub proof fn rise_is_followed(forecaster: Forecaster, now: Moment) {
+  require history.spikes_in_a_row(forecaster.lessons) >= 2 * 4
+  require forecaster.lessons.last() is some(last)
+    and quarters.containing(now) - last.place.quarter <= 24 * 4
+  claim if forecaster.forecast(now) returns hour {
+    forecaster.learner.episode is some(run)
+      and identical(hour.expected, forecaster.learner.if_lasting(run, forecaster.hour_from(now)))
+  }
+
+  run_has_the_spikes(forecaster.lessons, forecaster.learner)
+}
+
+// A day of spikes in a row is never judged if it shows a new level, since its last quarter would
+// have been the new normal. So it's like last week, or no one factor explains it.
+pub proof fn day_of_spikes_is_no_new_level(forecaster: Forecaster) {
+  spec lessons = forecaster.lessons
+
+  require history.spikes_in_a_row(forecaster.lessons) >= 24 * 4
+
+  claim forecaster.learner.episode is some(run)
+    and run.evidence.size == 24 * 4
+    and (every back in 1..=24 * 4 {
+      identical(run.evidence[24 * 4 - back].load, lessons[lessons.size - back].load)
+    })
+    and not run.is_new_level()
+
+  run_has_the_spikes(forecaster.lessons, forecaster.learner)
+}
+
+// Whatever its shape, a rise isn't a spike two weeks running, unless the usual load has meanwhile
+// risen to near the first week's.
+pub proof fn rise_is_no_spike_twice(forecaster: Forecaster, first: Int, second: Int) {
+  require 0 <= first < second < forecaster.lessons.size
+
+  spec lessons = forecaster.lessons
+  spec place = lessons[second].place
+
+  require lessons[first].verdict is :spike and lessons[first].place.slot == place.slot
+  require every between in first + 1..second { lessons[between].place.slot != place.slot }
+
+  claim history.replayed(lessons[..second]) is some(before)
+    and if misses.between(before.normal.usual(place), lessons[first].load)
+        > before.normal.tolerance() / 2.0 {
+          lessons[second].verdict is not :spike
+        }
+
+  prefix_replays(lessons, second + 1)
+  if history.replayed(lessons[..second]) is some(before) {
+    spike_is_remembered(lessons[..second], before, first)
+  }
 }

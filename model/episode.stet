@@ -29,7 +29,7 @@ pub type Episode {
   pub readonly direction: Direction,
   pub readonly first: Quarter,
   pub readonly last: Quarter,
-  length: Int = 0,
+  pub readonly length: Int = 0,
 
   // The usual and the actual load of the last few quarters, smoothed.
   recent_usual: F64,
@@ -39,8 +39,9 @@ pub type Episode {
   highest_excess: F64 = 0.0,
 
   // The latest quarters that point to a change of level, up to as many as it takes to accept one.
-  evidence: List<Unusual> = [],
+  pub readonly evidence: List<Unusual> = [],
 }
+  claim @evidence.size <= accepted_after(@direction) and @evidence.size <= @length
 
 // Starts a run at this quarter, which then has to be added like any other.
 pub fn Episode.new(first: Unusual) -> Episode {
@@ -95,9 +96,24 @@ pub fn Episode.is_novel(self) -> Bool {
 pub fn Episode.lasting_change(self) -> F64? {
   if @evidence.size < accepted_after(@direction) { return none }
 
+  factor = @median_ratio()
+  if @misfits(factor) > @evidence.size / 4 { none } else { max(factor, deepest_fall) }
+}
+
+pub fn Episode.median_ratio(self) -> F64 {
   ratios = @evidence.map(each => (each.load + 1.0) / (each.usual + 1.0))
-  factor = (sorted.quantiles(ratios, [0.5]) else panic("a ratio is NaN"))[0]
-  misfits =
-    @evidence.count(each => departure(factor * each.usual, each.load, each.tolerance) is not none)
-  if misfits > @evidence.size / 4 { none } else { max(factor, deepest_fall) }
+  (sorted.quantiles(ratios, [0.5]) else panic("a ratio is NaN"))[0]
+}
+
+// Counts the quarters that would still be unusual if the level were multiplied by this.
+pub fn Episode.misfits(self, factor: F64) -> Int {
+  @evidence.count(each => departure(factor * each.usual, each.load, each.tolerance) is not none)
+}
+
+// Whether a rise has a day of quarters, most of them unlike last week, and one factor explains
+// three in four of them.
+pub spec fn Episode.is_new_level(self) -> Bool {
+  @evidence.size >= 24 * 4
+    and @evidence.count(each => each.is_like_last_week) < 48
+    and @misfits(@median_ratio()) <= 24
 }

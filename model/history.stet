@@ -103,3 +103,17 @@ pub proof fn trust_is_kept(lessons: [Lesson], learner: Learner, index: Int) {
     trust_is_kept(lessons[..lessons.size - 1], before, index)
   }
 }
+
+// How many spikes in a row the lessons end with, each within a day of the one before.
+pub spec fn spikes_in_a_row(lessons: [Lesson]) -> Int {
+  claim 0 <= result <= lessons.size
+
+  last = lessons.last() else return 0
+  if last.verdict is not :spike { return 0 }
+  earlier = lessons[..lessons.size - 1]
+  if earlier.last() is some(previous) and last.place.quarter - previous.place.quarter <= 24 * 4 {
+    spikes_in_a_row(earlier) + 1
+  } else {
+    1
+  }
+}

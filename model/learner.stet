@@ -2,6 +2,7 @@
 
 import ./band { Forecast }
 import ./episode { Episode }
+import ./misses
 import ./normal { Direction, Normal, departure }
 import ./quarters { Quarter, micros_per_quarter }
 import ./sightings { Sightings, Unusual }
@@ -54,6 +55,39 @@ pub fn Learner.learn(edit self, place: Place, load: F64) -> Verdict {
 
   claim if result is :spike | :dip {
     @episode?.last == place.quarter and @trusts(place.slot) == (old self).trusts(place.slot)
+  }
+
+  // A load that's far above the usual one isn't ordinary, and one that's near it isn't a freak.
+  spec miss = misses.between((old @normal).usual(place), load)
+  spec allowed = (old @normal).tolerance()
+  claim if miss > allowed { result is :spike | :new_normal | :unjudged }
+  claim if result is :spike { miss > allowed / 2.0 }
+  claim if result is :dip { miss < -(allowed / 2.0) }
+
+  // A spike is added to the run of them, and is remembered for next week.
+  claim if result is :spike {
+    @episode is some(run)
+      and run.direction is :above
+      and run.evidence.last() is some(latest)
+      and identical(latest.load, load)
+      and not run.is_new_level()
+      and @sightings[place.slot] is some(seen)
+      and seen.was_spike_of(load)
+  }
+
+  claim if result is :spike
+      and old @episode is some(earlier)
+      and earlier.direction is :above
+      and place.quarter - earlier.last <= 24 * 4 {
+    @episode is some(run)
+      and run.length == earlier.length + 1
+      and run.evidence.size == min(earlier.evidence.size + 1, 24 * 4)
+      and every back in 1..run.evidence.size {
+        identical(
+          run.evidence[run.evidence.size - 1 - back],
+          earlier.evidence[earlier.evidence.size - back],
+        )
+      }
   }
 
   // A quarter only ever changes its own slot.
@@ -196,6 +230,15 @@ pub fn Learner.forecast(self, now: Quarter, hour: [Part]) -> Forecast fails NoFo
       and @normal.band.recent.size >= 24 * 4
       and every part in hour { @is_ready_for(part.place) })
 
+  // After two hours of spikes, the forecast is of their going on.
+  claim if succeeds
+      and @episode is some(run)
+      and run.direction is :above
+      and run.length >= 8
+      and now - run.last <= 24 * 4 {
+    identical(result.expected, @if_lasting(run, hour))
+  }
+
   last_measured = @last_measured else fail :not_enough_history
   if now - last_measured > longest_silence { fail :history_too_old }
   if not hour.all(part => @knows(part.place)) { fail :not_enough_history }
@@ -209,11 +252,16 @@ pub fn Learner.forecast(self, now: Quarter, hour: [Part]) -> Forecast fails NoFo
 fn Learner.outlook(self, now: Quarter, hour: [Part]) -> (F64, F64) {
   if_normal = hour.sum(part => part.share() * @normal.expected(part.place))
   if @episode is some(run) and not run.has_lapsed(now) {
-    if_lasting = hour.sum(part => part.share() * @projected(run, part.place))
+    if_lasting = @if_lasting(run, hour)
     return if run.is_followed() { (if_lasting, if_normal) } else { (if_normal, if_lasting) }
   }
 
   (if_normal, if_normal)
+}
+
+// Returns the hour's load if the run goes on.
+pub fn Learner.if_lasting(self, run: Episode, hour: [Part]) -> F64 {
+  hour.sum(part => part.share() * @projected(run, part.place))
 }
 
 // A run that has gone on for over a week may be in a slot's pattern already.

@@ -22,7 +22,7 @@ table weeks_to_recur(direction: Direction) -> Int {
 
 // The latest weeks in a row that were unusual in the same way, and the least unusual of their
 // loads.
-data Streak { direction: Direction, weeks: Int, mildest: F64 }
+data Streak { direction: Direction, weeks: Int where 1 <= it <= 3, mildest: F64 }
 
 pub type Sightings {
   pub readonly last: Quarter,
@@ -30,6 +30,7 @@ pub type Sightings {
   agreeing_weeks: Int where 1 <= it <= pattern_weeks = 1,
   streak: Streak? = none,
 }
+  claim if @streak is some(streak) { streak.weeks < weeks_to_recur(streak.direction) }
 
 pub fn Sightings.new(quarter: Quarter, load: F64) -> Sightings {
   Sightings { last: quarter, last_load: load }
@@ -45,6 +46,13 @@ pub fn Sightings.is_trusted(self) -> Bool { @agreeing_weeks >= 2 }
 // Returns true if the pattern has taken in a load that was seen at or after this quarter.
 pub fn Sightings.has_learned_since(self, quarter: Quarter) -> Bool {
   @last >= quarter and @streak is none
+}
+
+pub spec fn Sightings.was_spike_of(self, load: F64) -> Bool {
+  @streak is some(streak)
+    and streak.direction is :above
+    and streak.weeks == 1
+    and identical(streak.mildest, load)
 }
 
 pub fn Sightings.is_like_last_week(self, load: F64, tolerance: F64) -> Bool {
