@@ -3,6 +3,7 @@
 import tzdata
 import zone { Zone }
 import ./model/band { Forecast }
+import ./model/functions
 import ./model/history { Lesson }
 import ./model/learner { Learner, NoForecast, Part, Verdict }
 import ./model/meter { Meter, Reading, Refusal }
@@ -62,6 +63,7 @@ export fn Forecaster.new(zone_name: Str) -> Forecaster? {
 // only used to refuse a reading that's dated in the future.
 export fn Forecaster.observe(edit self, reading: Reading, now: Moment) -> List<Judgment>
     fails Refusal {
+  claim never panics except [functions.library_is_wrong]
   claim succeeds == meter.is_acceptable(reading, now, old @meter.read_until)
   claim if fails { identical(self, old self) } else { @meter.read_until == reading.end }
 
@@ -91,10 +93,12 @@ export fn Forecaster.observe(edit self, reading: Reading, now: Moment) -> List<J
       }
   }
 
+  proof history.band_follows(@lessons, @learner)
   var judgments = List<Judgment>()
   finished = @meter.add(reading, now)
   for at, measured in finished {
     invariant identical(history.replayed(@lessons), some(@learner))
+    invariant @learner.last_measured == @lessons.last()?.place.quarter
     invariant @lessons.size == (old @lessons).size + at and judgments.size == at
     invariant identical(@lessons[..(old @lessons).size], old @lessons)
     invariant every index in 0..at {
@@ -116,6 +120,11 @@ export fn Forecaster.observe(edit self, reading: Reading, now: Moment) -> List<J
 
 // Forecasts the hour that begins at `now`.
 export fn Forecaster.forecast(self, now: Moment) -> Forecast fails NoForecast {
+  claim never panics except [functions.library_is_wrong]
+  claim if succeeds {
+    0.0 <= result.low <= result.expected <= result.high and result.high.is_finite()
+  }
+
   spec this_quarter = quarters.containing(now)
   spec is_past = @meter.read_until is some(until) and now + 1h < until
   spec is_fresh = @lessons.last() is some(last) and this_quarter - last.place.quarter <= 7 * 24 * 4

@@ -6,7 +6,7 @@ import ./forecaster { Forecaster }
 import ./model/history { Lesson }
 import ./model/learner { Learner, Part }
 import ./model/misses
-import ./model/quarters { Quarter }
+import ./model/quarters { Load, Quarter }
 import ./model/week { Place, Slot }
 
 // Two forecasters have the same history, except that from a time when no run was open, `twin` had
@@ -59,24 +59,19 @@ spec fn has_freak_at(slot: Slot, lessons: [Lesson], shared: Int) -> Bool {
 pub fn freak_is_forgotten(
   before: Learner,
   place: Place,
-  load: F64,
+  load: Load,
   now: Quarter,
   hour: [Part],
 ) -> ProofOnly<Bool> {
   // The meter gives out quarters in order.
-  require if before.episode is some(run) { run.last <= place.quarter } else { true }
+  require if before.last_measured is some(last) { last < place.quarter } else { true }
   require now - place.quarter > 24 * 4
   claim result
 
   var after = before
   if after.learn(place, load) is not :spike | :dip { return proof_only(true) }
   without_freak = before.forecast(now, hour) catch _ { return proof_only(true) }
-
-  // A freak never costs a forecast, unless it came out of order.
-  with_freak = after.forecast(now, hour) catch _ {
-    return proof_only(before.last_measured is some(last) and last > place.quarter)
-  }
-
+  with_freak = after.forecast(now, hour) catch _ { return proof_only(false) }
   proof_only(identical(with_freak, without_freak))
 }
 

@@ -1,6 +1,6 @@
 // Draws the error band from how far recent hours were from their forecasts.
 
-import sorted
+import ./functions
 import ./misses
 import ./quarters
 
@@ -16,10 +16,13 @@ pub data Forecast { low: F64, expected: F64, high: F64 } where 0.0 <= low <= exp
 
 pub type Band { pub readonly recent: List<F64> }
   claim @recent.size <= most_hours
+  claim every miss in @recent { miss.abs() <= 202.0 }
 
 pub fn Band.new() -> Band { Band { recent: [] } }
 
 pub fn Band.score(edit self, expected: F64, load: F64) {
+  proved require 0.0 <= expected <= 1e59 and 0.0 <= load <= 1e59
+
   @recent.push(misses.between(expected, load))
   if @recent.size > most_hours { _ = @recent.remove(0) }
 }
@@ -28,11 +31,15 @@ pub fn Band.score(edit self, expected: F64, load: F64) {
 // enough hours have been scored. The scores are of forecasts that had fresh readings to go on, so
 // the band widens with the time that has passed without any.
 pub fn Band.around(self, expected: F64, alternative: F64, blind_quarters: Int) -> Forecast? {
+  proved require 0.0 <= expected <= 1e59 and 0.0 <= alternative <= 1e59
+  proved require 0 <= blind_quarters <= 2_000_000_000
   claim (result is not none) == (@recent.size >= 24 * 4)
+  claim if result is some(band) { identical(band.expected, expected) and band.high <= 1e59 }
+  claim never panics except [functions.library_is_wrong]
 
   if @recent.size < least_hours { return none }
 
-  ends = sorted.quantiles(@recent, [tail, 1.0 - tail]) else panic("a miss is NaN")
+  ends = functions.quantiles(@recent, [tail, 1.0 - tail], -1_000.0, 1_000.0)
   widening = (1.0 + F64(blind_quarters) / F64(quarters.per_day)).sqrt()
   Forecast {
     low: min(misses.load_at(min(expected, alternative), widening * ends[0]), expected),

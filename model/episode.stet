@@ -1,9 +1,9 @@
 // A run of spikes, or of dips. It's kept apart from what's normal, so if it ends it leaves no
 // trace, and if it lasts it becomes the new level.
 
-import sorted
+import ./functions
 import ./normal { Direction, departure }
-import ./quarters { Quarter }
+import ./quarters { Load, Quarter }
 import ./sightings { Unusual }
 
 // The forecast follows a rise after this many quarters, which is more than one reading can touch.
@@ -32,16 +32,17 @@ pub type Episode {
   pub readonly length: Int = 0,
 
   // The usual and the actual load of the last few quarters, smoothed.
-  recent_usual: F64,
-  recent_load: F64,
+  recent_usual: Load,
+  recent_load: Load,
 
-  highest_usual: F64 = 0.0,
-  highest_excess: F64 = 0.0,
+  highest_usual: Load = 0.0,
+  highest_excess: Load = 0.0,
 
   // The latest quarters that point to a change of level, up to as many as it takes to accept one.
   pub readonly evidence: List<Unusual> = [],
 }
   claim @evidence.size <= accepted_after(@direction) and @evidence.size <= @length
+  claim @length <= @last - @first + 1
 
 // Starts a run at this quarter, which then has to be added like any other.
 pub fn Episode.new(first: Unusual) -> Episode {
@@ -57,6 +58,8 @@ pub fn Episode.new(first: Unusual) -> Episode {
 // A quarter that the weekly pattern has been changed to explain doesn't also count toward a change
 // of level.
 pub fn Episode.add(edit self, next: Unusual, is_explained: Bool) {
+  proved require next.quarter >= @first + @length
+
   @last = next.quarter
   @length += 1
   @recent_usual = (@recent_usual + next.usual) / 2.0
@@ -74,14 +77,16 @@ pub fn Episode.has_lapsed(self, now: Quarter) -> Bool { now - @last > lifetime }
 pub fn Episode.is_followed(self) -> Bool { @direction is :above and @length >= followed_after }
 
 // Returns the load that a quarter will have if the run goes on.
-pub fn Episode.projected(self, usual: F64) -> F64 {
+pub fn Episode.projected(self, usual: Load) -> F64 {
+  claim 0.0 <= result <= 1e29
+
   scaled = (usual + 1.0) * (@recent_load + 1.0) / (@recent_usual + 1.0) - 1.0
   scaled.clamp(0.0, usual + most_growth * @highest_excess)
 }
 
 // Returns true if a quarter is too quiet for the run to show in it, as a small service's nights
 // are.
-pub fn Episode.is_hidden_in(self, usual: F64, tolerance: F64) -> Bool {
+pub fn Episode.is_hidden_in(self, usual: Load, tolerance: F64) -> Bool {
   usual < @highest_usual / 4.0 and departure(usual, @projected(usual), tolerance) is none
 }
 
@@ -94,6 +99,8 @@ pub fn Episode.is_novel(self) -> Bool {
 // spike on top of a lasting rise is left out. If one factor doesn't explain most of the run, the
 // traffic has changed its shape, and that's for the pattern to learn.
 pub fn Episode.lasting_change(self) -> F64? {
+  claim if result is some(factor) { 0.01 <= factor <= 1e30 }
+
   if @evidence.size < accepted_after(@direction) { return none }
 
   factor = @median_ratio()
@@ -101,12 +108,17 @@ pub fn Episode.lasting_change(self) -> F64? {
 }
 
 pub fn Episode.median_ratio(self) -> F64 {
+  proved require not @evidence.is_empty()
+  claim 0.0 <= result <= 1e30
+
   ratios = @evidence.map(each => (each.load + 1.0) / (each.usual + 1.0))
-  (sorted.quantiles(ratios, [0.5]) else panic("a ratio is NaN"))[0]
+  functions.quantiles(ratios, [0.5], 0.0, 1e30)[0]
 }
 
 // Counts the quarters that would still be unusual if the level were multiplied by this.
 pub fn Episode.misfits(self, factor: F64) -> Int {
+  proved require 0.0 <= factor <= 1e30
+
   @evidence.count(each => departure(factor * each.usual, each.load, each.tolerance) is not none)
 }
 

@@ -1,9 +1,10 @@
 // The quarters that a learner has been taught. It's only for claims, and never runs.
 
 import ./learner { Learner, Verdict }
+import ./quarters { Load }
 import ./week { Place, Slot }
 
-pub data Lesson { place: Place, load: F64, verdict: Verdict }
+pub data Lesson { place: Place, load: Load, verdict: Verdict }
 
 pub spec fn Lesson.is_freak(self) -> Bool { @verdict is :spike | :dip }
 

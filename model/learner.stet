@@ -2,9 +2,10 @@
 
 import ./band { Forecast }
 import ./episode { Episode }
+import ./functions
 import ./misses
 import ./normal { Direction, Normal, departure }
-import ./quarters { Quarter, micros_per_quarter }
+import ./quarters { Load, Quarter, micros_per_quarter }
 import ./sightings { Sightings, Unusual }
 import ./week { Place, Slot }
 
@@ -16,7 +17,7 @@ pub type Verdict = unjudged | ordinary | spike | dip | new_normal
 pub type NoForecast = not_enough_history | history_too_old | hour_is_past
 
 // A part of the hour to forecast, which is this many microseconds of one quarter.
-pub data Part { place: Place, micros: Int }
+pub data Part { place: Place, micros: Int where 0 <= it <= micros_per_quarter }
 
 pub type Learner {
   pub readonly normal: Normal,
@@ -27,6 +28,9 @@ pub type Learner {
   // When the level last jumped for traffic that was unlike the week before.
   last_novel_jump: Quarter? = none,
 }
+  claim @normal.updated()
+    <= (if @last_measured is some(last) { Int(last) } else { normal.never_updated })
+  claim if @episode is some(run) { @last_measured is some(last) and run.last <= last }
 
 pub spec fn Learner.trusts(self, slot: Slot) -> Bool {
   @sightings[slot] is some(seen) and seen.is_trusted()
@@ -50,7 +54,9 @@ fn Learner.remembered(self, place: Place) -> Sightings? {
 }
 
 // Judges a quarter, and learns from it. A spike or a dip is kept out of what's normal altogether.
-pub fn Learner.learn(edit self, place: Place, load: F64) -> Verdict {
+pub fn Learner.learn(edit self, place: Place, load: Load) -> Verdict {
+  require if @last_measured is some(last) { place.quarter > last } else { true }
+  claim never panics except [functions.library_is_wrong]
   claim if result is :spike | :dip { identical(@normal, old @normal) }
 
   claim if result is :spike | :dip {
@@ -180,7 +186,7 @@ pub fn Learner.learn(edit self, place: Place, load: F64) -> Verdict {
 }
 
 // Half the tolerance is enough to keep a run going, or noise would keep cutting it short.
-fn Learner.unusual(self, usual: F64, load: F64) -> Direction? {
+fn Learner.unusual(self, usual: Load, load: Load) -> Direction? {
   tolerance = @normal.tolerance()
   if @episode is some(run) and departure(usual, load, tolerance / 2.0) == run.direction {
     return run.direction
@@ -191,7 +197,11 @@ fn Learner.unusual(self, usual: F64, load: F64) -> Direction? {
 
 // Adds an unusual quarter to the run of them. It changes the pattern if it has a load that recurs
 // each week, and otherwise the level if the run has now lasted.
-fn Learner.hold(edit self, place: Place, unusual: Unusual, recurring: F64?) -> Verdict {
+fn Learner.hold(edit self, place: Place, unusual: Unusual, recurring: Load?) -> Verdict {
+  proved require @last_measured == place.quarter and unusual.quarter == place.quarter
+  proved require @normal.updated() < place.quarter
+  proved require if @episode is some(run) { run.last < place.quarter } else { true }
+
   var run = match @episode.take() {
     some(ongoing) if ongoing.direction == unusual.direction => ongoing
     else => Episode(unusual)
@@ -224,6 +234,9 @@ fn Learner.knows(self, place: Place) -> Bool {
 
 // Forecasts the hour that begins in the quarter `now`.
 pub fn Learner.forecast(self, now: Quarter, hour: [Part]) -> Forecast fails NoForecast {
+  require hour.size <= 5
+  claim never panics except [functions.library_is_wrong]
+  claim if succeeds { result.high <= 1e59 }
   claim succeeds
     == (@last_measured is some(last)
       and now - last <= 7 * 24 * 4
@@ -250,7 +263,10 @@ pub fn Learner.forecast(self, now: Quarter, hour: [Part]) -> Forecast fails NoFo
 // Returns the likelier load for the hour, and then the other one. They only differ during a run of
 // spikes or dips, which may either go on or end.
 fn Learner.outlook(self, now: Quarter, hour: [Part]) -> (F64, F64) {
-  if_normal = hour.sum(part => part.share() * @normal.expected(part.place))
+  proved require hour.size <= 5
+  claim 0.0 <= result.0 <= 1e59 and 0.0 <= result.1 <= 1e59
+
+  if_normal = @if_normal(hour)
   if @episode is some(run) and not run.has_lapsed(now) {
     if_lasting = @if_lasting(run, hour)
     return if run.is_followed() { (if_lasting, if_normal) } else { (if_normal, if_lasting) }
@@ -259,16 +275,35 @@ fn Learner.outlook(self, now: Quarter, hour: [Part]) -> (F64, F64) {
   (if_normal, if_normal)
 }
 
+// Returns the hour's load if there's no run, or it ends.
+fn Learner.if_normal(self, hour: [Part]) -> F64 {
+  proved require hour.size <= 5
+  claim 0.0 <= result <= 1e59
+
+  prove every part in hour { 0.0 <= part.share() * @normal.expected(part.place) <= 1.2e58 }
+  hour.sum(part => part.share() * @normal.expected(part.place))
+}
+
 // Returns the hour's load if the run goes on.
 pub fn Learner.if_lasting(self, run: Episode, hour: [Part]) -> F64 {
+  proved require hour.size <= 5
+  claim 0.0 <= result <= 1e59
+
+  prove every part in hour { 0.0 <= part.share() * @projected(run, part.place) <= 1.2e58 }
   hour.sum(part => part.share() * @projected(run, part.place))
 }
 
 // A run that has gone on for over a week may be in a slot's pattern already.
 fn Learner.projected(self, run: Episode, place: Place) -> F64 {
+  claim 0.0 <= result <= 1e29
+
   usual = @normal.usual(place)
   is_learned = @remembered(place) is some(seen) and seen.has_learned_since(run.first)
   if is_learned { usual } else { run.projected(usual) }
 }
 
-fn Part.share(self) -> F64 { F64(@micros) / F64(micros_per_quarter) }
+fn Part.share(self) -> F64 {
+  claim 0.0 <= result <= 1.001
+
+  F64(@micros) / F64(micros_per_quarter)
+}

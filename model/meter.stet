@@ -1,7 +1,7 @@
 // Turns readings of any length into the load of each quarter hour. Time that no reading covers is
 // unknown, so it adds nothing to a quarter's requests or to the time that they're divided by.
 
-import ./quarters { Piece, Quarter, micros_per_quarter }
+import ./quarters { Load, Piece, Quarter, micros_per_quarter }
 
 // A longer reading would smear a morning's ramp flat.
 const longest_reading = 1h
@@ -18,10 +18,12 @@ pub data Reading { start: Moment, end: Moment, requests: Int }
 pub type Refusal = negative_count | no_duration | too_long | in_future | out_of_order
 
 // A finished quarter. Its load is in requests, scaled up if readings only covered a part of it.
-pub data Measured { quarter: Quarter, load: F64 }
+pub data Measured { quarter: Quarter, load: Load }
 
 // What has been read of a quarter that isn't finished.
-data Tally { quarter: Quarter, micros: Int = 0, requests: F64 = 0.0 }
+type Tally { quarter: Quarter, micros: Int = 0, requests: F64 = 0.0 }
+  // A reading adds at least a microsecond, and at most the largest count.
+  claim 0 <= @micros <= micros_per_quarter and 0.0 <= @requests <= F64(@micros) * 1e19
 
 pub type Meter {
   pub readonly read_until: Moment? = none,
@@ -77,6 +79,7 @@ pub spec fn may_finish(quarter: Int, reading: Reading, read_until: Moment?) -> B
 
 // Spreads a reading evenly over its time, and returns the quarters that it finishes, oldest first.
 pub fn Meter.add(edit self, reading: Reading, now: Moment) -> List<Measured> fails Refusal {
+  claim never panics
   claim succeeds == is_acceptable(reading, now, old @read_until)
   claim if fails { identical(self, old self) } else { @read_until == reading.end }
 
@@ -154,22 +157,21 @@ fn Meter.tallies_with(self, reading: Reading) -> List<Tally> {
 }
 
 fn Meter.tally_with(self, reading: Reading, piece: Piece) -> Tally {
-  claim result.quarter == piece.quarter
-  claim if not has_ended(piece.quarter, @read_until)
-      and piece.micros == reading.micros_in(piece.quarter)
-      and piece.micros > 0 {
-    result.is_of(@accepted + [reading])
-  }
+  proved require is_acceptable(reading, reading.end, @read_until)
+  proved require piece.micros == reading.micros_in(piece.quarter) and piece.micros > 0
+  claim result.quarter == piece.quarter and result.is_of(@accepted + [reading])
 
-  var tally = match @open {
+  tally = match @open {
     some(open) if open.quarter == piece.quarter => open
     else => Tally { quarter: piece.quarter }
   }
 
   share = F64(piece.micros) / F64((reading.end - reading.start).micros())
-  tally.micros += piece.micros
-  tally.requests += F64(reading.requests) * share
-  tally
+  Tally {
+    quarter: piece.quarter,
+    micros: tally.micros + piece.micros,
+    requests: tally.requests + F64(reading.requests) * share,
+  }
 }
 
 fn measured(tallies: [Tally]) -> List<Measured> {

@@ -4,9 +4,10 @@
 // drift out of range.
 
 import ./band { Band, Forecast }
+import ./functions
 import ./misses
-import ./quarters { Quarter }
-import ./week { Place }
+import ./quarters { Load, Quarter }
+import ./week { Place, Slot }
 
 // The level takes about two days to follow a change, and the trend three weeks. A quicker level
 // would rise and fall with any fault in the pattern, which would then never be corrected.
@@ -34,28 +35,67 @@ const typical_miss_rate = 0.005
 
 pub type Direction = above | below
 
+// This is before any quarter.
+pub const never_updated = -700_000_001
+
 // The level and the swing when they were last updated, and how much the level grows in a quarter.
-data Baseline { level: F64 = 0.0, trend: F64 = 0.0, swing: F64 = 0.0, updated: Quarter = 0 }
+type Baseline {
+  level: F64 = 0.0,
+  trend: F64 = 0.0,
+  swing: F64 = 0.0,
+  updated: Int where never_updated <= it <= 700_000_000 = never_updated,
+}
+  // Each update is at a later quarter and only goes so far, so time runs out before these overflow.
+  claim @trend.abs() <= @age() * 0.1 and @level.abs() <= @age() * 1e11
+  claim -1.0 <= @swing <= 1e30
+
+spec fn Baseline.age(self) -> F64 { F64(@updated - never_updated) }
 
 fn Baseline.level_at(self, quarter: Quarter) -> F64 {
+  claim result.abs() <= 2e20
+  claim if quarter > @updated { result.abs() <= @age() * 1e11 + 5e10 }
+
   @level + @trend * F64(min(quarter - @updated, trend_reach))
 }
 
 fn Baseline.swing_at(self, quarter: Quarter) -> F64 {
-  @swing * swing_kept.pow(F64(max(quarter - @updated, 0)))
+  claim -1.0 <= result <= 1e30
+  claim if quarter > @updated { -0.995 <= result <= 0.995e30 }
+
+  @swing * functions.faded(swing_kept, max(quarter - @updated, 0))
+}
+
+// Returns the baseline after a later quarter has moved the level by this much.
+fn Baseline.stepped(self, quarter: Quarter, level_step: F64, swing: F64) -> Baseline {
+  proved require quarter > @updated and level_step.abs() <= 100.0 and -1.0 <= swing <= 1e30
+  claim result.updated == quarter and result.age() >= @age() + 0.9
+
+  prove F64(quarter - never_updated) >= @age() + 0.9
+  Baseline {
+    level: @level_at(quarter) + level_step,
+    trend: @trend + trend_rate * level_step,
+    swing,
+    updated: quarter,
+  }
 }
 
 // The level can rise without limit while one slot's pattern stands still, so the load is capped.
-fn Baseline.usual(self, quarter: Quarter, pattern: F64) -> F64 {
-  (@level_at(quarter) + pattern).expm1().clamp(0.0, quarters.most_load)
+fn Baseline.usual(self, quarter: Quarter, pattern: F64) -> Load {
+  proved require pattern.abs() <= 2e21
+
+  functions.expm1(@level_at(quarter) + pattern).clamp(0.0, quarters.most_load)
 }
 
 fn Baseline.expected(self, quarter: Quarter, pattern: F64) -> F64 {
+  proved require pattern.abs() <= 2e21
+  claim 0.0 <= result <= 1.1e58
+
   @usual(quarter, pattern) * (1.0 + @swing_at(quarter))
 }
 
 // A quarter's load, with the baseline and the pattern as they were before it was known.
-data Outcome { quarter: Quarter, load: F64, baseline: Baseline, pattern: F64 }
+type Outcome { quarter: Quarter, load: Load, baseline: Baseline, pattern: F64 }
+  claim @pattern.abs() <= 2e21
 
 pub type Normal {
   baseline: Baseline,
@@ -66,6 +106,7 @@ pub type Normal {
   // The latest ordinary quarters in a row, until they make an hour to score.
   unscored: List<Outcome> = [],
 }
+  claim every slot: Slot { @pattern[slot].abs() <= 1e21 + @baseline.age() * 1e7 }
   claim @unscored.size < quarters.per_hour
   claim every index, each in @unscored { each.quarter == @unscored[0].quarter + index }
 
@@ -74,17 +115,21 @@ pub spec fn Normal.calm_before(self, quarter: Int) -> Int {
   if @unscored.last() is some(last) and last.quarter == quarter - 1 { @unscored.size } else { 0 }
 }
 
+pub spec fn Normal.updated(self) -> Int { @baseline.updated }
+
 pub fn Normal.new() -> Normal {
   Normal { baseline: Baseline {}, pattern: [0.0; quarters.per_week], band: Band() }
 }
 
 // Returns the load by level, trend and pattern alone.
-pub fn Normal.usual(self, place: Place) -> F64 {
+pub fn Normal.usual(self, place: Place) -> Load {
   @baseline.usual(place.quarter, @pattern[place.slot])
 }
 
 // Returns the usual load, corrected by the swing.
 pub fn Normal.expected(self, place: Place) -> F64 {
+  claim 0.0 <= result <= 1.1e58
+
   @baseline.expected(place.quarter, @pattern[place.slot])
 }
 
@@ -95,28 +140,34 @@ pub fn Normal.tolerance(self) -> F64 {
 
 // Returns the way in which a load is unusual, or none if it's ordinary.
 pub fn departure(usual: F64, load: F64, tolerance: F64) -> Direction? {
+  proved require 0.0 <= usual <= 1e59 and 0.0 <= load <= 1e59
+
   miss = misses.between(usual, load)
   if miss > tolerance { :above } else if miss < -tolerance { :below } else { none }
 }
 
 // Returns none if too few hours have been scored to draw a band.
 pub fn Normal.band_around(self, expected: F64, alternative: F64, now: Quarter) -> Forecast? {
+  proved require 0.0 <= expected <= 1e59 and 0.0 <= alternative <= 1e59
+
   @band.around(expected, alternative, max(now - @baseline.updated - 1, 0))
 }
 
 // Sets a slot's pattern so that this load is just what's usual.
-pub fn Normal.adopt(edit self, place: Place, load: F64) {
-  @pattern[place.slot] = load.log1p() - @baseline.level_at(place.quarter)
+pub fn Normal.adopt(edit self, place: Place, load: Load) {
+  @pattern[place.slot] = functions.log1p(load) - @baseline.level_at(place.quarter)
 }
 
 pub fn Normal.multiply_level(edit self, quarter: Quarter, factor: F64) {
-  level = @baseline.level_at(quarter) + factor.ln()
+  proved require quarter > @updated() and 0.01 <= factor <= 1e30
+
+  level = @baseline.level_at(quarter) + functions.ln(factor)
   @baseline = Baseline { level, trend: @baseline.trend, swing: 0.0, updated: quarter }
 }
 
 // Learns how noisy ordinary quarters are. A miss that's just like last week's isn't noise but a
 // fault in the pattern, and widening the tolerance for it would keep it from being corrected.
-pub fn Normal.learn_noise(edit self, usual: F64, last_week: F64, load: F64) {
+pub fn Normal.learn_noise(edit self, usual: Load, last_week: Load, load: Load) {
   miss = min(misses.between(usual, load).abs(), misses.between(last_week, load).abs())
 
   // One miss only counts for so much, or the tolerance could keep pace with a rise as it ramps up.
@@ -124,7 +175,11 @@ pub fn Normal.learn_noise(edit self, usual: F64, last_week: F64, load: F64) {
 }
 
 // Moves the baseline and the slot's pattern toward an ordinary load.
-pub fn Normal.smooth(edit self, place: Place, load: F64, pattern_rate: F64) {
+pub fn Normal.smooth(edit self, place: Place, load: Load, pattern_rate: F64) {
+  proved require place.quarter > @updated() and 0.0 <= pattern_rate <= 0.6
+  claim @updated() == place.quarter
+  claim never panics except [functions.library_is_wrong]
+
   // An hour is scored just when its four quarters were ordinary, with no gap among them.
   spec calm = (old self).calm_before(place.quarter) + 1
   claim @band.recent.size == min(old @band.recent.size + calm / 4, 7 * 24 * 4)
@@ -141,23 +196,33 @@ pub fn Normal.smooth(edit self, place: Place, load: F64, pattern_rate: F64) {
   quiet = @mean_load(place.quarter) / 2.0 + quiet_margin
   weight = usual * usual / (usual * usual + quiet * quiet)
 
-  level_step = (level_rate * weight * error).log1p()
+  prove -1.001 <= error <= 1.1e28 and 0.0 <= weight <= 1.001
+  level_step = functions.log1p(level_rate * weight * error)
   swing = @baseline.swing_at(place.quarter)
 
-  @baseline = Baseline {
-    level: @baseline.level_at(place.quarter) + level_step,
-    trend: @baseline.trend + trend_rate * level_step,
-    swing: swing + swing_rate * weight * (error - swing),
-    updated: place.quarter,
-  }
+  @baseline =
+    @baseline.stepped(place.quarter, level_step, swing + swing_rate * weight * (error - swing))
 
-  @pattern[place.slot] += (pattern_rate * error).log1p()
+  @pattern[place.slot] += functions.log1p(pattern_rate * error)
+  proof has_room(
+    old @pattern[place.slot],
+    functions.log1p(pattern_rate * error),
+    (old @baseline).age(),
+    @baseline.age(),
+  )
+  prove (old @baseline).age() * 1e7 <= @baseline.age() * 1e7
+  prove @pattern[place.slot].abs() <= 1e21 + @baseline.age() * 1e7
+  prove 1e21 + (old @baseline).age() * 1e7 <= 1e21 + @baseline.age() * 1e7
 }
 
 // Estimates the week's mean load from every seventh hour, which takes in each hour of the day once.
 fn Normal.mean_load(self, now: Quarter) -> F64 {
+  claim 0.0 <= result <= 1e29
+
   var total = 0.0
   for slot in 0..quarters.per_week by 7 * quarters.per_hour {
+    invariant 0.0 <= total <= F64(slot) * 1e27
+
     total += @baseline.usual(now, @pattern[slot])
   }
 
@@ -165,7 +230,7 @@ fn Normal.mean_load(self, now: Quarter) -> F64 {
 }
 
 // Scores the hour that this quarter ends, against what would have been forecast as it began.
-fn Normal.score(edit self, place: Place, load: F64) {
+fn Normal.score(edit self, place: Place, load: Load) {
   if @unscored.last()?.quarter != place.quarter - 1 { @unscored.clear() }
   @unscored.push(Outcome {
     quarter: place.quarter,
@@ -176,8 +241,31 @@ fn Normal.score(edit self, place: Place, load: F64) {
 
   if @unscored.size < quarters.per_hour { return }
 
-  at_start = @unscored[0].baseline
-  expected = @unscored.sum(each => at_start.expected(each.quarter, each.pattern))
-  @band.score(expected, @unscored.sum(each => each.load))
+  @band.score(expected_of(@unscored), load_of(@unscored))
   _ = @unscored.remove(0)
+}
+
+fn expected_of(hour: [Outcome]) -> F64 {
+  proved require hour.size == 4
+  claim 0.0 <= result <= 1e59
+
+  at_start = hour[0].baseline
+  prove every each in hour {
+    0.0 <= at_start.expected(each.quarter, each.pattern) <= 1.1e58
+  }
+
+  hour.sum(each => at_start.expected(each.quarter, each.pattern))
+}
+
+fn load_of(hour: [Outcome]) -> F64 {
+  proved require hour.size == 4
+  claim 0.0 <= result <= 1e59
+
+  hour.sum(each => each.load)
+}
+
+proof fn has_room(pattern: F64, step: F64, age: F64, later: F64) {
+  require 0.0 <= age <= 2e9 and age + 0.9 <= later <= 2e9
+  require pattern.abs() <= 1e21 + age * 1e7 and step.abs() <= 100.0
+  claim (pattern + step).abs() <= 1e21 + later * 1e7
 }

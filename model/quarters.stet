@@ -12,6 +12,9 @@ pub const per_week = 7 * per_day
 // microseconds.
 pub const most_load = 1e28
 
+// The requests in a quarter.
+pub type Load = F64 where 0.0 <= it <= most_load
+
 // The piece of a span of time that lies in one quarter.
 pub data Piece { quarter: Quarter, micros: Int }
 

@@ -1,7 +1,7 @@
 // What has been seen of one slot, week after week.
 
 import ./normal { Direction, departure }
-import ./quarters { Quarter }
+import ./quarters { Load, Quarter }
 
 // A slot's pattern is the mean of its first four weeks, and then moves a quarter of the way.
 const pattern_weeks = 4
@@ -22,17 +22,17 @@ table weeks_to_recur(direction: Direction) -> Int {
 
 // The latest weeks in a row that were unusual in the same way, and the least unusual of their
 // loads.
-data Streak { direction: Direction, weeks: Int where 1 <= it <= 3, mildest: F64 }
+data Streak { direction: Direction, weeks: Int where 1 <= it <= 3, mildest: Load }
 
 pub type Sightings {
   pub readonly last: Quarter,
-  pub readonly last_load: F64,
+  pub readonly last_load: Load,
   agreeing_weeks: Int where 1 <= it <= pattern_weeks = 1,
   streak: Streak? = none,
 }
   claim if @streak is some(streak) { streak.weeks < weeks_to_recur(streak.direction) }
 
-pub fn Sightings.new(quarter: Quarter, load: F64) -> Sightings {
+pub fn Sightings.new(quarter: Quarter, load: Load) -> Sightings {
   Sightings { last: quarter, last_load: load }
 }
 
@@ -48,19 +48,21 @@ pub fn Sightings.has_learned_since(self, quarter: Quarter) -> Bool {
   @last >= quarter and @streak is none
 }
 
-pub spec fn Sightings.was_spike_of(self, load: F64) -> Bool {
+pub spec fn Sightings.was_spike_of(self, load: Load) -> Bool {
   @streak is some(streak)
     and streak.direction is :above
     and streak.weeks == 1
     and identical(streak.mildest, load)
 }
 
-pub fn Sightings.is_like_last_week(self, load: F64, tolerance: F64) -> Bool {
+pub fn Sightings.is_like_last_week(self, load: Load, tolerance: F64) -> Bool {
   departure(@last_load, load, tolerance / 2.0) is none
 }
 
 // Returns the share of the way that the pattern should move toward this week's load.
-pub fn Sightings.add_ordinary(edit self, quarter: Quarter, load: F64) -> F64 {
+pub fn Sightings.add_ordinary(edit self, quarter: Quarter, load: Load) -> F64 {
+  claim 0.0 <= result <= 0.6
+
   agreeing_weeks = min(@agreeing_weeks + 1, pattern_weeks)
   self = Sightings { last: quarter, last_load: load, agreeing_weeks }
   1.0 / F64(@agreeing_weeks)
@@ -70,15 +72,15 @@ pub fn Sightings.add_ordinary(edit self, quarter: Quarter, load: F64) -> F64 {
 pub data Unusual {
   quarter: Quarter,
   direction: Direction,
-  load: F64,
-  usual: F64,
+  load: Load,
+  usual: Load,
   tolerance: F64,
   is_like_last_week: Bool,
 }
 
 // Returns the slot's new usual load if it has now been unusual for enough weeks running. That's the
 // mildest of them, so a freak spike on top of a new weekly peak is left out.
-pub fn Sightings.add_unusual(edit self, week: Unusual) -> F64? {
+pub fn Sightings.add_unusual(edit self, week: Unusual) -> Load? {
   streak = match @streak {
     some(earlier) if earlier.is_continued_by(week) => earlier.extended(week.load)
     else => Streak { direction: week.direction, weeks: 1, mildest: week.load }
@@ -101,7 +103,7 @@ fn Streak.is_continued_by(self, week: Unusual) -> Bool {
     and departure(week.usual, @mildest, week.tolerance / 2.0) == @direction
 }
 
-fn Streak.extended(self, load: F64) -> Streak {
+fn Streak.extended(self, load: Load) -> Streak {
   mildest = if @direction is :above { min(@mildest, load) } else { max(@mildest, load) }
   Streak { direction: @direction, weeks: @weeks + 1, mildest }
 }
