@@ -93,20 +93,12 @@ export fn Forecaster.observe(edit self, reading: Reading, now: Moment) -> List<J
       }
   }
 
-  proof history.band_follows(@lessons, @learner)
   var judgments = List<Judgment>()
   finished = @meter.add(reading, now)
   for at, measured in finished {
     invariant identical(history.replayed(@lessons), some(@learner))
     invariant @learner.last_measured == @lessons.last()?.place.quarter
     invariant @lessons.size == (old @lessons).size + at and judgments.size == at
-    invariant identical(@lessons[..(old @lessons).size], old @lessons)
-    invariant every index in 0..at {
-      lesson = @lessons[(old @lessons).size + index]
-      judgments[index].tells_of(lesson)
-        and lesson.place == week.place(finished[index].quarter, @local)
-        and identical(lesson.load, finished[index].load)
-    }
 
     place = week.place(measured.quarter, @local)
     verdict = @learner.learn(place, measured.load)

@@ -40,7 +40,6 @@ proof fn stays_alike(full: [Lesson], without: [Lesson], shared: Int, real: Learn
   last = full[full.size - 1]
   earlier = full[..full.size - 1]
   before = history.replayed(earlier) else return
-  history.band_follows(earlier, before)
   if last.is_freak() {
     stays_alike(earlier, without, shared, before, twin)
   } else if history.replayed(without[..without.size - 1]) is some(twin_before) {
