@@ -107,6 +107,23 @@ func TestSpikeDoesNotComeBack(t *testing.T) {
 	wantExpected(t, f, replay(t, f, now, week-30*time.Minute, 100), 6000)
 }
 
+func TestOtherVerdicts(t *testing.T) {
+	learned, now := trained(t)
+	for index, each := range []struct {
+		f        *Forecaster
+		requests int64
+		want     Verdict
+	}{{fresh(t), 1500, Unjudged}, {learned, 1500, Ordinary}, {learned, 0, Dip}} {
+		start := now.Add(time.Duration(index) * 15 * time.Minute)
+		end := start.Add(15 * time.Minute)
+		judgments, err := each.f.Observe(Reading{start, end, each.requests}, end)
+		wantError(t, err, nil)
+		if want := []Judgment{{start, float64(each.requests), each.want}}; !slices.Equal(judgments, want) {
+			t.Fatalf("got %v, want %v", judgments, want)
+		}
+	}
+}
+
 func TestLastingRise(t *testing.T) {
 	f, now := trained(t)
 	now = replay(t, f, now, 24*time.Hour-time.Minute, 300)
