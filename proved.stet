@@ -88,8 +88,8 @@ pub proof fn rise_is_followed(forecaster: Forecaster, now: Moment) {
   run_has_the_spikes(forecaster.lessons, forecaster.learner)
 }
 
-// A day of spikes in a row is never judged if it shows a new level, since its last quarter would
-// have been the new normal. So it's like last week, or no one factor explains it.
+// If a whole day was judged spikes, it's like last week or no one factor explains it. Otherwise its
+// last quarter would have been the new normal.
 pub proof fn day_of_spikes_is_no_new_level(forecaster: Forecaster) {
   spec lessons = forecaster.lessons
 

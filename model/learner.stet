@@ -28,6 +28,7 @@ pub type Learner {
   // When the level last jumped for traffic that was unlike the week before.
   last_novel_jump: Quarter? = none,
 }
+  // Nothing in it is dated after the last quarter that was measured.
   claim @normal.updated()
     <= (if @last_measured is some(last) { Int(last) } else { normal.never_updated })
   claim if @episode is some(run) { @last_measured is some(last) and run.last <= last }
@@ -54,11 +55,13 @@ fn Learner.remembered(self, place: Place) -> Sightings? {
 }
 
 // Judges a quarter, and learns from it. A spike or a dip is kept out of what's normal altogether.
+// Quarters have to come in order.
 pub fn Learner.learn(edit self, place: Place, load: Load) -> Verdict {
   require if @last_measured is some(last) { place.quarter > last } else { true }
   claim never panics except [functions.library_is_wrong]
   claim if result is :spike | :dip { identical(@normal, old @normal) }
 
+  // A freak leaves a run open, and neither earns its slot trust nor loses it.
   claim if result is :spike | :dip {
     @episode?.last == place.quarter and @trusts(place.slot) == (old self).trusts(place.slot)
   }
@@ -187,6 +190,10 @@ pub fn Learner.learn(edit self, place: Place, load: Load) -> Verdict {
 
 // Half the tolerance is enough to keep a run going, or noise would keep cutting it short.
 fn Learner.unusual(self, usual: Load, load: Load) -> Direction? {
+  spec miss = misses.between(usual, load)
+  claim if result == :above { miss > @normal.tolerance() / 2.0 }
+  claim if result == :below { miss < -(@normal.tolerance() / 2.0) }
+
   tolerance = @normal.tolerance()
   if @episode is some(run) and departure(usual, load, tolerance / 2.0) == run.direction {
     return run.direction

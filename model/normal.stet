@@ -245,6 +245,7 @@ fn Normal.score(edit self, place: Place, load: Load) {
   _ = @unscored.remove(0)
 }
 
+// Returns what would have been forecast for an hour as it began.
 fn expected_of(hour: [Outcome]) -> F64 {
   proved require hour.size == 4
   claim 0.0 <= result <= 1e59
@@ -264,6 +265,7 @@ fn load_of(hour: [Outcome]) -> F64 {
   hour.sum(each => each.load)
 }
 
+// A pattern's limit grows with the baseline's age by more than a step and its rounding can add.
 proof fn has_room(pattern: F64, step: F64, age: F64, later: F64) {
   require 0.0 <= age <= 2e9 and age + 0.9 <= later <= 2e9
   require pattern.abs() <= 1e21 + age * 1e7 and step.abs() <= 100.0
