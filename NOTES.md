@@ -12,6 +12,7 @@
 5. Until it has enough history, it tells me so, and gives me no number to act on.
 6. The band holds the expected load, never goes below zero, and is as wide as the recent errors.
 7. A reading that's refused changes nothing, and no request is counted twice.
+8. No reading, however wild, costs me the history or gives me an infinite forecast.
 
 ## Other rules
 - A quarter with under five minutes of readings is a gap. One with more is scaled up to the whole quarter.
@@ -27,4 +28,5 @@
 - "Weeks running" skips a week in which that quarter wasn't measured. The pattern takes the mildest of those weeks.
 - The level falls by at most 95% at a time. A fall that changes the shape of the day is only learned as weekly dips are, and is overestimated until then.
 - A run that's like the same time last week doesn't move the level, unless the level jumped within the past week.
+- A quarter's usual load is capped at 1e28 requests, which is more than can be measured, and the band isn't widened past about 5e36.
 - Go refuses times outside the years 1 to 9999.

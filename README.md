@@ -88,12 +88,16 @@ func main() {
 The band runs from the 2.5th to the 97.5th percentile of the last week's hour-ahead errors, so about 95% of ordinary hours fall in it. It doesn't allow for a spike that hasn't begun.
 
 ## What's proved, and what isn't
-Proved of the Stet code, for every call that returns:
-- A quarter that's judged a spike or a dip leaves the level, trend, pattern and recorded errors exactly as they were. Any forecast that's given for over a day later is the one that there would have been without it, until more readings come. If those show that it lasts or recurs, it's accepted, as above.
-- A quarter that lies wholly in a gap is never given a load, and the pattern only changes at the times of the week that were read.
-- There's no forecast unless each quarter of the hour has been seen twice, at least six days apart.
-- A reading is refused just when it's negative, has no duration, is over an hour long, ends over five minutes in the future, or starts before the last one ended. A refused one changes nothing.
+These are proved of the Stet calls that Go makes, after any series of readings. Each says where its proof stops.
 
-Checked on every call: 0 ≤ low ≤ expected ≤ high.
+- **Readings.** A reading is refused just when it's negative, has no duration, is over an hour long, ends over five minutes in the future, or starts before the last one ended. A refused one changes nothing.
+- **Loads and gaps.** A quarter is judged just when the readings have passed it and cover at least five minutes of it, and only once. Its load is its share of each reading's requests, scaled up from the time that was read. So a gap is given no load, and no request is counted twice, apart from rounding. The judgments that `Observe` returns are all that's learned from.
+- **The week.** A quarter's place in the week is the weekday and time that the zone's clocks show, from the year 1 until mid-December 9999. The pattern only changes at the times of the week that were read. The zone's rules are taken on trust, and that a forecast uses the right part of the pattern is only tested.
+- **Freaks.** A quarter that's judged a spike or a dip leaves the level, trend, pattern and recorded errors exactly as they were. Once its run has ended or is over a day old, any forecast that there would have been with a gap in its place is still given, with the same band. That holds as more readings come, up to and including next week's forecast of that time. The proof stops when that time of the week is next read, unless it's another freak, or when anything is accepted as a new normal. From then on the freak's load can count toward a weekly peak, and toward the measure of noise.
+- **Rises.** After two hours of spikes, the forecast is the one for their going on. A whole day is only left as spikes if it's like last week, or if no one factor explains three quarters of it. Whatever its shape, a rise isn't a spike two weeks running, unless the usual load has meanwhile risen to near the first week's. These are about which verdict and which forecast is chosen. The tests for "like last week" and "explains", the size of that forecast, and the level or pattern that a new normal leads to are only tested.
+- **No forecast too soon.** There's none unless each quarter of the hour has been measured twice, at least six days apart, and within five weeks. Something has to have been measured in the last week, and 96 ordinary quarters have to have each ended an unbroken hour of them. Which error is given is only tested.
+- **A forecast does come.** Given those last two conditions, there is one for any hour that isn't over, if each of its quarters was judged ordinary in the five weeks before it ends. A quarter is judged against earlier weeks if its time of the week was last seen from six days to five weeks before, and it's no freak if it's within half the tolerance of the usual load. That two real weeks agree so well is only tested.
+- **The band.** 0 ≤ low ≤ expected ≤ high, and all three are finite. No hour is scored across a gap or a freak. The band's width is only tested.
+- **No lost history.** `Observe` and `Forecast` never panic, on a NaN or anything else, unless memory runs out or one of Stet's own functions, such as a logarithm or a quantile, gives an answer outside its range. The prover can't follow those, so their answers are checked on every call.
 
-Only tested, mostly on invented weeks: which quarters are judged spikes, that lasting rises are accepted, that a forecast does come after two weeks, how accurate it is, how often the band holds, the scaling of a partly read quarter, finding a time's place in the local week, and all of the Go code. It hasn't been tried on real traffic.
+Also only tested, mostly on invented weeks: the usual load and the tolerance that a spike is judged by, how accurate a forecast is, how far the trend is carried, when a fall is accepted, how often the band holds, and all of the Go code. It hasn't been tried on real traffic.
