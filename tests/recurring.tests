@@ -134,3 +134,11 @@ test "days that change every week are learned, though they look like a new level
     }
   }
 }
+
+test "a second rise is followed, though the first has only just been learned" {
+  var service = Service.trained()
+  service.replay_until(6 * week, at => rhythm(at) + 22_000.0)
+  service.replay_until(6 * week + 12 * hour, at => 3.0 * (rhythm(at) + 22_000.0))
+  expect service.last_verdicts_are(12 * hour, :spike)
+  expect is_within(1.0, service.forecast().expected, 3.0 * (rhythm_of_hour(service.now) + 88_000.0))
+}
