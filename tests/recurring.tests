@@ -142,3 +142,45 @@ test "a second rise is followed, though the first has only just been learned" {
   expect service.last_verdicts_are(12 * hour, :spike)
   expect is_within(1.0, service.forecast().expected, 3.0 * (rhythm_of_hour(service.now) + 88_000.0))
 }
+
+// What a service's load did for good, at the start of its fifth week.
+type FirstChange = none_at_all | launch | extra(Thousands) | busier_days(Times) | multiplied(Times)
+type Thousands = Int where 5 <= it <= 100
+type Times = Int where 2 <= it <= 4
+type TimeOfWeek = Int where 0 <= it < week
+
+fn changed(first: FirstChange, at: Int) -> F64 {
+  if at < 4 * week {
+    return if first is :launch { 0.0 } else { rhythm(at) }
+  }
+
+  match first {
+    :none_at_all | :launch => rhythm(at)
+    :extra(thousands) => rhythm(at) + F64(thousands * 1_000)
+    :busier_days(times) => rhythm(at) + F64(times) * (rhythm(at) - 2_000.0)
+    :multiplied(times) => F64(times) * rhythm(at)
+  }
+}
+
+// Traffic that's some multiple of the usual load should be forecast to stay so. The rise starts
+// just as the first change has been learned, which takes two weeks, or some time after.
+test "whatever changed before it, a rise is in the band at once and followed after two hours" (
+  first: FirstChange,
+  offset: TimeOfWeek,
+  times: Times,
+) {
+  set_time_limit(120s)
+  var service = Service()
+  service.replay_until(6 * week + each(0, offset), at => changed(first, at))
+
+  usual = List.filled_by(4 * hour, ahead => service.usual(service.now + ahead))
+  for done in 1..=3 * hour {
+    _ = service.report(F64(times) * usual[done - 1])
+    lasting = F64(times) * usual[done..done + hour].sum()
+
+    // A rise is only projected to add four times what it has so far, which a rush can outrun.
+    if usual[done..done + hour].any(load => load > 4.0 * usual[done - 1]) { continue }
+    expect service.forecast().high > 0.95 * lasting
+    if done >= 2 * hour { expect is_within(5.0, service.forecast().expected, lasting) }
+  }
+}

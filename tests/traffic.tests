@@ -5,6 +5,8 @@ import ../forecaster { Forecaster }
 import ../model/band { Forecast }
 import ../model/learner { Verdict }
 import ../model/meter { Reading }
+import ../model/quarters
+import ../model/week as weeks
 
 // Times in the tests count quarter hours from Monday, 5 January 2026 (UTC).
 pub const hour = 4
@@ -80,6 +82,11 @@ pub fn Service.last_verdicts_are(self, count: Int, verdict: Verdict) -> Bool {
 pub fn Service.forecast(self) -> Forecast { @forecast_at(@now) }
 
 pub fn Service.forecast_at(self, at: Int) -> Forecast { @forecaster.forecast(moment(at)) }
+
+// Returns the load that a quarter would be judged against.
+pub fn Service.usual(self, at: Int) -> F64 {
+  @forecaster.learner.normal.usual(weeks.place(quarters.containing(moment(at)), @forecaster.local))
+}
 
 // Returns true if the coming hour is expected to have `times` the usual traffic.
 pub fn Service.expects(self, times: F64, percent: F64) -> Bool {
