@@ -25,6 +25,7 @@
 - An hour that ended before the last reading did isn't forecast.
 - The trend is carried at most two days past the last quarter that was learned from.
 - A run of spikes or dips goes on while quarters miss by half the usual test. Gaps, and quarters too quiet to show it, neither end it nor count toward its lasting, but it's over after a day with nothing added.
+- A run isn't added again to a time of the week that has learned it. If such a time is still unusual, traffic has changed again, and that change is followed at once.
 - "Weeks running" skips a week in which that quarter wasn't measured. The pattern takes the mildest of those weeks.
 - The level falls by at most 95% at a time. A fall that changes the shape of the day is only learned as weekly dips are, and is overestimated until then.
 - A run that's like the same time last week doesn't move the level, unless the level jumped within the past week.

@@ -31,6 +31,9 @@ pub type Episode {
   pub readonly last: Quarter,
   pub readonly length: Int = 0,
 
+  // A slot that has learned a load since this quarter already has the run's change in its pattern.
+  pub readonly changed_at: Quarter,
+
   // The usual and the actual load of the last few quarters, smoothed.
   recent_usual: Load,
   recent_load: Load,
@@ -50,6 +53,7 @@ pub fn Episode.new(first: Unusual) -> Episode {
     direction: first.direction,
     first: first.quarter,
     last: first.quarter,
+    changed_at: first.quarter,
     recent_usual: first.usual,
     recent_load: first.load,
   }
@@ -70,6 +74,14 @@ pub fn Episode.add(edit self, next: Unusual, is_explained: Bool) {
 
   @evidence.push(next)
   if @evidence.size > accepted_after(@direction) { _ = @evidence.remove(0) }
+}
+
+// Traffic has changed again if a slot that has learned the run is still unusual. The run goes on,
+// but it's measured from here, and no slot has learned it yet.
+pub fn Episode.change_again(edit self, next: Unusual) {
+  @changed_at = next.quarter
+  @recent_usual = next.usual
+  @recent_load = next.load
 }
 
 pub fn Episode.has_lapsed(self, now: Quarter) -> Bool { now - @last > lifetime }

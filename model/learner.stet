@@ -176,6 +176,10 @@ pub fn Learner.learn(edit self, place: Place, load: Load) -> Verdict {
       is_like_last_week,
     }
 
+    if edit @episode is some(run) and seen.has_learned_since(run.changed_at) {
+      run.change_again(unusual)
+    }
+
     recurring = seen.add_unusual(unusual)
     @sightings[place.slot] = seen
     return @hold(place, unusual, recurring)
@@ -305,7 +309,7 @@ fn Learner.projected(self, run: Episode, place: Place) -> F64 {
   claim 0.0 <= result <= 1e29
 
   usual = @normal.usual(place)
-  is_learned = @remembered(place) is some(seen) and seen.has_learned_since(run.first)
+  is_learned = @remembered(place) is some(seen) and seen.has_learned_since(run.changed_at)
   if is_learned { usual } else { run.projected(usual) }
 }
 
