@@ -177,3 +177,29 @@ test "the pattern survives three days of true zeros" {
   service.run_until(service.now + 2 * hour)
   service.track_until(6 * week, 1.0, percent: 1.0)
 }
+
+test "a large rise is accepted, though the nights have no traffic" {
+  var service = Service()
+  service.replay_until(4 * week, office)
+  service.replay_until(5 * week + rush, at => 20.0 * office(at))
+  expect is_within(0.1, service.forecast().expected, 80_000.0)
+}
+
+test "a weekend with no traffic doesn't undo a large rise" {
+  var service = Service()
+  service.replay_until(4 * week, weekdays)
+  service.replay_until(5 * week, at => 20.0 * weekdays(at))
+  expect service.expects(20.0, percent: 0.1)
+}
+
+fn weekdays(at: Int) -> F64 {
+  if at % week < 5 * day { rhythm(at) } else { 0.0 }
+}
+
+test "a few requests are learned after a decline and half a year of none" {
+  var service = Service()
+  service.replay_until(10 * week, at => 1_000.0 * 0.8.pow(F64(at) / F64(week)))
+  service.replay_until(36 * week, _ => 0.0)
+  service.replay_until(44 * week, _ => 5.0)
+  expect is_within(20.0, service.forecast().expected, 20.0)
+}
