@@ -18,6 +18,7 @@
 - A quarter with under five minutes of readings is a gap. One with more is scaled up to the whole quarter.
 - A reading is spread evenly over its time. A burst too brief to make its whole quarter unusual is ordinary traffic.
 - A count of zero is real traffic, and is judged like any other.
+- A change of level multiplies every time of the week alike, so one that has no traffic is still forecast none.
 - The week follows the zone's local clock, by rules that are built into the library. When the clocks go back, the repeated hour is only learned from once.
 - A time of the week that's never measured is never forecast, and one that goes unmeasured for five weeks has to be learned again.
 - If the first two weeks disagree about a quarter, it has no forecast until later weeks settle it. That takes one more week if the freak was in the second, and two if it was a spike in the first.

@@ -18,6 +18,9 @@ table accepted_after(direction: Direction) -> Int {
 // The level falls to no less than this share at a time, since a level of zero could never rise.
 const deepest_fall = 0.05
 
+// A quarter's ratio to its usual load is taken as if that were at least this, since it may be zero.
+const least_usual = 0.1
+
 // A run is over if a day passes with nothing added to it.
 const lifetime = quarters.per_day
 
@@ -88,11 +91,13 @@ pub fn Episode.has_lapsed(self, now: Quarter) -> Bool { now - @last > lifetime }
 
 pub fn Episode.is_followed(self) -> Bool { @direction is :above and @length >= followed_after }
 
-// Returns the load that a quarter will have if the run goes on.
+// Returns the load that a quarter will have if the run goes on. Where under one request was usual,
+// the run is no multiple of that, so the rest of it is taken to be added to every quarter.
 pub fn Episode.projected(self, usual: Load) -> F64 {
   claim 0.0 <= result <= 1e29
 
-  scaled = (usual + 1.0) * (@recent_load + 1.0) / (@recent_usual + 1.0) - 1.0
+  base = max(@recent_usual, 1.0)
+  scaled = usual + (@recent_load - @recent_usual) * (usual + (base - @recent_usual)) / base
   scaled.clamp(0.0, usual + most_growth * @highest_excess)
 }
 
@@ -123,7 +128,7 @@ pub fn Episode.median_ratio(self) -> F64 {
   proved require not @evidence.is_empty()
   claim 0.0 <= result <= 1e30
 
-  ratios = @evidence.map(each => (each.load + 1.0) / (each.usual + 1.0))
+  ratios = @evidence.map(each => each.load / max(each.usual, least_usual))
   functions.quantiles(ratios, [0.5], 0.0, 1e30)[0]
 }
 

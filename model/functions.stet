@@ -25,10 +25,10 @@ pub fn log1p(x: F64) -> F64 {
   checked(x.log1p(), -100.0, 100.0)
 }
 
-pub fn expm1(x: F64) -> F64 {
-  proved require not x.is_nan()
+pub fn exp(x: F64) -> F64 {
+  proved require x <= 200.0
 
-  checked(x.expm1(), -2.0, F64.infinity())
+  checked(x.exp(), 0.0, 1e90)
 }
 
 pub fn asinh(x: F64) -> F64 {

@@ -7,7 +7,7 @@ fn up_to(high: F64, bits: u64) -> F64 { F64.from_bits(bits % (high.bits() + 1)) 
 test "the ends of each domain pass" {
   expect ln(each(0.01, 1e30)).abs() < 70.0
   expect log1p(-0.9) < 0.0 and log1p(1e30) < 70.0
-  expect expm1(-F64.infinity()) == -1.0 and expm1(F64.infinity()) == F64.infinity()
+  expect exp(-F64.infinity()) == 0.0 and exp(200.0) < 1e87
   expect asinh(0.0) == 0.0 and asinh(1e30) < 70.0
   expect sinh(0.0) == 0.0 and sinh(40.0) < 2e17
   expect faded(0.98, 0) == 1.0 and faded(0.98, 1) == 0.98 and faded(0.98, 2_000_000_000) == 0.0
@@ -19,7 +19,7 @@ test "numbers of every size pass" (seed: u64) {
     any_size = up_to(F64.infinity(), bits)
     expect ln(0.01 + up_to(9e29, bits)).abs() < 70.0
     expect log1p(up_to(1e30, bits)) >= 0.0 and log1p(-up_to(0.9, bits)) <= 0.0
-    expect expm1(any_size) >= 0.0 and -1.0 <= expm1(-any_size) <= 0.0
+    expect exp(up_to(200.0, bits)) >= 1.0 and 0.0 <= exp(-any_size) <= 1.0
     expect asinh(up_to(1e30, bits)) >= 0.0
     expect sinh(up_to(40.0, bits)) >= 0.0
     expect faded(0.98, Int(bits >> (33 + bits % 31))) <= 1.0

@@ -1,7 +1,7 @@
 // What normal traffic looks like: a level, a trend and a weekly pattern, each kept by exponential
-// smoothing (Holt-Winters). A quarter's load plus one is the level times its slot's pattern. The
-// one lets a slot with no traffic grow, and the factors are kept as logarithms so that they can't
-// drift out of range.
+// smoothing (Holt-Winters). A quarter's load is in proportion to the level, so no level gives
+// traffic to a slot that has none. The level is kept as a logarithm, so that it can't drift out of
+// range.
 
 import ./band { Band, Forecast }
 import ./functions
@@ -37,6 +37,10 @@ pub type Direction = above | below
 
 // This is before any quarter.
 pub const never_updated = -700_000_001
+
+// A slot's part of the pattern: its usual load when the level was this.
+pub type Sample { load: Load = 0.0, level: F64 = 0.0 }
+  claim @level.abs() <= 2e20
 
 // The level and the swing when they were last updated, and how much the level grows in a quarter.
 type Baseline {
@@ -80,33 +84,29 @@ fn Baseline.stepped(self, quarter: Quarter, level_step: F64, swing: F64) -> Base
 }
 
 // The level can rise without limit while one slot's pattern stands still, so the load is capped.
-fn Baseline.usual(self, quarter: Quarter, pattern: F64) -> Load {
-  proved require pattern.abs() <= 2e21
-
-  functions.expm1(@level_at(quarter) + pattern).clamp(0.0, quarters.most_load)
+fn Baseline.usual(self, quarter: Quarter, pattern: Sample) -> Load {
+  growth = functions.exp(min(@level_at(quarter) - pattern.level, 200.0))
+  min(pattern.load * growth, quarters.most_load)
 }
 
-fn Baseline.expected(self, quarter: Quarter, pattern: F64) -> F64 {
-  proved require pattern.abs() <= 2e21
+fn Baseline.expected(self, quarter: Quarter, pattern: Sample) -> F64 {
   claim 0.0 <= result <= 1.1e58
 
   @usual(quarter, pattern) * (1.0 + @swing_at(quarter))
 }
 
 // A quarter's load, with the baseline and the pattern as they were before it was known.
-type Outcome { quarter: Quarter, load: Load, baseline: Baseline, pattern: F64 }
-  claim @pattern.abs() <= 2e21
+type Outcome { quarter: Quarter, load: Load, baseline: Baseline, pattern: Sample }
 
 pub type Normal {
   baseline: Baseline,
-  pub readonly pattern: [F64; quarters.per_week],
+  pub readonly pattern: [Sample; quarters.per_week],
   pub readonly band: Band,
   typical_miss: F64 = first_typical_miss,
 
   // The latest ordinary quarters in a row, until they make an hour to score.
   unscored: List<Outcome> = [],
 }
-  claim every slot: Slot { @pattern[slot].abs() <= 1e21 + @baseline.age() * 1e7 }
   claim @unscored.size < quarters.per_hour
   claim every index, each in @unscored { each.quarter == @unscored[0].quarter + index }
 
@@ -118,7 +118,7 @@ pub spec fn Normal.calm_before(self, quarter: Int) -> Int {
 pub spec fn Normal.updated(self) -> Int { @baseline.updated }
 
 pub fn Normal.new() -> Normal {
-  Normal { baseline: Baseline {}, pattern: [0.0; quarters.per_week], band: Band() }
+  Normal { baseline: Baseline {}, pattern: [Sample {}; quarters.per_week], band: Band() }
 }
 
 // Returns the load by level, trend and pattern alone.
@@ -155,7 +155,7 @@ pub fn Normal.band_around(self, expected: F64, alternative: F64, now: Quarter) -
 
 // Sets a slot's pattern so that this load is just what's usual.
 pub fn Normal.adopt(edit self, place: Place, load: Load) {
-  @pattern[place.slot] = functions.log1p(load) - @baseline.level_at(place.quarter)
+  @pattern[place.slot] = Sample { load, level: @baseline.level_at(place.quarter) }
 }
 
 pub fn Normal.multiply_level(edit self, quarter: Quarter, factor: F64) {
@@ -199,20 +199,11 @@ pub fn Normal.smooth(edit self, place: Place, load: Load, pattern_rate: F64) {
   prove -1.001 <= error <= 1.1e28 and 0.0 <= weight <= 1.001
   level_step = functions.log1p(level_rate * weight * error)
   swing = @baseline.swing_at(place.quarter)
+  next_swing = swing + swing_rate * weight * (error - swing)
+  prove -1.0 <= next_swing <= 1e30
 
-  @baseline =
-    @baseline.stepped(place.quarter, level_step, swing + swing_rate * weight * (error - swing))
-
-  @pattern[place.slot] += functions.log1p(pattern_rate * error)
-  proof has_room(
-    old @pattern[place.slot],
-    functions.log1p(pattern_rate * error),
-    (old @baseline).age(),
-    @baseline.age(),
-  )
-  prove (old @baseline).age() * 1e7 <= @baseline.age() * 1e7
-  prove @pattern[place.slot].abs() <= 1e21 + @baseline.age() * 1e7
-  prove 1e21 + (old @baseline).age() * 1e7 <= 1e21 + @baseline.age() * 1e7
+  @adopt(place, min((1.0 - pattern_rate) * usual + pattern_rate * load, quarters.most_load))
+  @baseline = @baseline.stepped(place.quarter, level_step, next_swing)
 }
 
 // Estimates the week's mean load from every seventh hour, which takes in each hour of the day once.
@@ -263,11 +254,4 @@ fn load_of(hour: [Outcome]) -> F64 {
   claim 0.0 <= result <= 1e59
 
   hour.sum(each => each.load)
-}
-
-// A pattern's limit grows with the baseline's age by more than a step and its rounding can add.
-proof fn has_room(pattern: F64, step: F64, age: F64, later: F64) {
-  require 0.0 <= age <= 2e9 and age + 0.9 <= later <= 2e9
-  require pattern.abs() <= 1e21 + age * 1e7 and step.abs() <= 100.0
-  claim (pattern + step).abs() <= 1e21 + later * 1e7
 }

@@ -40,14 +40,15 @@ test "however traffic grows or shrinks, a closed hour is forecast none until it 
   var service = Service()
   service.replay_until(10 * week, at => weekly.pow(F64(at) / F64(week)) * opening.load(at))
 
-  // From here the traffic is steady, and the closed hours have too few requests to be spikes.
+  // From here the traffic is steady, and the closed hours have too few requests to be spikes. They
+  // move the pattern a quarter of the way, as any ordinary load does.
   reached = weekly.pow(10.0)
-  while service.now < 12 * week {
-    if opening.load_of_hour(service.now) == 0.0 {
-      expected = service.forecast().expected
-      expect if service.now < 11 * week { expected < 0.5 } else { 2.0 < expected < 20.0 }
-    }
-
+  while service.now < 11 * week {
+    is_closed = opening.load_of_hour(service.now) == 0.0
+    if is_closed { expect service.forecast().expected < 0.5 }
     service.replay_until(service.now + hour, at => max(reached * opening.load(at), 5.0))
+    if is_closed {
+      expect is_within(1.0, service.usual(service.now - 1), 5.0 / 4.0)
+    }
   }
 }
