@@ -184,3 +184,11 @@ test "whatever changed before it, a rise is in the band at once and followed aft
     if done >= 2 * hour { expect is_within(5.0, service.forecast().expected, lasting) }
   }
 }
+
+test "a spike doesn't come back on top of a rise that begins a week later" {
+  var service = Service.trained()
+  service.run_week(3.0)
+  service.run_until(5 * week + 2 * day)
+  service.run_until(6 * week, times: 5.0)
+  expect service.expects_at_noon(5.0)
+}
