@@ -192,3 +192,50 @@ test "a spike doesn't come back on top of a rise that begins a week later" {
   service.run_until(6 * week, times: 5.0)
   expect service.expects_at_noon(5.0)
 }
+
+type PartOfDay = Int where 0 <= it < day
+
+// What some hours were like, in as many weeks as it takes for the next to be learned.
+type Earlier = freaks(Times) | start_of_peak(Times) | never_measured
+
+// Returns what to multiply those hours by in this week, or none for a gap. The change is in week 5.
+fn oddity(earlier: Earlier, is_rise: Bool, week_number: Int) -> F64? {
+  has_begun = week_number >= if is_rise { 4 } else { 3 }
+  size = match earlier {
+    :freaks(times) if has_begun and week_number < 5 => F64(times)
+    :start_of_peak(times) if has_begun => F64(times)
+    :never_measured if week_number < 5 => return none
+    else => 1.0
+  }
+
+  if is_rise { size } else { 1.0 / size }
+}
+
+test "a lasting change is counted once, whatever its first hours were like in earlier weeks" (
+  earlier: Earlier,
+  start: PartOfDay,
+  length: PartOfDay,
+  times: Times,
+) {
+  set_time_limit(120s)
+  is_rise = each(true, false)
+  change = if is_rise { F64(times) } else { 1.0 / F64(times) }
+
+  var service = Service()
+  while service.now < 7 * week {
+    at = service.now
+    odd = if start <= at % week < start + length {
+      oddity(earlier, is_rise, at / week)
+    } else {
+      1.0
+    }
+
+    if odd is some(size) {
+      load = size * rhythm(at) * if at < 5 * week { 1.0 } else { change }
+      if at >= 6 * week { expect is_within(1.0, service.usual(at), load) }
+      _ = service.report(load)
+    } else {
+      service.now += 1
+    }
+  }
+}
