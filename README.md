@@ -92,7 +92,7 @@ These are proved of the Stet calls that Go makes, after any series of readings. 
 
 - **Readings.** A reading is refused just when it's negative, has no duration, is over an hour long, ends over five minutes in the future, or starts before the last one ended. A refused one changes nothing.
 - **Loads and gaps.** A quarter is judged just when the readings have passed it and cover at least five minutes of it, and only once. Its load is its share of each reading's requests, scaled up from the time that was read. So a gap is given no load, and no request is counted twice, apart from rounding. The judgments that `Observe` returns are all that's learned from.
-- **The week.** A quarter's place in the week is the weekday and time that the zone's clocks show, from the year 1 until mid-December 9999. The pattern only changes at the times of the week that were read. The zone's rules are taken on trust, and that a forecast uses the right part of the pattern is only tested.
+- **The week.** A quarter's place in the week is the weekday and time that the zone's clocks show, from the year 1 until mid-December 9999. The pattern only changes at the times of the week that were just read, or, at a new normal, those that were read during the rise or fall. The zone's rules are taken on trust, and that a forecast uses the right part of the pattern is only tested.
 - **Freaks.** A quarter that's judged a spike or a dip leaves the level, trend, pattern and recorded errors exactly as they were. Once the last run of them has ended or is over a day old, any forecast that there would have been with gaps in place of the runs is still given, with the same band. That holds as more readings come, up to and including next week's forecast of that time. The proof stops when that time of the week is next read, unless it's another freak, or when anything is accepted as a new normal. From then on the freak's load can count toward a weekly peak, and toward the measure of noise.
 - **Rises.** After two hours of spikes, the forecast is the one for their going on, until the run ends or a day passes without one. A whole day is only left as spikes if it's like last week, or if no one factor explains three quarters of it. Whatever its shape, a rise isn't a spike two weeks running, unless the usual load has meanwhile risen to near the first week's. These are about which verdict and which forecast is chosen. The tests for "like last week" and "explains", the size of that forecast, and the level or pattern that a new normal leads to are only tested.
 - **No forecast too soon.** There's none unless each quarter of the hour has been measured twice, at least six days apart, and within five weeks. Something has to have been measured in the last week, and 96 ordinary quarters have to have each ended an unbroken hour of them. Which error is given is only tested.

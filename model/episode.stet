@@ -48,7 +48,7 @@ pub type Episode {
   pub readonly evidence: List<Unusual> = [],
 }
   claim @evidence.size <= accepted_after(@direction) and @evidence.size <= @length
-  claim @length <= @last - @first + 1
+  claim @length <= @last - @first + 1 and @first <= @last and @first <= @changed_at
 
 // Starts a run at this quarter, which then has to be added like any other.
 pub fn Episode.new(first: Unusual) -> Episode {
@@ -82,6 +82,8 @@ pub fn Episode.add(edit self, next: Unusual, is_explained: Bool) {
 // Traffic has changed again if a slot that has learned the run is still unusual. The run goes on,
 // but it's measured from here, and no slot has learned it yet.
 pub fn Episode.change_again(edit self, next: Unusual) {
+  proved require next.quarter >= @first
+
   @changed_at = next.quarter
   @recent_usual = next.usual
   @recent_load = next.load

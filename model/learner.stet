@@ -32,6 +32,9 @@ pub type Learner {
   claim @normal.updated()
     <= (if @last_measured is some(last) { Int(last) } else { normal.never_updated })
   claim if @episode is some(run) { @last_measured is some(last) and run.last <= last }
+  claim every slot: Slot {
+    if @sightings[slot] is some(seen) { @last_measured is some(last) and seen.last <= last }
+  }
 
 pub spec fn Learner.trusts(self, slot: Slot) -> Bool {
   @sightings[slot] is some(seen) and seen.is_trusted()
@@ -41,6 +44,10 @@ pub spec fn Learner.is_ready_for(self, place: Place) -> Bool {
   @trusts(place.slot)
     and @sightings[place.slot] is some(seen)
     and place.quarter - seen.last <= 35 * 24 * 4
+}
+
+pub spec fn Learner.was_read_in_run(self, slot: Slot) -> Bool {
+  @episode is some(run) and @sightings[slot] is some(seen) and seen.last >= run.first
 }
 
 pub fn Learner.new() -> Learner {
@@ -99,11 +106,20 @@ pub fn Learner.learn(edit self, place: Place, load: Load) -> Verdict {
       }
   }
 
-  // A quarter only ever changes its own slot.
+  // A quarter only changes its own slot, except that a new level may correct the pattern of those
+  // that were read during its run.
+  claim every other: Slot {
+    other == place.slot or identical(@sightings[other], old @sightings[other])
+  }
+
   claim every other: Slot {
     other == place.slot
-      or (identical(@sightings[other], old @sightings[other])
-        and identical(@normal.pattern[other], old @normal.pattern[other]))
+      or identical(@normal.pattern[other], old @normal.pattern[other])
+      or (result is :new_normal and (old self).was_read_in_run(other))
+  }
+
+  claim every other: Slot {
+    if other != place.slot and @was_read_in_run(other) { (old self).was_read_in_run(other) }
   }
 
   // A slot comes to be trusted only when it's seen again, six days or more later, and not by a
@@ -231,12 +247,43 @@ fn Learner.hold(edit self, place: Place, unusual: Unusual, recurring: Load?) -> 
   may_be_undoing = @last_novel_jump is some(jump) and place.quarter - jump < quarters.per_week
   if (run.is_novel() or may_be_undoing) and run.lasting_change() is some(factor) {
     if run.is_novel() { @last_novel_jump = place.quarter }
-    @normal.multiply_level(place.quarter, factor)
+    @change_level(place.quarter, factor, run.changed_at)
     return :new_normal
   }
 
   @episode = run
   if unusual.direction is :above { :spike } else { :dip }
+}
+
+// A slot that has learned a load since traffic changed has taken in some or all of the change
+// already. So the new level only moves it toward that load, and never past it.
+fn Learner.change_level(edit self, quarter: Quarter, factor: F64, changed_at: Quarter) {
+  proved require quarter > @normal.updated() and 0.01 <= factor <= 1e30
+  proved require @last_measured == quarter
+  claim never panics except [functions.library_is_wrong]
+  claim identical(self, Learner { ..old self, normal: @normal })
+  claim @normal.updated() == quarter and @normal.scores_like(old @normal)
+  claim every slot: Slot {
+    identical(@normal.pattern[slot], old @normal.pattern[slot])
+      or (@sightings[slot] is some(seen) and seen.last >= changed_at)
+  }
+
+  @normal.multiply_level(quarter, factor)
+  for slot in 0..quarters.per_week {
+    invariant identical(self, Learner { ..old self, normal: @normal })
+    invariant @normal.updated() == quarter and @normal.scores_like(old @normal)
+    invariant every each: Slot {
+      identical(@normal.pattern[each], old @normal.pattern[each])
+        or (@sightings[each] is some(seen) and seen.last >= changed_at)
+    }
+
+    if @sightings[slot] is some(seen) and seen.has_learned_since(changed_at) {
+      place = Place { quarter, slot }
+      after = @normal.usual(place)
+      before = after / factor
+      @normal.adopt(place, seen.last_load.clamp(min(before, after), max(before, after)))
+    }
+  }
 }
 
 fn Learner.knows(self, place: Place) -> Bool {

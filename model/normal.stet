@@ -115,6 +115,10 @@ pub spec fn Normal.calm_before(self, quarter: Int) -> Int {
   if @unscored.last() is some(last) and last.quarter == quarter - 1 { @unscored.size } else { 0 }
 }
 
+pub spec fn Normal.scores_like(self, other: Normal) -> Bool {
+  identical(@band, other.band) and identical(@unscored, other.unscored)
+}
+
 pub spec fn Normal.updated(self) -> Int { @baseline.updated }
 
 pub fn Normal.new() -> Normal {

@@ -221,6 +221,9 @@ test "a lasting change is counted once, whatever its first hours were like in ea
   is_rise = each(true, false)
   change = if is_rise { F64(times) } else { 1.0 / F64(times) }
 
+  // If the change begins in hours that are new, nothing shows that they had it.
+  is_unknowable = earlier is :never_measured and start == 0 and length > 0
+
   var service = Service()
   while service.now < 7 * week {
     at = service.now
@@ -232,10 +235,13 @@ test "a lasting change is counted once, whatever its first hours were like in ea
 
     if odd is some(size) {
       load = size * rhythm(at) * if at < 5 * week { 1.0 } else { change }
-      if at >= 6 * week { expect is_within(1.0, service.usual(at), load) }
+      is_known = at >= 6 * week + if is_unknowable { length } else { 0 }
+      if is_known { expect is_within(1.0, service.usual(at), load) }
       _ = service.report(load)
     } else {
       service.now += 1
     }
   }
+
+  if is_unknowable { expect service.forecast() fails :not_enough_history }
 }
