@@ -51,12 +51,17 @@ func main() {
 	}
 	defer f.Close()
 
-	// After each scrape, report the requests since the one before. If a scrape fails, report nothing.
+	lastScrape := time.Now()
+	time.Sleep(time.Second)
+
+	// After each scrape, report the requests since the last one that worked, and start the reading
+	// at that one's own time. If a scrape fails, report nothing.
 	now := time.Now()
-	reading := forecaster.Reading{Start: now.Add(-time.Minute), End: now, Requests: 1200}
+	reading := forecaster.Reading{Start: lastScrape, End: now, Requests: 20}
 	if _, err := f.Observe(reading, now); err != nil {
 		log.Print(err)
 	}
+	lastScrape = now
 
 	hour, err := f.Forecast(now)
 	switch {
