@@ -1,8 +1,12 @@
 # Notes
 
 ## Open questions
-- **How long must a rise last?** The spec doesn't say. Here the forecast follows it after two hours, and it's the new normal after a day. A peak that comes at the same time two weeks running is the new normal too, so two freak spikes exactly a week apart are taken for a weekly peak.
-- **What about freak dips?** The spec only speaks of spikes. Since servers may be shut down on a forecast, an outage or a holiday is kept out in the same way, and a fall has to last longer than a rise to be believed.
+- **How long must a rise last?** The spec doesn't say. Here the forecast follows it after two hours, and it's the new normal after a day. A peak that comes at the same time two weeks running is the new normal too, so two freak spikes exactly a week apart are taken for a weekly peak, and forecast for the next three weeks.
+- **What about freak dips?** The spec only speaks of spikes. Since servers may be shut down on a forecast, an outage or a holiday is kept out in the same way, and a fall has to last longer than a rise to be believed. But a holiday of two days or more does become the level: after a long weekend at 40%, Monday starts at 40% with a narrow band, until two hours of spikes correct it. Waiting longer would keep spare servers after a real fall.
+- **Should a rise outlive a weekend with no traffic?** Here it doesn't, so that a freak late on Friday can't be Monday's forecast. If an office's traffic doubles on Thursday, Monday's first two hours are forecast at the old load, and an hour that had a freak the Thursday before gets the rise twice, for three weeks. Its falls are only learned as weekly dips. The alternative is to count only hours that usually have traffic toward the day that ends a run.
+- **Should the band be drawn from busy hours alone?** Here empty hours count as perfect forecasts. For a noisy office that's open 40 hours a week, the band held 66% to 83% of those hours. After a launch from no traffic it can have no width. Leaving empty hours out would widen it, and delay the first forecast.
+- **Should the second week be able to move the level?** Here it can, so an early rise is accepted. But a holiday of over a day in the first week makes the second look like a rise, and those hours are forecast too low for a while in the fourth. The alternative is no change of level until two weeks have agreed.
+- **What if the daemon's own clock jumps ahead?** A reading is only checked against the `now` that comes with it. If both are a year ahead, every true reading after it is refused and there's no forecast, until the daemon starts a new Forecaster and replays its history. The library can't tell that from a year's gap.
 
 ## Rules that must always hold
 1. A reading that's judged a freak spike doesn't come back as next week's forecast.

@@ -90,7 +90,9 @@ func main() {
 | A new weekly peak | It joins the pattern on its second week running. A weekly dip takes three. |
 | A smaller change | It's followed within hours, and smoothed into the level over days. |
 
-The band runs from the 2.5th to the 97.5th percentile of the last week's hour-ahead errors, so about 95% of ordinary hours fall in it. It doesn't allow for a spike that hasn't begun.
+Those hours and days only count quarters with enough traffic to show the change, so a service that's closed at night takes longer. NOTES.md's open questions say what a closed weekend does.
+
+The band runs from the 2.5th to the 97.5th percentile of the last week's hour-ahead errors, so about 95% of ordinary hours fall in it. That counts empty hours too, so it holds fewer of the busy ones if the service is mostly closed. It doesn't allow for a spike that hasn't begun.
 
 ## What's proved, and what isn't
 These are proved of the Stet calls that Go makes, after any series of readings. Each says where its proof stops.
@@ -99,8 +101,8 @@ These are proved of the Stet calls that Go makes, after any series of readings. 
 - **Loads and gaps.** A quarter is judged just when the readings have passed it and cover at least five minutes of it, and only once. Its load is its share of each reading's requests, scaled up from the time that was read. So a gap is given no load, and no request is counted twice, apart from rounding. The judgments that `Observe` returns are all that's learned from.
 - **The week.** A quarter's place in the week is the weekday and time that the zone's clocks show, from the year 1 until mid-December 9999. The pattern only changes at the times of the week that were just read, or, at a new normal, those that were read during the rise or fall. The zone's rules are taken on trust, and that a forecast uses the right part of the pattern is only tested.
 - **Freaks.** A quarter that's judged a spike or a dip leaves the level, trend, pattern and recorded errors exactly as they were. Once the last run of them has ended or is over a day old, any forecast that there would have been with gaps in place of the runs is still given, with the same band. That holds as more readings come, up to and including next week's forecast of that time. The proof stops when that time of the week is next read, unless it's another freak, or when anything is accepted as a new normal. From then on the freak's load can count toward a weekly peak, and toward the measure of noise.
-- **Rises.** After two hours of spikes, the forecast is the one for their going on, until the run ends or a day passes without one. A whole day is only left as spikes if it's like last week, or if no one factor explains three quarters of it. Whatever its shape, a rise isn't a spike two weeks running, unless the usual load has meanwhile risen to near the first week's. These are about which verdict and which forecast is chosen. The tests for "like last week" and "explains", the size of that forecast, and the level or pattern that a new normal leads to are only tested.
-- **No forecast too soon.** There's none unless each quarter of the hour has been measured twice, at least six days apart, and within five weeks. Something has to have been measured in the last week, and 96 ordinary quarters have to have each ended an unbroken hour of them. Which error is given is only tested.
+- **Rises.** After two hours of spikes, the forecast is the one for their going on, until the run ends or a day passes without one. A whole day is only left as spikes if it's like last week, or if no one factor explains three quarters of it. Whatever its shape, a rise isn't a spike two weeks running, unless the usual load has meanwhile risen to near the first week's. These only say which verdict and which forecast is chosen. That the forecast then rises at all is only tested, as are the level or pattern that a new normal leads to, and what counts as "like last week" and "explains".
+- **No forecast too soon.** There's none unless each quarter of the hour has been measured twice, at least six days apart, and last within five weeks. Something has to have been measured in the last week, and 96 ordinary quarters have to have each ended an unbroken hour of them. Which error is given is only tested.
 - **A forecast does come.** Given those last two conditions, there is one for any hour that isn't over, if each of its quarters was judged ordinary in the five weeks before it ends. A quarter is judged against earlier weeks if its time of the week was last seen from six days to five weeks before, and it's no freak if it's within half the tolerance of the usual load. That two real weeks agree so well is only tested.
 - **The band.** 0 ≤ low ≤ expected ≤ high, and all three are finite. No hour is scored across a gap or a freak. The band's width is only tested.
 - **No lost history.** `Observe` and `Forecast` never panic, on a NaN or anything else, unless memory runs out or one of Stet's own functions, such as a logarithm or a quantile, gives an answer outside its range. The prover can't follow those, so their answers are checked on every call.
