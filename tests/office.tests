@@ -1,0 +1,38 @@
+// An office that has 1,000 requests a quarter from 09:00 to 17:00 on weekdays, and otherwise none.
+
+import ./traffic { Service, day, hour, is_within, week }
+
+type Weekday = monday | tuesday | wednesday | thursday | friday | saturday | sunday
+
+const weekdays = Weekday.all[..5]
+
+// The first week is week 1.
+fn time(week_number: Int, weekday: Weekday, hours: Int = 0) -> Int {
+  (week_number - 1) * week + Int(weekday) * day + hours * hour
+}
+
+fn office(at: Int) -> F64 {
+  if at % week < 5 * day and 9 * hour <= at % day < 17 * hour { 1_000.0 } else { 0.0 }
+}
+
+fn Service.work_until(edit self, end: Int, times: F64 = 1.0) {
+  @replay_until(end, at => times * office(at))
+}
+
+fn Service.expects_about(self, requests: F64) -> Bool {
+  is_within(5.0, @forecast().expected, requests)
+}
+
+test "a freak doesn't come back on top of a rise, whichever day that begins on" {
+  weekday = each(weekdays)
+  (freak, rise) = each((20.0, 2.0), (3.0, 5.0))
+  var service = Service()
+  service.work_until(time(5, weekday, 10))
+  service.work_until(time(5, weekday, 11), freak)
+  expect service.last_verdicts_are(hour, :spike)
+  service.work_until(time(6, weekday))
+  for week_number in 7..=11 {
+    service.work_until(time(week_number, weekday, 10), rise)
+    expect service.expects_about(rise * 4_000.0)
+  }
+}
