@@ -6,6 +6,8 @@ data Opening { days: Int where 5 <= it <= 7, hours: Int where 8 <= it <= 24 }
 
 type Times = Int where 2 <= it <= 1_000
 type WeeklyPercent = Int where -40 <= it <= 50
+type TimeOfWeek = Int where 0 <= it < week
+type Quarters = Int where 0 <= it <= 4 * hour
 
 fn Opening.load(self, at: Int) -> F64 {
   is_open = at % week < @days * day and (at - 9 * hour).floor_mod(day) < @hours * hour
@@ -14,6 +16,17 @@ fn Opening.load(self, at: Int) -> F64 {
 
 fn Opening.load_of_hour(self, at: Int) -> F64 {
   @load(at) + @load(at + 1) + @load(at + 2) + @load(at + 3)
+}
+
+// Returns the first open quarter from `start` on, after skipping this many of them.
+fn Opening.next_open(self, start: Int, skipping: Int = 0) -> Int {
+  var at = start
+  for _ in 0..=skipping {
+    while @load(at) == 0.0 { at += 1 }
+    at += 1
+  }
+
+  at - 1
 }
 
 test "a rise of any size multiplies every hour alike, whenever the service is closed" (
@@ -51,4 +64,76 @@ test "however traffic grows or shrinks, a closed hour is forecast none until it 
       expect is_within(1.0, service.usual(service.now - 1), 5.0 / 4.0)
     }
   }
+}
+
+// What may cut a run of spikes short, other than closing time.
+type Break = unbroken | lull | outage | gap(Days)
+type Days = Int where 1 <= it <= 6
+
+fn Service.take_break(edit self, opening: Opening, kind: Break) {
+  match kind {
+    :unbroken => {}
+    :lull => @replay_until(@now + hour, at => opening.load(at))
+    :outage => @replay_until(@now + 6 * hour, _ => 0.0)
+    :gap(days) => @now += days * day + hour
+  }
+}
+
+test "a freak adds nothing to a rise a week later, whenever that begins and whatever breaks it" (
+  opening: Opening,
+  start: TimeOfWeek,
+  lead: Quarters,
+  freak: Times,
+  rise: Times,
+  kind: Break,
+) {
+  set_time_limit(120s)
+  rises_at = 4 * week + start
+  odd = opening.next_open(rises_at, skipping: lead)
+
+  var service = Service()
+  service.replay_until(odd - week, at => opening.load(at))
+  _ = service.report(F64(freak) * opening.load(odd))
+  expect service.last_verdicts_are(1, :spike)
+  service.replay_until(rises_at, at => opening.load(at))
+  service.replay_until(opening.next_open(odd, 2 * hour), at => F64(rise) * opening.load(at))
+  service.take_break(opening, kind)
+
+  // A break can put off the new level for weeks, but never adds to it.
+  wanted = F64(rise) * opening.load_of_hour(odd)
+  for end in odd + week..=odd + 4 * week by week {
+    service.replay_until(end, at => F64(rise) * opening.load(at))
+    expect service.forecast().expected <= 1.05 * wanted
+  }
+
+  expect service.forecast().expected >= 0.95 * wanted
+}
+
+test "a weekly peak that's learned before a rise begins is multiplied like any other hour" (
+  opening: Opening,
+  start: TimeOfWeek,
+  calm: Quarters,
+) {
+  set_time_limit(120s)
+  (peak, rise) = each((2.0, 2.0), (2.0, 5.0), (5.0, 2.0))
+  odd = opening.next_open(4 * week + start)
+
+  // With nothing between them, a peak of the rise's own size can't be told from its start.
+  rises_at = opening.next_open(odd + 1, skipping: if peak == rise { calm + 1 } else { calm })
+
+  [plain, peaked] = [1.0, peak].map(times => {
+    var service = Service()
+    for end in [odd - week, odd] {
+      service.replay_until(end, at => opening.load(at))
+      _ = service.report(times * opening.load(end))
+    }
+
+    // A gap keeps the peak's run from going straight on into the rise's.
+    service.replay_until(rises_at, at => opening.load(at))
+    service.take_break(opening, :gap(1))
+    service.replay_until(odd + week, at => rise * opening.load(at))
+    service.usual(service.now)
+  }) else panic("two loads were asked for")
+
+  expect is_within(0.1, peaked, peak * plain)
 }
