@@ -9,7 +9,7 @@
 - **What if the daemon's own clock jumps ahead?** A reading is only checked against the `now` that comes with it. If both are a year ahead, every true reading after it is refused and there's no forecast, until the daemon starts a new Forecaster and replays its history. The library can't tell that from a year's gap.
 
 ## Rules that must always hold
-1. A reading that's judged a freak spike doesn't come back as next week's forecast.
+1. A reading that's judged a freak spike doesn't come back as next week's forecast, whatever my opening hours.
 2. A rise that lasts becomes the new normal.
 3. A gap in my metrics is never taken for zero traffic.
 4. A gap never shifts the weekly pattern: Monday at nine stays Monday at nine.
@@ -32,7 +32,8 @@
 - A run of spikes or dips goes on while quarters miss by half the usual test. Gaps, and quarters too quiet to show it, neither end it nor count toward its lasting, but it's over after a day with nothing added.
 - A run isn't added again to a time of the week that has learned it. If such a time is still unusual, traffic has changed again, and that change is followed at once.
 - "Weeks running" skips a week in which that quarter wasn't measured. The pattern takes the mildest of those weeks.
-- A time of the week that has learned from a run isn't moved past its last load when that run becomes the new level.
+- A time of the week that has learned from a run isn't moved past its last load when that run becomes the new level. Nor is one that took an earlier part of the same change for a weekly peak or dip, before a weekend, a gap or a lull cut the run short.
+- A new weekly peak is taken for the start of a rise if the quarters since then are mostly spikes. So a real one that's of the rise's own size, and just before it, is learned again.
 - The level falls by at most 95% at a time. A fall that changes the shape of the day is only learned as weekly dips are, and is overestimated until then.
 - A run that's like the same time last week doesn't move the level, unless the level jumped within the past week.
 - A quarter's usual load is capped at 1e28 requests, which is more than can be measured, and the band isn't widened past about 5e36.

@@ -84,12 +84,13 @@ export fn Forecaster.observe(edit self, reading: Reading, now: Moment) -> List<J
   }
 
   // The pattern only changes at the times of the week that were read, however long a gap came
-  // first. A new level may also correct those that were read earlier in the run that led to it.
+  // first. A new level may also correct those that were read earlier in the run that led to it,
+  // and those with a new weekly peak or dip.
   claim every slot: Slot {
     identical(@learner.normal.pattern[slot], old @learner.normal.pattern[slot])
       or (succeeds
         and result.any(each => each.verdict is :new_normal)
-        and (old @learner).was_read_in_run(slot))
+        and (old @learner).may_have_change(slot))
       or any quarter: Quarter {
         meter.may_finish(quarter, reading, old @meter.read_until)
           and week.place(quarter, @local).slot == slot
@@ -104,10 +105,10 @@ export fn Forecaster.observe(edit self, reading: Reading, now: Moment) -> List<J
     invariant @lessons.size == (old @lessons).size + at and judgments.size == at
     invariant every slot: Slot {
       (any each in finished[..at] { week.place(each.quarter, @local).slot == slot })
-        or ((not @learner.was_read_in_run(slot) or (old @learner).was_read_in_run(slot))
+        or ((not @learner.may_have_change(slot) or (old @learner).may_have_change(slot))
           and (identical(@learner.normal.pattern[slot], old @learner.normal.pattern[slot])
             or (judgments.any(each => each.verdict is :new_normal)
-              and (old @learner).was_read_in_run(slot))))
+              and (old @learner).may_have_change(slot))))
     }
 
     place = week.place(measured.quarter, @local)

@@ -103,6 +103,14 @@ pub fn Episode.projected(self, usual: Load) -> F64 {
   scaled.clamp(0.0, usual + most_growth * @highest_excess)
 }
 
+pub fn Episode.recent_ratio(self) -> F64 { ratio(@recent_load, @recent_usual) }
+
+pub fn ratio(load: Load, usual: Load) -> F64 {
+  claim 0.0 <= result <= 1e30
+
+  load / max(usual, least_usual)
+}
+
 // Returns true if a quarter is too quiet for the run to show in it, as a small service's nights
 // are.
 pub fn Episode.is_hidden_in(self, usual: Load, tolerance: F64) -> Bool {
@@ -130,7 +138,7 @@ pub fn Episode.median_ratio(self) -> F64 {
   proved require not @evidence.is_empty()
   claim 0.0 <= result <= 1e30
 
-  ratios = @evidence.map(each => each.load / max(each.usual, least_usual))
+  ratios = @evidence.map(each => ratio(each.load, each.usual))
   functions.quantiles(ratios, [0.5], 0.0, 1e30)[0]
 }
 

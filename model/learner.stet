@@ -46,8 +46,10 @@ pub spec fn Learner.is_ready_for(self, place: Place) -> Bool {
     and place.quarter - seen.last <= 35 * 24 * 4
 }
 
-pub spec fn Learner.was_read_in_run(self, slot: Slot) -> Bool {
-  @episode is some(run) and @sightings[slot] is some(seen) and seen.last >= run.first
+// Whether a slot was last read during the open run, or has a weekly peak or dip that isn't settled.
+pub spec fn Learner.may_have_change(self, slot: Slot) -> Bool {
+  @sightings[slot] is some(seen)
+    and (seen.recurred is not none or (@episode is some(run) and seen.last >= run.first))
 }
 
 pub fn Learner.new() -> Learner {
@@ -107,7 +109,7 @@ pub fn Learner.learn(edit self, place: Place, load: Load) -> Verdict {
   }
 
   // A quarter only changes its own slot, except that a new level may correct the pattern of those
-  // that were read during its run.
+  // that may have its change already.
   claim every other: Slot {
     other == place.slot or identical(@sightings[other], old @sightings[other])
   }
@@ -115,11 +117,11 @@ pub fn Learner.learn(edit self, place: Place, load: Load) -> Verdict {
   claim every other: Slot {
     other == place.slot
       or identical(@normal.pattern[other], old @normal.pattern[other])
-      or (result is :new_normal and (old self).was_read_in_run(other))
+      or (result is :new_normal and (old self).may_have_change(other))
   }
 
   claim every other: Slot {
-    if other != place.slot and @was_read_in_run(other) { (old self).was_read_in_run(other) }
+    if other != place.slot and @may_have_change(other) { (old self).may_have_change(other) }
   }
 
   // A slot comes to be trusted only when it's seen again, six days or more later, and not by a
@@ -178,6 +180,7 @@ pub fn Learner.learn(edit self, place: Place, load: Load) -> Verdict {
   }
 
   if not seen.is_new_week(place.quarter) { return :unjudged }
+  if @stood_alone(seen, place.quarter) { seen.settle() }
 
   usual = @normal.usual(place)
   tolerance = @normal.tolerance()
@@ -247,7 +250,7 @@ fn Learner.hold(edit self, place: Place, unusual: Unusual, recurring: Load?) -> 
   may_be_undoing = @last_novel_jump is some(jump) and place.quarter - jump < quarters.per_week
   if (run.is_novel() or may_be_undoing) and run.lasting_change() is some(factor) {
     if run.is_novel() { @last_novel_jump = place.quarter }
-    @change_level(place.quarter, factor, run.changed_at)
+    @change_level(place.quarter, factor, run)
     return :new_normal
   }
 
@@ -257,7 +260,7 @@ fn Learner.hold(edit self, place: Place, unusual: Unusual, recurring: Load?) -> 
 
 // A slot that has learned a load since traffic changed has taken in some or all of the change
 // already. So the new level only moves it toward that load, and never past it.
-fn Learner.change_level(edit self, quarter: Quarter, factor: F64, changed_at: Quarter) {
+fn Learner.change_level(edit self, quarter: Quarter, factor: F64, run: Episode) {
   proved require quarter > @normal.updated() and 0.01 <= factor <= 1e30
   proved require @last_measured == quarter
   claim never panics except [functions.library_is_wrong]
@@ -265,25 +268,71 @@ fn Learner.change_level(edit self, quarter: Quarter, factor: F64, changed_at: Qu
   claim @normal.updated() == quarter and @normal.scores_like(old @normal)
   claim every slot: Slot {
     identical(@normal.pattern[slot], old @normal.pattern[slot])
-      or (@sightings[slot] is some(seen) and seen.last >= changed_at)
+      or (@sightings[slot] is some(seen)
+        and (seen.last >= run.changed_at or seen.recurred is not none))
   }
 
+  start = @start_of_run(run, factor, quarter)
   @normal.multiply_level(quarter, factor)
   for slot in 0..quarters.per_week {
     invariant identical(self, Learner { ..old self, normal: @normal })
     invariant @normal.updated() == quarter and @normal.scores_like(old @normal)
     invariant every each: Slot {
       identical(@normal.pattern[each], old @normal.pattern[each])
-        or (@sightings[each] is some(seen) and seen.last >= changed_at)
+        or (@sightings[each] is some(seen)
+          and (seen.last >= run.changed_at or seen.recurred is not none))
     }
 
-    if @sightings[slot] is some(seen) and seen.has_learned_since(changed_at) {
+    if @sightings[slot] is some(seen)
+        and (seen.has_learned_since(run.changed_at)
+          or seen.has_recurred_since(start, run.direction)) {
       place = Place { quarter, slot }
       after = @normal.usual(place)
-      before = after / factor
-      @normal.adopt(place, seen.last_load.clamp(min(before, after), max(before, after)))
+      @normal.adopt(place, seen.load_between(after / factor, after))
     }
   }
+}
+
+// Returns true if a slot has a new weekly peak or dip that wasn't part of a change to all traffic.
+// Such a change would have left freaks in other slots.
+fn Learner.stood_alone(self, seen: Sightings, now: Quarter) -> Bool {
+  week = seen.recurred else return false
+  not @sightings.any(each => each is some(other) and other.was_freak(week.direction))
+    or @start_of_change(week.direction, episode.ratio(week.load, week.usual), now) > seen.last
+}
+
+// A run may be the rest of an earlier one that a weekend, a gap or a lull cut short. But if traffic
+// has changed again, what was learned before that is the first change's.
+fn Learner.start_of_run(self, run: Episode, factor: F64, now: Quarter) -> Quarter {
+  proved require 0.0 <= factor <= 1e30
+
+  if run.changed_at > run.first { return run.changed_at }
+  @start_of_change(run.direction, factor, now)
+}
+
+// Returns the earliest quarter from which the slots' votes for a change add up to the most.
+fn Learner.start_of_change(self, direction: Direction, factor: F64, now: Quarter) -> Quarter {
+  proved require 0.0 <= factor <= 1e30
+
+  var votes = List<(Quarter, Int)>()
+  for slot, each in @sightings {
+    if each is some(seen) {
+      usual = @normal.usual(Place { quarter: now, slot })
+      votes.push((seen.last, seen.vote(direction, factor, usual, @normal.tolerance())))
+    }
+  }
+
+  votes.sort_by(each => each.0)
+  var start = now, lead = 0
+  for (quarter, vote) in reverse votes {
+    lead += vote
+    if lead >= 0 {
+      start = quarter
+      lead = 0
+    }
+  }
+
+  start
 }
 
 fn Learner.knows(self, place: Place) -> Bool {
@@ -351,13 +400,22 @@ pub fn Learner.if_lasting(self, run: Episode, hour: [Part]) -> F64 {
   hour.sum(part => part.share() * @projected(run, part.place))
 }
 
-// A run that has gone on for over a week may be in a slot's pattern already.
+// A change that has gone on for a week may be in a slot's pattern already.
 fn Learner.projected(self, run: Episode, place: Place) -> F64 {
   claim 0.0 <= result <= 1e29
 
   usual = @normal.usual(place)
-  is_learned = @remembered(place) is some(seen) and seen.has_learned_since(run.changed_at)
-  if is_learned { usual } else { run.projected(usual) }
+  projected = run.projected(usual)
+  seen = @remembered(place) else return projected
+  if seen.has_learned_since(run.changed_at) { return usual }
+  if seen.recurred is none { return projected }
+
+  start = @start_of_run(run, run.recent_ratio(), place.quarter)
+  if seen.has_recurred_since(start, run.direction) {
+    seen.load_between(usual, projected)
+  } else {
+    projected
+  }
 }
 
 fn Part.share(self) -> F64 {

@@ -29,6 +29,10 @@ pub type Sightings {
   pub readonly last_load: Load,
   agreeing_weeks: Int where 1 <= it <= pattern_weeks = 1,
   streak: Streak? = none,
+
+  // The week that was taken for a weekly peak or dip, while it may yet turn out to have been the
+  // start of a change to all traffic.
+  pub readonly recurred: Unusual? = none,
 }
   claim if @streak is some(streak) { streak.weeks < weeks_to_recur(streak.direction) }
 
@@ -48,6 +52,34 @@ pub fn Sightings.has_learned_since(self, quarter: Quarter) -> Bool {
   @last >= quarter and @streak is none
 }
 
+// Returns true if it has a new weekly peak or dip, and was seen at or after this quarter.
+pub fn Sightings.has_recurred_since(self, quarter: Quarter, direction: Direction) -> Bool {
+  @last >= quarter and @recurred?.direction == direction
+}
+
+pub fn Sightings.settle(edit self) { @recurred = none }
+
+pub fn Sightings.was_freak(self, direction: Direction) -> Bool { @streak?.direction == direction }
+
+// Says whether all traffic had changed by this factor when the slot was last seen: 1 for yes, -1
+// for no, and 0 if it can't tell. That's so if it was a freak the other way, if it's too quiet to
+// show the change, or if it took a change of just that size for a weekly peak or dip.
+pub fn Sightings.vote(self, direction: Direction, factor: F64, usual: Load, tolerance: F64) -> Int {
+  proved require 0.0 <= factor <= 1e30
+
+  if @streak is not none and departure(usual, @last_load, tolerance / 2.0) is some(way) {
+    return if way == direction { 1 } else { 0 }
+  }
+
+  changed = factor * (@recurred?.usual else usual)
+  if departure(changed, @last_load, tolerance / 2.0) is none { 0 } else { -1 }
+}
+
+// Returns the load from `before` to `after` that's nearest to the last one.
+pub fn Sightings.load_between(self, before: F64, after: F64) -> F64 {
+  @last_load.clamp(min(before, after), max(before, after))
+}
+
 pub spec fn Sightings.was_spike_of(self, load: Load) -> Bool {
   @streak is some(streak)
     and streak.direction is :above
@@ -64,7 +96,7 @@ pub fn Sightings.add_ordinary(edit self, quarter: Quarter, load: Load) -> F64 {
   claim 0.0 <= result <= 0.6
 
   agreeing_weeks = min(@agreeing_weeks + 1, pattern_weeks)
-  self = Sightings { last: quarter, last_load: load, agreeing_weeks }
+  self = Sightings { last: quarter, last_load: load, agreeing_weeks, recurred: @recurred }
   1.0 / F64(@agreeing_weeks)
 }
 
@@ -87,7 +119,7 @@ pub fn Sightings.add_unusual(edit self, week: Unusual) -> Load? {
   }
 
   if streak.weeks >= weeks_to_recur(week.direction) {
-    self = Sightings { last: week.quarter, last_load: week.load, agreeing_weeks: 2 }
+    self = Sightings { last: week.quarter, last_load: week.load, agreeing_weeks: 2, recurred: week }
     return streak.mildest
   }
 

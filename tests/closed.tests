@@ -79,15 +79,8 @@ fn Service.take_break(edit self, opening: Opening, kind: Break) {
   }
 }
 
-test "a freak adds nothing to a rise a week later, whenever that begins and whatever breaks it" (
-  opening: Opening,
-  start: TimeOfWeek,
-  lead: Quarters,
-  freak: Times,
-  rise: Times,
-  kind: Break,
-) {
-  set_time_limit(120s)
+// The freak's time of the week comes `lead` open quarters into the rise.
+fn expect_rise_alone(opening: Opening, start: Int, lead: Int, freak: Int, rise: Int, kind: Break) {
   rises_at = 4 * week + start
   odd = opening.next_open(rises_at, skipping: lead)
 
@@ -107,6 +100,23 @@ test "a freak adds nothing to a rise a week later, whenever that begins and what
   }
 
   expect service.forecast().expected >= 0.95 * wanted
+}
+
+test "a freak adds nothing to a rise a week later, whenever that begins and whatever breaks it" (
+  opening: Opening,
+  start: TimeOfWeek,
+  lead: Quarters,
+  freak: Times,
+  rise: Times,
+  kind: Break,
+) {
+  set_time_limit(120s)
+  expect_rise_alone(opening, start, lead, freak, rise, kind)
+}
+
+test "a freak adds nothing to a rise that isn't the level until its own time has come again" {
+  (start, kind) = each((0, Break.gap(3)), (2 * day, Break.unbroken))
+  expect_rise_alone(Opening { days: 5, hours: 8 }, start, lead: 0, freak: 2, rise: 2, kind)
 }
 
 test "a weekly peak that's learned before a rise begins is multiplied like any other hour" (
