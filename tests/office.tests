@@ -36,3 +36,37 @@ test "a freak doesn't come back on top of a rise, whichever day that begins on" 
     expect service.expects_about(rise * 4_000.0)
   }
 }
+
+test "a rise from Thursday is still expected on Monday, whether or not the weekend is measured" {
+  var service = Service()
+  service.work_until(time(6, :thursday))
+  service.work_until(time(6, :saturday), times: 2.0)
+  if each(true, false) {
+    service.work_until(time(6, :saturday, 10))
+    expect service.forecast().expected == 0.0
+  } else {
+    service.now = time(7, :monday)
+  }
+
+  service.work_until(time(7, :monday, 9))
+  expect service.expects_about(8_000.0)
+}
+
+test "a rise that outlived the weekend ends as soon as traffic is back to usual" {
+  var service = Service()
+  service.work_until(time(6, :thursday))
+  service.work_until(time(6, :saturday), times: 2.0)
+  service.work_until(time(7, :monday, 9) + 1)
+  expect service.expects_about(4_000.0)
+  service.work_until(time(7, :thursday, 10))
+  expect service.expects_about(4_000.0)
+}
+
+test "a freak that lasts all Friday is in neither Monday's forecast nor its band" {
+  var service = Service()
+  service.work_until(time(6, :friday))
+  service.work_until(time(6, :saturday), times: 20.0)
+  service.work_until(time(7, :monday, 9))
+  expect service.expects_about(4_000.0)
+  expect is_within(5.0, service.forecast().high, 4_000.0)
+}
