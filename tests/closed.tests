@@ -147,3 +147,42 @@ test "a weekly peak that's learned before a rise begins is multiplied like any o
 
   expect is_within(0.1, peaked, peak * plain)
 }
+
+// A service that has 1,000 requests a quarter, for the first hours of the week's first days.
+data Schedule { days: Int where 1 <= it <= 7, hours: Int where 1 <= it <= 24 }
+
+fn Schedule.load(self, at: Int) -> F64 {
+  if at % week < @days * day and at % day < @hours * hour { 1_000.0 } else { 0.0 }
+}
+
+fn Schedule.load_of_hour(self, at: Int) -> F64 {
+  @load(at) + @load(at + 1) + @load(at + 2) + @load(at + 3)
+}
+
+test "once a rise has gone on for over a day, no closing time makes a forecast miss it" (
+  schedule: Schedule,
+  start: TimeOfWeek,
+  times: Times,
+  reports_when_closed: Bool,
+) {
+  set_time_limit(120s)
+  var service = Service()
+  service.replay_until(3 * week + start, at => schedule.load(at))
+
+  // These are the open quarters since the rise began, or since a day's closure cut it short.
+  var risen = List<Int>()
+  while service.now < 7 * week {
+    load = F64(times) * schedule.load(service.now)
+    if risen.last() is some(latest) {
+      if latest - risen[0] > day and risen.size >= 2 * hour {
+        wanted = F64(times) * schedule.load_of_hour(service.now)
+        if load > 0.0 { expect is_within(1.0, service.forecast().expected, wanted) }
+      } else if service.now - latest > day and latest - risen[0] <= day {
+        risen.clear()
+      }
+    }
+
+    if load > 0.0 { risen.push(service.now) }
+    if load > 0.0 or reports_when_closed { _ = service.report(load) } else { service.now += 1 }
+  }
+}
