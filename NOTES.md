@@ -10,7 +10,7 @@
 
 ## Rules that must always hold
 1. A reading that's judged a freak spike doesn't come back as next week's forecast, whatever my opening hours.
-2. A rise that lasts becomes the new normal.
+2. A rise that lasts becomes the new normal, and a closed weekend doesn't undo it.
 3. A gap in my metrics is never taken for zero traffic.
 4. A gap never shifts the weekly pattern: Monday at nine stays Monday at nine.
 5. Until it has enough history, it tells me so, and gives me no number to act on.
@@ -30,6 +30,8 @@
 - An hour that ended before the last reading did isn't forecast.
 - The trend is carried at most two days past the last quarter that was learned from.
 - A run of spikes or dips goes on while quarters miss by half the usual test. Gaps, and quarters too quiet to show it, neither end it nor count toward its lasting, but it's over after a day with nothing added.
+- Closed times don't count toward that day, measured or not, for a run of spikes whose latest quarter began over 24 hours after its first. If the clocks change meanwhile, the count can be an hour out.
+- A time of the week is closed if under half a request is usual in its quarter. One that has never been measured, or not for five weeks, isn't.
 - A run isn't added again to a time of the week that has learned it. If such a time is still unusual, traffic has changed again, and that change is followed at once.
 - "Weeks running" skips a week in which that quarter wasn't measured. The pattern takes the mildest of those weeks.
 - A time of the week that has learned from a run isn't moved past its last load when that run becomes the new level. Nor is one that took an earlier part of the same change for a weekly peak or dip, before a weekend, a gap or a lull cut the run short.

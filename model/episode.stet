@@ -5,6 +5,7 @@ import ./functions
 import ./normal { Direction, departure }
 import ./quarters { Load, Quarter }
 import ./sightings { Unusual }
+import ./week { Slot }
 
 // The forecast follows a rise after this many quarters, which is more than one reading can touch.
 const followed_after = 2 * quarters.per_hour
@@ -32,6 +33,7 @@ pub type Episode {
   pub readonly direction: Direction,
   pub readonly first: Quarter,
   pub readonly last: Quarter,
+  last_slot: Slot,
   pub readonly length: Int = 0,
 
   // A slot that has learned a load since this quarter already has the run's change in its pattern.
@@ -56,6 +58,7 @@ pub fn Episode.new(first: Unusual) -> Episode {
     direction: first.direction,
     first: first.quarter,
     last: first.quarter,
+    last_slot: first.slot,
     changed_at: first.quarter,
     recent_usual: first.usual,
     recent_load: first.load,
@@ -68,6 +71,7 @@ pub fn Episode.add(edit self, next: Unusual, is_explained: Bool) {
   proved require next.quarter >= @first + @length
 
   @last = next.quarter
+  @last_slot = next.slot
   @length += 1
   @recent_usual = (@recent_usual + next.usual) / 2.0
   @recent_load = (@recent_load + next.load) / 2.0
@@ -89,7 +93,27 @@ pub fn Episode.change_again(edit self, next: Unusual) {
   @recent_load = next.load
 }
 
-pub fn Episode.has_lapsed(self, now: Quarter) -> Bool { now - @last > lifetime }
+// A rise that has gone on for over a day is no freak, so it waits out the times that are closed.
+pub fn Episode.outlasts_closing(self) -> Bool {
+  @direction is :above and @last - @first > quarters.per_day
+}
+
+pub fn Episode.has_lapsed(self, now: Quarter, is_closed: fn(Slot) -> Bool) -> Bool {
+  claim if now - @last <= 24 * 4 { not result } else if not @outlasts_closing() { result }
+
+  passed = now - @last
+  if passed <= lifetime { return false }
+  if not @outlasts_closing() { return true }
+
+  var open = 0
+  for ahead in 1..=min(passed, quarters.per_week) {
+    if not is_closed((@last_slot + ahead) % quarters.per_week) {
+      open += 1 + (passed - ahead) / quarters.per_week
+    }
+  }
+
+  open > lifetime
+}
 
 pub fn Episode.is_followed(self) -> Bool { @direction is :above and @length >= followed_after }
 

@@ -63,6 +63,15 @@ fn Learner.remembered(self, place: Place) -> Sightings? {
   if seen.has_lapsed(place.quarter) { none } else { seen }
 }
 
+// A time that isn't remembered isn't closed, since a gap is never taken for zero traffic.
+fn Learner.is_closed(self, place: Place) -> Bool {
+  @remembered(place) is not none and quarters.is_no_traffic(@normal.usual(place))
+}
+
+fn Learner.has_lapsed(self, run: Episode, now: Quarter) -> Bool {
+  run.has_lapsed(now, slot => @is_closed(Place { quarter: now, slot }))
+}
+
 // Judges a quarter, and learns from it. A spike or a dip is kept out of what's normal altogether.
 // Quarters have to come in order.
 pub fn Learner.learn(edit self, place: Place, load: Load) -> Verdict {
@@ -171,7 +180,7 @@ pub fn Learner.learn(edit self, place: Place, load: Load) -> Verdict {
   }
 
   @last_measured = place.quarter
-  if @episode is some(run) and run.has_lapsed(place.quarter) { @episode = none }
+  if @episode is some(run) and @has_lapsed(run, place.quarter) { @episode = none }
 
   var seen = @remembered(place) else {
     @normal.adopt(place, load)
@@ -188,6 +197,7 @@ pub fn Learner.learn(edit self, place: Place, load: Load) -> Verdict {
     is_like_last_week = seen.is_like_last_week(load, tolerance)
     unusual = Unusual {
       quarter: place.quarter,
+      slot: place.slot,
       direction,
       load,
       usual,
@@ -374,7 +384,7 @@ fn Learner.outlook(self, now: Quarter, hour: [Part]) -> (F64, F64) {
   claim 0.0 <= result.0 <= 1e59 and 0.0 <= result.1 <= 1e59
 
   if_normal = @if_normal(hour)
-  if @episode is some(run) and not run.has_lapsed(now) {
+  if @episode is some(run) and not @has_lapsed(run, now) {
     if_lasting = @if_lasting(run, hour)
     return if run.is_followed() { (if_lasting, if_normal) } else { (if_normal, if_lasting) }
   }

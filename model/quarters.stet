@@ -15,6 +15,9 @@ pub const most_load = 1e28
 // The requests in a quarter.
 pub type Load = F64 where 0.0 <= it <= most_load
 
+// Smoothing never quite brings a load down to zero, so one that rounds to it is no traffic.
+pub fn is_no_traffic(expected: F64) -> Bool { expected < 0.5 }
+
 // The piece of a span of time that lies in one quarter.
 pub data Piece { quarter: Quarter, micros: Int }
 

@@ -2,6 +2,7 @@
 
 import ./normal { Direction, departure }
 import ./quarters { Load, Quarter }
+import ./week { Slot }
 
 // A slot's pattern is the mean of its first four weeks, and then moves a quarter of the way.
 const pattern_weeks = 4
@@ -103,6 +104,7 @@ pub fn Sightings.add_ordinary(edit self, quarter: Quarter, load: Load) -> F64 {
 // An unusual quarter, and what it was judged by.
 pub data Unusual {
   quarter: Quarter,
+  slot: Slot,
   direction: Direction,
   load: Load,
   usual: Load,

@@ -70,3 +70,41 @@ test "a freak that lasts all Friday is in neither Monday's forecast nor its band
   expect service.expects_about(4_000.0)
   expect is_within(5.0, service.forecast().high, 4_000.0)
 }
+
+test "a run outlives the weekend only if its last quarter begins over 24 hours after its first" {
+  last = time(6, :friday, 17) - 1
+  span = each(day, day + 1)
+  var service = Service()
+  service.work_until(last - span)
+  service.work_until(time(7, :monday, 9), times: 2.0)
+  expect service.expects_about(if span > day { 8_000.0 } else { 4_000.0 })
+}
+
+test "a rise that outlived the weekend is over after a day of open hours with no metrics" {
+  var service = Service()
+  service.work_until(time(6, :thursday))
+  service.work_until(time(7, :monday), times: 2.0)
+  service.now = time(7, :wednesday, 17) - 1
+  expect service.expects_about(2_000.0)
+  service.now = time(7, :thursday, 9)
+  expect service.expects_about(4_000.0)
+}
+
+test "a weekend that has never been measured isn't taken to be closed" {
+  var service = Service()
+  for week_number in 1..=6 {
+    service.work_until(time(week_number, :thursday))
+    service.work_until(time(week_number, :saturday), if week_number == 6 { 2.0 } else { 1.0 })
+    service.now = time(week_number + 1, :monday)
+  }
+
+  service.work_until(time(7, :monday, 9))
+  expect service.expects_about(4_000.0)
+}
+
+test "a run of dips doesn't outlive the weekend" {
+  var service = Service()
+  service.work_until(time(6, :wednesday))
+  service.work_until(time(7, :monday, 9), times: 0.4)
+  expect is_within(5.0, service.forecast().low, 4_000.0)
+}
