@@ -108,3 +108,16 @@ test "a run of dips doesn't outlive the weekend" {
   service.work_until(time(7, :monday, 9), times: 0.4)
   expect is_within(5.0, service.forecast().low, 4_000.0)
 }
+
+test "a freak doesn't double the level of a half-day office whose rise has just been learned" {
+  var service = Service()
+  service.replay_until(time(4, :monday), mornings)
+  service.replay_until(time(6, :monday), at => 2.0 * mornings(at))
+  service.replay_until(time(6, :tuesday), at => 40.0 * mornings(at))
+  service.replay_until(time(7, :monday, 9), at => 2.0 * mornings(at))
+  expect service.expects_about(8_000.0)
+}
+
+fn mornings(at: Int) -> F64 {
+  if at % day < 13 * hour { office(at) } else { 0.0 }
+}
