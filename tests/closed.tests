@@ -8,6 +8,7 @@ type Times = Int where 2 <= it <= 1_000
 type WeeklyPercent = Int where -40 <= it <= 50
 type TimeOfWeek = Int where 0 <= it < week
 type Quarters = Int where 0 <= it <= 4 * hour
+type PartOfDay = Int where 0 <= it < day
 
 fn Opening.load(self, at: Int) -> F64 {
   is_open = at % week < @days * day and (at - 9 * hour).floor_mod(day) < @hours * hour
@@ -185,4 +186,17 @@ test "once a rise has gone on for over a day, no closing time makes a forecast m
     if load > 0.0 { risen.push(service.now) }
     if load > 0.0 or reports_when_closed { _ = service.report(load) } else { service.now += 1 }
   }
+}
+
+test "a freak doesn't come back when it follows straight on from a rise that was just learned" (
+  schedule: Schedule,
+  length: PartOfDay,
+) {
+  set_time_limit(120s)
+  var service = Service()
+  service.replay_until(3 * week, at => schedule.load(at))
+  service.replay_until(5 * week, at => 2.0 * schedule.load(at))
+  service.replay_until(5 * week + length, at => 40.0 * schedule.load(at))
+  service.replay_until(6 * week, at => 2.0 * schedule.load(at))
+  expect is_within(1.0, service.forecast().expected, 2.0 * schedule.load_of_hour(service.now))
 }
