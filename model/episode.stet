@@ -66,7 +66,8 @@ pub fn Episode.new(first: Unusual) -> Episode {
 }
 
 // A quarter that the weekly pattern has been changed to explain doesn't also count toward a change
-// of level.
+// of level. Nor does that time last week, if the run is still short of evidence, as it stays for a
+// service that's seldom open. A later freak could make up the rest.
 pub fn Episode.add(edit self, next: Unusual, is_explained: Bool) {
   proved require next.quarter >= @first + @length
 
@@ -77,7 +78,13 @@ pub fn Episode.add(edit self, next: Unusual, is_explained: Bool) {
   @recent_load = (@recent_load + next.load) / 2.0
   @highest_usual = max(@highest_usual, next.usual)
   @highest_excess = max(@highest_excess, next.load - next.usual)
-  if is_explained { return }
+  if is_explained {
+    if @evidence.size < accepted_after(@direction) {
+      @evidence.retain(each => each.slot != next.slot)
+    }
+
+    return
+  }
 
   @evidence.push(next)
   if @evidence.size > accepted_after(@direction) { _ = @evidence.remove(0) }
