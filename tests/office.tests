@@ -121,3 +121,25 @@ test "a freak doesn't double the level of a half-day office whose rise has just 
 fn mornings(at: Int) -> F64 {
   if at % day < 13 * hour { office(at) } else { 0.0 }
 }
+
+test "a noisy office's band holds about 95% of its open hours, and its noise isn't judged freaks" {
+  var service = Service(seed: each(1..=5))
+  _ = service.scatter_until(time(5, :monday), office)
+  record = service.keep_record_until(time(15, :monday), office)
+  expect 0.9 <= record.held <= 0.98
+  expect record.above <= 0.05
+  expect record.ordinary >= 0.99
+}
+
+test "a service that's seldom or never open is still forecast from the third week" {
+  load = each(1_000.0, 0.0)
+  var service = Service()
+  service.replay_until(time(2, :monday, 9), at => load * monday_mornings(at))
+  expect service.forecast() fails :not_enough_history
+  service.replay_until(time(3, :monday, 9), at => load * monday_mornings(at))
+  expect service.expects_about(4.0 * load)
+}
+
+fn monday_mornings(at: Int) -> F64 {
+  if 9 * hour <= at % week < 11 * hour { 1.0 } else { 0.0 }
+}

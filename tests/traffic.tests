@@ -70,6 +70,38 @@ pub fn Service.replay_until(edit self, end: Int, load_at: fn(Int) -> F64) {
   while @now < end { _ = @report(load_at(@now)) }
 }
 
+// Draws each load evenly from 70% to 130% of the given one, and returns the counts.
+pub fn Service.scatter_until(edit self, end: Int, load_at: fn(Int) -> F64) -> List<Int> {
+  var counts = List<Int>()
+  while @now < end { counts.push(@report(load_at(@now) * (0.7 + 0.6 * @rng.float()))) }
+  counts
+}
+
+// Of the hours that were open throughout, these shares were in the band and above it. Of the open
+// quarters, this share was ordinary.
+pub data Record { held: F64, above: F64, ordinary: F64 }
+
+pub fn Service.keep_record_until(edit self, end: Int, load_at: fn(Int) -> F64) -> Record {
+  var bands = List<(Int, Forecast)>(), counts = List<Int>(), verdicts = List<Verdict>()
+  while @now < end {
+    at = @now
+    if [0, 1, 2, 3].all(ahead => at + ahead < end and load_at(at + ahead) > 0.0) {
+      bands.push((counts.size, @forecast()))
+    }
+
+    counts.append(@scatter_until(at + 1, load_at))
+    if load_at(at) > 0.0 { verdicts.extend(@verdicts.last_items(1)) }
+  }
+
+  above = bands.count(((at, band)) => F64(counts[at..at + hour].sum()) > band.high)
+  below = bands.count(((at, band)) => F64(counts[at..at + hour].sum()) < band.low)
+  Record {
+    held: 1.0 - F64(above + below) / F64(bands.size),
+    above: F64(above) / F64(bands.size),
+    ordinary: F64(verdicts.count(verdict => verdict is :ordinary)) / F64(verdicts.size),
+  }
+}
+
 // Reports the usual rhythm, multiplied by `times`.
 pub fn Service.run_until(edit self, end: Int, times: F64 = 1.0) {
   @replay_until(end, at => times * rhythm(at))
