@@ -200,3 +200,21 @@ test "a freak doesn't come back when it follows straight on from a rise that was
   service.replay_until(6 * week, at => 2.0 * schedule.load(at))
   expect is_within(1.0, service.forecast().expected, 2.0 * schedule.load_of_hour(service.now))
 }
+
+// Returns the weeks that it takes for the measure of noise to be learned from open quarters alone.
+fn Schedule.weeks_to_settle(self) -> Int { 2 + 200.ceil_div(@days * @hours * hour) }
+
+test "however long a noisy service is closed, its band holds its open hours, which are ordinary" {
+  set_time_limit(120s)
+  schedule = Schedule { days: each(1, 3, 5, 7), hours: each(2, 4, 8, 16, 23) }
+  var service = Service()
+  _ = service.scatter_until(schedule.weeks_to_settle() * week, at => schedule.load(at))
+
+  // Hours overlap, so it takes hundreds of them to measure a share.
+  weeks = 300.ceil_div(schedule.days * schedule.hours)
+  record = service.keep_record_until(service.now + weeks * week, at => schedule.load(at))
+
+  // The band also allows for hours that are partly open, which are the noisier ones.
+  expect 0.9 <= record.held <= 0.99 and record.above <= 0.05
+  expect record.ordinary >= 0.99
+}

@@ -73,7 +73,10 @@ pub fn Service.replay_until(edit self, end: Int, load_at: fn(Int) -> F64) {
 // Draws each load evenly from 70% to 130% of the given one, and returns the counts.
 pub fn Service.scatter_until(edit self, end: Int, load_at: fn(Int) -> F64) -> List<Int> {
   var counts = List<Int>()
-  while @now < end { counts.push(@report(load_at(@now) * (0.7 + 0.6 * @rng.float()))) }
+  while @now < end {
+    counts.push(@report(load_at(@now) * (0.7 + 0.6 * @rng.float())))
+  }
+
   counts
 }
 
