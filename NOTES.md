@@ -14,7 +14,7 @@
 3. A gap in my metrics is never taken for zero traffic.
 4. A gap never shifts the weekly pattern: Monday at nine stays Monday at nine.
 5. Until it has enough history, it tells me so, and gives me no number to act on.
-6. The band holds the expected load, never goes below zero, and is as wide as the recent errors.
+6. The band holds the expected load, never goes below zero, and is as wide as the recent errors of the hours that have traffic.
 7. A reading that's refused changes nothing, and no request is counted twice.
 8. No reading, however wild, costs me the history or gives me an infinite forecast.
 
@@ -26,7 +26,9 @@
 - The week follows the zone's local clock, by rules that are built into the library. When the clocks go back, the repeated hour is only learned from once.
 - A time of the week that's never measured is never forecast, and one that goes unmeasured for five weeks has to be learned again.
 - If the first two weeks disagree about a quarter, it has no forecast until later weeks settle it. That takes one more week if the freak was in the second, and two if it was a spike in the first.
-- There's no forecast until a day's worth of hours has been scored for the band.
+- There's no forecast until a day's worth of hours has been scored for the band. Empty hours count toward that.
+- A quarter or an hour is empty if under half a request was expected, and none came. An hour that's partly open isn't.
+- A band is drawn from at least 96 hours that had traffic, one for each quarter that ended one, even if some are over a week old. It makes do with fewer until there have been that many, and has no width until there's one.
 - An hour that ended before the last reading did isn't forecast.
 - The trend is carried at most two days past the last quarter that was learned from.
 - A run of spikes or dips goes on while quarters miss by half the usual test. Gaps, and quarters too quiet to show it, neither end it nor count toward its lasting, but it's over after a day with nothing added.

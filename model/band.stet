@@ -14,17 +14,27 @@ const tail = 0.025
 // The requests that are expected in an hour, and the band around them.
 pub data Forecast { low: F64, expected: F64, high: F64 } where 0.0 <= low <= expected <= high
 
-pub type Band { pub readonly recent: List<F64> }
+// An hour that was empty, as expected, has no miss. It counts as history, but says nothing of how
+// far out the hours with traffic are.
+pub type Band { pub readonly recent: List<F64?> }
   claim @recent.size <= most_hours
-  claim every miss in @recent { miss.abs() <= 202.0 }
 
 pub fn Band.new() -> Band { Band { recent: [] } }
 
 pub fn Band.score(edit self, expected: F64, load: F64) {
   proved require 0.0 <= expected <= 1e59 and 0.0 <= load <= 1e59
 
-  @recent.push(misses.between(expected, load))
-  if @recent.size > most_hours { _ = @recent.remove(0) }
+  @recent.push(if misses.is_empty(expected, load) { none } else { misses.between(expected, load) })
+  if @recent.size > most_hours { _ = @recent.remove(@next_to_forget()) }
+}
+
+// That's the oldest hour, except that empty ones never push out the last day's worth of misses.
+fn Band.next_to_forget(self) -> Int {
+  proved require not @recent.is_empty()
+  claim 0 <= result < @recent.size
+
+  empty = @recent.find_where(miss => miss is none) else return 0
+  if @recent.count(miss => miss is not none) > least_hours { 0 } else { empty }
 }
 
 // Draws a band that holds both the expected load and an alternative to it, or returns none until
@@ -39,7 +49,10 @@ pub fn Band.around(self, expected: F64, alternative: F64, blind_quarters: Int) -
 
   if @recent.size < least_hours { return none }
 
-  ends = functions.quantiles(@recent, [tail, 1.0 - tail], -1_000.0, 1_000.0)
+  var errors = @recent.filter_map(miss => miss)
+  if errors.is_empty() { errors.push(0.0) }
+
+  ends = functions.quantiles(errors, [tail, 1.0 - tail], -1_000.0, 1_000.0)
   widening = (1.0 + F64(blind_quarters) / F64(quarters.per_day)).sqrt()
   Forecast {
     low: min(misses.load_at(min(expected, alternative), widening * ends[0]), expected),

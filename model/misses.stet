@@ -3,6 +3,7 @@
 // the ratio. A small one varies by its square root, as random arrivals do.
 
 import ./functions
+import ./quarters
 
 // The load at which random arrivals vary by 5%, and the one kind of miss gives way to the other.
 const crossover = 400.0
@@ -16,6 +17,11 @@ fn scaled(load: F64) -> F64 {
   claim 0.0 <= result <= 201.0
 
   2.0 * functions.asinh((load / crossover).sqrt())
+}
+
+// Returns true if no traffic was expected, and none came. That's no sign of a good forecast.
+pub fn is_empty(expected: F64, load: F64) -> Bool {
+  quarters.is_no_traffic(expected) and load == 0.0
 }
 
 // It's positive if the load was more than expected.

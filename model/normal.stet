@@ -172,6 +172,8 @@ pub fn Normal.multiply_level(edit self, quarter: Quarter, factor: F64) {
 // Learns how noisy ordinary quarters are. A miss that's just like last week's isn't noise but a
 // fault in the pattern, and widening the tolerance for it would keep it from being corrected.
 pub fn Normal.learn_noise(edit self, usual: Load, last_week: Load, load: Load) {
+  if misses.is_empty(usual, load) { return }
+
   miss = min(misses.between(usual, load).abs(), misses.between(last_week, load).abs())
 
   // One miss only counts for so much, or the tolerance could keep pace with a rise as it ramps up.

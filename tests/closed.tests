@@ -160,6 +160,9 @@ fn Schedule.load_of_hour(self, at: Int) -> F64 {
   @load(at) + @load(at + 1) + @load(at + 2) + @load(at + 3)
 }
 
+// Returns the weeks that it takes for the measure of noise to be learned from open quarters alone.
+fn Schedule.weeks_to_settle(self) -> Int { 2 + 200.ceil_div(@days * @hours * hour) }
+
 test "once a rise has gone on for over a day, no closing time makes a forecast miss it" (
   schedule: Schedule,
   start: TimeOfWeek,
@@ -168,11 +171,12 @@ test "once a rise has gone on for over a day, no closing time makes a forecast m
 ) {
   set_time_limit(120s)
   var service = Service()
-  service.replay_until(3 * week + start, at => schedule.load(at))
+  settled = schedule.weeks_to_settle() * week
+  service.replay_until(settled + start, at => schedule.load(at))
 
   // These are the open quarters since the rise began, or since a day's closure cut it short.
   var risen = List<Int>()
-  while service.now < 7 * week {
+  while service.now < settled + 4 * week {
     load = F64(times) * schedule.load(service.now)
     if risen.last() is some(latest) {
       if latest - risen[0] > day and risen.size >= 2 * hour {
@@ -194,15 +198,13 @@ test "a freak doesn't come back when it follows straight on from a rise that was
 ) {
   set_time_limit(120s)
   var service = Service()
-  service.replay_until(3 * week, at => schedule.load(at))
-  service.replay_until(5 * week, at => 2.0 * schedule.load(at))
-  service.replay_until(5 * week + length, at => 40.0 * schedule.load(at))
-  service.replay_until(6 * week, at => 2.0 * schedule.load(at))
+  settled = schedule.weeks_to_settle() * week
+  service.replay_until(settled, at => schedule.load(at))
+  service.replay_until(settled + 2 * week, at => 2.0 * schedule.load(at))
+  service.replay_until(service.now + length, at => 40.0 * schedule.load(at))
+  service.replay_until(settled + 3 * week, at => 2.0 * schedule.load(at))
   expect is_within(1.0, service.forecast().expected, 2.0 * schedule.load_of_hour(service.now))
 }
-
-// Returns the weeks that it takes for the measure of noise to be learned from open quarters alone.
-fn Schedule.weeks_to_settle(self) -> Int { 2 + 200.ceil_div(@days * @hours * hour) }
 
 test "however long a noisy service is closed, its band holds its open hours, which are ordinary" {
   set_time_limit(120s)
@@ -217,4 +219,33 @@ test "however long a noisy service is closed, its band holds its open hours, whi
   // The band also allows for hours that are partly open, which are the noisier ones.
   expect 0.9 <= record.held <= 0.99 and record.above <= 0.05
   expect record.ordinary >= 0.99
+}
+
+fn Service.width_when_open(self) -> F64 {
+  forecast = @forecast()
+  (forecast.high - forecast.low) / forecast.expected
+}
+
+test "an office's band widens with recent errors, and narrows once they're old" {
+  schedule = Schedule { days: 5, hours: 8 }
+  var service = Service()
+  service.replay_until(4 * week, at => schedule.load(at))
+  service.noise = 0.08
+  service.replay_until(4 * week + 2 * day, at => schedule.load(at))
+  service.noise = 0.0
+  service.replay_until(5 * week, at => schedule.load(at))
+  expect service.width_when_open() > 0.1
+  service.replay_until(6 * week, at => schedule.load(at))
+  expect service.width_when_open() < 0.06
+}
+
+test "a week of empty hours, with all the open ones missed, leaves the band its width" {
+  schedule = Schedule { days: each(1, 5), hours: each(2, 8) }
+  var service = Service()
+  _ = service.scatter_until(6 * week, at => schedule.load(at))
+  while service.now < 8 * week {
+    if schedule.load(service.now) == 0.0 { _ = service.report(0.0) } else { service.now += 1 }
+  }
+
+  expect service.width_when_open() > 0.3
 }

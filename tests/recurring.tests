@@ -1,6 +1,6 @@
 // Changes that come back each week, and so belong in the pattern.
 
-import ./traffic { Service, day, hour, is_within, rhythm, rhythm_of_hour, week }
+import ./traffic { Service, day, hour, is_within, rhythm, rhythm_of_hour, rush, week }
 
 const noon = 2 * day + 12 * hour
 
@@ -167,11 +167,15 @@ fn changed(first: FirstChange, at: Int) -> F64 {
 test "whatever changed before it, a rise is in the band at once and followed after two hours" (
   first: FirstChange,
   offset: TimeOfWeek,
-  times: Times,
+  drawn: Times,
 ) {
   set_time_limit(120s)
   var service = Service()
   service.replay_until(6 * week + each(0, offset), at => changed(first, at))
+
+  // No noise is measured before a launch, so on its first ordinary day a doubling is no spike.
+  is_noise_unknown = first is :launch and 6 * week < service.now < 6 * week + day
+  times = if is_noise_unknown { max(drawn, 3) } else { drawn }
 
   usual = List.filled_by(4 * hour, ahead => service.usual(service.now + ahead))
   for done in 1..=3 * hour {
@@ -182,6 +186,16 @@ test "whatever changed before it, a rise is in the band at once and followed aft
     if usual[done..done + hour].any(load => load > 4.0 * usual[done - 1]) { continue }
     expect service.forecast().high > 0.95 * lasting
     if done >= 2 * hour { expect is_within(5.0, service.forecast().expected, lasting) }
+  }
+}
+
+test "a doubling that's ordinary, since a launch's noise isn't known yet, is followed within hours" {
+  var service = Service()
+  service.replay_until(6 * week + 1, at => changed(:launch, at))
+  service.run_until(6 * week + rush, times: 2.0)
+  while service.now < 8 * week {
+    expect service.forecast().expected > 0.8 * 2.0 * rhythm_of_hour(service.now)
+    service.run_until(service.now + hour, times: 2.0)
   }
 }
 
