@@ -18,6 +18,9 @@ pub data Forecast { low: F64, expected: F64, high: F64 } where 0.0 <= low <= exp
 // far out the hours with traffic are.
 pub type Band { pub readonly recent: List<F64?> }
   claim @recent.size <= most_hours
+  claim every hour in @recent {
+    if hour is some(miss) { miss.abs() <= 202.0 }
+  }
 
 pub fn Band.new() -> Band { Band { recent: [] } }
 
@@ -25,16 +28,22 @@ pub fn Band.score(edit self, expected: F64, load: F64) {
   proved require 0.0 <= expected <= 1e59 and 0.0 <= load <= 1e59
 
   @recent.push(if misses.is_empty(expected, load) { none } else { misses.between(expected, load) })
-  if @recent.size > most_hours { _ = @recent.remove(@next_to_forget()) }
+  if @recent.size > most_hours { _ = @recent.remove(next_to_forget(@recent)) }
 }
 
 // That's the oldest hour, except that empty ones never push out the last day's worth of misses.
-fn Band.next_to_forget(self) -> Int {
-  proved require not @recent.is_empty()
-  claim 0 <= result < @recent.size
+fn next_to_forget(hours: [F64?]) -> Int {
+  proved require not hours.is_empty()
+  claim 0 <= result < hours.size
 
-  empty = @recent.find_where(miss => miss is none) else return 0
-  if @recent.count(miss => miss is not none) > least_hours { 0 } else { empty }
+  if hours[0] is none { return 0 }
+  var with_traffic = 0
+  for miss in hours {
+    if miss is not none { with_traffic += 1 }
+    if with_traffic > least_hours { return 0 }
+  }
+
+  hours.find_where(miss => miss is none) else 0
 }
 
 // Draws a band that holds both the expected load and an alternative to it, or returns none until
@@ -49,7 +58,14 @@ pub fn Band.around(self, expected: F64, alternative: F64, blind_quarters: Int) -
 
   if @recent.size < least_hours { return none }
 
-  var errors = @recent.filter_map(miss => miss)
+  var errors = List<F64>()
+  errors.reserve(most_hours)
+  for hour in @recent {
+    invariant every miss in errors { miss.abs() <= 202.0 }
+
+    if hour is some(miss) { errors.push(miss) }
+  }
+
   if errors.is_empty() { errors.push(0.0) }
 
   ends = functions.quantiles(errors, [tail, 1.0 - tail], -1_000.0, 1_000.0)

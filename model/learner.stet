@@ -6,7 +6,7 @@ import ./functions
 import ./misses
 import ./normal { Direction, Normal, departure }
 import ./quarters { Load, Quarter, micros_per_quarter }
-import ./sightings { Sightings, Unusual }
+import ./sightings { Sightings, Unusual, Vote }
 import ./week { Place, Slot }
 
 // With no load measured for longer than this, the level could be anything.
@@ -324,7 +324,7 @@ fn Learner.start_of_run(self, run: Episode, factor: F64, now: Quarter) -> Quarte
 fn Learner.start_of_change(self, direction: Direction, factor: F64, now: Quarter) -> Quarter {
   proved require 0.0 <= factor <= 1e30
 
-  var votes = List<(Quarter, Int)>()
+  var votes = List<(Quarter, Vote)>()
   for slot, each in @sightings {
     if each is some(seen) {
       usual = @normal.usual(Place { quarter: now, slot })
@@ -334,7 +334,9 @@ fn Learner.start_of_change(self, direction: Direction, factor: F64, now: Quarter
 
   votes.sort_by(each => each.0)
   var start = now, lead = 0
-  for (quarter, vote) in reverse votes {
+  for index, (quarter, vote) in reverse votes {
+    invariant index - votes.size < lead <= 0
+
     lead += vote
     if lead >= 0 {
       start = quarter
@@ -418,7 +420,7 @@ fn Learner.projected(self, run: Episode, place: Place) -> F64 {
   projected = run.projected(usual)
   seen = @remembered(place) else return projected
   if seen.has_learned_since(run.changed_at) { return usual }
-  if seen.recurred is none { return projected }
+  if seen.recurred?.direction != run.direction { return projected }
 
   start = @start_of_run(run, run.recent_ratio(), place.quarter)
   if seen.has_recurred_since(start, run.direction) {

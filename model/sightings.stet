@@ -62,10 +62,18 @@ pub fn Sightings.settle(edit self) { @recurred = none }
 
 pub fn Sightings.was_freak(self, direction: Direction) -> Bool { @streak?.direction == direction }
 
+pub type Vote = Int where -1 <= it <= 1
+
 // Says whether all traffic had changed by this factor when the slot was last seen: 1 for yes, -1
 // for no, and 0 if it can't tell. That's so if it was a freak the other way, if it's too quiet to
 // show the change, or if it took a change of just that size for a weekly peak or dip.
-pub fn Sightings.vote(self, direction: Direction, factor: F64, usual: Load, tolerance: F64) -> Int {
+pub fn Sightings.vote(
+  self,
+  direction: Direction,
+  factor: F64,
+  usual: Load,
+  tolerance: F64,
+) -> Vote {
   proved require 0.0 <= factor <= 1e30
 
   if @streak is not none and departure(usual, @last_load, tolerance / 2.0) is some(way) {
