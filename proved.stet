@@ -19,16 +19,25 @@ pub proof fn freaks_are_forgotten(real: Forecaster, twin: Forecaster, shared: In
   require history.replayed(real.lessons[..shared]) is some(start) and start.episode is none
   require lacks_just_the_freaks(twin.lessons, real.lessons, shared)
 
-  // The last run has ended, or is over a day old, and the hour isn't past.
+  // The last run has ended, or is over a day old and no rise that waits out closing time, and the
+  // hour isn't past.
+  require not real.learner.has_waiting_rise(quarters.containing(now))
   require real.learner.episode is none or every lesson in real.lessons[shared..] {
     if lesson.is_freak() { quarters.containing(now) - lesson.place.quarter > 24 * 4 }
   }
 
   require if real.meter.read_until is some(until) { until <= now + 1h } else { true }
 
-  claim if twin.forecast(now) returns wanted { identical(real.forecast(now), wanted) }
+  claim if twin.forecast(now) returns wanted and real.forecast(now) returns given {
+    identical(given, wanted)
+  }
+
+  // The freaks never cost it a forecast.
+  claim if twin.forecast(now) returns _ and real.forecast(now) fails { false }
 
   stays_alike(real.lessons, twin.lessons, shared, real.learner, twin.learner)
+  prove real.learner.is_calm(quarters.containing(now))
+  prove twin.learner.is_calm(quarters.containing(now))
 }
 
 // Whether `without` has the same quarters and loads as `full`, but for the freaks after the first
@@ -55,24 +64,29 @@ spec fn has_freak_at(slot: Slot, lessons: [Lesson], shared: Int) -> Bool {
 }
 
 // Once a spike or a dip is over a day old, the forecast and its band are what they'd have been if
-// that quarter had never been reported. That holds even if a run was open already.
-pub fn freak_is_forgotten(
+// that quarter had never been reported. That holds even if a run was open already, unless it's a
+// rise that waits out closing time.
+pub proof fn freak_is_forgotten(
   before: Learner,
-  place: Place,
-  load: Load,
+  lesson: Lesson,
+  after: Learner,
   now: Quarter,
   hour: [Part],
-) -> ProofOnly<Bool> {
-  // The meter gives out quarters in order.
-  require if before.last_measured is some(last) { last < place.quarter } else { true }
-  require now - place.quarter > 24 * 4
-  claim result
+) {
+  require lesson.is_freak(), identical(history.taught(before, lesson), some(after))
+  require now - lesson.place.quarter > 24 * 4, hour.size <= 5
+  require not before.has_waiting_rise(now), not after.has_waiting_rise(now)
 
-  var after = before
-  if after.learn(place, load) is not :spike | :dip { return proof_only(true) }
-  without_freak = before.forecast(now, hour) catch _ { return proof_only(true) }
-  with_freak = after.forecast(now, hour) catch _ { return proof_only(false) }
-  proof_only(identical(with_freak, without_freak))
+  // The meter gives out quarters in order.
+  require if before.last_measured is some(last) { last < lesson.place.quarter } else { true }
+
+  claim if before.forecast(now, hour) returns wanted and after.forecast(now, hour) returns given {
+    identical(given, wanted)
+  }
+
+  claim if before.forecast(now, hour) returns _ and after.forecast(now, hour) fails { false }
+
+  prove before.is_calm(now) and after.is_calm(now)
 }
 
 // After two hours of spikes, the forecast is of their going on, until a day passes without one.

@@ -107,6 +107,7 @@ pub fn Episode.outlasts_closing(self) -> Bool {
 
 pub fn Episode.has_lapsed(self, now: Quarter, is_closed: fn(Slot) -> Bool) -> Bool {
   claim if now - @last <= 24 * 4 { not result } else if not @outlasts_closing() { result }
+  claim if now - @last > 24 * 4 and every slot: Slot { not is_closed(slot) } { result }
 
   passed = now - @last
   if passed <= lifetime { return false }
@@ -114,6 +115,8 @@ pub fn Episode.has_lapsed(self, now: Quarter, is_closed: fn(Slot) -> Bool) -> Bo
 
   var open = 0
   for ahead in 1..=min(passed, quarters.per_week) {
+    invariant if every slot: Slot { not is_closed(slot) } { open >= ahead - 1 }
+
     if not is_closed((@last_slot + ahead) % quarters.per_week) {
       open += 1 + (passed - ahead) / quarters.per_week
     }

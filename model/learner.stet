@@ -52,6 +52,26 @@ pub spec fn Learner.may_have_change(self, slot: Slot) -> Bool {
     and (seen.recurred is not none or (@episode is some(run) and seen.last >= run.first))
 }
 
+// Whether a run of spikes has gone on for over a day, and there's a closed time for it to wait out.
+pub spec fn Learner.has_waiting_rise(self, now: Quarter) -> Bool {
+  @episode is some(run)
+    and run.direction is :above
+    and run.last - run.first > 24 * 4
+    and @has_closed_time(now)
+}
+
+spec fn Learner.has_closed_time(self, now: Quarter) -> Bool {
+  opaque
+
+  any slot: Slot { @is_closed(Place { quarter: now, slot }) }
+}
+
+// Whether there's no run, or only one that's over a day old and isn't waiting.
+pub spec fn Learner.is_calm(self, now: Quarter) -> Bool {
+  (if @episode is some(run) { now - run.last > 24 * 4 } else { true })
+    and not @has_waiting_rise(now)
+}
+
 pub fn Learner.new() -> Learner {
   claim every slot: Slot { not result.trusts(slot) }
 
@@ -69,6 +89,10 @@ fn Learner.is_closed(self, place: Place) -> Bool {
 }
 
 fn Learner.has_lapsed(self, run: Episode, now: Quarter) -> Bool {
+  claim if identical(@episode, some(run)) and not @has_waiting_rise(now) {
+    result == (now - run.last > 24 * 4)
+  }
+
   run.has_lapsed(now, slot => @is_closed(Place { quarter: now, slot }))
 }
 
@@ -189,7 +213,7 @@ pub fn Learner.learn(edit self, place: Place, load: Load) -> Verdict {
   }
 
   if not seen.is_new_week(place.quarter) { return :unjudged }
-  if @stood_alone(seen, place.quarter) { seen.settle() }
+  @settle(edit seen, place.quarter)
 
   usual = @normal.usual(place)
   tolerance = @normal.tolerance()
@@ -298,17 +322,20 @@ fn Learner.change_level(edit self, quarter: Quarter, factor: F64, run: Episode) 
           or seen.has_recurred_since(start, run.direction)) {
       place = Place { quarter, slot }
       after = @normal.usual(place)
-      @normal.adopt(place, seen.load_between(after / factor, after))
+      @normal.adopt(place, seen.load_between(after, after / factor))
     }
   }
 }
 
-// Returns true if a slot has a new weekly peak or dip that wasn't part of a change to all traffic.
-// Such a change would have left freaks in other slots.
-fn Learner.stood_alone(self, seen: Sightings, now: Quarter) -> Bool {
-  week = seen.recurred else return false
-  not @sightings.any(each => each is some(other) and other.was_freak(week.direction))
-    or @start_of_change(week.direction, episode.ratio(week.load, week.usual), now) > seen.last
+// A slot's new weekly peak or dip is settled unless it was part of a change to all traffic, which
+// would have left freaks in other slots.
+fn Learner.settle(self, edit seen: Sightings, now: Quarter) {
+  claim seen.is_alike(old seen)
+
+  week = seen.recurred else return
+  has_freaks = @sightings.any(each => each is some(other) and other.was_freak(week.direction))
+  factor = episode.ratio(week.load, week.usual)
+  if not has_freaks or @start_of_change(week.direction, factor, now) > seen.last { seen.settle() }
 }
 
 // A run may be the rest of an earlier one that a weekend, a gap or a lull cut short. But if traffic
@@ -335,7 +362,7 @@ fn Learner.start_of_change(self, direction: Direction, factor: F64, now: Quarter
   votes.sort_by(each => each.0)
   var start = now, lead = 0
   for index, (quarter, vote) in reverse votes {
-    invariant index - votes.size < lead <= 0
+    invariant index - votes.size <= lead <= 0
 
     lead += vote
     if lead >= 0 {
@@ -371,6 +398,9 @@ pub fn Learner.forecast(self, now: Quarter, hour: [Part]) -> Forecast fails NoFo
     identical(result.expected, @if_lasting(run, hour))
   }
 
+  // Once a run is over, it's in neither the forecast nor the band.
+  claim if succeeds and @is_calm(now) { identical(some(result), calm_forecast(@normal, now, hour)) }
+
   last_measured = @last_measured else fail :not_enough_history
   if now - last_measured > longest_silence { fail :history_too_old }
   if not hour.all(part => @knows(part.place)) { fail :not_enough_history }
@@ -384,8 +414,12 @@ pub fn Learner.forecast(self, now: Quarter, hour: [Part]) -> Forecast fails NoFo
 fn Learner.outlook(self, now: Quarter, hour: [Part]) -> (F64, F64) {
   proved require hour.size <= 5
   claim 0.0 <= result.0 <= 1e59 and 0.0 <= result.1 <= 1e59
+  claim if @is_calm(now) {
+    identical(result.0, load_if_normal(@normal, hour))
+      and identical(result.1, load_if_normal(@normal, hour))
+  }
 
-  if_normal = @if_normal(hour)
+  if_normal = load_if_normal(@normal, hour)
   if @episode is some(run) and not @has_lapsed(run, now) {
     if_lasting = @if_lasting(run, hour)
     return if run.is_followed() { (if_lasting, if_normal) } else { (if_normal, if_lasting) }
@@ -395,12 +429,16 @@ fn Learner.outlook(self, now: Quarter, hour: [Part]) -> (F64, F64) {
 }
 
 // Returns the hour's load if there's no run, or it ends.
-fn Learner.if_normal(self, hour: [Part]) -> F64 {
+fn load_if_normal(learned: Normal, hour: [Part]) -> F64 {
   proved require hour.size <= 5
   claim 0.0 <= result <= 1e59
 
-  prove every part in hour { 0.0 <= part.share() * @normal.expected(part.place) <= 1.2e58 }
-  hour.sum(part => part.share() * @normal.expected(part.place))
+  prove every part in hour { 0.0 <= part.share() * learned.expected(part.place) <= 1.2e58 }
+  hour.sum(part => part.share() * learned.expected(part.place))
+}
+
+spec fn calm_forecast(learned: Normal, now: Quarter, hour: [Part]) -> Forecast? {
+  learned.band_around(load_if_normal(learned, hour), load_if_normal(learned, hour), now)
 }
 
 // Returns the hour's load if the run goes on.

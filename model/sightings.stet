@@ -60,6 +60,11 @@ pub fn Sightings.has_recurred_since(self, quarter: Quarter, direction: Direction
 
 pub fn Sightings.settle(edit self) { @recurred = none }
 
+// Whether they only differ in what's settled.
+pub spec fn Sightings.is_alike(self, other: Sightings) -> Bool {
+  identical(Sightings { ..self, recurred: none }, Sightings { ..other, recurred: none })
+}
+
 pub fn Sightings.was_freak(self, direction: Direction) -> Bool { @streak?.direction == direction }
 
 pub type Vote = Int where -1 <= it <= 1
@@ -84,9 +89,11 @@ pub fn Sightings.vote(
   if departure(changed, @last_load, tolerance / 2.0) is none { 0 } else { -1 }
 }
 
-// Returns the load from `before` to `after` that's nearest to the last one.
-pub fn Sightings.load_between(self, before: F64, after: F64) -> F64 {
-  @last_load.clamp(min(before, after), max(before, after))
+// Returns the load from `usual` to `other` that's nearest to the last one.
+pub fn Sightings.load_between(self, usual: Load, other: F64) -> Load {
+  proved require other >= 0.0
+
+  @last_load.clamp(min(usual, other), max(usual, other))
 }
 
 pub spec fn Sightings.was_spike_of(self, load: Load) -> Bool {

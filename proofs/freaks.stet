@@ -2,7 +2,13 @@
 
 part of proved
 
-// All that the freaks have left in `real` is their run, and a later sighting of their own slots.
+spec fn has_seen_alike(real: Learner, twin: Learner, slot: Slot) -> Bool {
+  seen = real.sightings[slot] else return twin.sightings[slot] is none
+  twin.sightings[slot] is some(other) and seen.is_alike(other)
+}
+
+// All that the freaks have left in `real` is their run, a later sighting of their own slots, and
+// weekly peaks or dips that they've kept from being settled.
 spec fn is_alike(real: Learner, twin: Learner, full: [Lesson], shared: Int) -> Bool {
   identical(real.normal, twin.normal)
     and twin.episode is none
@@ -19,7 +25,7 @@ spec fn is_alike(real: Learner, twin: Learner, full: [Lesson], shared: Int) -> B
       true
     })
     and every slot: Slot {
-      identical(real.sightings[slot], twin.sightings[slot])
+      has_seen_alike(real, twin, slot)
         or (has_freak_at(slot, full, shared)
           and real.trusts(slot) == twin.trusts(slot)
           and real.sightings[slot] is some(seen)
@@ -58,14 +64,14 @@ proof fn learns_alike(
   twin_after: Learner,
 ) {
   require identical(real.normal, twin.normal), twin.episode is none
-  require identical(real.sightings[lesson.place.slot], twin.sightings[lesson.place.slot])
+  require has_seen_alike(real, twin, lesson.place.slot)
   require lesson.verdict is :ordinary | :unjudged
   require twin_lesson.place == lesson.place, identical(twin_lesson.load, lesson.load)
   require identical(history.taught(real, lesson), some(real_after))
   require identical(history.taught(twin, twin_lesson), some(twin_after))
   claim twin_lesson.verdict == lesson.verdict
   claim identical(real_after.normal, twin_after.normal)
-  claim identical(real_after.sightings[lesson.place.slot], twin_after.sightings[lesson.place.slot])
+  claim has_seen_alike(real_after, twin_after, lesson.place.slot)
   claim twin_after.episode is none
   claim real_after.episode is none or identical(real_after.episode, real.episode)
 }
