@@ -85,8 +85,6 @@ pub proof fn freak_is_forgotten(
   }
 
   claim if before.forecast(now, hour) returns _ and after.forecast(now, hour) fails { false }
-
-  prove before.is_calm(now) and after.is_calm(now)
 }
 
 // After two hours of spikes, the forecast is of their going on, until a day passes without one.

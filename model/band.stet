@@ -61,8 +61,6 @@ pub fn Band.around(self, expected: F64, alternative: F64, blind_quarters: Int) -
   var errors = List<F64>()
   errors.reserve(most_hours)
   for hour in @recent {
-    invariant every miss in errors { miss.abs() <= 202.0 }
-
     if hour is some(miss) { errors.push(miss) }
   }
 

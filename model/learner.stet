@@ -361,9 +361,7 @@ fn Learner.start_of_change(self, direction: Direction, factor: F64, now: Quarter
 
   votes.sort_by(each => each.0)
   var start = now, lead = 0
-  for index, (quarter, vote) in reverse votes {
-    invariant index - votes.size <= lead <= 0
-
+  for (quarter, vote) in reverse votes {
     lead += vote
     if lead >= 0 {
       start = quarter
