@@ -1,12 +1,8 @@
 # Notes
 
 ## Open questions
-- **How long must a rise last?** The spec doesn't say. Here the forecast follows it after two hours, and it's the new normal after a day. A peak that comes at the same time two weeks running is the new normal too, so two freak spikes exactly a week apart are taken for a weekly peak, and forecast for the next three weeks.
-- **What about freak dips?** The spec only speaks of spikes. Since servers may be shut down on a forecast, an outage or a holiday is kept out in the same way, and a fall has to last longer than a rise to be believed. But a holiday of two days or more does become the level: after a long weekend at 40%, Monday starts at 40% with a narrow band, until two hours of spikes correct it. Waiting longer would keep spare servers after a real fall.
-- **Should a rise outlive a weekend with no traffic?** Here it doesn't, so that a freak late on Friday can't be Monday's forecast. If an office's traffic doubles on Thursday, Monday's first two hours are forecast at the old load, and an hour that had a freak the Thursday before gets the rise twice, for three weeks. Its falls are only learned as weekly dips. The alternative is to count only hours that usually have traffic toward the day that ends a run.
-- **Should the band be drawn from busy hours alone?** Here empty hours count as perfect forecasts. For a noisy office that's open 40 hours a week, the band held 66% to 83% of those hours. After a launch from no traffic it can have no width. Leaving empty hours out would widen it, and delay the first forecast.
-- **Should the second week be able to move the level?** Here it can, so an early rise is accepted. But a holiday of over a day in the first week makes the second look like a rise, and those hours are forecast too low for a while in the fourth. The alternative is no change of level until two weeks have agreed.
-- **What if the daemon's own clock jumps ahead?** A reading is only checked against the `now` that comes with it. If both are a year ahead, every true reading after it is refused and there's no forecast, until the daemon starts a new Forecaster and replays its history. The library can't tell that from a year's gap.
+- **Is a surge of over 24 hours a rise, if the service then closes for the rest of the week?** Here it is, as the rule for closed times says. So a service that only opens on Mondays and Tuesdays, and surges on both, has the surge forecast next Monday, until its first ordinary quarter. Those quarters were judged spikes, so this strains rule 1.
+- **Should a new weekly peak grow with a level that rises by smoothing?** Here it does. If a rise is near the size of the noise, only some of its quarters are spikes, and the rest raise the level bit by bit. An hour that had a freak the week before can then still get that rise twice, which strains rule 1 too. Holding such a peak back would forecast a real one too low.
 
 ## Rules that must always hold
 1. A reading that's judged a freak spike doesn't come back as next week's forecast, whatever my opening hours.
@@ -37,7 +33,9 @@
 - A run isn't added again to a time of the week that has learned it. If such a time is still unusual, traffic has changed again, and that change is followed at once.
 - "Weeks running" skips a week in which that quarter wasn't measured. The pattern takes the mildest of those weeks.
 - A time of the week that has learned from a run isn't moved past its last load when that run becomes the new level. Nor is one that took an earlier part of the same change for a weekly peak or dip, before a weekend, a gap or a lull cut the run short.
-- A new weekly peak is taken for the start of a rise if the quarters since then are mostly spikes. So a real one that's of the rise's own size, and just before it, is learned again.
+- A new weekly peak is taken for the start of a rise if, of the quarters since then that could show the rise, no fewer were spikes than weren't. So a real peak of the rise's own size, just before it, isn't multiplied, and has to be learned again.
+- A service that's open for under 24 hours a week has its rises learned by the pattern, in their second week, and not as a new level.
+- Noise is taken to be large until about 200 ordinary quarters with traffic have measured it. At first a spike has to be about twice the usual load, and a service that's seldom open stays near that for weeks.
 - The level falls by at most 95% at a time. A fall that changes the shape of the day is only learned as weekly dips are, and is overestimated until then.
 - A run that's like the same time last week doesn't move the level, unless the level jumped within the past week.
 - A quarter's usual load is capped at 1e28 requests, which is more than can be measured, and the band isn't widened past about 5e36.
