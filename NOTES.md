@@ -1,8 +1,9 @@
 # Notes
 
 ## Open questions
-- **Is a surge of over 24 hours a rise, if the service then closes for the rest of the week?** Here it is, as the rule for closed times says. So a service that only opens on Mondays and Tuesdays, and surges on both, has the surge forecast next Monday, until its first ordinary quarter. Those quarters were judged spikes, so this strains rule 1.
-- **Should a new weekly peak grow with a level that rises by smoothing?** Here it does. If a rise is near the size of the noise, only some of its quarters are spikes, and the rest raise the level bit by bit. An hour that had a freak the week before can then still get that rise twice, which strains rule 1 too. Holding such a peak back would forecast a real one too low.
+- **Should a reading that crosses an event's start or end be spread like any other?** Here it is, since nothing says when its requests came. So some of a sale's requests can land in the quarters beside it, which are judged and learned from. That strains rule 9, unless readings are cut on the quarter hour. Taking that part for a gap would throw real metrics away.
+- **What's the base of a planned quarter whose time of the week has too little history?** Here it has none, so the correction skips it like a gap, and takes the last four that have one. Counting its base as zero would break rules 3 and 10.
+- **Does an event's time count toward the 24 hours that make a run a rise?** Here it does, as closed time does. So a crowd that comes early to an event of under a day, and stays late, can pass for a rise until its first ordinary quarter. An event that follows at once then multiplies it.
 
 ## Rules that must always hold
 1. A reading that's judged a freak spike doesn't come back as next week's forecast, whatever my opening hours.
@@ -13,6 +14,9 @@
 6. The band holds the expected load, never goes below zero, and is as wide as the recent errors of the hours that have traffic.
 7. A reading that's refused changes nothing, and no request is counted twice.
 8. No reading, however wild, costs me the history or gives me an infinite forecast.
+9. How much traffic came in an event's quarters makes no difference to any forecast or verdict for a time after it.
+10. An event never gets me a number without enough history.
+11. If I announce nothing, events change no answer. An announcement or a cancellation that's refused changes nothing.
 
 ## Other rules
 - A quarter with under five minutes of readings is a gap. One with more is scaled up to the whole quarter.
@@ -20,18 +24,18 @@
 - A count of zero is real traffic, and is judged like any other.
 - A change of level multiplies every time of the week alike, so one that has no traffic is still forecast none.
 - The week follows the zone's local clock, by rules that are built into the library. When the clocks go back, the repeated hour is only learned from once.
-- A time of the week that's never measured is never forecast, and one that goes unmeasured for five weeks has to be learned again.
+- A time of the week that's never measured is never forecast, and one that's unmeasured or planned for five weeks has to be learned again.
 - If the first two weeks disagree about a quarter, it has no forecast until later weeks settle it. That takes one more week if the freak was in the second, and two if it was a spike in the first.
 - There's no forecast until a day's worth of hours has been scored for the band. Empty hours count toward that.
 - A quarter or an hour is empty if under half a request was expected, and none came. An hour that's partly open isn't.
 - A band is drawn from at least 96 hours that had traffic, one for each quarter that ended one, even if some are over a week old. It makes do with fewer until there have been that many, and has no width until there's one.
 - An hour that ended before the last reading did isn't forecast.
 - The trend is carried at most two days past the last quarter that was learned from.
-- A run of spikes or dips goes on while quarters miss by half the usual test. Gaps, and quarters too quiet to show it, neither end it nor count toward its lasting, but it's over after a day with nothing added.
-- Closed times don't count toward that day, measured or not, for a run of spikes whose latest quarter began over 24 hours after its first. If the clocks change meanwhile, the count can be an hour out.
+- A run of spikes or dips goes on while quarters miss by half the usual test. Gaps, planned quarters, and quarters too quiet to show it, neither end it nor count toward its lasting, but it's over after a day with nothing added.
+- Closed times and events don't count toward that day, measured or not, for a run of spikes whose latest quarter began over 24 hours after its first. If the clocks change meanwhile, the count can be an hour out.
 - A time of the week is closed if under half a request is usual in its quarter. One that has never been measured, or not for five weeks, isn't.
 - A run isn't added again to a time of the week that has learned it. If such a time is still unusual, traffic has changed again, and that change is followed at once.
-- "Weeks running" skips a week in which that quarter wasn't measured. The pattern takes the mildest of those weeks.
+- "Weeks running" skips a week in which that quarter wasn't measured, or was planned. The pattern takes the mildest of those weeks.
 - A time of the week that has learned from a run isn't moved past its last load when that run becomes the new level. Nor is one that took an earlier part of the same change for a weekly peak or dip, before a weekend, a gap or a lull cut the run short.
 - A new weekly peak is taken for the start of a rise if, of the quarters since then that could show the rise, no fewer were spikes than weren't. So a real peak of the rise's own size, just before it, isn't multiplied, and has to be learned again.
 - A service that's open for under 24 hours a week has its rises learned by the pattern, in their second week, and not as a new level.
@@ -39,4 +43,7 @@
 - The level falls by at most 95% at a time. A fall that changes the shape of the day is only learned as weekly dips are, and is overestimated until then.
 - A run that's like the same time last week doesn't move the level, unless the level jumped within the past week.
 - A quarter's usual load is capped at 1e28 requests, which is more than can be measured, and the band isn't widened past about 5e36.
-- Go refuses times outside the years 1 to 9999.
+- A quarter of an event that's like a weekday needs enough history for both its own time of the week and the borrowed one.
+- A quarter is finished once readings reach its end. A rise still waits out the finished quarters of an event that's cancelled or forgotten, but an hour that reaches back into them is forecast without the event.
+- In an event, the band doesn't stretch to cover a run's going on or ending.
+- Go refuses times outside the years 1 to 9999, before any other refusal. A time that's a nanosecond off a quarter hour isn't on it.
