@@ -3,6 +3,7 @@
 import tzdata
 import zone { Zone }
 import ./model/band { Forecast }
+import ./model/calendar { Calendar, Event, EventRefusal }
 import ./model/functions
 import ./model/history { Lesson }
 import ./model/learner { Learner, NoForecast, Part, Verdict }
@@ -18,6 +19,7 @@ pub type Forecaster {
   pub readonly local: Zone,
   pub readonly meter: Meter,
   pub readonly learner: Learner,
+  pub readonly calendar: Calendar,
 
   // Every quarter that was judged. It's only for the claims, and takes no memory.
   pub readonly lessons: ProofOnly<List<Lesson>> = proof_only([]),
@@ -56,7 +58,8 @@ export fn Forecaster.new(zone_name: Str) -> Forecaster? {
       and identical(some(fresh.local), tzdata.load(zone_name))
   }
 
-  Forecaster { local: try tzdata.load(zone_name), meter: Meter(), learner: Learner() }
+  local = try tzdata.load(zone_name)
+  Forecaster { local, meter: Meter(), learner: Learner(), calendar: Calendar() }
 }
 
 // Learns from a reading, and returns a judgment of each quarter hour that it finishes. `now` is
@@ -118,8 +121,20 @@ export fn Forecaster.observe(edit self, reading: Reading, now: Moment) -> List<J
     judgments.push(Judgment { start, requests: measured.load, verdict })
   }
 
+  @calendar.advance(reading.end)
   judgments
 }
+
+// Announces a sale, a holiday or maintenance. It's forgotten once readings reach its end.
+export fn Forecaster.announce(edit self, event: Event) fails EventRefusal {
+  @calendar.announce(event, @meter.read_until)
+}
+
+// Cancels the event that begins at `start`, which frees its unfinished quarters.
+export fn Forecaster.cancel(edit self, start: Moment) fails EventRefusal { @calendar.cancel(start) }
+
+// Lists the events in order of start.
+export fn Forecaster.events(self) -> List<Event> { @calendar.events }
 
 // Forecasts the hour that begins at `now`.
 export fn Forecaster.forecast(self, now: Moment) -> Forecast fails NoForecast {

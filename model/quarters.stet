@@ -25,6 +25,8 @@ pub fn containing(moment: Moment) -> Quarter { moment.micros().floor_div(micros_
 
 pub fn start_of(quarter: Quarter) -> Moment { Moment.epoch() + quarter * 15m }
 
+pub fn is_boundary(moment: Moment) -> Bool { moment.micros().floor_mod(micros_per_quarter) == 0 }
+
 pub spec fn overlaps(quarter: Int, start: Moment, length: Duration) -> Bool {
   quarter * 900_000_000 < start.micros() + length.micros()
     and start.micros() < (quarter + 1) * 900_000_000

@@ -1,26 +1,11 @@
 // An office that has 1,000 requests a quarter from 09:00 to 17:00 on weekdays, and otherwise none.
 
-import ./traffic { Service, day, hour, is_within, week }
-
-type Weekday = monday | tuesday | wednesday | thursday | friday | saturday | sunday
+import ./traffic { Service, Weekday, day, hour, is_within, office, time, week }
 
 const weekdays = Weekday.all[..5]
 
-// The first week is week 1.
-fn time(week_number: Int, weekday: Weekday, hours: Int = 0) -> Int {
-  (week_number - 1) * week + Int(weekday) * day + hours * hour
-}
-
-fn office(at: Int) -> F64 {
-  if at % week < 5 * day and 9 * hour <= at % day < 17 * hour { 1_000.0 } else { 0.0 }
-}
-
 fn Service.work_until(edit self, end: Int, times: F64 = 1.0) {
   @replay_until(end, at => times * office(at))
-}
-
-fn Service.expects_about(self, requests: F64) -> Bool {
-  is_within(5.0, @forecast().expected, requests)
 }
 
 test "a freak doesn't come back on top of a rise, whichever day that begins on" {

@@ -3,6 +3,7 @@
 import random
 import ../forecaster { Forecaster }
 import ../model/band { Forecast }
+import ../model/calendar { Event }
 import ../model/learner { Verdict }
 import ../model/meter { Reading }
 import ../model/quarters
@@ -15,6 +16,13 @@ pub const week = 7 * day
 
 // The time of Monday's rush, within a week.
 pub const rush = 9 * hour
+
+pub type Weekday = monday | tuesday | wednesday | thursday | friday | saturday | sunday
+
+// The first week is week 1.
+pub fn time(week_number: Int, weekday: Weekday, hours: Int = 0) -> Int {
+  (week_number - 1) * week + Int(weekday) * day + hours * hour
+}
 
 pub fn moment(at: Int) -> Moment { Moment.from_seconds(1_767_571_200 + at * 900) }
 
@@ -29,6 +37,19 @@ pub fn rhythm(at: Int) -> F64 {
 
 pub fn rhythm_of_hour(at: Int) -> F64 {
   rhythm(at) + rhythm(at + 1) + rhythm(at + 2) + rhythm(at + 3)
+}
+
+pub fn office(at: Int) -> F64 {
+  if at % week < 5 * day and 9 * hour <= at % day < 17 * hour { 1_000.0 } else { 0.0 }
+}
+
+pub fn shop(at: Int) -> F64 {
+  if not (9 * hour <= at % day < 17 * hour) { return 200.0 }
+  if at % week < 5 * day { 1_000.0 } else { 400.0 }
+}
+
+pub fn event(start: Int, end: Int, factor: F64, like: Weekday? = none) -> Event {
+  Event { start: moment(start), end: moment(end), factor, like: like.map(it => (Int(it) + 1) % 7) }
 }
 
 pub fn is_within(percent: F64, actual: F64, wanted: F64) -> Bool {
@@ -126,6 +147,10 @@ pub fn Service.usual(self, at: Int) -> F64 {
 // Returns true if the coming hour is expected to have `times` the usual traffic.
 pub fn Service.expects(self, times: F64, percent: F64) -> Bool {
   is_within(percent, @forecast().expected, times * rhythm_of_hour(@now))
+}
+
+pub fn Service.expects_about(self, requests: F64) -> Bool {
+  is_within(5.0, @forecast().expected, requests)
 }
 
 // Runs at `times` the usual traffic, and expects every forecast on the way to be near that.

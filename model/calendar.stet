@@ -1,0 +1,58 @@
+// The sales, holidays and maintenance that have been announced. It knows nothing of their traffic.
+
+import ./quarters { Quarter }
+
+const shortest_event = 15m
+const longest_event = 21 * 24h
+const largest_factor = 1_000.0
+const most_events = 1_000
+
+// From start up to end, traffic should be `factor` times that of the weekday that it's `like`, or
+// else of its own days. Weekdays are numbered as in Go, from 0 for Sunday to 6 for Saturday.
+pub data Event { start: Moment, end: Moment, factor: F64, like: Int? = none }
+
+pub type EventRefusal =
+  | off_quarter
+  | bad_length
+  | bad_factor
+  | bad_weekday
+  | too_late
+  | overlap
+  | too_many
+  | unknown
+
+pub type Calendar { pub readonly events: List<Event> = [] }
+
+pub fn Calendar.new() -> Calendar { Calendar {} }
+
+fn Calendar.refusal(self, event: Event, read_until: Moment?) -> EventRefusal? {
+  if not quarters.is_boundary(event.start) or not quarters.is_boundary(event.end) {
+    return :off_quarter
+  }
+
+  if not (shortest_event <= event.end - event.start <= longest_event) { return :bad_length }
+  if not (0.0 <= event.factor <= largest_factor) { return :bad_factor }
+  if event.like is some(weekday) and not (0 <= weekday <= 6) { return :bad_weekday }
+  if read_until is some(until) and until - event.start >= 15m { return :too_late }
+  if @events.any(other => other.start < event.end and event.start < other.end) { return :overlap }
+  if @events.size >= most_events { return :too_many }
+  none
+}
+
+pub fn Calendar.announce(edit self, event: Event, read_until: Moment?) fails EventRefusal {
+  if @refusal(event, read_until) is some(refusal) { fail refusal }
+
+  at = @events.find_where(other => other.start > event.start) else @events.size
+  @events.insert(at, event)
+}
+
+pub fn Calendar.cancel(edit self, start: Moment) fails EventRefusal {
+  at = @events.find_where(event => event.start == start) else fail :unknown
+  _ = @events.remove(at)
+}
+
+// Forgets the events whose end the readings have reached.
+pub fn Calendar.advance(edit self, read_until: Moment) {
+  ended = @events.find_where(event => event.end > read_until) else @events.size
+  if ended > 0 { @events.remove_range(0, ended) }
+}
