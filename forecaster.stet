@@ -115,7 +115,12 @@ export fn Forecaster.observe(edit self, reading: Reading, now: Moment) -> List<J
     }
 
     place = week.place(measured.quarter, @local)
-    verdict = @learner.learn(place, measured.load)
+    verdict = if @calendar.event_at(place.quarter) is not none {
+      @learner.pass_over(place.quarter)
+    } else {
+      @learner.learn(place, measured.load)
+    }
+
     @lessons = proof_only(@lessons + [Lesson { place, load: measured.load, verdict }])
     start = quarters.start_of(measured.quarter)
     judgments.push(Judgment { start, requests: measured.load, verdict })

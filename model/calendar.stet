@@ -1,6 +1,6 @@
 // The sales, holidays and maintenance that have been announced. It knows nothing of their traffic.
 
-import ./quarters { Quarter }
+import ./quarters { Quarter, Span }
 
 const shortest_event = 15m
 const longest_event = 21 * 24h
@@ -10,6 +10,10 @@ const most_events = 1_000
 // From start up to end, traffic should be `factor` times that of the weekday that it's `like`, or
 // else of its own days. Weekdays are numbered as in Go, from 0 for Sunday to 6 for Saturday.
 pub data Event { start: Moment, end: Moment, factor: F64, like: Int? = none }
+
+pub fn Event.span(self) -> Span {
+  Span { first: quarters.containing(@start), end: quarters.containing(@end) }
+}
 
 pub type EventRefusal =
   | off_quarter
@@ -55,4 +59,9 @@ pub fn Calendar.cancel(edit self, start: Moment) fails EventRefusal {
 pub fn Calendar.advance(edit self, read_until: Moment) {
   ended = @events.find_where(event => event.end > read_until) else @events.size
   if ended > 0 { @events.remove_range(0, ended) }
+}
+
+pub fn Calendar.event_at(self, quarter: Quarter) -> Event? {
+  next = try @events.get(@events.partition_point(event => event.span().end <= quarter))
+  if next.span().has(quarter) { next } else { none }
 }

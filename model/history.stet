@@ -16,7 +16,13 @@ pub spec fn replayed(lessons: [Lesson]) -> Learner? {
 
 pub fn taught(before: Learner, lesson: Lesson) -> Learner? {
   var after = before
-  if after.learn(lesson.place, lesson.load) == lesson.verdict { after } else { none }
+  verdict = if lesson.verdict is :planned {
+    after.pass_over(lesson.place.quarter)
+  } else {
+    after.learn(lesson.place, lesson.load)
+  }
+
+  if verdict == lesson.verdict { after } else { none }
 }
 
 pub spec fn is_in_order(lessons: [Lesson]) -> Bool {

@@ -12,7 +12,7 @@ import ./week { Place, Slot }
 // With no load measured for longer than this, the level could be anything.
 const longest_silence = quarters.per_week
 
-pub type Verdict = unjudged | ordinary | spike | dip | new_normal
+pub type Verdict = unjudged | ordinary | spike | dip | new_normal | planned
 
 pub type NoForecast = not_enough_history | history_too_old | hour_is_past
 
@@ -243,6 +243,14 @@ pub fn Learner.learn(edit self, place: Place, load: Load) -> Verdict {
   @normal.smooth(place, load, seen.add_ordinary(place.quarter, load))
   @sightings[place.slot] = seen
   :ordinary
+}
+
+// An event's quarter shows that the metrics are working, and teaches nothing else.
+pub fn Learner.pass_over(edit self, quarter: Quarter) -> Verdict {
+  require if @last_measured is some(last) { quarter > last } else { true }
+
+  @last_measured = quarter
+  :planned
 }
 
 // Half the tolerance is enough to keep a run going, or noise would keep cutting it short.

@@ -18,6 +18,11 @@ pub type Load = F64 where 0.0 <= it <= most_load
 // Smoothing never quite brings a load down to zero, so one that rounds to it is no traffic.
 pub fn is_no_traffic(expected: F64) -> Bool { expected < 0.5 }
 
+// The quarters from `first` up to `end`.
+pub data Span { first: Quarter, end: Quarter }
+
+pub fn Span.has(self, quarter: Quarter) -> Bool { @first <= quarter < @end }
+
 // The piece of a span of time that lies in one quarter.
 pub data Piece { quarter: Quarter, micros: Int }
 

@@ -77,6 +77,13 @@ pub fn Service.trained(noise: F64 = 0.0, seed: Int = 1) -> Service {
   service
 }
 
+// Returns a service that has announced these events before its first reading.
+pub fn Service.announcing(events: [Event], zone_name: Str = "UTC") -> Service {
+  var service = Service(zone_name: zone_name)
+  for each in events { service.forecaster.announce(each) }
+  service
+}
+
 // Reports one quarter, and returns its count.
 pub fn Service.report(edit self, load: F64) -> Int {
   noisy = load * (@noise * @rng.normal() - @noise * @noise / 2.0).exp()
