@@ -118,15 +118,16 @@ export fn Forecaster.observe(edit self, reading: Reading, now: Moment) -> List<J
     verdict = if @calendar.event_at(place.quarter) is not none {
       @learner.pass_over(place.quarter)
     } else {
-      @learner.learn(place, measured.load)
+      @learner.learn(place, measured.load, @calendar)
     }
 
-    @lessons = proof_only(@lessons + [Lesson { place, load: measured.load, verdict }])
+    @lessons =
+      proof_only(@lessons + [Lesson { place, load: measured.load, verdict, announced: @calendar }])
     start = quarters.start_of(measured.quarter)
     judgments.push(Judgment { start, requests: measured.load, verdict })
   }
 
-  @calendar.advance(reading.end)
+  @calendar.advance(reading.end, @learner.waiting_since())
   judgments
 }
 
@@ -136,7 +137,9 @@ export fn Forecaster.announce(edit self, event: Event) fails EventRefusal {
 }
 
 // Cancels the event that begins at `start`, which frees its unfinished quarters.
-export fn Forecaster.cancel(edit self, start: Moment) fails EventRefusal { @calendar.cancel(start) }
+export fn Forecaster.cancel(edit self, start: Moment) fails EventRefusal {
+  @calendar.cancel(start, @meter.read_until)
+}
 
 // Lists the events in order of start.
 export fn Forecaster.events(self) -> List<Event> { @calendar.events }
@@ -207,7 +210,7 @@ export fn Forecaster.forecast(self, now: Moment) -> Forecast fails NoForecast {
 
   if @meter.read_until is some(until) and now + 1h < until { fail :hour_is_past }
 
-  @learner.forecast(quarters.containing(now), @hour_from(now))
+  @learner.forecast(quarters.containing(now), @hour_from(now), @calendar)
 }
 
 pub fn Forecaster.hour_from(self, now: Moment) -> List<Part> {

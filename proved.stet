@@ -3,6 +3,7 @@
 part proofs/freaks, proofs/rises
 
 import ./forecaster { Forecaster }
+import ./model/calendar { Calendar }
 import ./model/history { Lesson }
 import ./model/learner { Learner, Part }
 import ./model/misses
@@ -21,7 +22,7 @@ pub proof fn freaks_are_forgotten(real: Forecaster, twin: Forecaster, shared: In
 
   // The last run has ended, or is over a day old and no rise that waits out closing time, and the
   // hour isn't past.
-  require not real.learner.has_waiting_rise(quarters.containing(now))
+  require not real.learner.has_waiting_rise(quarters.containing(now), real.calendar)
   require real.learner.episode is none or every lesson in real.lessons[shared..] {
     if lesson.is_freak() { quarters.containing(now) - lesson.place.quarter > 24 * 4 }
   }
@@ -36,8 +37,8 @@ pub proof fn freaks_are_forgotten(real: Forecaster, twin: Forecaster, shared: In
   claim if twin.forecast(now) returns _ and real.forecast(now) fails { false }
 
   stays_alike(real.lessons, twin.lessons, shared, real.learner, twin.learner)
-  prove real.learner.is_calm(quarters.containing(now))
-  prove twin.learner.is_calm(quarters.containing(now))
+  prove real.learner.is_calm(quarters.containing(now), real.calendar)
+  prove twin.learner.is_calm(quarters.containing(now), twin.calendar)
 }
 
 // Whether `without` has the same quarters and loads as `full`, but for the freaks after the first
@@ -72,19 +73,24 @@ pub proof fn freak_is_forgotten(
   after: Learner,
   now: Quarter,
   hour: [Part],
+  announced: Calendar,
 ) {
   require lesson.is_freak(), identical(history.taught(before, lesson), some(after))
   require now - lesson.place.quarter > 24 * 4, hour.size <= 5
-  require not before.has_waiting_rise(now), not after.has_waiting_rise(now)
+  require not before.has_waiting_rise(now, announced), not after.has_waiting_rise(now, announced)
 
   // The meter gives out quarters in order.
   require if before.last_measured is some(last) { last < lesson.place.quarter } else { true }
 
-  claim if before.forecast(now, hour) returns wanted and after.forecast(now, hour) returns given {
+  claim if before.forecast(now, hour, announced) returns wanted
+      and after.forecast(now, hour, announced) returns given {
     identical(given, wanted)
   }
 
-  claim if before.forecast(now, hour) returns _ and after.forecast(now, hour) fails { false }
+  claim if before.forecast(now, hour, announced) returns _
+      and after.forecast(now, hour, announced) fails {
+    false
+  }
 }
 
 // After two hours of spikes, the forecast is of their going on, until a day passes without one.

@@ -25,7 +25,12 @@ pub type EventRefusal =
   | too_many
   | unknown
 
-pub type Calendar { pub readonly events: List<Event> = [] }
+pub type Calendar {
+  pub readonly events: List<Event> = [],
+
+  // The finished quarters of forgotten and cancelled events, while a rise has to wait them out.
+  past: List<Span> = [],
+}
 
 pub fn Calendar.new() -> Calendar { Calendar {} }
 
@@ -50,18 +55,35 @@ pub fn Calendar.announce(edit self, event: Event, read_until: Moment?) fails Eve
   @events.insert(at, event)
 }
 
-pub fn Calendar.cancel(edit self, start: Moment) fails EventRefusal {
+pub fn Calendar.cancel(edit self, start: Moment, read_until: Moment?) fails EventRefusal {
   at = @events.find_where(event => event.start == start) else fail :unknown
-  _ = @events.remove(at)
+  first = @events.remove(at).span().first
+  if read_until is some(until) and quarters.containing(until) > first {
+    @past.push(Span { first, end: quarters.containing(until) })
+  }
 }
 
-// Forgets the events whose end the readings have reached.
-pub fn Calendar.advance(edit self, read_until: Moment) {
+// Forgets the events whose end the readings have reached. Their time is only kept if a rise has
+// been waiting since before it ended.
+pub fn Calendar.advance(edit self, read_until: Moment, waiting_since: Quarter?) {
   ended = @events.find_where(event => event.end > read_until) else @events.size
-  if ended > 0 { @events.remove_range(0, ended) }
+  @past.append(@events[..ended].map(event => event.span()))
+  @events.remove_range(0, ended)
+  @past.retain(span => waiting_since is some(since) and span.end > since)
 }
 
 pub fn Calendar.event_at(self, quarter: Quarter) -> Event? {
   next = try @events.get(@events.partition_point(event => event.span().end <= quarter))
   if next.span().has(quarter) { next } else { none }
+}
+
+// Returns true if a quarter is in an event, or was in one whose time is still kept.
+pub fn Calendar.is_planned(self, quarter: Quarter) -> Bool {
+  if @event_at(quarter) is not none { return true }
+  @past.get(@past.partition_point(span => span.end <= quarter)) is some(next) and next.has(quarter)
+}
+
+// Whether no quarter after `since`, up to and including `now`, is planned.
+pub spec fn Calendar.is_free(self, since: Quarter, now: Quarter) -> Bool {
+  every quarter: Quarter { not (since < quarter <= now and @is_planned(quarter)) }
 }

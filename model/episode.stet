@@ -1,6 +1,7 @@
 // A run of spikes, or of dips. It's kept apart from what's normal, so if it ends it leaves no
 // trace, and if it lasts it becomes the new level.
 
+import ./calendar { Calendar }
 import ./functions
 import ./normal { Direction, departure }
 import ./quarters { Load, Quarter }
@@ -100,14 +101,20 @@ pub fn Episode.change_again(edit self, next: Unusual) {
   @recent_load = next.load
 }
 
-// A rise that has gone on for over a day is no freak, so it waits out the times that are closed.
+// A rise that has gone on for over a day is no freak, so it waits out closed times and events.
 pub fn Episode.outlasts_closing(self) -> Bool {
   @direction is :above and @last - @first > quarters.per_day
 }
 
-pub fn Episode.has_lapsed(self, now: Quarter, is_closed: fn(Slot) -> Bool) -> Bool {
+pub fn Episode.has_lapsed(
+  self,
+  now: Quarter,
+  announced: Calendar,
+  is_closed: fn(Slot) -> Bool,
+) -> Bool {
+  spec is_all_open = (every slot: Slot { not is_closed(slot) }) and announced.is_free(@last, now)
   claim if now - @last <= 24 * 4 { not result } else if not @outlasts_closing() { result }
-  claim if now - @last > 24 * 4 and every slot: Slot { not is_closed(slot) } { result }
+  claim if now - @last > 24 * 4 and is_all_open { result }
 
   passed = now - @last
   if passed <= lifetime { return false }
@@ -115,14 +122,16 @@ pub fn Episode.has_lapsed(self, now: Quarter, is_closed: fn(Slot) -> Bool) -> Bo
 
   var open = 0
   for ahead in 1..=min(passed, quarters.per_week) {
-    invariant if every slot: Slot { not is_closed(slot) } { open >= ahead - 1 }
+    invariant if is_all_open { open >= ahead - 1 }
 
-    if not is_closed((@last_slot + ahead) % quarters.per_week) {
-      open += 1 + (passed - ahead) / quarters.per_week
+    if is_closed((@last_slot + ahead) % quarters.per_week) { continue }
+    for quarter in @last + ahead..=now by quarters.per_week {
+      if not announced.is_planned(quarter) { open += 1 }
+      if open > lifetime { return true }
     }
   }
 
-  open > lifetime
+  false
 }
 
 pub fn Episode.is_followed(self) -> Bool { @direction is :above and @length >= followed_after }

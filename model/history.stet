@@ -1,10 +1,11 @@
 // The quarters that a learner has been taught. It's only for claims, and never runs.
 
+import ./calendar { Calendar }
 import ./learner { Learner, Verdict }
 import ./quarters { Load }
 import ./week { Place, Slot }
 
-pub data Lesson { place: Place, load: Load, verdict: Verdict }
+pub data Lesson { place: Place, load: Load, verdict: Verdict, announced: Calendar }
 
 pub spec fn Lesson.is_freak(self) -> Bool { @verdict is :spike | :dip }
 
@@ -19,7 +20,7 @@ pub fn taught(before: Learner, lesson: Lesson) -> Learner? {
   verdict = if lesson.verdict is :planned {
     after.pass_over(lesson.place.quarter)
   } else {
-    after.learn(lesson.place, lesson.load)
+    after.learn(lesson.place, lesson.load, lesson.announced)
   }
 
   if verdict == lesson.verdict { after } else { none }

@@ -1,6 +1,7 @@
 // Decides what each finished quarter teaches, and whether enough is known to forecast.
 
 import ./band { Forecast }
+import ./calendar { Calendar }
 import ./episode { Episode }
 import ./functions
 import ./misses
@@ -52,12 +53,13 @@ pub spec fn Learner.may_have_change(self, slot: Slot) -> Bool {
     and (seen.recurred is not none or (@episode is some(run) and seen.last >= run.first))
 }
 
-// Whether a run of spikes has gone on for over a day, and there's a closed time for it to wait out.
-pub spec fn Learner.has_waiting_rise(self, now: Quarter) -> Bool {
+// Whether a run of spikes has gone on for over a day, and there's a closed time or an event for it
+// to wait out.
+pub spec fn Learner.has_waiting_rise(self, now: Quarter, announced: Calendar) -> Bool {
   @episode is some(run)
     and run.direction is :above
     and run.last - run.first > 24 * 4
-    and @has_closed_time(now)
+    and (@has_closed_time(now) or not announced.is_free(run.last, now))
 }
 
 spec fn Learner.has_closed_time(self, now: Quarter) -> Bool {
@@ -67,9 +69,9 @@ spec fn Learner.has_closed_time(self, now: Quarter) -> Bool {
 }
 
 // Whether there's no run, or only one that's over a day old and isn't waiting.
-pub spec fn Learner.is_calm(self, now: Quarter) -> Bool {
+pub spec fn Learner.is_calm(self, now: Quarter, announced: Calendar) -> Bool {
   (if @episode is some(run) { now - run.last > 24 * 4 } else { true })
-    and not @has_waiting_rise(now)
+    and not @has_waiting_rise(now, announced)
 }
 
 pub fn Learner.new() -> Learner {
@@ -88,17 +90,22 @@ fn Learner.is_closed(self, place: Place) -> Bool {
   @remembered(place) is not none and quarters.is_no_traffic(@normal.usual(place))
 }
 
-fn Learner.has_lapsed(self, run: Episode, now: Quarter) -> Bool {
-  claim if identical(@episode, some(run)) and not @has_waiting_rise(now) {
+// Returns the latest quarter of a run that would wait out an event.
+pub fn Learner.waiting_since(self) -> Quarter? {
+  if @episode is some(run) and run.outlasts_closing() { run.last } else { none }
+}
+
+fn Learner.has_lapsed(self, run: Episode, now: Quarter, announced: Calendar) -> Bool {
+  claim if identical(@episode, some(run)) and not @has_waiting_rise(now, announced) {
     result == (now - run.last > 24 * 4)
   }
 
-  run.has_lapsed(now, slot => @is_closed(Place { quarter: now, slot }))
+  run.has_lapsed(now, announced, slot => @is_closed(Place { quarter: now, slot }))
 }
 
 // Judges a quarter, and learns from it. A spike or a dip is kept out of what's normal altogether.
 // Quarters have to come in order.
-pub fn Learner.learn(edit self, place: Place, load: Load) -> Verdict {
+pub fn Learner.learn(edit self, place: Place, load: Load, announced: Calendar) -> Verdict {
   require if @last_measured is some(last) { place.quarter > last } else { true }
   claim never panics except [functions.library_is_wrong]
   claim if result is :spike | :dip { identical(@normal, old @normal) }
@@ -204,7 +211,7 @@ pub fn Learner.learn(edit self, place: Place, load: Load) -> Verdict {
   }
 
   @last_measured = place.quarter
-  if @episode is some(run) and @has_lapsed(run, place.quarter) { @episode = none }
+  if @episode is some(run) and @has_lapsed(run, place.quarter, announced) { @episode = none }
 
   var seen = @remembered(place) else {
     @normal.adopt(place, load)
@@ -385,7 +392,8 @@ fn Learner.knows(self, place: Place) -> Bool {
 }
 
 // Forecasts the hour that begins in the quarter `now`.
-pub fn Learner.forecast(self, now: Quarter, hour: [Part]) -> Forecast fails NoForecast {
+pub fn Learner.forecast(self, now: Quarter, hour: [Part], announced: Calendar) -> Forecast
+    fails NoForecast {
   require hour.size <= 5
   claim never panics except [functions.library_is_wrong]
   claim if succeeds { result.high <= 1e59 }
@@ -405,28 +413,30 @@ pub fn Learner.forecast(self, now: Quarter, hour: [Part]) -> Forecast fails NoFo
   }
 
   // Once a run is over, it's in neither the forecast nor the band.
-  claim if succeeds and @is_calm(now) { identical(some(result), calm_forecast(@normal, now, hour)) }
+  claim if succeeds and @is_calm(now, announced) {
+    identical(some(result), calm_forecast(@normal, now, hour))
+  }
 
   last_measured = @last_measured else fail :not_enough_history
   if now - last_measured > longest_silence { fail :history_too_old }
   if not hour.all(part => @knows(part.place)) { fail :not_enough_history }
 
-  (expected, alternative) = @outlook(now, hour)
+  (expected, alternative) = @outlook(now, hour, announced)
   @normal.band_around(expected, alternative, now) else fail :not_enough_history
 }
 
 // Returns the likelier load for the hour, and then the other one. They only differ during a run of
 // spikes or dips, which may either go on or end.
-fn Learner.outlook(self, now: Quarter, hour: [Part]) -> (F64, F64) {
+fn Learner.outlook(self, now: Quarter, hour: [Part], announced: Calendar) -> (F64, F64) {
   proved require hour.size <= 5
   claim 0.0 <= result.0 <= 1e59 and 0.0 <= result.1 <= 1e59
-  claim if @is_calm(now) {
+  claim if @is_calm(now, announced) {
     identical(result.0, load_if_normal(@normal, hour))
       and identical(result.1, load_if_normal(@normal, hour))
   }
 
   if_normal = load_if_normal(@normal, hour)
-  if @episode is some(run) and not @has_lapsed(run, now) {
+  if @episode is some(run) and not @has_lapsed(run, now, announced) {
     if_lasting = @if_lasting(run, hour)
     return if run.is_followed() { (if_lasting, if_normal) } else { (if_normal, if_lasting) }
   }
