@@ -8,6 +8,7 @@ import ./model/functions
 import ./model/history { Lesson }
 import ./model/learner { Learner, NoForecast, Part, Verdict }
 import ./model/meter { Meter, Reading, Refusal }
+import ./model/plan { Plan }
 import ./model/quarters { Quarter }
 import ./model/week { Slot }
 
@@ -214,8 +215,11 @@ export fn Forecaster.forecast(self, now: Moment) -> Forecast fails NoForecast {
 }
 
 pub fn Forecaster.hour_from(self, now: Moment) -> List<Part> {
-  quarters.cut(now, 1h)
-    .map(piece => Part { place: week.place(piece.quarter, @local), micros: piece.micros })
+  quarters.cut(now, 1h).map(piece => {
+    place = week.place(piece.quarter, @local)
+    planned = @calendar.event_at(piece.quarter).map(event => Plan(event, place.slot))
+    Part { place, micros: piece.micros, plan: planned }
+  })
 }
 
 // Whether readings have measured this time of the week twice, at least six days apart.

@@ -48,8 +48,15 @@ fn next_to_forget(hours: [F64?]) -> Int {
 
 // Draws a band that holds both the expected load and an alternative to it, or returns none until
 // enough hours have been scored. The scores are of forecasts that had fresh readings to go on, so
-// the band widens with the time that has passed without any.
-pub fn Band.around(self, expected: F64, alternative: F64, blind_quarters: Int) -> Forecast? {
+// the band widens with the time that has passed without any. The hour's parts that are in events
+// add `planned` to either load.
+pub fn Band.around(
+  self,
+  expected: F64,
+  alternative: F64,
+  planned: F64,
+  blind_quarters: Int,
+) -> Forecast? {
   proved require 0.0 <= expected <= 1e59 and 0.0 <= alternative <= 1e59
   proved require 0 <= blind_quarters <= 2_000_000_000
   claim (result is not none) == (@recent.size >= 24 * 4)
@@ -68,9 +75,10 @@ pub fn Band.around(self, expected: F64, alternative: F64, blind_quarters: Int) -
 
   ends = functions.quantiles(errors, [tail, 1.0 - tail], -1_000.0, 1_000.0)
   widening = (1.0 + F64(blind_quarters) / F64(quarters.per_day)).sqrt()
+  total = expected + planned
   Forecast {
-    low: min(misses.load_at(min(expected, alternative), widening * ends[0]), expected),
-    expected,
-    high: max(misses.load_at(max(expected, alternative), widening * ends[1]), expected),
+    low: min(misses.load_at(min(expected, alternative) + planned, widening * ends[0]), total),
+    expected: total,
+    high: max(misses.load_at(max(expected, alternative) + planned, widening * ends[1]), total),
   }
 }

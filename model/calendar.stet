@@ -1,14 +1,16 @@
 // The sales, holidays and maintenance that have been announced. It knows nothing of their traffic.
 
 import ./quarters { Quarter, Span }
+import ./week { Weekday }
 
 const shortest_event = 15m
 const longest_event = 21 * 24h
-const largest_factor = 1_000.0
 const most_events = 1_000
 
+pub type Factor = F64 where 0.0 <= it <= 1_000.0
+
 // From start up to end, traffic should be `factor` times that of the weekday that it's `like`, or
-// else of its own days. Weekdays are numbered as in Go, from 0 for Sunday to 6 for Saturday.
+// else of its own days. Its fields may be out of range, so that Go gets a refusal and not a panic.
 pub data Event { start: Moment, end: Moment, factor: F64, like: Int? = none }
 
 pub fn Event.span(self) -> Span {
@@ -40,8 +42,8 @@ fn Calendar.refusal(self, event: Event, read_until: Moment?) -> EventRefusal? {
   }
 
   if not (shortest_event <= event.end - event.start <= longest_event) { return :bad_length }
-  if not (0.0 <= event.factor <= largest_factor) { return :bad_factor }
-  if event.like is some(weekday) and not (0 <= weekday <= 6) { return :bad_weekday }
+  if Factor.of(event.factor) is none { return :bad_factor }
+  if event.like is some(weekday) and Weekday.of(weekday) is none { return :bad_weekday }
   if read_until is some(until) and until - event.start >= 15m { return :too_late }
   if @events.any(other => other.start < event.end and event.start < other.end) { return :overlap }
   if @events.size >= most_events { return :too_many }

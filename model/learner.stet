@@ -6,6 +6,7 @@ import ./episode { Episode }
 import ./functions
 import ./misses
 import ./normal { Direction, Normal, departure }
+import ./plan { Plan }
 import ./quarters { Load, Quarter, micros_per_quarter }
 import ./sightings { Sightings, Unusual, Vote }
 import ./week { Place, Slot }
@@ -17,8 +18,9 @@ pub type Verdict = unjudged | ordinary | spike | dip | new_normal | planned
 
 pub type NoForecast = not_enough_history | history_too_old | hour_is_past
 
-// A part of the hour to forecast, which is this many microseconds of one quarter.
-pub data Part { place: Place, micros: Int where 0 <= it <= micros_per_quarter }
+// A part of the hour to forecast, which is this many microseconds of one quarter. It has a plan
+// if it's in an event.
+pub data Part { place: Place, micros: Int where 0 <= it <= micros_per_quarter, plan: Plan? = none }
 
 pub type Learner {
   pub readonly normal: Normal,
@@ -391,6 +393,12 @@ fn Learner.knows(self, place: Place) -> Bool {
   @remembered(place) is some(seen) and seen.is_trusted()
 }
 
+// A borrowed time of the week needs history as well as the quarter's own.
+fn Learner.can_forecast(self, place: Place, plan: Plan?) -> Bool {
+  if plan is some(planned) and not @knows(Place { ..place, slot: planned.slot }) { return false }
+  @knows(place)
+}
+
 // Forecasts the hour that begins in the quarter `now`.
 pub fn Learner.forecast(self, now: Quarter, hour: [Part], announced: Calendar) -> Forecast
     fails NoForecast {
@@ -419,10 +427,38 @@ pub fn Learner.forecast(self, now: Quarter, hour: [Part], announced: Calendar) -
 
   last_measured = @last_measured else fail :not_enough_history
   if now - last_measured > longest_silence { fail :history_too_old }
-  if not hour.all(part => @knows(part.place)) { fail :not_enough_history }
+  if not hour.all(part => @can_forecast(part.place, part.plan)) { fail :not_enough_history }
 
-  (expected, alternative) = @outlook(now, hour, announced)
-  @normal.band_around(expected, alternative, now) else fail :not_enough_history
+  (expected, alternative) = @outlook(now, outside_events(hour), announced)
+  planned = @in_events(now, hour, announced)
+  @normal.band_around(expected, alternative, planned, now) else fail :not_enough_history
+}
+
+pub fn outside_events(hour: [Part]) -> List<Part> { hour.filter(part => part.plan is none) }
+
+// Returns the load of the hour's parts that are in events.
+fn Learner.in_events(self, now: Quarter, hour: [Part], announced: Calendar) -> F64 {
+  var total = 0.0
+  for part in hour {
+    planned = part.plan else continue
+    base = @base(Place { ..part.place, slot: planned.slot }, now, announced)
+    total += part.share() * planned.load(base)
+  }
+
+  total
+}
+
+// Returns the load that would be expected without an event. A run of a day or less is left out,
+// since it may be the event's own crowd come early, which the factor would multiply again.
+fn Learner.base(self, place: Place, now: Quarter, announced: Calendar) -> F64 {
+  if @episode is some(run)
+      and run.outlasts_closing()
+      and run.is_followed()
+      and not @has_lapsed(run, now, announced) {
+    return @projected(run, place)
+  }
+
+  @normal.expected(place)
 }
 
 // Returns the likelier load for the hour, and then the other one. They only differ during a run of
@@ -454,7 +490,7 @@ fn load_if_normal(learned: Normal, hour: [Part]) -> F64 {
 }
 
 spec fn calm_forecast(learned: Normal, now: Quarter, hour: [Part]) -> Forecast? {
-  learned.band_around(load_if_normal(learned, hour), load_if_normal(learned, hour), now)
+  learned.band_around(load_if_normal(learned, hour), load_if_normal(learned, hour), 0.0, now)
 }
 
 // Returns the hour's load if the run goes on.

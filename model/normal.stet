@@ -151,10 +151,16 @@ pub fn departure(usual: F64, load: F64, tolerance: F64) -> Direction? {
 }
 
 // Returns none if too few hours have been scored to draw a band.
-pub fn Normal.band_around(self, expected: F64, alternative: F64, now: Quarter) -> Forecast? {
+pub fn Normal.band_around(
+  self,
+  expected: F64,
+  alternative: F64,
+  planned: F64,
+  now: Quarter,
+) -> Forecast? {
   proved require 0.0 <= expected <= 1e59 and 0.0 <= alternative <= 1e59
 
-  @band.around(expected, alternative, max(now - @baseline.updated - 1, 0))
+  @band.around(expected, alternative, planned, max(now - @baseline.updated - 1, 0))
 }
 
 // Sets a slot's pattern so that this load is just what's usual.

@@ -7,6 +7,9 @@ import ./quarters { Quarter, micros_per_quarter }
 // A quarter hour of the week by the local clock. 0 is the first one on Monday.
 pub type Slot = Int where 0 <= it < quarters.per_week
 
+// Weekdays are numbered as in Go, from 0 for Sunday.
+pub type Weekday = Int where 0 <= it <= 6
+
 pub data Place { quarter: Quarter, slot: Slot }
 
 // 1970 began on a Thursday.
@@ -28,4 +31,8 @@ pub fn place(quarter: Quarter, local: Zone) -> Place {
   start = quarters.start_of(quarter)
   offset = (local.offset_at(start).seconds * 1_000_000).floor_div(micros_per_quarter)
   Place { quarter, slot: (first_slot + quarter + offset).floor_mod(quarters.per_week) }
+}
+
+pub fn same_time_on(weekday: Weekday, slot: Slot) -> Slot {
+  (weekday - 1).floor_mod(7) * quarters.per_day + slot % quarters.per_day
 }

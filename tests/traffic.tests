@@ -160,6 +160,12 @@ pub fn Service.expects_about(self, requests: F64) -> Bool {
   is_within(5.0, @forecast().expected, requests)
 }
 
+// Returns true if the band is about this wide, and its top is expected.
+pub fn Service.expects_band(self, low: F64, high: F64) -> Bool {
+  band = @forecast()
+  @expects_about(high) and is_within(5.0, band.low, low) and is_within(5.0, band.high, high)
+}
+
 // Runs at `times` the usual traffic, and expects every forecast on the way to be near that.
 pub fn Service.track_until(edit self, end: Int, times: F64, percent: F64) {
   while @now < end {
