@@ -8,7 +8,7 @@ import ./model/functions
 import ./model/history { Lesson }
 import ./model/learner { Learner, NoForecast, Part, Verdict }
 import ./model/meter { Meter, Reading, Refusal }
-import ./model/plan { Plan }
+import ./model/plan { Judged, Plan, Turnout }
 import ./model/quarters { Quarter }
 import ./model/week { Slot }
 
@@ -21,6 +21,7 @@ pub type Forecaster {
   pub readonly meter: Meter,
   pub readonly learner: Learner,
   pub readonly calendar: Calendar,
+  pub readonly turnout: Turnout,
 
   // Every quarter that was judged. It's only for the claims, and takes no memory.
   pub readonly lessons: ProofOnly<List<Lesson>> = proof_only([]),
@@ -60,7 +61,7 @@ export fn Forecaster.new(zone_name: Str) -> Forecaster? {
   }
 
   local = try tzdata.load(zone_name)
-  Forecaster { local, meter: Meter(), learner: Learner(), calendar: Calendar() }
+  Forecaster { local, meter: Meter(), learner: Learner(), calendar: Calendar(), turnout: Turnout() }
 }
 
 // Learns from a reading, and returns a judgment of each quarter hour that it finishes. `now` is
@@ -116,7 +117,12 @@ export fn Forecaster.observe(edit self, reading: Reading, now: Moment) -> List<J
     }
 
     place = week.place(measured.quarter, @local)
-    verdict = if @calendar.event_at(place.quarter) is not none {
+    verdict = if @calendar.event_at(place.quarter) is some(event) {
+      planned = Plan(event, place.slot, @turnout)
+      if @learner.known_base(place, planned, @calendar) is some(base) {
+        @turnout.add(Judged { quarter: place.quarter, base, load: measured.load })
+      }
+
       @learner.pass_over(place.quarter)
     } else {
       @learner.learn(place, measured.load, @calendar)
@@ -217,7 +223,7 @@ export fn Forecaster.forecast(self, now: Moment) -> Forecast fails NoForecast {
 pub fn Forecaster.hour_from(self, now: Moment) -> List<Part> {
   quarters.cut(now, 1h).map(piece => {
     place = week.place(piece.quarter, @local)
-    planned = @calendar.event_at(piece.quarter).map(event => Plan(event, place.slot))
+    planned = @calendar.event_at(piece.quarter).map(event => Plan(event, place.slot, @turnout))
     Part { place, micros: piece.micros, plan: planned }
   })
 }

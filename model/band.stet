@@ -14,6 +14,9 @@ const tail = 0.025
 // The requests that are expected in an hour, and the band around them.
 pub data Forecast { low: F64, expected: F64, high: F64 } where 0.0 <= low <= expected <= high
 
+// The smaller and the larger of an event's plan and its corrected load. The larger is expected.
+pub data Planned { lesser: F64 = 0.0, greater: F64 = 0.0 }
+
 // An hour that was empty, as expected, has no miss. It counts as history, but says nothing of how
 // far out the hours with traffic are.
 pub type Band { pub readonly recent: List<F64?> }
@@ -54,7 +57,7 @@ pub fn Band.around(
   self,
   expected: F64,
   alternative: F64,
-  planned: F64,
+  planned: Planned,
   blind_quarters: Int,
 ) -> Forecast? {
   proved require 0.0 <= expected <= 1e59 and 0.0 <= alternative <= 1e59
@@ -75,10 +78,11 @@ pub fn Band.around(
 
   ends = functions.quantiles(errors, [tail, 1.0 - tail], -1_000.0, 1_000.0)
   widening = (1.0 + F64(blind_quarters) / F64(quarters.per_day)).sqrt()
-  total = expected + planned
+  low = misses.load_at(min(expected, alternative) + planned.lesser, widening * ends[0])
+  high = misses.load_at(max(expected, alternative) + planned.greater, widening * ends[1])
   Forecast {
-    low: min(misses.load_at(min(expected, alternative) + planned, widening * ends[0]), total),
-    expected: total,
-    high: max(misses.load_at(max(expected, alternative) + planned, widening * ends[1]), total),
+    low: min(low, expected + planned.lesser),
+    expected: expected + planned.greater,
+    high: max(high, expected + planned.greater),
   }
 }

@@ -1,12 +1,12 @@
 // Decides what each finished quarter teaches, and whether enough is known to forecast.
 
-import ./band { Forecast }
+import ./band { Forecast, Planned }
 import ./calendar { Calendar }
 import ./episode { Episode }
 import ./functions
 import ./misses
 import ./normal { Direction, Normal, departure }
-import ./plan { Plan }
+import ./plan { Base, Plan }
 import ./quarters { Load, Quarter, micros_per_quarter }
 import ./sightings { Sightings, Unusual, Vote }
 import ./week { Place, Slot }
@@ -437,20 +437,28 @@ pub fn Learner.forecast(self, now: Quarter, hour: [Part], announced: Calendar) -
 pub fn outside_events(hour: [Part]) -> List<Part> { hour.filter(part => part.plan is none) }
 
 // Returns the load of the hour's parts that are in events.
-fn Learner.in_events(self, now: Quarter, hour: [Part], announced: Calendar) -> F64 {
-  var total = 0.0
+fn Learner.in_events(self, now: Quarter, hour: [Part], announced: Calendar) -> Planned {
+  var total = Planned {}
   for part in hour {
     planned = part.plan else continue
     base = @base(Place { ..part.place, slot: planned.slot }, now, announced)
-    total += part.share() * planned.load(base)
+    loads = planned.loads(base)
+    total.lesser += part.share() * loads.lesser
+    total.greater += part.share() * loads.greater
   }
 
   total
 }
 
+// Returns the base of an event's quarter as it's judged, or none if there's too little history.
+pub fn Learner.known_base(self, place: Place, planned: Plan, announced: Calendar) -> Base? {
+  if not @can_forecast(place, planned) { return none }
+  @base(Place { ..place, slot: planned.slot }, place.quarter, announced)
+}
+
 // Returns the load that would be expected without an event. A run of a day or less is left out,
 // since it may be the event's own crowd come early, which the factor would multiply again.
-fn Learner.base(self, place: Place, now: Quarter, announced: Calendar) -> F64 {
+fn Learner.base(self, place: Place, now: Quarter, announced: Calendar) -> Base {
   if @episode is some(run)
       and run.outlasts_closing()
       and run.is_followed()
@@ -490,7 +498,7 @@ fn load_if_normal(learned: Normal, hour: [Part]) -> F64 {
 }
 
 spec fn calm_forecast(learned: Normal, now: Quarter, hour: [Part]) -> Forecast? {
-  learned.band_around(load_if_normal(learned, hour), load_if_normal(learned, hour), 0.0, now)
+  learned.band_around(load_if_normal(learned, hour), load_if_normal(learned, hour), Planned {}, now)
 }
 
 // Returns the hour's load if the run goes on.

@@ -3,7 +3,7 @@
 // traffic to a slot that has none. The level is kept as a logarithm, so that it can't drift out of
 // range.
 
-import ./band { Band, Forecast }
+import ./band { Band, Forecast, Planned }
 import ./functions
 import ./misses
 import ./quarters { Load, Quarter }
@@ -155,7 +155,7 @@ pub fn Normal.band_around(
   self,
   expected: F64,
   alternative: F64,
-  planned: F64,
+  planned: Planned,
   now: Quarter,
 ) -> Forecast? {
   proved require 0.0 <= expected <= 1e59 and 0.0 <= alternative <= 1e59
