@@ -77,6 +77,7 @@ const (
 	Spike     Verdict = "spike"
 	Dip       Verdict = "dip"
 	NewNormal Verdict = "new normal" // It was unusual, but has lasted, and is now expected.
+	Planned   Verdict = "planned"    // It was in an event, so nothing was learned from it.
 )
 
 var verdicts = map[C.forecaster_Verdict]Verdict{
@@ -85,6 +86,7 @@ var verdicts = map[C.forecaster_Verdict]Verdict{
 	C.forecaster_Verdict_spike:      Spike,
 	C.forecaster_Verdict_dip:        Dip,
 	C.forecaster_Verdict_new_normal: NewNormal,
+	C.forecaster_Verdict_planned:    Planned,
 }
 
 // A Judgment is of the quarter hour that begins at Start. Its Requests are scaled up if readings
@@ -162,8 +164,7 @@ func (f *Forecaster) Observe(reading Reading, now time.Time) ([]Judgment, error)
 	list := (*C.forecaster_JudgmentList)(unsafe.Pointer(&result.anon0))
 	var judgments []Judgment
 	for _, each := range unsafe.Slice(list.data, list.size) {
-		start := time.UnixMicro(int64(each.start)).UTC()
-		judgments = append(judgments, Judgment{start, float64(each.requests), verdicts[each.verdict]})
+		judgments = append(judgments, Judgment{timeOf(each.start), float64(each.requests), verdicts[each.verdict]})
 	}
 	return judgments, f.call(func() C.forecaster_TryStatus {
 		return C.forecaster_try_drop_JudgmentList(f.heap, list)
@@ -239,3 +240,5 @@ func inRange(t time.Time) bool {
 }
 
 func moment(t time.Time) C.forecaster_Moment { return C.forecaster_Moment(t.UnixMicro()) }
+
+func timeOf(m C.forecaster_Moment) time.Time { return time.UnixMicro(int64(m)).UTC() }
