@@ -140,11 +140,21 @@ export fn Forecaster.observe(edit self, reading: Reading, now: Moment) -> List<J
 
 // Announces a sale, a holiday or maintenance. It's forgotten once readings reach its end.
 export fn Forecaster.announce(edit self, event: Event) fails EventRefusal {
+  claim never panics
+  claim succeeds == (old @calendar).accepts(event, @meter.read_until)
+  claim identical(self, Forecaster { ..old self, calendar: @calendar })
+  claim if fails { identical(self, old self) }
+
   @calendar.announce(event, @meter.read_until)
 }
 
 // Cancels the event that begins at `start`, which frees its unfinished quarters.
 export fn Forecaster.cancel(edit self, start: Moment) fails EventRefusal {
+  claim never panics
+  claim succeeds == any event in old @calendar.events { event.start == start }
+  claim identical(self, Forecaster { ..old self, calendar: @calendar })
+  claim if fails { identical(self, old self) }
+
   @calendar.cancel(start, @meter.read_until)
 }
 

@@ -33,6 +33,37 @@ pub type Calendar {
   // The finished quarters of forgotten and cancelled events, while a rise has to wait them out.
   past: List<Span> = [],
 }
+  claim @events.size <= 1_000 and every event in @events { event.is_valid() }
+  claim every later in 0..@events.size {
+    every earlier in 0..later { @events[earlier].end <= @events[later].start }
+  }
+
+pub spec fn Event.is_valid(self) -> Bool {
+  @start.micros() % 900_000_000 == 0
+    and @end.micros() % 900_000_000 == 0
+    and 900_000_000 <= @end.micros() - @start.micros() <= 21 * 86_400_000_000
+    and 0.0 <= @factor <= 1_000.0
+    and (if @like is some(weekday) { 0 <= weekday <= 6 } else { true })
+}
+
+pub spec fn Event.covers(self, quarter: Int) -> Bool {
+  @start.micros() <= quarter * 900_000_000 < @end.micros()
+}
+
+pub spec fn Calendar.covers(self, quarter: Int) -> Bool {
+  any event in @events { event.covers(quarter) }
+}
+
+pub spec fn Calendar.accepts(self, event: Event, read_until: Moment?) -> Bool {
+  event.is_valid()
+    and (if read_until is some(until) {
+      until.micros() < event.start.micros() + 900_000_000
+    } else {
+      true
+    })
+    and (every other in @events { other.end <= event.start or event.end <= other.start })
+    and @events.size < 1_000
+}
 
 pub fn Calendar.new() -> Calendar { Calendar {} }
 
@@ -51,6 +82,16 @@ fn Calendar.refusal(self, event: Event, read_until: Moment?) -> EventRefusal? {
 }
 
 pub fn Calendar.announce(edit self, event: Event, read_until: Moment?) fails EventRefusal {
+  claim never panics
+  claim succeeds == (old self).accepts(event, read_until)
+  claim if fails {
+    identical(self, old self)
+  } else {
+    any at in 0..=(old @events).size {
+      identical(@events, (old @events)[..at] + [event] + (old @events)[at..])
+    }
+  }
+
   if @refusal(event, read_until) is some(refusal) { fail refusal }
 
   at = @events.find_where(other => other.start > event.start) else @events.size
@@ -58,6 +99,16 @@ pub fn Calendar.announce(edit self, event: Event, read_until: Moment?) fails Eve
 }
 
 pub fn Calendar.cancel(edit self, start: Moment, read_until: Moment?) fails EventRefusal {
+  claim never panics
+  claim succeeds == any event in old @events { event.start == start }
+  claim if fails {
+    identical(self, old self)
+  } else {
+    any at, event in old @events {
+      event.start == start and identical(@events, (old @events)[..at] + (old @events)[at + 1..])
+    }
+  }
+
   at = @events.find_where(event => event.start == start) else fail :unknown
   first = @events.remove(at).span().first
   if read_until is some(until) and quarters.containing(until) > first {
@@ -68,6 +119,9 @@ pub fn Calendar.cancel(edit self, start: Moment, read_until: Moment?) fails Even
 // Forgets the events whose end the readings have reached. Their time is only kept if a rise has
 // been waiting since before it ended.
 pub fn Calendar.advance(edit self, read_until: Moment, waiting_since: Quarter?) {
+  claim never panics
+  claim every event in @events { event.end > read_until }
+
   ended = @events.find_where(event => event.end > read_until) else @events.size
   @past.append(@events[..ended].map(event => event.span()))
   @events.remove_range(0, ended)
@@ -75,6 +129,13 @@ pub fn Calendar.advance(edit self, read_until: Moment, waiting_since: Quarter?) 
 }
 
 pub fn Calendar.event_at(self, quarter: Quarter) -> Event? {
+  claim never panics
+  claim (result is not none) == @covers(quarter)
+  claim if result is some(found) { found.is_valid() }
+  claim every event in @events {
+    if event.covers(quarter) { identical(result, some(event)) }
+  }
+
   next = try @events.get(@events.partition_point(event => event.span().end <= quarter))
   if next.span().has(quarter) { next } else { none }
 }
