@@ -42,7 +42,7 @@
 - Noise is taken to be large until about 200 ordinary quarters with traffic have measured it. At first a spike has to be about twice the usual load, and a service that's seldom open stays near that for weeks.
 - The level falls by at most 95% at a time. A fall that changes the shape of the day is only learned as weekly dips are, and is overestimated until then.
 - A run that's like the same time last week doesn't move the level, unless the level jumped within the past week.
-- A quarter's usual load is capped at 1e28 requests, which is more than can be measured, and the band isn't widened past about 5e36.
+- A quarter's usual, planned or corrected load is capped at 1e28 requests, which is more than can be measured, and the band isn't widened past about 5e36.
 - A quarter of an event that's like a weekday needs enough history for both its own time of the week and the borrowed one.
 - A quarter is finished once readings reach its end. A rise still waits out the finished quarters of an event that's cancelled or forgotten, but an hour that reaches back into them is forecast without the event.
 - In an event, the band doesn't stretch to cover a run's going on or ending.

@@ -10,7 +10,7 @@ import ./model/learner { Learner, NoForecast, Part, Verdict }
 import ./model/meter { Meter, Reading, Refusal }
 import ./model/plan { Judged, Plan, Turnout }
 import ./model/quarters { Quarter }
-import ./model/week { Slot }
+import ./model/week { Place, Slot }
 
 // What was made of the quarter hour that begins at `start`. Its requests are scaled up if readings
 // only covered a part of it.
@@ -39,10 +39,14 @@ pub type Forecaster {
     }
   }
 
+  // Only finished quarters correct an event.
+  claim every judged in @turnout.latest { meter.has_ended(judged.quarter, @meter.read_until) }
+
 spec fn is_true_to(lesson: Lesson, readings: [Reading], local: Zone) -> Bool {
   meter.is_measured(lesson.place.quarter, readings)
     and identical(lesson.load, meter.load_in(lesson.place.quarter, readings))
     and lesson.place == week.place(lesson.place.quarter, local)
+    and (lesson.verdict is :planned) == lesson.announced.covers(lesson.place.quarter)
 }
 
 spec fn Judgment.tells_of(self, lesson: Lesson) -> Bool {
@@ -83,8 +87,17 @@ export fn Forecaster.observe(edit self, reading: Reading, now: Moment) -> List<J
       }
   }
 
-  // Spikes and dips, of any size, leave all that's been learned as it was.
-  claim if succeeds and result.all(each => each.verdict is :spike | :dip) {
+  // A quarter is judged planned just when it's in an event, and no event outlasts its end.
+  claim every index in (old @lessons).size..@lessons.size {
+    (@lessons[index].verdict is :planned) == (old @calendar).covers(@lessons[index].place.quarter)
+  }
+
+  claim if succeeds {
+    every event in @calendar.events { event.end > reading.end }
+  }
+
+  // Spikes, dips and planned quarters, of any size, leave all that's been learned as it was.
+  claim if succeeds and result.all(each => each.verdict is :spike | :dip | :planned) {
     identical(@learner.normal, old @learner.normal)
   }
 
@@ -177,26 +190,21 @@ export fn Forecaster.forecast(self, now: Moment) -> Forecast fails NoForecast {
   claim if succeeds { not is_past and is_fresh and has_band }
 
   // Nor is there one unless readings have measured each quarter of the hour in two weeks, and in
-  // the last five.
+  // the last five, outside any event. The same goes for a time of the week that's borrowed.
   claim if succeeds {
     every quarter: Quarter {
       if quarters.overlaps(quarter, now, 1h) {
-        slot = week.place(quarter, @local).slot
-        @learner.trusts(slot) and @has_measured_twice(slot) and any latest: Quarter {
-          @has_measured(latest, slot) and quarter - latest <= 35 * 24 * 4
-        }
+        @has_history(quarter, week.place(quarter, @local).slot)
+          and @has_history(quarter, @source_of(quarter))
       }
     }
   }
 
-  // There is one otherwise, if each of those quarters has been ordinary in the last five weeks.
+  // There is one otherwise, if each of those times has been ordinary in the last five weeks.
   claim if not is_past and is_fresh and has_band and every quarter: Quarter {
     if quarters.overlaps(quarter, now, 1h) {
-      any lesson in @lessons {
-        lesson.verdict is :ordinary
-          and lesson.place.slot == week.place(quarter, @local).slot
-          and this_quarter + 4 - lesson.place.quarter <= 35 * 24 * 4
-      }
+      @was_ordinary(week.place(quarter, @local).slot, this_quarter + 4)
+        and @was_ordinary(@source_of(quarter), this_quarter + 4)
     }
   } {
     succeeds
@@ -225,17 +233,59 @@ export fn Forecaster.forecast(self, now: Moment) -> Forecast fails NoForecast {
     history.trust_is_kept(@lessons, @learner, index)
   }
 
+  prove every part in @hour_from(now) {
+    if @learner.is_ready_for(part.place) and @learner.is_ready_for(part.source()) {
+      @has_history(part.place.quarter, part.place.slot)
+        and @has_history(part.place.quarter, part.source().slot)
+    }
+  }
+
   if @meter.read_until is some(until) and now + 1h < until { fail :hour_is_past }
 
   @learner.forecast(quarters.containing(now), @hour_from(now), @calendar)
 }
 
 pub fn Forecaster.hour_from(self, now: Moment) -> List<Part> {
+  claim every part in result { part.source().slot == @source_of(part.place.quarter) }
+  claim every quarter: Quarter {
+    if quarters.overlaps(quarter, now, 1h) {
+      result[quarter - quarters.containing(now)].place == week.place(quarter, @local)
+    }
+  }
+
   quarters.cut(now, 1h).map(piece => {
     place = week.place(piece.quarter, @local)
-    planned = @calendar.event_at(piece.quarter).map(event => Plan(event, place.slot, @turnout))
-    Part { place, micros: piece.micros, plan: planned }
+    Part { place, micros: piece.micros, plan: @plan_at(place) }
   })
+}
+
+pub fn Forecaster.plan_at(self, place: Place) -> Plan? {
+  Plan(try @calendar.event_at(place.quarter), place.slot, @turnout)
+}
+
+// The time of the week that a quarter borrows, or else its own.
+spec fn Forecaster.source_of(self, quarter: Quarter) -> Slot {
+  slot = week.place(quarter, @local).slot
+  if @calendar.event_at(quarter) is some(event) and event.like is some(weekday) {
+    return (weekday + 6).floor_mod(7) * 96 + slot % 96
+  }
+
+  slot
+}
+
+spec fn Forecaster.has_history(self, quarter: Quarter, slot: Slot) -> Bool {
+  @learner.trusts(slot) and @has_measured_twice(slot) and any latest: Quarter {
+    @has_measured(latest, slot) and quarter - latest <= 35 * 24 * 4
+  }
+}
+
+// Whether this time of the week was judged ordinary in the five weeks before a quarter.
+spec fn Forecaster.was_ordinary(self, slot: Slot, quarter: Int) -> Bool {
+  any lesson in @lessons {
+    lesson.verdict is :ordinary
+      and lesson.place.slot == slot
+      and quarter - lesson.place.quarter <= 35 * 24 * 4
+  }
 }
 
 // Whether readings have measured this time of the week twice, at least six days apart.
@@ -247,5 +297,9 @@ spec fn Forecaster.has_measured_twice(self, slot: Slot) -> Bool {
 }
 
 spec fn Forecaster.has_measured(self, quarter: Quarter, slot: Slot) -> Bool {
-  meter.is_measured(quarter, @meter.accepted) and week.place(quarter, @local).slot == slot
+  meter.is_measured(quarter, @meter.accepted)
+    and week.place(quarter, @local).slot == slot
+    and any lesson in @lessons {
+      lesson.place.quarter == quarter and lesson.verdict is not :planned
+    }
 }

@@ -1,11 +1,12 @@
 // Rules that compare several calls. Nothing calls these: they're here to be proved.
 
-part proofs/freaks, proofs/rises
+part proofs/events, proofs/freaks, proofs/rises
 
 import ./forecaster { Forecaster }
 import ./model/calendar { Calendar }
 import ./model/history { Lesson }
-import ./model/learner { Learner, Part }
+import ./model/learner { Learner, Part, outside_events }
+import ./model/meter
 import ./model/misses
 import ./model/quarters { Load, Quarter }
 import ./model/week { Place, Slot }
@@ -16,12 +17,14 @@ import ./model/week { Place, Slot }
 // covers next week's forecast of that time, however the readings were cut.
 pub proof fn freaks_are_forgotten(real: Forecaster, twin: Forecaster, shared: Int, now: Moment) {
   require identical(real.local, twin.local)
+  require identical(real.calendar.events, twin.calendar.events)
+  require real.calendar.events.is_empty() or identical(real.turnout, twin.turnout)
   require 0 <= shared <= real.lessons.size
   require history.replayed(real.lessons[..shared]) is some(start) and start.episode is none
   require lacks_just_the_freaks(twin.lessons, real.lessons, shared)
 
-  // The last run has ended, or is over a day old and no rise that waits out closing time, and the
-  // hour isn't past.
+  // The last run has ended, or is over a day old and no rise that waits out closing time or an
+  // event, and the hour isn't past.
   require not real.learner.has_waiting_rise(quarters.containing(now), real.calendar)
   require real.learner.episode is none or every lesson in real.lessons[shared..] {
     if lesson.is_freak() { quarters.containing(now) - lesson.place.quarter > 24 * 4 }
@@ -36,6 +39,7 @@ pub proof fn freaks_are_forgotten(real: Forecaster, twin: Forecaster, shared: In
   // The freaks never cost it a forecast.
   claim if twin.forecast(now) returns _ and real.forecast(now) fails { false }
 
+  plans_alike(real, twin, now)
   stays_alike(real.lessons, twin.lessons, shared, real.learner, twin.learner)
   prove real.learner.is_calm(quarters.containing(now), real.calendar)
   prove twin.learner.is_calm(quarters.containing(now), twin.calendar)
@@ -53,6 +57,7 @@ pub spec fn lacks_just_the_freaks(without: [Lesson], full: [Lesson], shared: Int
   twin = without.last() else return false
   twin.place == last.place
     and identical(twin.load, last.load)
+    and (twin.verdict is :planned) == (last.verdict is :planned)
     and last.verdict is not :new_normal
     and not has_freak_at(last.place.slot, earlier, shared)
     and lacks_just_the_freaks(without[..without.size - 1], earlier, shared)
@@ -66,7 +71,7 @@ spec fn has_freak_at(slot: Slot, lessons: [Lesson], shared: Int) -> Bool {
 
 // Once a spike or a dip is over a day old, the forecast and its band are what they'd have been if
 // that quarter had never been reported. That holds even if a run was open already, unless it's a
-// rise that waits out closing time.
+// rise that waits out closing time or an event.
 pub proof fn freak_is_forgotten(
   before: Learner,
   lesson: Lesson,
@@ -93,14 +98,18 @@ pub proof fn freak_is_forgotten(
   }
 }
 
-// After two hours of spikes, the forecast is of their going on, until a day passes without one.
+// After two hours of spikes, the forecast outside events is of their going on, until a day passes
+// without one.
 pub proof fn rise_is_followed(forecaster: Forecaster, now: Moment) {
   require history.spikes_in_a_row(forecaster.lessons) >= 2 * 4
   require forecaster.lessons.last() is some(last)
     and quarters.containing(now) - last.place.quarter <= 24 * 4
   claim if forecaster.forecast(now) returns hour {
+    parts = forecaster.hour_from(now)
+    outside = outside_events(parts)
+    planned = forecaster.learner.in_events(quarters.containing(now), parts, forecaster.calendar)
     forecaster.learner.episode is some(run)
-      and identical(hour.expected, forecaster.learner.if_lasting(run, forecaster.hour_from(now)))
+      and identical(hour.expected, forecaster.learner.if_lasting(run, outside) + planned.greater)
   }
 
   run_has_the_spikes(forecaster.lessons, forecaster.learner)
@@ -143,5 +152,37 @@ pub proof fn rise_is_no_spike_twice(forecaster: Forecaster, first: Int, second: 
   prefix_replays(lessons, second + 1)
   if history.replayed(lessons[..second]) is some(before) {
     spike_is_remembered(lessons[..second], before, first)
+  }
+}
+
+// Two forecasters have had the same events and the same quarters, and their loads only differed in
+// events. They gave the same verdicts, and give the same forecast unless an event that has begun
+// reaches past `now`.
+pub proof fn event_traffic_is_forgotten(real: Forecaster, twin: Forecaster, now: Moment) {
+  require identical(real.local, twin.local), identical(real.calendar, twin.calendar)
+  require real.meter.read_until == twin.meter.read_until
+  require differ_just_in_events(real.lessons, twin.lessons)
+
+  spec is_after = every event in real.calendar.events {
+    event.end <= now or not meter.has_ended(event.span().first, real.meter.read_until)
+  }
+
+  claim identical(real.learner, twin.learner)
+  claim every index, lesson in real.lessons { lesson.verdict == twin.lessons[index].verdict }
+  claim if is_after and twin.forecast(now) returns wanted and real.forecast(now) returns given {
+    identical(given, wanted)
+  }
+
+  claim if is_after and twin.forecast(now) returns _ and real.forecast(now) fails { false }
+
+  ignores_planned_loads(real.lessons, twin.lessons, real.learner, twin.learner)
+  if is_after { plans_alike(real, twin, now) }
+}
+
+pub spec fn differ_just_in_events(lessons: [Lesson], others: [Lesson]) -> Bool {
+  lessons.size == others.size and every index, lesson in lessons {
+    lesson.place == others[index].place
+      and identical(lesson.announced, others[index].announced)
+      and (lesson.verdict is :planned or identical(lesson.load, others[index].load))
   }
 }

@@ -17,6 +17,23 @@ pub data Forecast { low: F64, expected: F64, high: F64 } where 0.0 <= low <= exp
 // The smaller and the larger of an event's plan and its corrected load. The larger is expected.
 pub data Planned { lesser: F64 = 0.0, greater: F64 = 0.0 }
 
+// Whether they're in order, and no more than this many quarters can have, with room for rounding.
+pub spec fn Planned.fits_in(self, count: Int) -> Bool {
+  0 <= count <= 5 and 0.0 <= @lesser <= @greater <= 1e29 and @greater <= F64(count) * 1.5e28
+}
+
+pub fn Planned.plus(self, share: F64, quarter: Planned) -> Planned {
+  claim every count in 0..5 {
+    if @fits_in(count)
+        and 0.0 <= share <= 1.001
+        and 0.0 <= quarter.lesser <= quarter.greater <= 1e28 {
+      result.fits_in(count + 1)
+    }
+  }
+
+  Planned { lesser: @lesser + share * quarter.lesser, greater: @greater + share * quarter.greater }
+}
+
 // An hour that was empty, as expected, has no miss. It counts as history, but says nothing of how
 // far out the hours with traffic are.
 pub type Band { pub readonly recent: List<F64?> }
@@ -61,9 +78,15 @@ pub fn Band.around(
   blind_quarters: Int,
 ) -> Forecast? {
   proved require 0.0 <= expected <= 1e59 and 0.0 <= alternative <= 1e59
+  proved require 0.0 <= planned.lesser <= planned.greater <= 1e29
   proved require 0 <= blind_quarters <= 2_000_000_000
   claim (result is not none) == (@recent.size >= 24 * 4)
-  claim if result is some(band) { identical(band.expected, expected) and band.high <= 1e59 }
+  claim if result is some(band) {
+    identical(band.expected, expected + planned.greater)
+      and band.low <= expected + planned.lesser
+      and band.high <= 2e59
+  }
+
   claim never panics except [functions.library_is_wrong]
 
   if @recent.size < least_hours { return none }

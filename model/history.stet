@@ -52,13 +52,16 @@ pub spec fn ordinary_hours(lessons: [Lesson]) -> Int {
   if calm_before(last.place.quarter + 1, lessons) >= 4 { earlier + 1 } else { earlier }
 }
 
-// Whether a slot was taught twice, at least six days apart, and the second time wasn't a freak.
+// Whether a slot was taught twice outside events, at least six days apart, and the second time
+// wasn't a freak.
 pub spec fn is_confirmed(slot: Slot, lessons: [Lesson]) -> Bool {
   any second in lessons {
     second.place.slot == slot
       and second.verdict is :ordinary | :new_normal
       and any first in lessons {
-        first.place.slot == slot and second.place.quarter - first.place.quarter >= 6 * 24 * 4
+        first.place.slot == slot
+          and first.verdict is not :planned
+          and second.place.quarter - first.place.quarter >= 6 * 24 * 4
       }
   }
 }
@@ -84,7 +87,9 @@ pub proof fn trust_is_earned(lessons: [Lesson], learner: Learner, slot: Slot) {
   require identical(replayed(lessons), some(learner))
   claim if learner.sightings[slot] is some(seen) {
     any lesson in lessons {
-      lesson.place.slot == slot and lesson.place.quarter == seen.last
+      lesson.place.slot == slot
+        and lesson.place.quarter == seen.last
+        and lesson.verdict is not :planned
     }
   }
 

@@ -404,20 +404,23 @@ pub fn Learner.forecast(self, now: Quarter, hour: [Part], announced: Calendar) -
     fails NoForecast {
   require hour.size <= 5
   claim never panics except [functions.library_is_wrong]
-  claim if succeeds { result.high <= 1e59 }
+  claim if succeeds { result.high <= 2e59 }
   claim succeeds
     == (@last_measured is some(last)
       and now - last <= 7 * 24 * 4
       and @normal.band.recent.size >= 24 * 4
-      and every part in hour { @is_ready_for(part.place) })
+      and every part in hour { @is_ready_for(part.place) and @is_ready_for(part.source()) })
 
-  // After two hours of spikes, the forecast is of their going on.
+  // After two hours of spikes, the forecast outside events is of their going on.
   claim if succeeds
       and @episode is some(run)
       and run.direction is :above
       and run.length >= 8
       and now - run.last <= 24 * 4 {
-    identical(result.expected, @if_lasting(run, hour))
+    identical(
+      result.expected,
+      @if_lasting(run, outside_events(hour)) + @in_events(now, hour, announced).greater,
+    )
   }
 
   // Once a run is over, it's in neither the forecast nor the band.
@@ -437,14 +440,21 @@ pub fn Learner.forecast(self, now: Quarter, hour: [Part], announced: Calendar) -
 pub fn outside_events(hour: [Part]) -> List<Part> { hour.filter(part => part.plan is none) }
 
 // Returns the load of the hour's parts that are in events.
-fn Learner.in_events(self, now: Quarter, hour: [Part], announced: Calendar) -> Planned {
+pub fn Learner.in_events(self, now: Quarter, hour: [Part], announced: Calendar) -> Planned {
+  proved require hour.size <= 5
+  claim 0.0 <= result.lesser <= result.greater <= 1e29
+  claim if every part in hour { part.plan is none } { identical(result, Planned {}) }
+  claim if @is_calm(now, announced) { identical(result, calm_events(@normal, hour)) }
+
   var total = Planned {}
-  for part in hour {
+  for at, part in hour {
+    invariant total.fits_in(at)
+    invariant if every each in hour { each.plan is none } { identical(total, Planned {}) }
+    invariant if @is_calm(now, announced) { identical(total, calm_events(@normal, hour[..at])) }
+
     planned = part.plan else continue
     base = @base(Place { ..part.place, slot: planned.slot }, now, announced)
-    loads = planned.loads(base)
-    total.lesser += part.share() * loads.lesser
-    total.greater += part.share() * loads.greater
+    total = total.plus(part.share(), planned.loads(base))
   }
 
   total
@@ -459,6 +469,10 @@ pub fn Learner.known_base(self, place: Place, planned: Plan, announced: Calendar
 // Returns the load that would be expected without an event. A run of a day or less is left out,
 // since it may be the event's own crowd come early, which the factor would multiply again.
 fn Learner.base(self, place: Place, now: Quarter, announced: Calendar) -> Base {
+  claim if @is_calm(now, announced) or @waiting_since() is none {
+    identical(result, @normal.expected(place))
+  }
+
   if @episode is some(run)
       and run.outlasts_closing()
       and run.is_followed()
@@ -498,7 +512,15 @@ fn load_if_normal(learned: Normal, hour: [Part]) -> F64 {
 }
 
 spec fn calm_forecast(learned: Normal, now: Quarter, hour: [Part]) -> Forecast? {
-  learned.band_around(load_if_normal(learned, hour), load_if_normal(learned, hour), Planned {}, now)
+  outside = load_if_normal(learned, outside_events(hour))
+  learned.band_around(outside, outside, calm_events(learned, hour), now)
+}
+
+spec fn calm_events(learned: Normal, hour: [Part]) -> Planned {
+  part = hour.last() else return Planned {}
+  earlier = calm_events(learned, hour[..hour.size - 1])
+  planned = part.plan else return earlier
+  earlier.plus(part.share(), planned.loads(learned.expected(part.source())))
 }
 
 // Returns the hour's load if the run goes on.
@@ -527,6 +549,9 @@ fn Learner.projected(self, run: Episode, place: Place) -> F64 {
     projected
   }
 }
+
+// The time of the week whose pattern a part is forecast from.
+pub spec fn Part.source(self) -> Place { Place { ..@place, slot: @plan?.slot else @place.slot } }
 
 fn Part.share(self) -> F64 {
   claim 0.0 <= result <= 1.001

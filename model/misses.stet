@@ -13,7 +13,7 @@ const crossover = 400.0
 const most_scaled = 80.0
 
 fn scaled(load: F64) -> F64 {
-  proved require 0.0 <= load <= 1e59
+  proved require 0.0 <= load <= 2e59
   claim 0.0 <= result <= 201.0
 
   2.0 * functions.asinh((load / crossover).sqrt())
@@ -34,7 +34,7 @@ pub fn between(expected: F64, load: F64) -> F64 {
 
 // Returns the load that would miss `expected` by this much, or zero if none is that low.
 pub fn load_at(expected: F64, miss: F64) -> F64 {
-  proved require 0.0 <= expected <= 1e59 and miss.abs() <= 1e9
+  proved require 0.0 <= expected <= 2e59 and miss.abs() <= 1e9
   claim 0.0 <= result <= 1e39
 
   crossover * functions.sinh((scaled(expected) + miss).clamp(0.0, most_scaled) / 2.0).powi(2)

@@ -159,6 +159,7 @@ pub fn Normal.band_around(
   now: Quarter,
 ) -> Forecast? {
   proved require 0.0 <= expected <= 1e59 and 0.0 <= alternative <= 1e59
+  proved require 0.0 <= planned.lesser <= planned.greater <= 1e29
 
   @band.around(expected, alternative, planned, max(now - @baseline.updated - 1, 0))
 }

@@ -50,6 +50,7 @@ proof fn stays_alike(full: [Lesson], without: [Lesson], shared: Int, real: Learn
     stays_alike(earlier, without, shared, before, twin)
   } else if history.replayed(without[..without.size - 1]) is some(twin_before) {
     stays_alike(earlier, without[..without.size - 1], shared, before, twin_before)
+    if last.verdict is :planned { return }
     learns_alike(before, twin_before, last, without[without.size - 1], real, twin)
   }
 }
@@ -65,7 +66,7 @@ proof fn learns_alike(
 ) {
   require identical(real.normal, twin.normal), twin.episode is none
   require has_seen_alike(real, twin, lesson.place.slot)
-  require lesson.verdict is :ordinary | :unjudged
+  require lesson.verdict is :ordinary | :unjudged, twin_lesson.verdict is not :planned
   require twin_lesson.place == lesson.place, identical(twin_lesson.load, lesson.load)
   require identical(history.taught(real, lesson), some(real_after))
   require identical(history.taught(twin, twin_lesson), some(twin_after))
