@@ -119,6 +119,11 @@ export fn Forecaster.observe(edit self, reading: Reading, now: Moment) -> List<J
   finished = @meter.add(reading, now)
   for at, measured in finished {
     invariant identical(history.replayed(@lessons), some(@learner))
+    invariant every lesson in @lessons { is_true_to(lesson, @meter.accepted, @local) }
+    invariant every index in (old @lessons).size..@lessons.size {
+      identical(@lessons[index].announced, old @calendar)
+    }
+
     invariant @learner.last_measured == @lessons.last()?.place.quarter
     invariant @lessons.size == (old @lessons).size + at and judgments.size == at
     invariant every slot: Slot {
@@ -231,13 +236,6 @@ export fn Forecaster.forecast(self, now: Moment) -> Forecast fails NoForecast {
     }
   } by {
     history.trust_is_kept(@lessons, @learner, index)
-  }
-
-  prove every part in @hour_from(now) {
-    if @learner.is_ready_for(part.place) and @learner.is_ready_for(part.source()) {
-      @has_history(part.place.quarter, part.place.slot)
-        and @has_history(part.place.quarter, part.source().slot)
-    }
   }
 
   if @meter.read_until is some(until) and now + 1h < until { fail :hour_is_past }

@@ -41,8 +41,6 @@ pub proof fn freaks_are_forgotten(real: Forecaster, twin: Forecaster, shared: In
 
   plans_alike(real, twin, now)
   stays_alike(real.lessons, twin.lessons, shared, real.learner, twin.learner)
-  prove real.learner.is_calm(quarters.containing(now), real.calendar)
-  prove twin.learner.is_calm(quarters.containing(now), twin.calendar)
 }
 
 // Whether `without` has the same quarters and loads as `full`, but for the freaks after the first

@@ -122,13 +122,11 @@ pub fn Episode.has_lapsed(
 
   var open = 0
   for ahead in 1..=min(passed, quarters.per_week) {
-    invariant if is_all_open { open >= ahead - 1 }
     invariant open <= lifetime
 
     if is_closed((@last_slot + ahead) % quarters.per_week) { continue }
     for weeks in 0..1 + (passed - ahead) / quarters.per_week {
       invariant if is_all_open { open >= ahead - 1 + weeks }
-      invariant open <= lifetime
 
       if not announced.is_planned(@last + ahead + weeks * quarters.per_week) { open += 1 }
       if open > lifetime { return true }

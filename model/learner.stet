@@ -449,7 +449,6 @@ pub fn Learner.in_events(self, now: Quarter, hour: [Part], announced: Calendar) 
   var total = Planned {}
   for at, part in hour {
     invariant total.fits_in(at)
-    invariant if every each in hour { each.plan is none } { identical(total, Planned {}) }
     invariant if @is_calm(now, announced) { identical(total, calm_events(@normal, hour[..at])) }
 
     planned = part.plan else continue

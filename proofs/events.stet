@@ -33,7 +33,4 @@ proof fn plans_alike(real: Forecaster, twin: Forecaster, now: Moment) {
       identical(real.plan_at(place), twin.plan_at(place))
     }
   }
-
-  prove real.hour_from(now).size == twin.hour_from(now).size
-  prove every index, part in real.hour_from(now) { identical(part, twin.hour_from(now)[index]) }
 }
