@@ -76,8 +76,43 @@ func main() {
 ```
 
 - **Readings** can be of any length up to an hour, and have to come in order, without overlap. They're added up into quarter hours, and `Observe` returns its verdict on each quarter that it finishes.
-- **History** is kept in memory. After a restart, replay the last four or five weeks from your metrics. A reading takes about half a microsecond, a forecast about five, and memory doesn't grow.
+- **History** is kept in memory. After a restart, replay the last four or five weeks from your metrics. A reading takes about half a microsecond, a forecast about five, and memory doesn't grow, apart from a few bytes for each event that's announced or that a rise is waiting out.
 - Any number of goroutines may share a Forecaster.
+
+## Announce a sale, a holiday or maintenance
+```go
+berlin, err := time.LoadLocation("Europe/Berlin")
+if err != nil {
+	log.Fatal(err)
+}
+friday := time.Date(2027, 11, 26, 0, 0, 0, 0, berlin)
+christmasEve := time.Date(2027, 12, 24, 0, 0, 0, 0, berlin)
+sunday := time.Sunday
+
+sale := forecaster.Event{Start: friday, End: friday.AddDate(0, 0, 3), Factor: 3}
+holiday := forecaster.Event{Start: christmasEve, End: christmasEve.AddDate(0, 0, 1), Factor: 1, Like: &sunday}
+for _, event := range []forecaster.Event{sale, holiday} {
+	if err := f.Announce(event); err != nil {
+		log.Print(err)
+	}
+}
+```
+
+Always set `Factor`, since 0 means no traffic, as for maintenance. `f.Events()` lists the events in order of start, and each is forgotten once readings reach its end. `f.Cancel(sale.Start)` frees an event's unfinished quarters, or returns `ErrUnknownEvent`. `Announce` returns the first of these that applies, and then changes nothing:
+
+| Error | Why |
+|-|-|
+| `ErrOffQuarter` | Its start or end isn't on a quarter hour. |
+| `ErrBadLength` | It isn't from 15 minutes to 21 days long. |
+| `ErrBadFactor` | Its factor isn't a number from 0 to 1,000. |
+| `ErrBadWeekday` | There's no such weekday. |
+| `ErrTooLate` | Readings have reached the end of its first quarter. |
+| `ErrOverlap` | It overlaps another. Touching is fine. |
+| `ErrTooManyEvents` | There are already 1,000. |
+
+- **The plan** for a quarter is your factor times its *base*, the load that would be expected without the event. With `Like`, the base comes from that weekday at the same local time, and both days need enough history. The base leaves out any run of spikes or dips, except a rise that has gone on for over 24 hours.
+- **Your guess is corrected** by the event's last four judged quarters. The corrected load is the base times their total requests over their total base. If that total base is under 20, it's the plan plus any excess of their mean load over their mean plan. Expected takes the larger of the plan and the corrected load, and the band covers both. One event never corrects another.
+- **Nothing is learned from an event.** Its quarters are judged `Planned`, and the band widens as in a gap. They count as metrics, so a long holiday isn't a week of silence, but they aren't history for their time of the week.
 
 ## How it decides
 | What happens | What it does |
@@ -90,30 +125,37 @@ func main() {
 | A new weekly peak | It joins the pattern on its second week running. A weekly dip takes three. |
 | A smaller change | It's followed within hours, and smoothed into the level over days. |
 
-Those hours and days only count quarters with enough traffic to show the change, so a service that's closed at night takes longer. A run of spikes ends when traffic is back to usual, or after a day with no more of them. Once it has gone on for over 24 hours by the clock, times that usually have no traffic don't count toward that day, so a closed weekend doesn't undo a rise. Report zeros while you're closed, since a time that's never measured isn't known to be closed.
+Those hours and days only count quarters with enough traffic to show the change, so a service that's closed at night takes longer. A run of spikes ends when traffic is back to usual, or after a day with no more of them. Once it has gone on for over 24 hours by the clock, events and times that usually have no traffic don't count toward that day, so a holiday or a closed weekend doesn't undo a rise. Report zeros while you're closed, since a time that's never measured isn't known to be closed.
 
 The band runs from the 2.5th to the 97.5th percentile of the last week's hour-ahead errors, so about 95% of ordinary hours fall in it. Times at which no traffic was expected and none came count toward neither the band nor the typical miss. If the week had few others, the band reaches further back. It doesn't allow for a spike that hasn't begun.
 
 ## What its limits cost you
 - **A rise is followed after two hours, and believed after a day.** Expected is too low for those two hours, though High covers the rise once its first quarter is in. A surge that lasts a day becomes the level, and keeps spare servers for two days after it.
+- **A surge of over 24 hours is a rise,** even if you then close. If you only open on Mondays and Tuesdays, and surge on both, you start next Monday with servers for the surge, until its first ordinary quarter.
 - **A rise that begins on Friday is still missed early on Monday,** if you close at weekends. It can't be told from a freak, so Monday's first two hours are forecast at the old load.
 - **Two freaks exactly a week apart are taken for a weekly peak.** You run spare servers at that time for the next three weeks.
-- **Dips are kept out, and a fall takes two days.** You keep spare servers for that long. A longer holiday becomes the level, so the first two hours after it are forecast too low, and the first quarter has a narrow band too.
+- **Dips are kept out, and a fall takes two days.** You keep spare servers for that long. A longer holiday that you don't announce becomes the level, so the first two hours after it are forecast too low, and the first quarter has a narrow band too.
 - **The second week may move the level.** A holiday of over a day in the first week makes the second look like a rise, and those hours are forecast too low for a while in the fourth. Start from ordinary weeks if you can.
 - **If the daemon's own clock jumps ahead,** and it reports a reading from then, every true reading after it is refused and there's no forecast. Start a new Forecaster, and replay your history.
-- **A freak can still inflate a noisy service's hour,** if a rise that's near the size of the noise begins just a week later. That hour can be forecast at about twice its traffic for a few weeks.
+- **A new weekly peak grows with the level.** So a freak can still inflate a noisy service's hour, if a rise that's near the size of the noise begins just a week later. That hour can be forecast at about twice its traffic for a few weeks.
+- **After a restart, announce your events again before you replay, past ones too.** Otherwise their traffic is learned from. The list forgets them, so keep your own. If you cancelled one partway, announce just the quarters that it had finished.
+- **A factor alone gives a closed time no traffic.** A sale on a closed Saturday opens with no servers, until its own quarters correct it. Say that it's like a day when you're open.
+- **A lasting change that begins during an event is only noticed after it.** A rise is then forecast too low for the first two hours, like any other.
+- **A reading that crosses an event's start or end is spread evenly over both sides.** Some of the event's requests are then judged as if they came outside it. Keep readings short, or cut them on the quarter hour.
 
 ## What's proved, and what isn't
-These are proved of the Stet calls that Go makes, after any series of readings. Each says where its proof stops.
+These are proved of the Stet calls that Go makes, after any series of readings, announcements and cancellations. Each says where its proof stops.
 
 - **Readings.** A reading is refused just when it's negative, has no duration, is over an hour long, ends over five minutes in the future, or starts before the last one ended. A refused one changes nothing.
 - **Loads and gaps.** A quarter is judged just when the readings have passed it and cover at least five minutes of it, and only once. Its load is its share of each reading's requests, scaled up from the time that was read. So a gap is given no load, and no request is counted twice, apart from rounding. The judgments that `Observe` returns are all that's learned from.
 - **The week.** A quarter's place in the week is the weekday and time that the zone's clocks show, from the year 1 until mid-December 9999. The pattern only changes at the times of the week that were just read, or, at a new normal, those that were read during the rise or fall or have a newly learned weekly peak or dip. The zone's rules are taken on trust, and that a forecast uses the right part of the pattern is only tested.
-- **Freaks.** A quarter that's judged a spike or a dip leaves the level, trend, pattern and recorded errors exactly as they were. Once the last run of them has ended or is over a day old, any forecast that there would have been with gaps in place of the runs is still given, with the same band. The exception is a run of spikes that went on for over 24 hours, while it's open and the service has a closed time. Otherwise that holds as more readings come, up to and including next week's forecast of that time. The proof stops when that time of the week is next read, unless it's another freak, or when anything is accepted as a new normal. From then on the freak's load can count toward a weekly peak, and toward the measure of noise.
-- **Rises.** After two hours of spikes, the forecast is the one for their going on, until the run ends or a day passes without one. That a longer run then waits out closed times is only tested, as is which times are closed. A whole day is only left as spikes if it's like last week, or if no one factor explains three quarters of it. Whatever its shape, a rise isn't a spike two weeks running, unless the usual load has meanwhile risen to near the first week's. These only say which verdict and which forecast is chosen. That the forecast then rises at all is only tested, as are the level or pattern that a new normal leads to, that a rise is only counted once, and what counts as "like last week" and "explains".
-- **No forecast too soon.** There's none unless each quarter of the hour has been measured twice, at least six days apart, and last within five weeks. Something has to have been measured in the last week, and 96 ordinary quarters have to have each ended an unbroken hour of them. Which error is given is only tested.
-- **A forecast does come.** Given those last two conditions, there is one for any hour that isn't over, if each of its quarters was judged ordinary in the five weeks before it ends. A quarter is judged against earlier weeks if its time of the week was last seen from six days to five weeks before, and it's no freak if it's within half the tolerance of the usual load. That two real weeks agree so well is only tested.
-- **The band.** 0 ≤ low ≤ expected ≤ high, and all three are finite. No hour is scored across a gap or a freak. The band's width is only tested, and so is leaving empty hours out of it.
-- **No lost history.** `Observe` and `Forecast` never panic, on a NaN or anything else, unless memory runs out or one of Stet's own functions, such as a logarithm or a quantile, gives an answer outside its range. The prover can't follow those, so their answers are checked on every call.
+- **Freaks.** A quarter that's judged a spike or a dip leaves the level, trend, pattern and recorded errors exactly as they were. Once the last run of them has ended or is over a day old, any forecast that there would have been with gaps in place of the runs is still given, with the same band. The exception is a run of spikes that went on for over 24 hours, while it's open and has a closed time or an event to wait out. If there are events, the proof takes them and their corrections to be the same in both cases. Otherwise that holds as more readings come, up to and including next week's forecast of that time. The proof stops when that time of the week is next read, unless it's another freak, or when anything is accepted as a new normal. From then on the freak's load can count toward a weekly peak, and toward the measure of noise.
+- **Rises.** After two hours of spikes, the forecast outside events is the one for their going on, until the run ends or a day passes without one. That a longer run then waits out closed times and events is only tested, as is which times are closed. A whole day is only left as spikes if it's like last week, or if no one factor explains three quarters of it. Whatever its shape, a rise isn't a spike two weeks running, unless the usual load has meanwhile risen to near the first week's. These only say which verdict and which forecast is chosen. That the forecast then rises at all is only tested, as are the level or pattern that a new normal leads to, that a rise is only counted once, and what counts as "like last week" and "explains".
+- **No forecast too soon.** There's none unless each quarter of the hour has been measured twice, at least six days apart, and last within five weeks, all outside events. The same goes for a time of the week that an event borrows. Something has to have been measured in the last week, and 96 ordinary quarters have to have each ended an unbroken hour of them. Which error is given is only tested.
+- **A forecast does come.** Given those last two conditions, there is one for any hour that isn't over, if each of its times of the week, and any that it borrows, was judged ordinary in the five weeks before it ends. A quarter outside events is judged against earlier weeks if its time of the week was last seen from six days to five weeks before, and it's no freak if it's within half the tolerance of the usual load. That two real weeks agree so well is only tested.
+- **Announcing.** An event is refused just when it breaks one of the seven rules, and a cancellation just when no event has that start. A refusal changes nothing, and otherwise just that event joins or leaves the list. The list is in order, with no overlaps, and has no event that readings have reached the end of. Which error is given is only tested, and so is that an event stays until its end.
+- **An event's traffic.** A quarter is judged planned just when it's in an event, and then leaves all that's been learned as it was. Take two histories that have the same events and measured quarters at each step, and whose loads only differ in planned quarters. They have the same verdicts, and the same forecast and band from the end of the last event that has begun. That the same past events are kept for a rise to wait out is only tested. So are the plan and the corrected load, and that announcing nothing leaves every answer as it was.
+- **The band.** 0 ≤ low ≤ expected ≤ high, and all three are finite. No hour is scored across a gap, a freak or an event. The band's width is only tested, and so is leaving empty hours out of it.
+- **No lost history.** `Observe`, `Forecast`, `Announce` and `Cancel` never panic, on a NaN or anything else, unless memory runs out or one of Stet's own functions, such as a logarithm or a quantile, gives an answer outside its range. The prover can't follow those, so their answers are checked on every call.
 
 Also only tested, mostly on invented weeks: the usual load and the tolerance that a spike is judged by, how accurate a forecast is, how far the trend is carried, when a fall is accepted, how often the band holds, and all of the Go code. It hasn't been tried on real traffic.
