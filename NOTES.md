@@ -1,10 +1,5 @@
 # Notes
 
-## Open questions
-- **Should a reading that crosses an event's start or end be spread like any other?** Here it is, since nothing says when its requests came. So some of a sale's requests can land in the quarters beside it, which are judged and learned from. That strains rule 9, unless readings are cut on the quarter hour. Taking that part for a gap would throw real metrics away.
-- **What's the base of a planned quarter whose time of the week has too little history?** Here it has none, so the correction skips it like a gap, and takes the last four that have one. Counting its base as zero would break rules 3 and 10.
-- **Does an event's time count toward the 24 hours that make a run a rise?** Here it does, as closed time does. So a crowd that comes early to an event of under a day, and stays late, can pass for a rise until its first ordinary quarter. An event that follows at once then multiplies it.
-
 ## Rules that must always hold
 1. A reading that's judged a freak spike doesn't come back as next week's forecast, whatever my opening hours.
 2. A rise that lasts becomes the new normal, and a closed weekend doesn't undo it.
@@ -14,9 +9,11 @@
 6. The band holds the expected load, never goes below zero, and is as wide as the recent errors of the hours that have traffic.
 7. A reading that's refused changes nothing, and no request is counted twice.
 8. No reading, however wild, costs me the history or gives me an infinite forecast.
-9. How much traffic came in an event's quarters makes no difference to any forecast or verdict for a time after it.
+9. How much traffic came in an event's quarters makes no difference to any forecast or verdict for a time after it. That traffic is their even share of each reading.
 10. An event never gets me a number without enough history.
 11. If I announce nothing, events change no answer. An announcement or a cancellation that's refused changes nothing.
+12. Each finished event is listed once, and its entry never changes, until 100 later ones push it out.
+13. The list of finished events makes no difference to any forecast, verdict or refusal.
 
 ## Other rules
 - A quarter with under five minutes of readings is a gap. One with more is scaled up to the whole quarter.
@@ -44,6 +41,11 @@
 - A run that's like the same time last week doesn't move the level, unless the level jumped within the past week.
 - A quarter's usual, planned or corrected load is capped at 1e28 requests, which is more than can be measured, and the band isn't widened past about 5e36.
 - A quarter of an event that's like a weekday needs enough history for both its own time of the week and the borrowed one.
-- A quarter is finished once readings reach its end. A rise still waits out the finished quarters of an event that's cancelled or forgotten, but an hour that reaches back into them is forecast without the event.
+- A planned quarter with too little history has no base. The correction skips it like a gap, and takes the last four that have one.
+- An actual factor leaves gaps, and quarters with no base, out of both of its totals. It takes each other quarter's requests and base as they were when it was judged, so one that was partly read is scaled up.
+- An event that falls wholly in a gap, or before the first reading, is still listed as finished. A cancelled event's finished quarters include any that were gaps.
+- An actual factor can be over 1,000, though that can't be announced.
+- An event's time counts toward the 24 hours that make a run a rise, as closed time does.
+- A quarter is finished once readings reach its end. A rise still waits out the finished quarters of an event that's cancelled or over, but an hour that reaches back into them is forecast without the event.
 - In an event, the band doesn't stretch to cover a run's going on or ending.
 - Go refuses times outside the years 1 to 9999, before any other refusal. A time that's a nanosecond off a quarter hour isn't on it.
