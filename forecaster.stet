@@ -7,6 +7,7 @@ import ./model/calendar { Calendar, Event, EventRefusal }
 import ./model/functions
 import ./model/history { Lesson }
 import ./model/learner { Learner, NoForecast, Part, Verdict }
+import ./model/ledger { Finished, Ledger }
 import ./model/meter { Meter, Reading, Refusal }
 import ./model/plan { Judged, Plan, Turnout }
 import ./model/quarters { Quarter }
@@ -22,6 +23,7 @@ pub type Forecaster {
   pub readonly learner: Learner,
   pub readonly calendar: Calendar,
   pub readonly turnout: Turnout,
+  pub readonly ledger: Ledger,
 
   // Every quarter that was judged. It's only for the claims, and takes no memory.
   pub readonly lessons: ProofOnly<List<Lesson>> = proof_only([]),
@@ -65,7 +67,14 @@ export fn Forecaster.new(zone_name: Str) -> Forecaster? {
   }
 
   local = try tzdata.load(zone_name)
-  Forecaster { local, meter: Meter(), learner: Learner(), calendar: Calendar(), turnout: Turnout() }
+  Forecaster {
+    local,
+    meter: Meter(),
+    learner: Learner(),
+    calendar: Calendar(),
+    turnout: Turnout(),
+    ledger: Ledger(),
+  }
 }
 
 // Learns from a reading, and returns a judgment of each quarter hour that it finishes. `now` is
@@ -152,11 +161,11 @@ export fn Forecaster.observe(edit self, reading: Reading, now: Moment) -> List<J
     judgments.push(Judgment { start, requests: measured.load, verdict })
   }
 
-  @calendar.advance(reading.end, @learner.waiting_since())
+  for event in @calendar.advance(reading.end, @learner.waiting_since()) { @ledger.finish(event) }
   judgments
 }
 
-// Announces a sale, a holiday or maintenance. It's forgotten once readings reach its end.
+// Announces a sale, a holiday or maintenance. It's finished once readings reach its end.
 export fn Forecaster.announce(edit self, event: Event) fails EventRefusal {
   claim never panics
   claim succeeds == (old @calendar).accepts(event, @meter.read_until)
@@ -166,18 +175,22 @@ export fn Forecaster.announce(edit self, event: Event) fails EventRefusal {
   @calendar.announce(event, @meter.read_until)
 }
 
-// Cancels the event that begins at `start`, which frees its unfinished quarters.
+// Cancels the event that begins at `start`, which frees its unfinished quarters. If it had any
+// others, it's finished at once.
 export fn Forecaster.cancel(edit self, start: Moment) fails EventRefusal {
   claim never panics
   claim succeeds == any event in old @calendar.events { event.start == start }
-  claim identical(self, Forecaster { ..old self, calendar: @calendar })
+  claim identical(self, Forecaster { ..old self, calendar: @calendar, ledger: @ledger })
   claim if fails { identical(self, old self) }
 
-  @calendar.cancel(start, @meter.read_until)
+  if @calendar.cancel(start, @meter.read_until) is some(event) { @ledger.finish(event) }
 }
 
-// Lists the events in order of start.
+// Lists the announced events in order of start.
 export fn Forecaster.events(self) -> List<Event> { @calendar.events }
+
+// Lists the latest 100 finished events, oldest first.
+export fn Forecaster.finished_events(self) -> List<Finished> { @ledger.finished }
 
 // Forecasts the hour that begins at `now`.
 export fn Forecaster.forecast(self, now: Moment) -> Forecast fails NoForecast {

@@ -98,7 +98,8 @@ pub fn Calendar.announce(edit self, event: Event, read_until: Moment?) fails Eve
   @events.insert(at, event)
 }
 
-pub fn Calendar.cancel(edit self, start: Moment, read_until: Moment?) fails EventRefusal {
+// Forgets an event, and returns it cut down to its finished quarters, if it had any.
+pub fn Calendar.cancel(edit self, start: Moment, read_until: Moment?) -> Event? fails EventRefusal {
   claim never panics
   claim succeeds == any event in old @events { event.start == start }
   claim if fails {
@@ -110,22 +111,27 @@ pub fn Calendar.cancel(edit self, start: Moment, read_until: Moment?) fails Even
   }
 
   at = @events.find_where(event => event.start == start) else fail :unknown
-  first = @events.remove(at).span().first
-  if read_until is some(until) and quarters.containing(until) > first {
-    @past.push(Span { first, end: quarters.containing(until) })
-  }
+  event = @events.remove(at)
+  end = quarters.start_of(quarters.containing(try read_until))
+  if end <= start { return none }
+
+  finished = Event { ..event, end }
+  @past.push(finished.span())
+  finished
 }
 
-// Forgets the events whose end the readings have reached. Their time is only kept if a rise has
-// been waiting since before it ended.
-pub fn Calendar.advance(edit self, read_until: Moment, waiting_since: Quarter?) {
+// Forgets the events whose end the readings have reached, and returns them. Their time is only kept
+// if a rise has been waiting since before it ended.
+pub fn Calendar.advance(edit self, read_until: Moment, waiting_since: Quarter?) -> List<Event> {
   claim never panics
   claim every event in @events { event.end > read_until }
 
   ended = @events.find_where(event => event.end > read_until) else @events.size
-  @past.append(@events[..ended].map(event => event.span()))
+  finished = copy @events[..ended]
+  @past.append(finished.map(event => event.span()))
   @events.remove_range(0, ended)
   @past.retain(span => waiting_since is some(since) and span.end > since)
+  finished
 }
 
 pub fn Calendar.event_at(self, quarter: Quarter) -> Event? {
