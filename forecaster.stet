@@ -147,7 +147,9 @@ export fn Forecaster.observe(edit self, reading: Reading, now: Moment) -> List<J
     verdict = if @calendar.event_at(place.quarter) is some(event) {
       planned = Plan(event, place.slot, @turnout)
       if @learner.known_base(place, planned, @calendar) is some(base) {
-        @turnout.add(Judged { quarter: place.quarter, base, load: measured.load })
+        judged = Judged { quarter: place.quarter, base, load: measured.load }
+        @turnout.add(judged)
+        @ledger.add(event, judged)
       }
 
       @learner.pass_over(place.quarter)

@@ -9,14 +9,15 @@ import ./week { Slot }
 const correcting_quarters = 4
 
 // A ratio to a smaller total base says little, and a closed time has no base at all.
-const least_base = 20.0
+pub const least_base = 20.0
 
 pub type Base = F64 where 0.0 <= it <= 1.1e58
 
 // A quarter that was judged in an event.
 pub data Judged { quarter: Quarter, base: Base, load: Load }
 
-// The latest of those. It's all that's kept of any event's traffic, and the learner never holds it.
+// The latest of those. It's all that a forecast sees of any event's traffic, and the learner never
+// holds it.
 pub type Turnout { pub readonly latest: List<Judged> = [] }
   claim @latest.size <= correcting_quarters
 

@@ -31,6 +31,7 @@ test "a sale is listed once readings reach its end, and its entry then stays as 
   expect service.listed().is_empty()
   service.replay_until(monday, with_the_sale)
   expect service.listed() == [sale] and service.forecaster.events().is_empty()
+  expect service.has_actual_factors([3.0])
 
   entries = service.forecaster.finished_events()
   expect service.forecaster.cancel(sale.start) fails :unknown
@@ -41,6 +42,7 @@ test "a sale is listed once readings reach its end, and its entry then stays as 
 test "a cancelled sale is listed at once, up to its last finished quarter, and never again" {
   var service = cancelled_in(friday + 12 * hour)
   expect service.listed() == [event(friday, friday + 12 * hour, 6.0)]
+  expect service.has_actual_factors([3.0])
 
   entries = service.forecaster.finished_events()
   service.replay_until(monday + 12 * hour, with_the_sale)

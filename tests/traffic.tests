@@ -166,6 +166,22 @@ pub fn Service.expects_band(self, low: F64, high: F64) -> Bool {
   @expects_about(high) and is_within(5.0, band.low, low) and is_within(5.0, band.high, high)
 }
 
+// Returns true if the finished events have just these actual factors, to within 1%.
+pub fn Service.has_actual_factors(self, wanted: [F64?]) -> Bool {
+  entries = @forecaster.finished_events()
+  if entries.size != wanted.size { return false }
+  for at, entry in entries {
+    if not is_about(entry.actual_factor, wanted[at]) { return false }
+  }
+
+  true
+}
+
+fn is_about(actual: F64?, wanted: F64?) -> Bool {
+  factor = wanted else return actual is none
+  actual is some(given) and is_within(1.0, given, factor)
+}
+
 // Runs at `times` the usual traffic, and expects every forecast on the way to be near that.
 pub fn Service.track_until(edit self, end: Int, times: F64, percent: F64) {
   while @now < end {
