@@ -46,7 +46,17 @@ type Event struct {
 	Like *time.Weekday
 }
 
-// Announce adds an event, which is forecast by its factor and isn't learned from. It's forgotten
+// A FinishedEvent is as it was announced, except that one that was cancelled ends where its last
+// finished quarter did.
+type FinishedEvent struct {
+	Event
+
+	// ActualFactor is the one that should have been announced: the event's total requests over its
+	// total base. It's nil if that base was under 20, and 0 if no traffic came.
+	ActualFactor *float64
+}
+
+// Announce adds an event, which is forecast by its factor and isn't learned from. It's finished
 // once readings reach its end.
 func (f *Forecaster) Announce(event Event) error {
 	if !inRange(event.Start) || !inRange(event.End) {
@@ -65,7 +75,8 @@ func (f *Forecaster) Announce(event Event) error {
 	})
 }
 
-// Cancel removes the event that begins at start, which frees its unfinished quarters.
+// Cancel removes the event that begins at start, which frees its unfinished quarters. If it had any
+// others, it's finished at once.
 func (f *Forecaster) Cancel(start time.Time) error {
 	if !inRange(start) {
 		return ErrBadTime
@@ -79,7 +90,7 @@ func (f *Forecaster) Cancel(start time.Time) error {
 	})
 }
 
-// Events lists the events in order of start, with their times in UTC.
+// Events lists the announced events in order of start, with their times in UTC.
 func (f *Forecaster) Events() ([]Event, error) {
 	f.mutex.Lock()
 	defer f.mutex.Unlock()
@@ -92,16 +103,45 @@ func (f *Forecaster) Events() ([]Event, error) {
 
 	var events []Event
 	for _, each := range unsafe.Slice(list.data, list.size) {
-		event := Event{Start: timeOf(each.start), End: timeOf(each.end), Factor: float64(each.factor)}
-		if each.like.is_some {
-			weekday := time.Weekday(each.like.value)
-			event.Like = &weekday
-		}
-		events = append(events, event)
+		events = append(events, eventOf(each))
 	}
 	return events, f.call(func() C.forecaster_TryStatus {
 		return C.forecaster_try_drop_EventList(f.heap, &list)
 	})
+}
+
+// FinishedEvents lists the latest 100 finished events, oldest first, with their times in UTC.
+func (f *Forecaster) FinishedEvents() ([]FinishedEvent, error) {
+	f.mutex.Lock()
+	defer f.mutex.Unlock()
+	var list C.forecaster_FinishedList
+	if err := f.call(func() C.forecaster_TryStatus {
+		return C.forecaster_try_Forecaster_finished_events(f.heap, &f.handle.value, &list)
+	}); err != nil {
+		return nil, err
+	}
+
+	var events []FinishedEvent
+	for _, each := range unsafe.Slice(list.data, list.size) {
+		event := FinishedEvent{Event: eventOf(each.event)}
+		if each.actual_factor.is_some {
+			factor := float64(each.actual_factor.value)
+			event.ActualFactor = &factor
+		}
+		events = append(events, event)
+	}
+	return events, f.call(func() C.forecaster_TryStatus {
+		return C.forecaster_try_drop_FinishedList(f.heap, &list)
+	})
+}
+
+func eventOf(given C.forecaster_Event) Event {
+	event := Event{Start: timeOf(given.start), End: timeOf(given.end), Factor: float64(given.factor)}
+	if given.like.is_some {
+		weekday := time.Weekday(given.like.value)
+		event.Like = &weekday
+	}
+	return event
 }
 
 func (f *Forecaster) changeEvents(try func(*C.forecaster_NothingOrEventRefusal) C.forecaster_TryStatus) error {

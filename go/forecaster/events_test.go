@@ -3,6 +3,7 @@ package forecaster
 import (
 	"math"
 	"reflect"
+	"slices"
 	"sync"
 	"sync/atomic"
 	"testing"
@@ -25,6 +26,25 @@ func wantEvents(t *testing.T, f *Forecaster, want ...Event) {
 	}
 }
 
+func actual(factor float64) *float64 { return &factor }
+
+func wantFinished(t *testing.T, f *Forecaster, want ...FinishedEvent) {
+	t.Helper()
+	got, err := f.FinishedEvents()
+	wantError(t, err, nil)
+	if !slices.EqualFunc(got, want, isAbout) {
+		t.Fatalf("got %v, want %v", got, want)
+	}
+}
+
+func isAbout(got, want FinishedEvent) bool {
+	if got.ActualFactor == nil || want.ActualFactor == nil {
+		return reflect.DeepEqual(got, want)
+	}
+	return reflect.DeepEqual(got.Event, want.Event) &&
+		math.Abs(*got.ActualFactor-*want.ActualFactor) <= *want.ActualFactor/1000
+}
+
 func TestSale(t *testing.T) {
 	f, start := trained(t)
 	wantError(t, f.Announce(Event{Start: start, End: start.Add(3 * day), Factor: 3}), nil)
@@ -38,6 +58,33 @@ func TestSale(t *testing.T) {
 	wantExpected(t, f, now, 30_000)
 	wantExpected(t, f, replay(t, f, now, 3*day-quarter, 500), 6000)
 	wantEvents(t, f)
+}
+
+func TestFinishedEvents(t *testing.T) {
+	f, start := trained(t)
+	sale := Event{start, start.Add(day), 6, like(time.Sunday)}
+	maintenance := Event{sale.End, sale.End.Add(time.Hour), 0, nil}
+	unread := Event{maintenance.End, maintenance.End.Add(time.Hour), 2, nil}
+	cancelled := Event{unread.End, unread.End.Add(day), 4, nil}
+	for _, event := range []Event{cancelled, sale, unread, maintenance} {
+		wantError(t, f.Announce(event), nil)
+	}
+	wantFinished(t, f)
+
+	replay(t, f, sale.Start, day, 300)
+	replay(t, f, maintenance.Start, time.Hour, 0)
+	replay(t, f, cancelled.Start, 20*time.Minute, 200)
+	wantError(t, f.Cancel(cancelled.Start), nil)
+	wantError(t, f.Cancel(sale.Start), ErrUnknownEvent)
+	cancelled.End = cancelled.Start.Add(quarter)
+	wantFinished(t, f, []FinishedEvent{
+		{sale, actual(3)}, {maintenance, actual(0)}, {unread, nil}, {cancelled, actual(2)},
+	}...)
+	wantEvents(t, f)
+
+	f.Close()
+	_, err := f.FinishedEvents()
+	wantError(t, err, ErrClosed)
 }
 
 func TestEachWeekdayCanBeBorrowed(t *testing.T) {
@@ -111,6 +158,15 @@ func TestMostAndLongestEvents(t *testing.T) {
 	}
 	wantExpected(t, f, now, 6_000_000)
 	wantEvents(t, f, events[1:]...)
+	wantFinished(t, f, FinishedEvent{events[0], actual(math.MaxInt64 / 1500.0)})
+
+	// One reading finishes all the rest.
+	replay(t, f, start, time.Minute, 100)
+	var latest []FinishedEvent
+	for _, event := range events[900:] {
+		latest = append(latest, FinishedEvent{event, nil})
+	}
+	wantFinished(t, f, latest...)
 }
 
 // Several goroutines announce and cancel the same event, while others read.
@@ -144,4 +200,34 @@ func TestEventsFromGoroutinesAtOnce(t *testing.T) {
 		t.Fatalf("%d more announcements than cancellations were accepted", announced.Load())
 	}
 	wantEvents(t, f)
+}
+
+// Several goroutines race to report the same readings, and list the events that those finish.
+func TestFinishingFromGoroutinesAtOnce(t *testing.T) {
+	f, now := trained(t)
+	var want []FinishedEvent
+	for range 100 {
+		event := Event{now, now.Add(quarter), 6, nil}
+		wantError(t, f.Announce(event), nil)
+		want, now = append(want, FinishedEvent{event, actual(3)}), event.End
+	}
+
+	var group sync.WaitGroup
+	for range 8 {
+		group.Add(1)
+		go func() {
+			defer group.Done()
+			for at, each := range want {
+				if _, err := f.Observe(Reading{each.Start, each.End, 4500}, now); err != nil && err != ErrOutOfOrder {
+					t.Error(err)
+				}
+				got, err := f.FinishedEvents()
+				if err != nil || len(got) <= at || !slices.EqualFunc(got, want[:len(got)], isAbout) {
+					t.Errorf("got %v and %v", got, err)
+				}
+			}
+		}()
+	}
+	group.Wait()
+	wantFinished(t, f, want...)
 }
