@@ -51,6 +51,16 @@ spec fn is_true_to(lesson: Lesson, readings: [Reading], local: Zone) -> Bool {
     and (lesson.verdict is :planned) == lesson.announced.covers(lesson.place.quarter)
 }
 
+// Whether the events that have left the calendar had all ended by `until`, and have been listed.
+spec fn Forecaster.has_finished_since(self, before: Forecaster, until: Moment) -> Bool {
+  events = before.calendar.events
+  ended = events.size - @calendar.events.size
+  ended >= 0
+    and identical(@calendar.events, events[ended..])
+    and (every event in events[..ended] { event.end <= until })
+    and @ledger.follows(before.ledger, events[..ended])
+}
+
 spec fn Judgment.tells_of(self, lesson: Lesson) -> Bool {
   @start == quarters.start_of(lesson.place.quarter)
     and identical(@requests, lesson.load)
@@ -105,6 +115,9 @@ export fn Forecaster.observe(edit self, reading: Reading, now: Moment) -> List<J
     every event in @calendar.events { event.end > reading.end }
   }
 
+  // Just the events whose end it reaches are finished, and no earlier entry changes.
+  claim if succeeds { @has_finished_since(old self, reading.end) }
+
   // Spikes, dips and planned quarters, of any size, leave all that's been learned as it was.
   claim if succeeds and result.all(each => each.verdict is :spike | :dip | :planned) {
     identical(@learner.normal, old @learner.normal)
@@ -133,6 +146,7 @@ export fn Forecaster.observe(edit self, reading: Reading, now: Moment) -> List<J
       identical(@lessons[index].announced, old @calendar)
     }
 
+    invariant identical(@ledger.finished, old @ledger.finished)
     invariant @learner.last_measured == @lessons.last()?.place.quarter
     invariant @lessons.size == (old @lessons).size + at and judgments.size == at
     invariant every slot: Slot {
@@ -163,7 +177,7 @@ export fn Forecaster.observe(edit self, reading: Reading, now: Moment) -> List<J
     judgments.push(Judgment { start, requests: measured.load, verdict })
   }
 
-  for event in @calendar.advance(reading.end, @learner.waiting_since()) { @ledger.finish(event) }
+  @ledger.finish_all(@calendar.advance(reading.end, @learner.waiting_since()))
   judgments
 }
 
@@ -184,6 +198,19 @@ export fn Forecaster.cancel(edit self, start: Moment) fails EventRefusal {
   claim succeeds == any event in old @calendar.events { event.start == start }
   claim identical(self, Forecaster { ..old self, calendar: @calendar, ledger: @ledger })
   claim if fails { identical(self, old self) }
+
+  // It's listed up to its last finished quarter, if it had one, and no earlier entry changes.
+  claim every event in old @calendar.events {
+    if event.start == start {
+      if event.ran_as(none, @meter.read_until) {
+        identical(@ledger, old @ledger)
+      } else {
+        @ledger.finished.last() is some(entry)
+          and event.ran_as(entry.event, @meter.read_until)
+          and @ledger.follows(old @ledger, [entry.event])
+      }
+    }
+  }
 
   if @calendar.cancel(start, @meter.read_until) is some(event) { @ledger.finish(event) }
 }

@@ -184,3 +184,18 @@ pub spec fn differ_just_in_events(lessons: [Lesson], others: [Lesson]) -> Bool {
       and (lesson.verdict is :planned or identical(lesson.load, others[index].load))
   }
 }
+
+// Two forecasters that only differ in their ledgers give the same forecast.
+pub proof fn ledger_changes_no_forecast(real: Forecaster, twin: Forecaster, now: Moment) {
+  require identical(real.local, twin.local), identical(real.meter, twin.meter)
+  require identical(real.learner, twin.learner), identical(real.calendar, twin.calendar)
+  require identical(real.turnout, twin.turnout)
+
+  claim if twin.forecast(now) returns wanted and real.forecast(now) returns given {
+    identical(given, wanted)
+  }
+
+  claim if twin.forecast(now) returns _ and real.forecast(now) fails { false }
+
+  plans_alike(real, twin, now)
+}

@@ -50,6 +50,16 @@ pub spec fn Event.covers(self, quarter: Int) -> Bool {
   @start.micros() <= quarter * 900_000_000 < @end.micros()
 }
 
+// Whether `ran` is the event up to the end of the last finished quarter, or none if it had none.
+pub spec fn Event.ran_as(self, ran: Event?, read_until: Moment?) -> Bool {
+  until = read_until else return ran is none
+  if until.micros() < @start.micros() + 900_000_000 { return ran is none }
+  ran is some(cut)
+    and identical(cut, Event { ..self, end: cut.end })
+    and cut.end.micros() % 900_000_000 == 0
+    and 0 <= until.micros() - cut.end.micros() < 900_000_000
+}
+
 pub spec fn Calendar.covers(self, quarter: Int) -> Bool {
   any event in @events { event.covers(quarter) }
 }
@@ -110,6 +120,10 @@ pub fn Calendar.cancel(edit self, start: Moment, read_until: Moment?) -> Event? 
     }
   }
 
+  claim every event in old @events {
+    if succeeds and event.start == start { event.ran_as(result, read_until) }
+  }
+
   at = @events.find_where(event => event.start == start) else fail :unknown
   event = @events.remove(at)
   end = quarters.start_of(quarters.containing(try read_until))
@@ -125,6 +139,8 @@ pub fn Calendar.cancel(edit self, start: Moment, read_until: Moment?) -> Event? 
 pub fn Calendar.advance(edit self, read_until: Moment, waiting_since: Quarter?) -> List<Event> {
   claim never panics
   claim every event in @events { event.end > read_until }
+  claim every event in result { event.end <= read_until }
+  claim identical(old @events, result + @events)
 
   ended = @events.find_where(event => event.end > read_until) else @events.size
   finished = copy @events[..ended]

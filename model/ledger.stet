@@ -21,16 +21,47 @@ pub type Ledger {
   // The events that are under way, by their start. One reading can reach into several.
   running: Map<Moment, Totals> = Map(),
 }
+  claim @finished.size <= 100
+
+// Whether this is `before` with an entry added for each event, and all but the latest 100 dropped.
+pub spec fn Ledger.follows(self, before: Ledger, events: [Event]) -> Bool {
+  dropped = max(before.finished.size + events.size - 100, 0)
+  kept = before.finished.size - dropped
+  @finished.size == kept + events.size and every at, entry in @finished {
+    if at < kept {
+      identical(entry, before.finished[at + dropped])
+    } else {
+      identical(entry.event, events[at - kept])
+    }
+  }
+}
 
 pub fn Ledger.new() -> Ledger { Ledger {} }
 
 pub fn Ledger.add(edit self, event: Event, judged: Judged) {
+  claim never panics
+  claim identical(@finished, old @finished)
+
   edit totals = @running.get_or_insert(event.start, Totals {})
   totals.requests += judged.load
   totals.base += judged.base
 }
 
+pub fn Ledger.finish_all(edit self, events: [Event]) {
+  claim never panics
+  claim @follows(old self, events)
+
+  for at, event in events {
+    invariant @follows(old self, events[..at])
+
+    @finish(event)
+  }
+}
+
 pub fn Ledger.finish(edit self, event: Event) {
+  claim never panics
+  claim @follows(old self, [event])
+
   totals = @running.swap_remove(event.start) else Totals {}
   @finished.push(Finished { event, actual_factor: totals.actual_factor() })
   if @finished.size > most_finished { _ = @finished.remove(0) }
