@@ -44,6 +44,16 @@ pub type Forecaster {
   // Only finished quarters correct an event.
   claim every judged in @turnout.latest { meter.has_ended(judged.quarter, @meter.read_until) }
 
+  // No time is listed twice: finished events are in order, and come before all the announced ones.
+  claim @ledger.is_before(@calendar.events)
+  claim every entry in @ledger.finished {
+    entry.event.is_valid() and @meter.read_until is some(until) and entry.event.end <= until
+  }
+
+  claim if @meter.read_until is some(until) {
+    every event in @calendar.events { event.end > until }
+  }
+
 spec fn is_true_to(lesson: Lesson, readings: [Reading], local: Zone) -> Bool {
   meter.is_measured(lesson.place.quarter, readings)
     and identical(lesson.load, meter.load_in(lesson.place.quarter, readings))

@@ -36,6 +36,14 @@ pub spec fn Ledger.follows(self, before: Ledger, events: [Event]) -> Bool {
   }
 }
 
+// Whether each entry ends by the start of every later one, and of each of these events.
+pub spec fn Ledger.is_before(self, events: [Event]) -> Bool {
+  every at, entry in @finished {
+    (every later in at + 1..@finished.size { entry.event.end <= @finished[later].event.start })
+      and every event in events { entry.event.end <= event.start }
+  }
+}
+
 pub fn Ledger.new() -> Ledger { Ledger {} }
 
 pub fn Ledger.add(edit self, event: Event, judged: Judged) {
