@@ -42,10 +42,9 @@
 - A quarter's usual, planned or corrected load is capped at 1e28 requests, which is more than can be measured, and the band isn't widened past about 5e36.
 - A quarter of an event that's like a weekday needs enough history for both its own time of the week and the borrowed one.
 - A planned quarter with too little history has no base. The correction skips it like a gap, and takes the last four that have one.
-- An actual factor leaves gaps, and quarters with no base, out of both of its totals. It takes each other quarter's requests and base as they were when it was judged, so one that was partly read is scaled up.
+- An actual factor takes each quarter's requests and base as they were when it was judged, so one that was partly read is scaled up.
 - An event that falls wholly in a gap, or before the first reading, is still listed as finished. A cancelled event's finished quarters include any that were gaps.
 - An actual factor can be over 1,000, though that can't be announced.
-- An event's time counts toward the 24 hours that make a run a rise, as closed time does.
 - A quarter is finished once readings reach its end. A rise still waits out the finished quarters of an event that's cancelled or over, but an hour that reaches back into them is forecast without the event.
 - In an event, the band doesn't stretch to cover a run's going on or ending.
 - Go refuses times outside the years 1 to 9999, before any other refusal. A time that's a nanosecond off a quarter hour isn't on it.

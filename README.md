@@ -76,7 +76,7 @@ func main() {
 ```
 
 - **Readings** can be of any length up to an hour, and have to come in order, without overlap. They're added up into quarter hours, and `Observe` returns its verdict on each quarter that it finishes.
-- **History** is kept in memory. After a restart, replay the last four or five weeks from your metrics. A reading takes about half a microsecond, a forecast about five, and memory doesn't grow, apart from a few bytes for each event that's announced or that a rise is waiting out.
+- **History** is kept in memory. After a restart, replay the last four or five weeks from your metrics. A reading takes about half a microsecond, a forecast about five, and memory doesn't grow, apart from a few bytes for each event that's announced, listed as finished or waited out by a rise.
 - Any number of goroutines may share a Forecaster.
 
 ## Announce a sale, a holiday or maintenance
@@ -98,7 +98,7 @@ for _, event := range []forecaster.Event{sale, holiday} {
 }
 ```
 
-Always set `Factor`, since 0 means no traffic, as for maintenance. `f.Events()` lists the events in order of start, and each is forgotten once readings reach its end. `f.Cancel(sale.Start)` frees an event's unfinished quarters, or returns `ErrUnknownEvent`. `Announce` returns the first of these that applies, and then changes nothing:
+Always set `Factor`, since 0 means no traffic, as for maintenance. `f.Events()` lists the events in order of start, and each leaves that list once readings reach its end. `f.Cancel(sale.Start)` frees an event's unfinished quarters, or returns `ErrUnknownEvent`. `Announce` returns the first of these that applies, and then changes nothing:
 
 | Error | Why |
 |-|-|
@@ -113,6 +113,27 @@ Always set `Factor`, since 0 means no traffic, as for maintenance. `f.Events()` 
 - **The plan** for a quarter is your factor times its *base*, the load that would be expected without the event. With `Like`, the base comes from that weekday at the same local time, and both days need enough history. The base leaves out any run of spikes or dips, except a rise that has gone on for over 24 hours.
 - **Your guess is corrected** by the event's last four judged quarters. The corrected load is the base times their total requests over their total base. If that total base is under 20, it's the plan plus any excess of their mean load over their mean plan. Expected takes the larger of the plan and the corrected load, and the band covers both. One event never corrects another.
 - **Nothing is learned from an event.** Its quarters are judged `Planned`, and the band widens as in a gap. They count as metrics, so a long holiday isn't a week of silence, but they aren't history for their time of the week.
+
+## See what the factor really was
+```go
+finished, err := f.FinishedEvents()
+if err != nil {
+	log.Print(err)
+}
+for _, event := range finished {
+	if event.ActualFactor == nil {
+		fmt.Printf("%v: too little base to tell\n", event.Start)
+		continue
+	}
+	fmt.Printf("%v: announced %g, and %.2f came\n", event.Start, event.Factor, *event.ActualFactor)
+}
+```
+
+An event is finished once readings reach its end. The latest 100 are listed, oldest first, each with its `Start`, `End`, `Factor` and `Like` as announced. An entry never changes. Finished events aren't in `f.Events()`, don't count toward its 1,000, and can't be cancelled.
+
+- **The actual factor** is the one that you should have announced: the whole event's total requests over its total base. With `Like`, that's the borrowed base. It's nil if the total base is under 20, and 0 if there was a base and no traffic came.
+- **Gaps are in neither total,** and nor are quarters with too little history. So if your metrics were down for most of a sale, its factor only tells of the rest.
+- **A cancelled event** is finished at once, and its `End` is where its last finished quarter ended. If it had none, it isn't listed.
 
 ## How it decides
 | What happens | What it does |
@@ -138,8 +159,9 @@ The band runs from the 2.5th to the 97.5th percentile of the last week's hour-ah
 - **The second week may move the level.** A holiday of over a day in the first week makes the second look like a rise, and those hours are forecast too low for a while in the fourth. Start from ordinary weeks if you can.
 - **If the daemon's own clock jumps ahead,** and it reports a reading from then, every true reading after it is refused and there's no forecast. Start a new Forecaster, and replay your history.
 - **A new weekly peak grows with the level.** So a freak can still inflate a noisy service's hour, if a rise that's near the size of the noise begins just a week later. That hour can be forecast at about twice its traffic for a few weeks.
-- **After a restart, announce your events again before you replay, past ones too.** Otherwise their traffic is learned from. The list forgets them, so keep your own. If you cancelled one partway, announce just the quarters that it had finished.
+- **After a restart, announce your events again before you replay, past ones too.** Otherwise their traffic is learned from. Neither list survives a restart, so keep your own. If you cancelled one partway, announce just the quarters that it had finished. Actual factors are worked out afresh, so an event in the first two weeks that you replay has none.
 - **A factor alone gives a closed time no traffic.** A sale on a closed Saturday opens with no servers, until its own quarters correct it. Say that it's like a day when you're open.
+- **A sale that's announced as one event a day can get its factor twice,** if its crowd spills past those events. Their time counts toward the 24 hours that make a run a rise, so the crowd passes for one, and the next day's event multiplies it. At a factor of 3 you run servers for up to nine times the usual traffic, and that day's actual factor reads as low as 1. Announce it as one event.
 - **A lasting change that begins during an event is only noticed after it.** A rise is then forecast too low for the first two hours, like any other.
 - **A reading that crosses an event's start or end is spread evenly over both sides.** Some of the event's requests are then judged as if they came outside it. Keep readings short, or cut them on the quarter hour.
 
@@ -153,8 +175,9 @@ These are proved of the Stet calls that Go makes, after any series of readings, 
 - **Rises.** After two hours of spikes, the forecast outside events is the one for their going on, until the run ends or a day passes without one. That a longer run then waits out closed times and events is only tested, as is which times are closed. A whole day is only left as spikes if it's like last week, or if no one factor explains three quarters of it. Whatever its shape, a rise isn't a spike two weeks running, unless the usual load has meanwhile risen to near the first week's. These only say which verdict and which forecast is chosen. That the forecast then rises at all is only tested, as are the level or pattern that a new normal leads to, that a rise is only counted once, and what counts as "like last week" and "explains".
 - **No forecast too soon.** There's none unless each quarter of the hour has been measured twice, at least six days apart, and last within five weeks, all outside events. The same goes for a time of the week that an event borrows. Something has to have been measured in the last week, and 96 ordinary quarters have to have each ended an unbroken hour of them. Which error is given is only tested.
 - **A forecast does come.** Given those last two conditions, there is one for any hour that isn't over, if each of its times of the week, and any that it borrows, was judged ordinary in the five weeks before it ends. A quarter outside events is judged against earlier weeks if its time of the week was last seen from six days to five weeks before, and it's no freak if it's within half the tolerance of the usual load. That two real weeks agree so well is only tested.
-- **Announcing.** An event is refused just when it breaks one of the seven rules, and a cancellation just when no event has that start. A refusal changes nothing, and otherwise just that event joins or leaves the list. The list is in order, with no overlaps, and has no event that readings have reached the end of. Which error is given is only tested, and so is that an event stays until its end.
+- **Announcing.** An event is refused just when it breaks one of the seven rules, and a cancellation just when no event has that start. A refusal changes nothing, and otherwise just that event joins or leaves the list. The list is in order, with no overlaps, and has no event that readings have reached the end of. An event stays until then, unless it's cancelled. Which error is given is only tested.
 - **An event's traffic.** A quarter is judged planned just when it's in an event, and then leaves all that's been learned as it was. Take two histories that have the same events and measured quarters at each step, and whose loads only differ in planned quarters. They have the same verdicts, and the same forecast and band from the end of the last event that has begun. That the same past events are kept for a rise to wait out is only tested. So are the plan and the corrected load, and that announcing nothing leaves every answer as it was.
+- **Finished events.** A reading lists just the events whose end it reaches, as they were announced. A cancellation lists its event up to its last finished quarter, just if it had one. The list is in order, and no time is in two entries, or in both an entry and an announced event. An entry never changes, and only leaves when there are 100 later ones. What's in the list makes no difference to a forecast. The actual factor is only tested.
 - **The band.** 0 ≤ low ≤ expected ≤ high, and all three are finite. No hour is scored across a gap, a freak or an event. The band's width is only tested, and so is leaving empty hours out of it.
 - **No lost history.** `Observe`, `Forecast`, `Announce` and `Cancel` never panic, on a NaN or anything else, unless memory runs out or one of Stet's own functions, such as a logarithm or a quantile, gives an answer outside its range. The prover can't follow those, so their answers are checked on every call.
 

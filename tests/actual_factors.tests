@@ -117,3 +117,21 @@ test "a cancelled event's traffic isn't in the factor of the one that replaces i
   service.replay_until(tuesday, at => 3.0 * shop(at))
   expect service.has_actual_factors([2_000.0, 3.0])
 }
+
+// README.md warns of this. The night's excess is 400 a quarter, and a rise is projected to add at
+// most four times that, so the second day's base is 2,600.
+test "a crowd that spills past one event a day is in the second day's base, unlike with one event" {
+  (opening, closing) = (time(6, :tuesday, 9), time(6, :tuesday, 17))
+  is_daily = each(true, false)
+  var service =
+    Service.announcing([event(opening, if is_daily { closing } else { closing + day }, 3.0)])
+  if is_daily {
+    service.forecaster.announce(event(opening + day, closing + day, 3.0))
+  }
+
+  service.replay_until(opening - 3 * hour, shop)
+  service.replay_until(opening + day, at => 3.0 * shop(at))
+  expect service.expects_about(if is_daily { 4.0 * 3.0 * 2_600.0 } else { 12_000.0 })
+  service.replay_until(closing + day, at => 3.0 * shop(at))
+  expect service.has_actual_factors(if is_daily { [3.0, 3_000.0 / 2_600.0] } else { [3.0] })
+}
