@@ -196,6 +196,4 @@ pub proof fn ledger_changes_no_forecast(real: Forecaster, twin: Forecaster, now:
   }
 
   claim if twin.forecast(now) returns _ and real.forecast(now) fails { false }
-
-  plans_alike(real, twin, now)
 }

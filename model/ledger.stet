@@ -59,11 +59,7 @@ pub fn Ledger.finish_all(edit self, events: [Event]) {
   claim never panics
   claim @follows(old self, events)
 
-  for at, event in events {
-    invariant @follows(old self, events[..at])
-
-    @finish(event)
-  }
+  for event in events { @finish(event) }
 }
 
 pub fn Ledger.finish(edit self, event: Event) {
