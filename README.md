@@ -179,6 +179,6 @@ These are proved of the Stet calls that Go makes, after any series of readings, 
 - **An event's traffic.** A quarter is judged planned just when it's in an event, and then leaves all that's been learned as it was. Take two histories that have the same events and measured quarters at each step, and whose loads only differ in planned quarters. They have the same verdicts, and the same forecast and band from the end of the last event that has begun. That the same past events are kept for a rise to wait out is only tested. So are the plan and the corrected load, and that announcing nothing leaves every answer as it was.
 - **Finished events.** A reading lists just the events whose end it reaches, as they were announced. A cancellation lists its event up to its last finished quarter, just if it had one. The list is in order, and no time is in two entries, or in both an entry and an announced event. An entry never changes, and only leaves when there are 100 later ones. What's in the list makes no difference to a forecast. The actual factor is only tested.
 - **The band.** 0 ≤ low ≤ expected ≤ high, and all three are finite. No hour is scored across a gap, a freak or an event. The band's width is only tested, and so is leaving empty hours out of it.
-- **No lost history.** `Observe`, `Forecast`, `Announce` and `Cancel` never panic, on a NaN or anything else, unless memory runs out or one of Stet's own functions, such as a logarithm or a quantile, gives an answer outside its range. The prover can't follow those, so their answers are checked on every call.
+- **No lost history.** `Observe`, `Forecast`, `Announce`, `Cancel` and `FinishedEvents` never panic, on a NaN or anything else, unless memory runs out or one of Stet's own functions, such as a logarithm or a quantile, gives an answer outside its range. The prover can't follow those, so their answers are checked on every call.
 
 Also only tested, mostly on invented weeks: the usual load and the tolerance that a spike is judged by, how accurate a forecast is, how far the trend is carried, when a fall is accepted, how often the band holds, and all of the Go code. It hasn't been tried on real traffic.

@@ -229,7 +229,12 @@ export fn Forecaster.cancel(edit self, start: Moment) fails EventRefusal {
 export fn Forecaster.events(self) -> List<Event> { @calendar.events }
 
 // Lists the latest 100 finished events, oldest first.
-export fn Forecaster.finished_events(self) -> List<Finished> { @ledger.finished }
+export fn Forecaster.finished_events(self) -> List<Finished> {
+  claim never panics
+  claim identical(result, @ledger.finished)
+
+  @ledger.finished
+}
 
 // Forecasts the hour that begins at `now`.
 export fn Forecaster.forecast(self, now: Moment) -> Forecast fails NoForecast {
