@@ -166,19 +166,25 @@ The band runs from the 2.5th to the 97.5th percentile of the last week's hour-ah
 - **A reading that crosses an event's start or end is spread evenly over both sides.** Some of the event's requests are then judged as if they came outside it. Keep readings short, or cut them on the quarter hour.
 
 ## What's proved, and what isn't
-These are proved of the Stet calls that Go makes, after any series of readings, announcements and cancellations. Each says where its proof stops.
+These are proved of the Stet code that Go calls, after any series of readings, announcements and cancellations. Each says where its proof stops. Wherever a call is refused, which error it gives is only tested.
 
 - **Readings.** A reading is refused just when it's negative, has no duration, is over an hour long, ends over five minutes in the future, or starts before the last one ended. A refused one changes nothing.
 - **Loads and gaps.** A quarter is judged just when the readings have passed it and cover at least five minutes of it, and only once. Its load is its share of each reading's requests, scaled up from the time that was read. So a gap is given no load, and no request is counted twice, apart from rounding. The judgments that `Observe` returns are all that's learned from.
-- **The week.** A quarter's place in the week is the weekday and time that the zone's clocks show, from the year 1 until mid-December 9999. The pattern only changes at the times of the week that were just read, or, at a new normal, those that were read during the rise or fall or have a newly learned weekly peak or dip. The zone's rules are taken on trust, and that a forecast uses the right part of the pattern is only tested.
-- **Freaks.** A quarter that's judged a spike or a dip leaves the level, trend, pattern and recorded errors exactly as they were. Once the last run of them has ended or is over a day old, any forecast that there would have been with gaps in place of the runs is still given, with the same band. The exception is a run of spikes that went on for over 24 hours, while it's open and has a closed time or an event to wait out. If there are events, the proof takes them and their corrections to be the same in both cases. Otherwise that holds as more readings come, up to and including next week's forecast of that time. The proof stops when that time of the week is next read, unless it's another freak, or when anything is accepted as a new normal. From then on the freak's load can count toward a weekly peak, and toward the measure of noise.
-- **Rises.** After two hours of spikes, the forecast outside events is the one for their going on, until the run ends or a day passes without one. That a longer run then waits out closed times and events is only tested, as is which times are closed. A whole day is only left as spikes if it's like last week, or if no one factor explains three quarters of it. Whatever its shape, a rise isn't a spike two weeks running, unless the usual load has meanwhile risen to near the first week's. These only say which verdict and which forecast is chosen. That the forecast then rises at all is only tested, as are the level or pattern that a new normal leads to, that a rise is only counted once, and what counts as "like last week" and "explains".
-- **No forecast too soon.** There's none unless each quarter of the hour has been measured twice, at least six days apart, and last within five weeks, all outside events. The same goes for a time of the week that an event borrows. Something has to have been measured in the last week, and 96 ordinary quarters have to have each ended an unbroken hour of them. Which error is given is only tested.
-- **A forecast does come.** Given those last two conditions, there is one for any hour that isn't over, if each of its times of the week, and any that it borrows, was judged ordinary in the five weeks before it ends. A quarter outside events is judged against earlier weeks if its time of the week was last seen from six days to five weeks before, and it's no freak if it's within half the tolerance of the usual load. That two real weeks agree so well is only tested.
-- **Announcing.** An event is refused just when it breaks one of the seven rules, and a cancellation just when no event has that start. A refusal changes nothing, and otherwise just that event joins or leaves the list. The list is in order, with no overlaps, and has no event that readings have reached the end of. An event stays until then, unless it's cancelled. Which error is given is only tested.
-- **An event's traffic.** A quarter is judged planned just when it's in an event, and then leaves all that's been learned as it was. Take two histories that have the same events and measured quarters at each step, and whose loads only differ in planned quarters. They have the same verdicts, and the same forecast and band from the end of the last event that has begun. That the same past events are kept for a rise to wait out is only tested. So are the plan and the corrected load, and that announcing nothing leaves every answer as it was.
+- **The week.** A quarter's place in the week is the weekday and time that the zone's clocks show, from the year 1 until mid-December 9999. The pattern only changes at the times of the week that were just read. A new normal may also change those that were read during the rise or fall, or that have a newly learned weekly peak or dip. The zone's rules are taken on trust, and that a forecast uses the right part of the pattern is only tested.
+- **Freaks.** A quarter that's judged a spike or a dip leaves the level, trend, pattern and recorded errors as they were. Once the last run of them has ended, or has had nothing added for over a day, you get any forecast and band that you'd have got with gaps in their place. That includes next week's forecast of the freak's own time. The proof leaves out three cases:
+  - A rise of over 24 hours that has a closed time or an event to wait out. A freak during such a rise can come back, after the weekend or all through the event (see REVIEWS.md).
+  - Anything after a new normal is accepted, or after the freak's time of the week is next read and isn't a freak. From then on the freak can count toward a weekly peak, and toward the measure of noise.
+  - An event whose correction the freaks changed.
+- **Rises.** If the latest eight judged quarters were all spikes, the forecast outside events assumes that they go on, for up to a day. A whole day of spikes in a row becomes the new normal, unless it's like last week or no one factor explains three quarters of it. A time of the week isn't a spike two weeks running, unless its usual load has meanwhile risen to near the first week's. The rest is only tested:
+  - That a rise carries on through nights, closed weekends and events, and which times are closed.
+  - That the forecast then rises at all, what level or pattern a new normal leads to, and that a rise is only counted once.
+  - What counts as "like last week" and "explains".
+- **No forecast too soon.** There's none unless each quarter of the hour has been measured twice, at least six days apart, and last within five weeks, all outside events. The same goes for a time of the week that an event borrows. Something has to have been measured in the last week. And 96 hours have to have been scored for the band, where any four ordinary quarters in a row count as one.
+- **A forecast does come.** With a measurement in the last week and those 96 hours, any hour that isn't over is forecast, if each of its times of the week, and any that it borrows, was judged ordinary in the five weeks before it ends. A quarter outside events is judged against earlier weeks if its time of the week was last seen from six days to five weeks before. It's no freak if it misses the usual load by at most half of what starts a spike or a dip. That two real weeks agree so well is only tested.
+- **Announcing.** An event is refused just when it breaks one of the seven rules, and a cancellation just when no announced event has that start. A refusal changes nothing, and otherwise just that event joins or leaves the list. The list is in order, with no overlaps. An event stays in it until readings reach its end or it's cancelled, and no longer. That `Events` returns this list is only tested.
+- **An event's traffic.** A quarter is judged planned just when it's in an event, and then leaves all that's been learned as it was. How much traffic came in planned quarters changes no verdict, and no forecast or band from the end of the last event that has begun. The proof assumes that it doesn't change which past events a rise waits out. That's only tested, as are the plan, the corrected load, and that announcing nothing leaves every answer as it was.
 - **Finished events.** A reading lists just the events whose end it reaches, as they were announced. A cancellation lists its event up to its last finished quarter, just if it had one. The list is in order, and no time is in two entries, or in both an entry and an announced event. An entry never changes, and only leaves when there are 100 later ones. What's in the list makes no difference to a forecast. The actual factor is only tested.
 - **The band.** 0 ≤ low ≤ expected ≤ high, and all three are finite. No hour is scored across a gap, a freak or an event. The band's width is only tested, and so is leaving empty hours out of it.
-- **No lost history.** `Observe`, `Forecast`, `Announce`, `Cancel` and `FinishedEvents` never panic, on a NaN or anything else, unless memory runs out or one of Stet's own functions, such as a logarithm or a quantile, gives an answer outside its range. The prover can't follow those, so their answers are checked on every call.
+- **No panics.** `Observe`, `Forecast`, `Announce`, `Cancel` and `FinishedEvents` never panic, on a NaN or anything else, unless memory runs out or one of Stet's own functions, such as a logarithm or a quantile, gives an answer outside its range. The prover can't follow those, so their answers are checked on every call. A clock that jumps ahead can still cost you the history, as above.
 
 Also only tested, mostly on invented weeks: the usual load and the tolerance that a spike is judged by, how accurate a forecast is, how far the trend is carried, when a fall is accepted, how often the band holds, and all of the Go code. It hasn't been tried on real traffic.
