@@ -44,3 +44,56 @@ Limits that the owner has already settled behaved as README.md says: a rise that
 - 60 weeks in seven zones, with their clock changes, and bad zone names. Only Casablanca disagreed with Go's clock, from 20 September 2026. Go's zone rules were older than the library's.
 - A total base of just 20, cancelling twice and announcing the rest again, and 1,000 events from eight goroutines.
 - The largest count, forecasts for the years 1 and 9999, and a call after `Close`.
+
+## 6 January 2027, a second review, at 834cb67
+Five more bugs, all seen through the Go package on a release build. It looked where the first review didn't: at changes to the shape of the week, growth that stops, and one change on top of another.
+
+The shop, the office, the weeks and the readings are as above. "The watched office" has 60 requests a quarter out of hours, as from a health check every 15 seconds.
+
+### Bugs, worst first
+**1. Less traffic out of hours has every morning forecast too low for two weeks.** From week 6 on, the watched office is checked once a minute, so it has 15 a quarter out of hours. Its open hours never change.
+- Each weekday at 09:00 should be forecast at 4,000, as it has always been. NOTES.md says that a fall that changes the shape of the day is only learned as weekly dips are, and is overestimated until then.
+- All ten mornings of weeks 7 and 8 are forecast at 1,000, with a High of 1,000. On the first Monday, Expected stays there until 11:00.
+- If the check is turned off instead, Monday of week 7 is forecast at 172 and Friday of week 8 at 171, High included.
+- An event with factor 3 covers 09:00 to 17:00 on Wednesday of week 7, and 3,000 a quarter come. It should open at 12,000 and get an actual factor of 3. It opens at 3,000, and gets 12.
+- With Poisson counts, each of 50 histories had at least eight mornings whose High was under 2,000.
+
+**2. After fast growth stops, the forecast never settles.** The office's traffic doubles each week through weeks 6 to 13: it's multiplied by 2 to the power of the weeks since week 6 began, fractions included. From week 14 on, every open quarter has just 256,000 requests. So Wednesday at 09:00 should come to be forecast at 1,024,000, as it is by a new Forecaster that's given the last five weeks.
+
+| Week | 16 | 17 | 18 | 19 | 20 | 21 | 118 | 119 | 120 |
+|-|-|-|-|-|-|-|-|-|-|
+| Expected, in millions | 1.66 | 2.55 | 3.93 | 1.58 | 2.42 | 3.73 | 1.58 | 2.42 | 3.73 |
+
+After two years of identical weeks, every open hour is still over 40% too high. Six weeks of doubling are enough, even from 10 requests a quarter. So are twelve weeks of 50% growth, if the office closes at 13:00. It takes steady traffic: it happened in 20 of 20 histories with Poisson counts, in 9 with a further 3% of noise, and in 1 with 5%.
+
+**3. Three requests on Saturday bring Friday's freak back in the next week.** The office has 20,000 a quarter from 15:00 to 17:00 on Friday of week 6, and 3 requests in Saturday's 16:00 quarter. Unlike in the first review's bug 1, traffic never rises.
+
+| Then | Right | Given |
+|-|-|-|
+| No event | Monday of week 7 at 09:00 is forecast at 4,000 | 80,012, until its first quarter is in |
+| An event with factor 3 covers that Monday, and traffic triples | 12,000 an hour, an actual factor of 3, and 4,000 on Tuesday at 09:00 | 240,036 at 09:00 and still at 16:00, an actual factor of 0.15, and 80,012 on Tuesday |
+
+The right answers are the ones that it gives with 2 requests on Saturday. SPEC.md and rule 1 of NOTES.md say that a freak mustn't come back. README.md allows it for a surge of over 24 hours, but this one lasted two.
+
+**4. A 15-minute outage undoes a rise.** In the ticket's case 6, the office doubles from Thursday of week 6 on. Let it report zero for that Friday's 12:00 quarter.
+- Friday at 12:15, and Monday of week 7 at 09:00, should be forecast at 8,000, as they are if that quarter is a gap. README.md says that dips are kept out, and that a run of spikes ends when traffic is back to usual, or after a day with no more. Neither has happened.
+- Both are forecast at 4,000, with a High of 4,000, with or without the event. So the daemon halves its servers just as the service comes back.
+- Monday's event gets an actual factor of 6, where the ticket asks for "3, and not 6".
+
+**5. A rise that took a week is lost again on one morning, in its third and fourth weeks.** The office grows tenfold through week 6: it's multiplied by 10 to the power of the share of that week that has passed. From week 7 on, every open quarter has 10,000. Tuesday at 09:00 should be forecast at 40,000, since a rise that lasts is the new normal. It's 6,431 in week 8 and 6,491 in week 9, with a High of under 7,300. Growth of two to five times didn't do this.
+
+### Gaps for the owner to decide
+README.md or NOTES.md allows each of these, and each could hurt.
+1. **Should a rise by day alone be missed every morning?** The watched office's open hours triple from week 6 on, and its health check stays as it is. The first two hours of all ten mornings of weeks 6 and 7 are forecast at 4,000, and 12,000 come. README.md gives a rise's cost as two hours in all.
+2. **Should a long closure cost ten mornings?** The office reports zero through weeks 6 to 8, unannounced. The first two hours of every morning of weeks 9 and 10 are forecast at 0, and at 09:00 High is 0 too. README.md only warns of "the first two hours after it". A closure of 16 days costs no morning.
+3. **Should a steady health check narrow the band of the busy hours?** With 10% noise in its open quarters, the office's band holds 94% of its open hours, and the quiet office's holds 80%. With 20% noise that's 94% and 65%, and 17% of the quiet office's open hours are over High.
+4. **Should one closed quarter end a long silence?** The office has no metrics from week 6 until Monday of week 10 at 08:45, and has tripled meanwhile. After one reading of zero, "not enough history" becomes a forecast of 4,000 with a High of 4,000, and 12,000 come.
+
+README.md also says that it's proved that eight judged spikes in a row are followed. The claim only covers spikes that are each within a day of the last. Four spikes, a gap of 26 hours and four more aren't followed, as NOTES.md says.
+
+### Also tried, with no bug found
+- 6,000 drawn pairs of rises and falls, up to ten days apart, on four shapes of week. The three that never close were right again within two weeks. Two falls can keep the office too high for over five weeks, which looks like the first review's bug 3.
+- One day to six weeks of zeros, earlier opening, weekends that close or triple, and holidays and surges in the first two weeks. Each settled in the end.
+- Readings of 1, 7, 50 and 60 minutes of the same smooth traffic. Every forecast was within 4%.
+- Twenty years of readings, refusals, events and forecasts, with no growth in memory or in the time of a call.
+- 5,000 Forecasters at once, and 9,000 opened and closed. Go still recovers from a nil pointer, and still gets SIGTERM.
