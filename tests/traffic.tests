@@ -43,6 +43,9 @@ pub fn office(at: Int) -> F64 {
   if at % week < 5 * day and 9 * hour <= at % day < 17 * hour { 1_000.0 } else { 0.0 }
 }
 
+// The office, with a health check out of hours.
+pub fn watched(at: Int) -> F64 { max(office(at), 60.0) }
+
 pub fn shop(at: Int) -> F64 {
   if not (9 * hour <= at % day < 17 * hour) { return 200.0 }
   if at % week < 5 * day { 1_000.0 } else { 400.0 }
