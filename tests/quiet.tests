@@ -1,6 +1,6 @@
 // Services whose nights and weekends have a little traffic, which says little about their days.
 
-import ./traffic { Service, Weekday, event, office, time, watched }
+import ./traffic { Office, Service, Weekday, day, event, hour, office, time, watched, week }
 
 const weekdays = Weekday.all[..5]
 
@@ -40,5 +40,31 @@ test "a fall of both days and nights is still the level after two days" {
   for weekday in [Weekday.wednesday, :thursday] {
     service.replay_until(time(6, weekday, 9), at => changed(at, 0.25, 15.0))
     expect service.expects_about(1_000.0)
+  }
+}
+
+type Percent = Int where 0 <= it <= 100
+type TimeOfWeek = Int where 0 <= it < week
+type Outage = Int where 0 <= it <= 2 * hour
+
+// The outage comes as the office opens after a weekend, so it joins any run of quiet dips.
+test "however far the quiet times fall, no open hour is forecast under its own traffic" (
+  drawn: Office,
+  start: TimeOfWeek,
+  nights: Percent,
+  outage: Outage,
+) {
+  set_time_limit(120s)
+  days = each(1.0, 0.35)
+  down = time(7, :monday, 9)
+  var service = Service()
+  service.replay_until(time(5, :monday) + start, at => drawn.load(at))
+  for at in service.now..time(10, :monday) {
+    if at % hour == 0 and drawn.is_open_for_hour(at) {
+      expect service.forecast().expected >= 0.99 * days * 4_000.0
+    }
+
+    share = if drawn.is_open(at) { days } else { F64(nights) / 100.0 }
+    _ = service.report(if down <= at < down + outage { 0.0 } else { share * drawn.load(at) })
   }
 }

@@ -46,6 +46,25 @@ pub fn office(at: Int) -> F64 {
 // The office, with a health check out of hours.
 pub fn watched(at: Int) -> F64 { max(office(at), 60.0) }
 
+// Any office that's open for eight hours a week or more, from 09:00 on the week's first days. It
+// has 1,000 requests a quarter then, and `check` otherwise.
+pub data Office {
+  days: Int where 1 <= it <= 6,
+  hours: Int where 4 <= it <= 12,
+  check: Int where 0 <= it <= 120,
+} where days * hours >= 8
+
+pub fn Office.is_open(self, at: Int) -> Bool {
+  at % week < @days * day and 9 * hour <= at % day < (9 + @hours) * hour
+}
+
+pub fn Office.is_open_for_hour(self, at: Int) -> Bool { @is_open(at) and @is_open(at + hour - 1) }
+
+// `times` only multiplies the open hours.
+pub fn Office.load(self, at: Int, times: F64 = 1.0) -> F64 {
+  if @is_open(at) { times * 1_000.0 } else { F64(@check) }
+}
+
 pub fn shop(at: Int) -> F64 {
   if not (9 * hour <= at % day < 17 * hour) { return 200.0 }
   if at % week < 5 * day { 1_000.0 } else { 400.0 }
