@@ -14,6 +14,7 @@
 11. If I announce nothing, events change no answer. An announcement or a cancellation that's refused changes nothing.
 12. Each finished event is listed once, and its entry never changes, until 100 later ones push it out.
 13. The list of finished events makes no difference to any forecast, verdict or refusal.
+14. A fall that's only seen at my quiet times never becomes the level of my busy ones.
 
 ## Other rules
 - A quarter with under five minutes of readings is a gap. One with more is scaled up to the whole quarter.
@@ -31,6 +32,8 @@
 - A run of spikes or dips goes on while quarters miss by half the usual test. Gaps, planned quarters, and quarters too quiet to show it, neither end it nor count toward its lasting, but it's over after a day with nothing added.
 - Closed times and events don't count toward that day, measured or not, for a run of spikes whose latest quarter began over 24 hours after its first. If the clocks change meanwhile, the count can be an hour out.
 - A time of the week is closed if under half a request is usual in its quarter. One that has never been measured, or not for five weeks, isn't.
+- The load under which a time is quiet moves with the level, and is otherwise worked out once a day. An ordinary quarter at a quiet time teaches its own time of the week, and not the level or the trend. It can raise the next few hours' forecasts, and only lower those of quiet times.
+- A fall's size is the median of its busy quarters, and over two hours of them have to agree with it. Its quiet quarters still count toward its two days.
 - A run isn't added again to a time of the week that has learned it. If such a time is still unusual, traffic has changed again, and that change is followed at once.
 - "Weeks running" skips a week in which that quarter wasn't measured, or was planned. The pattern takes the mildest of those weeks.
 - A time of the week that has learned from a run isn't moved past its last load when that run becomes the new level. Nor is one that took an earlier part of the same change for a weekly peak or dip, before a weekend, a gap or a lull cut the run short.

@@ -17,6 +17,9 @@ table accepted_after(direction: Direction) -> Int {
   :below => 2 * quarters.per_day
 }
 
+// Up to this many dips at busy times are a short outage, which says nothing about the level.
+const longest_outage = 2 * quarters.per_hour
+
 // The level falls to no less than this share at a time, since a level of zero could never rise.
 const deepest_fall = 0.05
 
@@ -175,23 +178,34 @@ pub fn Episode.lasting_change(self) -> F64? {
 
   if @evidence.size < accepted_after(@direction) { return none }
 
-  factor = @median_ratio()
-  if @misfits(factor) > @evidence.size / 4 { none } else { max(factor, deepest_fall) }
+  factor = if @direction is :above { median_ratio(@evidence) } else { try @fall_when_busy() }
+  if misfits(@evidence, factor) > @evidence.size / 4 { none } else { max(factor, deepest_fall) }
 }
 
-pub fn Episode.median_ratio(self) -> F64 {
-  proved require not @evidence.is_empty()
+// Only busy times show how far traffic has fallen, and it takes more of them than a short outage.
+fn Episode.fall_when_busy(self) -> F64? {
+  claim if result is some(factor) { 0.0 <= factor <= 1e30 }
+
+  busy = @evidence.filter(each => not each.is_quiet)
+  if busy.is_empty() { return none }
+
+  factor = median_ratio(busy)
+  if busy.size - misfits(busy, factor) > longest_outage { factor } else { none }
+}
+
+fn median_ratio(evidence: [Unusual]) -> F64 {
+  proved require not evidence.is_empty()
   claim 0.0 <= result <= 1e30
 
-  ratios = @evidence.map(each => ratio(each.load, each.usual))
+  ratios = evidence.map(each => ratio(each.load, each.usual))
   functions.quantiles(ratios, [0.5], 0.0, 1e30)[0]
 }
 
 // Counts the quarters that would still be unusual if the level were multiplied by this.
-pub fn Episode.misfits(self, factor: F64) -> Int {
+fn misfits(evidence: [Unusual], factor: F64) -> Int {
   proved require 0.0 <= factor <= 1e30
 
-  @evidence.count(each => departure(factor * each.usual, each.load, each.tolerance) is not none)
+  evidence.count(each => departure(factor * each.usual, each.load, each.tolerance) is not none)
 }
 
 // Whether a rise has a day of quarters, most of them unlike last week, and one factor explains
@@ -199,5 +213,5 @@ pub fn Episode.misfits(self, factor: F64) -> Int {
 pub spec fn Episode.is_new_level(self) -> Bool {
   @evidence.size >= 24 * 4
     and @evidence.count(each => each.is_like_last_week) < 48
-    and @misfits(@median_ratio()) <= 24
+    and misfits(@evidence, median_ratio(@evidence)) <= 24
 }

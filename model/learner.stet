@@ -236,6 +236,7 @@ pub fn Learner.learn(edit self, place: Place, load: Load, announced: Calendar) -
       usual,
       tolerance,
       is_like_last_week,
+      is_quiet: @normal.is_quiet(place),
     }
 
     if edit @episode is some(run) and seen.has_learned_since(run.changed_at) {

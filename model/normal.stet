@@ -22,8 +22,14 @@ const swing_kept = 0.98
 // A trend says little about the far side of a long gap.
 const trend_reach = 2 * quarters.per_day
 
-// A quarter is quiet if it has less than half of the week's mean load, plus these requests.
-const quiet_margin = 10.0
+// A time is quiet if this many of the week's quarters usually have over so many times its load. The
+// busiest alone won't do, or a weekly batch job would make the working day quiet.
+const busiest_quarters = 8 * quarters.per_hour
+const times_quieter = 8.0
+
+// A quarter has half a say in the level if it has half of the week's mean load, plus these
+// requests.
+const say_margin = 10.0
 
 // A load is unusual if it misses by seven times the typical miss, which is about five standard
 // deviations, and by at least 0.3, which is 35% above a large load. Until the typical miss has been
@@ -42,16 +48,20 @@ pub const never_updated = -700_000_001
 pub type Sample { load: Load = 0.0, level: F64 = 0.0 }
   claim @level.abs() <= 2e20
 
+type Swing = F64 where -1.0 <= it <= 1e30
+
 // The level and the swing when they were last updated, and how much the level grows in a quarter.
 type Baseline {
   level: F64 = 0.0,
   trend: F64 = 0.0,
-  swing: F64 = 0.0,
+  swing: Swing = 0.0,
+
+  // The swing of busy times alone. They're never forecast by less, so quiet ones can't lower them.
+  busy_swing: Swing = 0.0,
   updated: Int where never_updated <= it <= 700_000_000 = never_updated,
 }
   // Each update is at a later quarter and only goes so far, so time runs out before these overflow.
   claim @trend.abs() <= @age() * 0.1 and @level.abs() <= @age() * 1e11
-  claim -1.0 <= @swing <= 1e30
 
 spec fn Baseline.age(self) -> F64 { F64(@updated - never_updated) }
 
@@ -62,23 +72,32 @@ fn Baseline.level_at(self, quarter: Quarter) -> F64 {
   @level + @trend * F64(min(quarter - @updated, trend_reach))
 }
 
-fn Baseline.swing_at(self, quarter: Quarter) -> F64 {
-  claim -1.0 <= result <= 1e30
+// Returns what's left of one of the swings by this quarter.
+fn Baseline.faded(self, swing: Swing, quarter: Quarter) -> Swing {
   claim if quarter > @updated { -0.995 <= result <= 0.995e30 }
 
-  @swing * functions.faded(swing_kept, max(quarter - @updated, 0))
+  swing * functions.faded(swing_kept, max(quarter - @updated, 0))
 }
 
-// Returns the baseline after a later quarter has moved the level by this much.
-fn Baseline.stepped(self, quarter: Quarter, level_step: F64, swing: F64) -> Baseline {
-  proved require quarter > @updated and level_step.abs() <= 100.0 and -1.0 <= swing <= 1e30
+fn swung(swing: F64, error: F64, say: F64) -> Swing {
+  proved require -0.995 <= swing <= 0.995e30 and -1.001 <= error <= 1.1e28 and 0.0 <= say <= 1.001
+
+  swing + swing_rate * say * (error - swing)
+}
+
+// Returns the baseline after a later quarter has missed its usual load by this share.
+fn Baseline.stepped(self, quarter: Quarter, error: F64, say: F64, busy_say: F64) -> Baseline {
+  proved require quarter > @updated and -1.001 <= error <= 1.1e28
+  proved require 0.0 <= say <= 1.001 and 0.0 <= busy_say <= 1.001
   claim result.updated == quarter and result.age() >= @age() + 0.9
 
+  level_step = functions.log1p(level_rate * busy_say * error)
   prove F64(quarter - never_updated) >= @age() + 0.9
   Baseline {
     level: @level_at(quarter) + level_step,
     trend: @trend + trend_rate * level_step,
-    swing,
+    swing: swung(@faded(@swing, quarter), error, say),
+    busy_swing: swung(@faded(@busy_swing, quarter), error, busy_say),
     updated: quarter,
   }
 }
@@ -89,20 +108,25 @@ fn Baseline.usual(self, quarter: Quarter, pattern: Sample) -> Load {
   min(pattern.load * growth, quarters.most_load)
 }
 
-fn Baseline.expected(self, quarter: Quarter, pattern: Sample) -> F64 {
+fn Baseline.expected(self, quarter: Quarter, pattern: Sample, is_quiet: Bool) -> F64 {
   claim 0.0 <= result <= 1.1e58
 
-  @usual(quarter, pattern) * (1.0 + @swing_at(quarter))
+  swing = if is_quiet { @swing } else { max(@swing, @busy_swing) }
+  @usual(quarter, pattern) * (1.0 + @faded(swing, quarter))
 }
 
 // A quarter's load, with the baseline and the pattern as they were before it was known.
-type Outcome { quarter: Quarter, load: Load, baseline: Baseline, pattern: Sample }
+type Outcome { quarter: Quarter, load: Load, baseline: Baseline, pattern: Sample, is_quiet: Bool }
 
 pub type Normal {
   baseline: Baseline,
   pub readonly pattern: [Sample; quarters.per_week],
   pub readonly band: Band,
   typical_miss: F64 = first_typical_miss,
+
+  // The load that the week's busiest quarters all reach. It's slow to find, so that's done daily.
+  busiest: Sample = Sample {},
+  busiest_found: Quarter? = none,
 
   // The latest ordinary quarters in a row, until they make an hour to score.
   unscored: List<Outcome> = [],
@@ -134,8 +158,15 @@ pub fn Normal.usual(self, place: Place) -> Load {
 pub fn Normal.expected(self, place: Place) -> F64 {
   claim 0.0 <= result <= 1.1e58
 
-  @baseline.expected(place.quarter, @pattern[place.slot])
+  @baseline.expected(place.quarter, @pattern[place.slot], @is_quiet(place))
 }
+
+// Returns the usual load under which a time is quiet. One with no traffic always is.
+pub fn Normal.quiet_under(self, now: Quarter) -> F64 {
+  max(@baseline.usual(now, @busiest) / times_quieter, quarters.least_traffic)
+}
+
+pub fn Normal.is_quiet(self, place: Place) -> Bool { @usual(place) < @quiet_under(place.quarter) }
 
 // Returns how far a load may miss the usual one, and still be ordinary.
 pub fn Normal.tolerance(self) -> F64 {
@@ -166,14 +197,25 @@ pub fn Normal.band_around(
 
 // Sets a slot's pattern so that this load is just what's usual.
 pub fn Normal.adopt(edit self, place: Place, load: Load) {
-  @pattern[place.slot] = Sample { load, level: @baseline.level_at(place.quarter) }
+  level = @baseline.level_at(place.quarter)
+  @pattern[place.slot] = Sample { load, level }
+  if @busiest_found is some(found) and place.quarter - found < quarters.per_day { return }
+
+  @busiest = Sample { load: @busiest_load(place.quarter), level }
+  @busiest_found = place.quarter
+}
+
+fn Normal.busiest_load(self, now: Quarter) -> Load {
+  loads = @pattern.map(sample => F64(@baseline.usual(now, sample)))
+  share_below = F64(quarters.per_week - busiest_quarters) / F64(quarters.per_week - 1)
+  min(functions.quantiles(loads, [share_below], 0.0, 1e29)[0], quarters.most_load)
 }
 
 pub fn Normal.multiply_level(edit self, quarter: Quarter, factor: F64) {
   proved require quarter > @updated() and 0.01 <= factor <= 1e30
 
   level = @baseline.level_at(quarter) + functions.ln(factor)
-  @baseline = Baseline { level, trend: @baseline.trend, swing: 0.0, updated: quarter }
+  @baseline = Baseline { level, trend: @baseline.trend, updated: quarter }
 }
 
 // Learns how noisy ordinary quarters are. A miss that's just like last week's isn't noise but a
@@ -200,23 +242,21 @@ pub fn Normal.smooth(edit self, place: Place, load: Load, pattern_rate: F64) {
     @calm_before(quarter) == if quarter == place.quarter + 1 { min(calm, 3) } else { 0 }
   }
 
-  @score(place, load)
+  is_quiet = @is_quiet(place)
+  @score(place, load, is_quiet)
 
   usual = @usual(place)
   error = (load - usual) / (usual + 1.0)
 
-  // A quiet quarter has little say: half the requests at night don't mean half in the morning.
-  quiet = @mean_load(place.quarter) / 2.0 + quiet_margin
-  weight = usual * usual / (usual * usual + quiet * quiet)
+  // A small load has little say, and a quiet time has none in the level: half the requests at night
+  // don't mean half in the morning.
+  half_say = @mean_load(place.quarter) / 2.0 + say_margin
+  say = usual * usual / (usual * usual + half_say * half_say)
+  busy_say = if is_quiet { 0.0 } else { say }
 
-  prove -1.001 <= error <= 1.1e28 and 0.0 <= weight <= 1.001
-  level_step = functions.log1p(level_rate * weight * error)
-  swing = @baseline.swing_at(place.quarter)
-  next_swing = swing + swing_rate * weight * (error - swing)
-  prove -1.0 <= next_swing <= 1e30
-
+  prove -1.001 <= error <= 1.1e28 and 0.0 <= say <= 1.001
   @adopt(place, min((1.0 - pattern_rate) * usual + pattern_rate * load, quarters.most_load))
-  @baseline = @baseline.stepped(place.quarter, level_step, next_swing)
+  @baseline = @baseline.stepped(place.quarter, error, say, busy_say)
 }
 
 // Estimates the week's mean load from every seventh hour, which takes in each hour of the day once.
@@ -234,13 +274,14 @@ fn Normal.mean_load(self, now: Quarter) -> F64 {
 }
 
 // Scores the hour that this quarter ends, against what would have been forecast as it began.
-fn Normal.score(edit self, place: Place, load: Load) {
+fn Normal.score(edit self, place: Place, load: Load, is_quiet: Bool) {
   if @unscored.last()?.quarter != place.quarter - 1 { @unscored.clear() }
   @unscored.push(Outcome {
     quarter: place.quarter,
     load,
     baseline: @baseline,
     pattern: @pattern[place.slot],
+    is_quiet,
   })
 
   if @unscored.size < quarters.per_hour { return }
@@ -256,10 +297,10 @@ fn expected_of(hour: [Outcome]) -> F64 {
 
   at_start = hour[0].baseline
   prove every each in hour {
-    0.0 <= at_start.expected(each.quarter, each.pattern) <= 1.1e58
+    0.0 <= at_start.expected(each.quarter, each.pattern, each.is_quiet) <= 1.1e58
   }
 
-  hour.sum(each => at_start.expected(each.quarter, each.pattern))
+  hour.sum(each => at_start.expected(each.quarter, each.pattern, each.is_quiet))
 }
 
 fn load_of(hour: [Outcome]) -> F64 {

@@ -125,6 +125,7 @@ pub data Unusual {
   usual: Load,
   tolerance: F64,
   is_like_last_week: Bool,
+  is_quiet: Bool,
 }
 
 // Returns the slot's new usual load if it has now been unusual for enough weeks running. That's the
