@@ -43,6 +43,27 @@ test "a fall of both days and nights is still the level after two days" {
   }
 }
 
+test "a rise by day alone is only missed on its first morning, and its nights are learned" {
+  var service = Service()
+  for midnight in time(6, :tuesday)..time(11, :monday) by day {
+    service.replay_until(midnight + 9 * hour, at => changed(at, 3.0, 60.0))
+    if office(service.now) > 0.0 { expect service.expects_about(12_000.0) }
+  }
+
+  service.replay_until(time(11, :saturday, 12), at => changed(at, 3.0, 60.0))
+  expect service.expects_about(240.0)
+}
+
+test "a freak that lasts until closing doesn't outlive a quiet weekend" {
+  var service = Service()
+  service.replay_until(time(6, :friday, 15), watched)
+  service.replay_until(time(6, :friday, 17), _ => 20_000.0)
+  for now in [time(7, :monday, 9), time(7, :friday, 15)] {
+    service.replay_until(now, watched)
+    expect service.expects_band(4_000.0, 4_000.0)
+  }
+}
+
 type Percent = Int where 0 <= it <= 100
 type TimeOfWeek = Int where 0 <= it < week
 type Outage = Int where 0 <= it <= 2 * hour
