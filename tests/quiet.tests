@@ -92,3 +92,24 @@ test "however far the quiet times fall, no open hour is forecast under its own t
     _ = service.report(if down <= at < down + outage { 0.0 } else { share * drawn.load(at) })
   }
 }
+
+type Times = Int where 2 <= it <= 100
+
+test "once a rise by day has gone on for over a day, every open hour is forecast with it" (
+  drawn: Office,
+  start: TimeOfWeek,
+  times: Times,
+) {
+  set_time_limit(120s)
+  if drawn.days < 2 { return }
+  var service = Service()
+  service.replay_until(drawn.settled() + start, at => drawn.load(at))
+  service.replay_until(drawn.has_lasted_by(service.now), at => drawn.load(at, F64(times)))
+  for at in service.now..service.now + 4 * week {
+    if at % hour == 0 and drawn.is_open_for_hour(at) {
+      expect service.expects_about(F64(times) * 4_000.0)
+    }
+
+    _ = service.report(drawn.load(at, F64(times)))
+  }
+}

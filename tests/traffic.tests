@@ -65,6 +65,17 @@ pub fn Office.load(self, at: Int, times: F64 = 1.0) -> F64 {
   if @is_open(at) { times * 1_000.0 } else { F64(@check) }
 }
 
+// Returns the Monday by which its open quarters alone have measured the noise.
+pub fn Office.settled(self) -> Int { (3 + 200.ceil_div(@days * @hours * hour)) * week }
+
+// Returns the end of the first quarter by which a rise from `start` has gone on for over a day,
+// with no weekend in it. The office has to be open on two days.
+pub fn Office.has_lasted_by(self, start: Int) -> Int {
+  var at = start
+  while not (@is_open(at) and @is_open(at + day + 1)) { at += 1 }
+  at + day + 2
+}
+
 pub fn shop(at: Int) -> F64 {
   if not (9 * hour <= at % day < 17 * hour) { return 200.0 }
   if at % week < 5 * day { 1_000.0 } else { 400.0 }
