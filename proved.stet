@@ -23,7 +23,7 @@ pub proof fn freaks_are_forgotten(real: Forecaster, twin: Forecaster, shared: In
   require history.replayed(real.lessons[..shared]) is some(start) and start.episode is none
   require lacks_just_the_freaks(twin.lessons, real.lessons, shared)
 
-  // The last run has ended, or is over a day old and no rise that waits out closing time or an
+  // The last run has ended, or is over a day old and no rise that waits out a quiet time or an
   // event, and the hour isn't past.
   require not real.learner.has_waiting_rise(quarters.containing(now), real.calendar)
   require real.learner.episode is none or every lesson in real.lessons[shared..] {
@@ -69,7 +69,7 @@ spec fn has_freak_at(slot: Slot, lessons: [Lesson], shared: Int) -> Bool {
 
 // Once a spike or a dip is over a day old, the forecast and its band are what they'd have been if
 // that quarter had never been reported. That holds even if a run was open already, unless it's a
-// rise that waits out closing time or an event.
+// rise that waits out a quiet time or an event.
 pub proof fn freak_is_forgotten(
   before: Learner,
   lesson: Lesson,

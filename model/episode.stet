@@ -49,6 +49,7 @@ pub type Episode {
 
   highest_usual: Load = 0.0,
   highest_excess: Load = 0.0,
+  was_busy: Bool = false,
 
   // The latest quarters that point to a change of level, up to as many as it takes to accept one.
   pub readonly evidence: List<Unusual> = [],
@@ -82,6 +83,7 @@ pub fn Episode.add(edit self, next: Unusual, is_explained: Bool) {
   @recent_load = (@recent_load + next.load) / 2.0
   @highest_usual = max(@highest_usual, next.usual)
   @highest_excess = max(@highest_excess, next.load - next.usual)
+  @was_busy = @was_busy or not next.is_quiet
   if is_explained {
     if @evidence.size < accepted_after(@direction) {
       @evidence.retain(each => each.slot != next.slot)
@@ -104,7 +106,7 @@ pub fn Episode.change_again(edit self, next: Unusual) {
   @recent_load = next.load
 }
 
-// A rise that has gone on for over a day is no freak, so it waits out closed times and events.
+// A rise that has gone on for over a day is no freak, so it waits out quiet times and events.
 pub fn Episode.outlasts_closing(self) -> Bool {
   @direction is :above and @last - @first > quarters.per_day
 }
@@ -113,26 +115,26 @@ pub fn Episode.has_lapsed(
   self,
   now: Quarter,
   announced: Calendar,
-  is_closed: fn(Slot) -> Bool,
+  is_quiet: fn(Slot) -> Bool,
 ) -> Bool {
-  spec is_all_open = (every slot: Slot { not is_closed(slot) }) and announced.is_free(@last, now)
+  spec is_all_busy = (every slot: Slot { not is_quiet(slot) }) and announced.is_free(@last, now)
   claim if now - @last <= 24 * 4 { not result } else if not @outlasts_closing() { result }
-  claim if now - @last > 24 * 4 and is_all_open { result }
+  claim if now - @last > 24 * 4 and is_all_busy { result }
 
   passed = now - @last
   if passed <= lifetime { return false }
   if not @outlasts_closing() { return true }
 
-  var open = 0
+  var busy = 0
   for ahead in 1..=min(passed, quarters.per_week) {
-    invariant open <= lifetime
+    invariant busy <= lifetime
 
-    if is_closed((@last_slot + ahead) % quarters.per_week) { continue }
+    if is_quiet((@last_slot + ahead) % quarters.per_week) { continue }
     for weeks in 0..1 + (passed - ahead) / quarters.per_week {
-      invariant if is_all_open { open >= ahead - 1 + weeks }
+      invariant if is_all_busy { busy >= ahead - 1 + weeks }
 
-      if not announced.is_planned(@last + ahead + weeks * quarters.per_week) { open += 1 }
-      if open > lifetime { return true }
+      if not announced.is_planned(@last + ahead + weeks * quarters.per_week) { busy += 1 }
+      if busy > lifetime { return true }
     }
   }
 
@@ -159,9 +161,10 @@ pub fn ratio(load: Load, usual: Load) -> F64 {
   load / max(usual, least_usual)
 }
 
-// Returns true if a quarter is too quiet for the run to show in it, as a small service's nights
-// are.
-pub fn Episode.is_hidden_in(self, usual: Load, tolerance: F64) -> Bool {
+// Returns true if an ordinary quarter doesn't end the run. A quiet time says nothing of a rise at
+// busy ones, and any load may be too small for the run to show in it.
+pub fn Episode.is_hidden_in(self, usual: Load, is_quiet: Bool, tolerance: F64) -> Bool {
+  if is_quiet and @was_busy and @direction is :above { return true }
   usual < @highest_usual / 4.0 and departure(usual, @projected(usual), tolerance) is none
 }
 

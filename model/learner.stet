@@ -55,19 +55,19 @@ pub spec fn Learner.may_have_change(self, slot: Slot) -> Bool {
     and (seen.recurred is not none or (@episode is some(run) and seen.last >= run.first))
 }
 
-// Whether a run of spikes has gone on for over a day, and there's a closed time or an event for it
+// Whether a run of spikes has gone on for over a day, and there's a quiet time or an event for it
 // to wait out.
 pub spec fn Learner.has_waiting_rise(self, now: Quarter, announced: Calendar) -> Bool {
   @episode is some(run)
     and run.direction is :above
     and run.last - run.first > 24 * 4
-    and (@has_closed_time(now) or not announced.is_free(run.last, now))
+    and (@has_quiet_time(now) or not announced.is_free(run.last, now))
 }
 
-spec fn Learner.has_closed_time(self, now: Quarter) -> Bool {
+spec fn Learner.has_quiet_time(self, now: Quarter) -> Bool {
   opaque
 
-  any slot: Slot { @is_closed(Place { quarter: now, slot }) }
+  any slot: Slot { @is_quiet(Place { quarter: now, slot }) }
 }
 
 // Whether there's no run, or only one that's over a day old and isn't waiting.
@@ -87,9 +87,9 @@ fn Learner.remembered(self, place: Place) -> Sightings? {
   if seen.has_lapsed(place.quarter) { none } else { seen }
 }
 
-// A time that isn't remembered isn't closed, since a gap is never taken for zero traffic.
-fn Learner.is_closed(self, place: Place) -> Bool {
-  @remembered(place) is not none and quarters.is_no_traffic(@normal.usual(place))
+// A time that isn't remembered isn't quiet, since a gap is never taken for zero traffic.
+fn Learner.is_quiet(self, place: Place) -> Bool {
+  @remembered(place) is not none and @normal.is_quiet(place)
 }
 
 // Returns the latest quarter of a run that would wait out an event.
@@ -102,7 +102,7 @@ fn Learner.has_lapsed(self, run: Episode, now: Quarter, announced: Calendar) -> 
     result == (now - run.last > 24 * 4)
   }
 
-  run.has_lapsed(now, announced, slot => @is_closed(Place { quarter: now, slot }))
+  run.has_lapsed(now, announced, slot => @is_quiet(Place { quarter: now, slot }))
 }
 
 // Judges a quarter, and learns from it. A spike or a dip is kept out of what's normal altogether.
@@ -226,6 +226,7 @@ pub fn Learner.learn(edit self, place: Place, load: Load, announced: Calendar) -
 
   usual = @normal.usual(place)
   tolerance = @normal.tolerance()
+  is_quiet = @is_quiet(place)
   if @unusual(usual, load) is some(direction) {
     is_like_last_week = seen.is_like_last_week(load, tolerance)
     unusual = Unusual {
@@ -236,7 +237,7 @@ pub fn Learner.learn(edit self, place: Place, load: Load, announced: Calendar) -
       usual,
       tolerance,
       is_like_last_week,
-      is_quiet: @normal.is_quiet(place),
+      is_quiet,
     }
 
     if edit @episode is some(run) and seen.has_learned_since(run.changed_at) {
@@ -248,7 +249,7 @@ pub fn Learner.learn(edit self, place: Place, load: Load, announced: Calendar) -
     return @hold(place, unusual, recurring)
   }
 
-  if @episode is some(run) and not run.is_hidden_in(usual, tolerance) { @episode = none }
+  if @episode is some(run) and not run.is_hidden_in(usual, is_quiet, tolerance) { @episode = none }
   @normal.learn_noise(usual, seen.last_load, load)
   @normal.smooth(place, load, seen.add_ordinary(place.quarter, load))
   @sightings[place.slot] = seen
