@@ -46,6 +46,13 @@ pub fn office(at: Int) -> F64 {
 // The office, with a health check out of hours.
 pub fn watched(at: Int) -> F64 { max(office(at), 60.0) }
 
+// The office, with twice its traffic from Thursday of week 6 on.
+pub fn doubled_office(at: Int) -> F64 {
+  if at < time(6, :thursday) { office(at) } else { 2.0 * office(at) }
+}
+
+pub const mondays_sale = event(time(7, :monday), time(7, :tuesday), 3.0)
+
 // Any office that's open for eight hours a week or more, from 09:00 on the week's first days. It
 // has 1,000 requests a quarter then, and `check` otherwise.
 pub data Office {
