@@ -1,6 +1,6 @@
 // Dips that come during a rise.
 
-import ./traffic { Service, doubled_office, hour, mondays_sale, time }
+import ./traffic { Office, Service, doubled_office, hour, is_within, mondays_sale, time, week }
 
 const noon = time(6, :friday, 12)
 
@@ -34,4 +34,50 @@ test "the band covers both a spike and the dip that follows it" {
   _ = service.report(100.0)
   expect service.expects_about(4_000.0)
   expect service.forecast().low < 420.0 and service.forecast().high > 7_600.0
+}
+
+type TimeOfWeek = Int where 0 <= it < week
+type Times = Int where 2 <= it <= 100
+
+// It comes after this many open quarters of the rise, and leaves a few requests in each of its own.
+data Outage {
+  lead: Int where 1 <= it <= 12 * hour,
+  length: Int where 1 <= it <= 2 * hour,
+  requests: Int where 0 <= it <= 300,
+}
+
+test "short outages, and any dips at quiet times, leave a rise as gaps would" (
+  drawn: Office,
+  start: TimeOfWeek,
+  times: Times,
+  outages: [Outage; 3],
+  is_check_off: Bool,
+) {
+  set_time_limit(120s)
+  var service = Service()
+  service.replay_until(drawn.settled() + start, at => drawn.load(at))
+  var with_gaps = copy service
+
+  var down = List<Int?>()
+  for outage in outages {
+    down.grow_by(outage.lead, none)
+    down.grow_by(outage.length, outage.requests)
+  }
+
+  var opened = 0
+  for at in service.now..service.now + week - hour {
+    var dip: Int? = if is_check_off and not drawn.is_open(at) { 0 } else { none }
+    if drawn.is_open(at) {
+      if opened < down.size { dip = down[opened] }
+      opened += 1
+    }
+
+    if drawn.is_open_for_hour(at) {
+      expect is_within(1.0, service.forecast().expected, with_gaps.forecast().expected)
+    }
+
+    load = drawn.load(at, F64(times))
+    _ = service.report(dip.map(requests => F64(requests)) else load)
+    if dip is none { _ = with_gaps.report(load) } else { with_gaps.now += 1 }
+  }
 }
