@@ -2,7 +2,7 @@
 
 ## Rules that must always hold
 1. A reading that's judged a freak spike doesn't come back as next week's forecast, whatever my opening hours.
-2. A rise that lasts becomes the new normal, and quiet times don't undo it.
+2. A rise that lasts becomes the new normal, and neither quiet times nor a short outage undo it.
 3. A gap in my metrics is never taken for zero traffic.
 4. A gap never shifts the weekly pattern: Monday at nine stays Monday at nine.
 5. Until it has enough history, it tells me so, and gives me no number to act on.
@@ -30,6 +30,7 @@
 - An hour that ended before the last reading did isn't forecast.
 - The trend is carried at most two days past the last quarter that was learned from.
 - A run of spikes or dips goes on while quarters miss by half the usual test. Gaps, planned quarters, and quarters with too little traffic to show it, neither end it nor count toward its lasting, but it's over after a day with nothing added. An ordinary quarter at a quiet time doesn't end a run that has had a spike at a busy one.
+- Any spike ends a run of dips. A run of dips only ends one of spikes once over eight of its quarters were busy ones, and until then counts as a gap in it.
 - Quiet times and events don't count toward that day, measured or not, for a run of spikes whose latest quarter began over 24 hours after its first. If the clocks change meanwhile, the count can be an hour out.
 - A time of the week is closed if under half a request is usual in its quarter, and is then quiet too. One that has never been measured, or not for five weeks, is neither.
 - The load under which a time is quiet moves with the level, and is otherwise worked out once a day. An ordinary quarter at a quiet time teaches its own time of the week, and not the level or the trend. It can raise the next few hours' forecasts, and only lower those of quiet times.

@@ -4,6 +4,7 @@ part proofs/events, proofs/freaks, proofs/rises
 
 import ./forecaster { Forecaster }
 import ./model/calendar { Calendar }
+import ./model/episode { Episode }
 import ./model/history { Lesson }
 import ./model/learner { Learner, Part, outside_events }
 import ./model/meter
@@ -20,13 +21,13 @@ pub proof fn freaks_are_forgotten(real: Forecaster, twin: Forecaster, shared: In
   require identical(real.calendar.events, twin.calendar.events)
   require real.calendar.events.is_empty() or identical(real.turnout, twin.turnout)
   require 0 <= shared <= real.lessons.size
-  require history.replayed(real.lessons[..shared]) is some(start) and start.episode is none
+  require history.replayed(real.lessons[..shared]) is some(start) and start.has_no_run()
   require lacks_just_the_freaks(twin.lessons, real.lessons, shared)
 
   // The last run has ended, or is over a day old and no rise that waits out a quiet time or an
   // event, and the hour isn't past.
   require not real.learner.has_waiting_rise(quarters.containing(now), real.calendar)
-  require real.learner.episode is none or every lesson in real.lessons[shared..] {
+  require real.learner.has_no_run() or every lesson in real.lessons[shared..] {
     if lesson.is_freak() { quarters.containing(now) - lesson.place.quarter > 24 * 4 }
   }
 
@@ -106,7 +107,7 @@ pub proof fn rise_is_followed(forecaster: Forecaster, now: Moment) {
     parts = forecaster.hour_from(now)
     outside = outside_events(parts)
     planned = forecaster.learner.in_events(quarters.containing(now), parts, forecaster.calendar)
-    forecaster.learner.episode is some(run)
+    forecaster.learner.rise is some(run)
       and identical(hour.expected, forecaster.learner.if_lasting(run, outside) + planned.greater)
   }
 
@@ -120,7 +121,7 @@ pub proof fn day_of_spikes_is_no_new_level(forecaster: Forecaster) {
 
   require history.spikes_in_a_row(forecaster.lessons) >= 24 * 4
 
-  claim forecaster.learner.episode is some(run)
+  claim forecaster.learner.rise is some(run)
     and run.evidence.size == 24 * 4
     and (every back in 1..=24 * 4 {
       identical(run.evidence[24 * 4 - back].load, lessons[lessons.size - back].load)

@@ -14,6 +14,24 @@ const tail = 0.025
 // The requests that are expected in an hour, and the band around them.
 pub data Forecast { low: F64, expected: F64, high: F64 } where 0.0 <= low <= expected <= high
 
+// The likeliest load for an hour's parts outside events, and the range of those that it may have.
+pub type Outlook { pub readonly least: F64, pub readonly likeliest: F64, pub readonly most: F64 }
+  claim 0.0 <= @least <= @likeliest <= @most <= 1e59
+
+pub fn Outlook.new(load: F64) -> Outlook {
+  proved require 0.0 <= load <= 1e59
+
+  Outlook { least: load, likeliest: load, most: load }
+}
+
+pub fn Outlook.allow_for(edit self, load: F64, is_likeliest: Bool) {
+  proved require 0.0 <= load <= 1e59
+
+  @least = min(@least, load)
+  @most = max(@most, load)
+  if is_likeliest { @likeliest = load }
+}
+
 // The smaller and the larger of an event's plan and its corrected load. The larger is expected.
 pub data Planned { lesser: F64 = 0.0, greater: F64 = 0.0 }
 
@@ -66,24 +84,17 @@ fn next_to_forget(hours: [F64?]) -> Int {
   hours.find_where(miss => miss is none) else 0
 }
 
-// Draws a band that holds both the expected load and an alternative to it, or returns none until
+// Draws a band that holds every load that the outlook has allowed for, or returns none until
 // enough hours have been scored. The scores are of forecasts that had fresh readings to go on, so
 // the band widens with the time that has passed without any. The hour's parts that are in events
 // add `planned` to either load.
-pub fn Band.around(
-  self,
-  expected: F64,
-  alternative: F64,
-  planned: Planned,
-  blind_quarters: Int,
-) -> Forecast? {
-  proved require 0.0 <= expected <= 1e59 and 0.0 <= alternative <= 1e59
+pub fn Band.around(self, outlook: Outlook, planned: Planned, blind_quarters: Int) -> Forecast? {
   proved require 0.0 <= planned.lesser <= planned.greater <= 1e29
   proved require 0 <= blind_quarters <= 2_000_000_000
   claim (result is not none) == (@recent.size >= 24 * 4)
   claim if result is some(band) {
-    identical(band.expected, expected + planned.greater)
-      and band.low <= expected + planned.lesser
+    identical(band.expected, outlook.likeliest + planned.greater)
+      and band.low <= outlook.likeliest + planned.lesser
       and band.high <= 2e59
   }
 
@@ -101,11 +112,11 @@ pub fn Band.around(
 
   ends = functions.quantiles(errors, [tail, 1.0 - tail], -1_000.0, 1_000.0)
   widening = (1.0 + F64(blind_quarters) / F64(quarters.per_day)).sqrt()
-  low = misses.load_at(min(expected, alternative) + planned.lesser, widening * ends[0])
-  high = misses.load_at(max(expected, alternative) + planned.greater, widening * ends[1])
+  low = misses.load_at(outlook.least + planned.lesser, widening * ends[0])
+  high = misses.load_at(outlook.most + planned.greater, widening * ends[1])
   Forecast {
-    low: min(low, expected + planned.lesser),
-    expected: expected + planned.greater,
-    high: max(high, expected + planned.greater),
+    low: min(low, outlook.likeliest + planned.lesser),
+    expected: outlook.likeliest + planned.greater,
+    high: max(high, outlook.likeliest + planned.greater),
   }
 }

@@ -17,7 +17,7 @@ table accepted_after(direction: Direction) -> Int {
   :below => 2 * quarters.per_day
 }
 
-// Up to this many dips at busy times are a short outage, which says nothing about the level.
+// Up to this many dips at busy times are a short outage, which says nothing of a rise or a fall.
 const longest_outage = 2 * quarters.per_hour
 
 // The level falls to no less than this share at a time, since a level of zero could never rise.
@@ -142,6 +142,10 @@ pub fn Episode.has_lapsed(
 }
 
 pub fn Episode.is_followed(self) -> Bool { @direction is :above and @length >= followed_after }
+
+pub fn Episode.is_long_outage(self) -> Bool {
+  @evidence.count(each => not each.is_quiet) > longest_outage
+}
 
 // Returns the load that a quarter will have if the run goes on. Where under one request was usual,
 // the run is no multiple of that, so the rest of it is taken to be added to every quarter.

@@ -1,6 +1,6 @@
 // Decides what each finished quarter teaches, and whether enough is known to forecast.
 
-import ./band { Forecast, Planned }
+import ./band { Forecast, Outlook, Planned }
 import ./calendar { Calendar }
 import ./episode { Episode }
 import ./functions
@@ -25,16 +25,22 @@ pub data Part { place: Place, micros: Int where 0 <= it <= micros_per_quarter, p
 pub type Learner {
   pub readonly normal: Normal,
   pub readonly sightings: [Sightings?; quarters.per_week],
-  pub readonly episode: Episode? = none,
   pub readonly last_measured: Quarter? = none,
+
+  // The open runs of spikes and of dips. There are both while a rise waits out some dips.
+  pub readonly rise: Episode? = none,
+  pub readonly fall: Episode? = none,
 
   // When the level last jumped for traffic that was unlike the week before.
   last_novel_jump: Quarter? = none,
 }
+  claim @rise?.direction != :below and @fall?.direction != :above
+
   // Nothing in it is dated after the last quarter that was measured.
   claim @normal.updated()
     <= (if @last_measured is some(last) { Int(last) } else { normal.never_updated })
-  claim if @episode is some(run) { @last_measured is some(last) and run.last <= last }
+  claim if @rise is some(run) { @last_measured is some(last) and run.last <= last }
+  claim if @fall is some(run) { @last_measured is some(last) and run.last <= last }
   claim every slot: Slot {
     if @sightings[slot] is some(seen) { @last_measured is some(last) and seen.last <= last }
   }
@@ -49,17 +55,18 @@ pub spec fn Learner.is_ready_for(self, place: Place) -> Bool {
     and place.quarter - seen.last <= 35 * 24 * 4
 }
 
-// Whether a slot was last read during the open run, or has a weekly peak or dip that isn't settled.
+// Whether a slot was last read during an open run, or has a weekly peak or dip that isn't settled.
 pub spec fn Learner.may_have_change(self, slot: Slot) -> Bool {
   @sightings[slot] is some(seen)
-    and (seen.recurred is not none or (@episode is some(run) and seen.last >= run.first))
+    and (seen.recurred is not none
+      or (@rise is some(run) and seen.last >= run.first)
+      or (@fall is some(run) and seen.last >= run.first))
 }
 
 // Whether a run of spikes has gone on for over a day, and there's a quiet time or an event for it
 // to wait out.
 pub spec fn Learner.has_waiting_rise(self, now: Quarter, announced: Calendar) -> Bool {
-  @episode is some(run)
-    and run.direction is :above
+  @rise is some(run)
     and run.last - run.first > 24 * 4
     and (@has_quiet_time(now) or not announced.is_free(run.last, now))
 }
@@ -70,9 +77,12 @@ spec fn Learner.has_quiet_time(self, now: Quarter) -> Bool {
   any slot: Slot { @is_quiet(Place { quarter: now, slot }) }
 }
 
-// Whether there's no run, or only one that's over a day old and isn't waiting.
+pub spec fn Learner.has_no_run(self) -> Bool { @rise is none and @fall is none }
+
+// Whether any run is over a day old, and isn't waiting.
 pub spec fn Learner.is_calm(self, now: Quarter, announced: Calendar) -> Bool {
-  (if @episode is some(run) { now - run.last > 24 * 4 } else { true })
+  (if @rise is some(run) { now - run.last > 24 * 4 } else { true })
+    and (if @fall is some(run) { now - run.last > 24 * 4 } else { true })
     and not @has_waiting_rise(now, announced)
 }
 
@@ -94,11 +104,12 @@ fn Learner.is_quiet(self, place: Place) -> Bool {
 
 // Returns the latest quarter of a run that would wait out an event.
 pub fn Learner.waiting_since(self) -> Quarter? {
-  if @episode is some(run) and run.outlasts_closing() { run.last } else { none }
+  if @rise is some(run) and run.outlasts_closing() { run.last } else { none }
 }
 
 fn Learner.has_lapsed(self, run: Episode, now: Quarter, announced: Calendar) -> Bool {
-  claim if identical(@episode, some(run)) and not @has_waiting_rise(now, announced) {
+  claim if run.direction is :below
+      or (identical(@rise, some(run)) and not @has_waiting_rise(now, announced)) {
     result == (now - run.last > 24 * 4)
   }
 
@@ -114,7 +125,8 @@ pub fn Learner.learn(edit self, place: Place, load: Load, announced: Calendar) -
 
   // A freak leaves a run open, and neither earns its slot trust nor loses it.
   claim if result is :spike | :dip {
-    @episode?.last == place.quarter and @trusts(place.slot) == (old self).trusts(place.slot)
+    (if result is :spike { @rise } else { @fall })?.last == place.quarter
+      and @trusts(place.slot) == (old self).trusts(place.slot)
   }
 
   // A load that's far above the usual one isn't ordinary, and one that's near it isn't a freak.
@@ -126,8 +138,7 @@ pub fn Learner.learn(edit self, place: Place, load: Load, announced: Calendar) -
 
   // A spike is added to the run of them, and is remembered for next week.
   claim if result is :spike {
-    @episode is some(run)
-      and run.direction is :above
+    @rise is some(run)
       and run.evidence.last() is some(latest)
       and identical(latest.load, load)
       and not run.is_new_level()
@@ -136,10 +147,9 @@ pub fn Learner.learn(edit self, place: Place, load: Load, announced: Calendar) -
   }
 
   claim if result is :spike
-      and old @episode is some(earlier)
-      and earlier.direction is :above
+      and old @rise is some(earlier)
       and place.quarter - earlier.last <= 24 * 4 {
-    @episode is some(run)
+    @rise is some(run)
       and run.length == earlier.length + 1
       and run.evidence.size == min(earlier.evidence.size + 1, 24 * 4)
       and every back in 1..run.evidence.size {
@@ -213,7 +223,8 @@ pub fn Learner.learn(edit self, place: Place, load: Load, announced: Calendar) -
   }
 
   @last_measured = place.quarter
-  if @episode is some(run) and @has_lapsed(run, place.quarter, announced) { @episode = none }
+  if @rise is some(run) and @has_lapsed(run, place.quarter, announced) { @rise = none }
+  if @fall is some(run) and @has_lapsed(run, place.quarter, announced) { @fall = none }
 
   var seen = @remembered(place) else {
     @normal.adopt(place, load)
@@ -240,7 +251,8 @@ pub fn Learner.learn(edit self, place: Place, load: Load, announced: Calendar) -
       is_quiet,
     }
 
-    if edit @episode is some(run) and seen.has_learned_since(run.changed_at) {
+    edit ongoing = if direction is :above { @rise } else { @fall }
+    if edit ongoing is some(run) and seen.has_learned_since(run.changed_at) {
       run.change_again(unusual)
     }
 
@@ -249,7 +261,8 @@ pub fn Learner.learn(edit self, place: Place, load: Load, announced: Calendar) -
     return @hold(place, unusual, recurring)
   }
 
-  if @episode is some(run) and not run.is_hidden_in(usual, is_quiet, tolerance) { @episode = none }
+  if @rise is some(run) and not run.is_hidden_in(usual, is_quiet, tolerance) { @rise = none }
+  if @fall is some(run) and not run.is_hidden_in(usual, is_quiet, tolerance) { @fall = none }
   @normal.learn_noise(usual, seen.last_load, load)
   @normal.smooth(place, load, seen.add_ordinary(place.quarter, load))
   @sightings[place.slot] = seen
@@ -271,11 +284,9 @@ fn Learner.unusual(self, usual: Load, load: Load) -> Direction? {
   claim if result == :below { miss < -(@normal.tolerance() / 2.0) }
 
   tolerance = @normal.tolerance()
-  if @episode is some(run) and departure(usual, load, tolerance / 2.0) == run.direction {
-    return run.direction
-  }
-
-  departure(usual, load, tolerance)
+  direction = try departure(usual, load, tolerance / 2.0)
+  has_run = if direction is :above { @rise is not none } else { @fall is not none }
+  if has_run { direction } else { departure(usual, load, tolerance) }
 }
 
 // Adds an unusual quarter to the run of them. It changes the pattern if it has a load that recurs
@@ -283,18 +294,19 @@ fn Learner.unusual(self, usual: Load, load: Load) -> Direction? {
 fn Learner.hold(edit self, place: Place, unusual: Unusual, recurring: Load?) -> Verdict {
   proved require @last_measured == place.quarter and unusual.quarter == place.quarter
   proved require @normal.updated() < place.quarter
-  proved require if @episode is some(run) { run.last < place.quarter } else { true }
+  proved require if @rise is some(run) { run.last < place.quarter } else { true }
+  proved require if @fall is some(run) { run.last < place.quarter } else { true }
 
-  var run = match @episode.take() {
-    some(ongoing) if ongoing.direction == unusual.direction => ongoing
-    else => Episode(unusual)
-  }
-
+  ongoing = if unusual.direction is :above { @rise.take() } else { @fall.take() }
+  var run = ongoing else Episode(unusual)
   run.add(unusual, is_explained: recurring is not none)
+
+  // Any spike ends a fall, but it takes a long outage to end a rise.
+  if run.direction is :above { @fall = none } else if run.is_long_outage() { @rise = none }
 
   if recurring is some(load) {
     @normal.adopt(place, load)
-    @episode = run
+    @keep(run)
     return :new_normal
   }
 
@@ -307,8 +319,14 @@ fn Learner.hold(edit self, place: Place, unusual: Unusual, recurring: Load?) -> 
     return :new_normal
   }
 
-  @episode = run
+  @keep(run)
   if unusual.direction is :above { :spike } else { :dip }
+}
+
+fn Learner.keep(edit self, take run: Episode) {
+  proved require @last_measured == run.last
+
+  if run.direction is :above { @rise = run } else { @fall = run }
 }
 
 // A slot that has learned a load since traffic changed has taken in some or all of the change
@@ -414,11 +432,7 @@ pub fn Learner.forecast(self, now: Quarter, hour: [Part], announced: Calendar) -
       and every part in hour { @is_ready_for(part.place) and @is_ready_for(part.source()) })
 
   // After two hours of spikes, the forecast outside events is of their going on.
-  claim if succeeds
-      and @episode is some(run)
-      and run.direction is :above
-      and run.length >= 8
-      and now - run.last <= 24 * 4 {
+  claim if succeeds and @rise is some(run) and run.length >= 8 and now - run.last <= 24 * 4 {
     identical(
       result.expected,
       @if_lasting(run, outside_events(hour)) + @in_events(now, hour, announced).greater,
@@ -434,9 +448,9 @@ pub fn Learner.forecast(self, now: Quarter, hour: [Part], announced: Calendar) -
   if now - last_measured > longest_silence { fail :history_too_old }
   if not hour.all(part => @can_forecast(part.place, part.plan)) { fail :not_enough_history }
 
-  (expected, alternative) = @outlook(now, outside_events(hour), announced)
+  outlook = @outlook(now, outside_events(hour), announced)
   planned = @in_events(now, hour, announced)
-  @normal.band_around(expected, alternative, planned, now) else fail :not_enough_history
+  @normal.band_around(outlook, planned, now) else fail :not_enough_history
 }
 
 pub fn outside_events(hour: [Part]) -> List<Part> { hour.filter(part => part.plan is none) }
@@ -474,7 +488,7 @@ fn Learner.base(self, place: Place, now: Quarter, announced: Calendar) -> Base {
     identical(result, @normal.expected(place))
   }
 
-  if @episode is some(run)
+  if @rise is some(run)
       and run.outlasts_closing()
       and run.is_followed()
       and not @has_lapsed(run, now, announced) {
@@ -484,23 +498,21 @@ fn Learner.base(self, place: Place, now: Quarter, announced: Calendar) -> Base {
   @normal.expected(place)
 }
 
-// Returns the likelier load for the hour, and then the other one. They only differ during a run of
-// spikes or dips, which may either go on or end.
-fn Learner.outlook(self, now: Quarter, hour: [Part], announced: Calendar) -> (F64, F64) {
+// Its loads only differ during a run of spikes or dips, which may either go on or end.
+fn Learner.outlook(self, now: Quarter, hour: [Part], announced: Calendar) -> Outlook {
   proved require hour.size <= 5
-  claim 0.0 <= result.0 <= 1e59 and 0.0 <= result.1 <= 1e59
-  claim if @is_calm(now, announced) {
-    identical(result.0, load_if_normal(@normal, hour))
-      and identical(result.1, load_if_normal(@normal, hour))
+  claim if @is_calm(now, announced) { identical(result, Outlook(load_if_normal(@normal, hour))) }
+
+  var outlook = Outlook(load_if_normal(@normal, hour))
+  if @fall is some(run) and not @has_lapsed(run, now, announced) {
+    outlook.allow_for(@if_lasting(run, hour), is_likeliest: false)
   }
 
-  if_normal = load_if_normal(@normal, hour)
-  if @episode is some(run) and not @has_lapsed(run, now, announced) {
-    if_lasting = @if_lasting(run, hour)
-    return if run.is_followed() { (if_lasting, if_normal) } else { (if_normal, if_lasting) }
+  if @rise is some(run) and not @has_lapsed(run, now, announced) {
+    outlook.allow_for(@if_lasting(run, hour), is_likeliest: run.is_followed())
   }
 
-  (if_normal, if_normal)
+  outlook
 }
 
 // Returns the hour's load if there's no run, or it ends.
@@ -514,7 +526,7 @@ fn load_if_normal(learned: Normal, hour: [Part]) -> F64 {
 
 spec fn calm_forecast(learned: Normal, now: Quarter, hour: [Part]) -> Forecast? {
   outside = load_if_normal(learned, outside_events(hour))
-  learned.band_around(outside, outside, calm_events(learned, hour), now)
+  learned.band_around(Outlook(outside), calm_events(learned, hour), now)
 }
 
 spec fn calm_events(learned: Normal, hour: [Part]) -> Planned {

@@ -3,7 +3,7 @@
 // traffic to a slot that has none. The level is kept as a logarithm, so that it can't drift out of
 // range.
 
-import ./band { Band, Forecast, Planned }
+import ./band { Band, Forecast, Outlook, Planned }
 import ./functions
 import ./misses
 import ./quarters { Load, Quarter }
@@ -182,17 +182,10 @@ pub fn departure(usual: F64, load: F64, tolerance: F64) -> Direction? {
 }
 
 // Returns none if too few hours have been scored to draw a band.
-pub fn Normal.band_around(
-  self,
-  expected: F64,
-  alternative: F64,
-  planned: Planned,
-  now: Quarter,
-) -> Forecast? {
-  proved require 0.0 <= expected <= 1e59 and 0.0 <= alternative <= 1e59
+pub fn Normal.band_around(self, outlook: Outlook, planned: Planned, now: Quarter) -> Forecast? {
   proved require 0.0 <= planned.lesser <= planned.greater <= 1e29
 
-  @band.around(expected, alternative, planned, max(now - @baseline.updated - 1, 0))
+  @band.around(outlook, planned, max(now - @baseline.updated - 1, 0))
 }
 
 // Sets a slot's pattern so that this load is just what's usual.

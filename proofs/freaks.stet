@@ -7,18 +7,20 @@ spec fn has_seen_alike(real: Learner, twin: Learner, slot: Slot) -> Bool {
   twin.sightings[slot] is some(other) and seen.is_alike(other)
 }
 
-// All that the freaks have left in `real` is their run, a later sighting of their own slots, and
+spec fn ends_in_freak(episode: Episode?, full: [Lesson], shared: Int) -> Bool {
+  run = episode else return true
+  any index, lesson in full {
+    index >= shared and lesson.is_freak() and lesson.place.quarter == run.last
+  }
+}
+
+// All that the freaks have left in `real` is their runs, a later sighting of their own slots, and
 // weekly peaks or dips that they've kept from being settled.
 spec fn is_alike(real: Learner, twin: Learner, full: [Lesson], shared: Int) -> Bool {
   identical(real.normal, twin.normal)
-    and twin.episode is none
-    and (if real.episode is some(run) {
-      any index, lesson in full {
-        index >= shared and lesson.is_freak() and lesson.place.quarter == run.last
-      }
-    } else {
-      true
-    })
+    and twin.has_no_run()
+    and ends_in_freak(real.rise, full, shared)
+    and ends_in_freak(real.fall, full, shared)
     and (if twin.last_measured is some(last) {
       real.last_measured is some(later) and last <= later
     } else {
@@ -36,7 +38,7 @@ spec fn is_alike(real: Learner, twin: Learner, full: [Lesson], shared: Int) -> B
 
 proof fn stays_alike(full: [Lesson], without: [Lesson], shared: Int, real: Learner, twin: Learner) {
   require 0 <= shared <= full.size, history.is_in_order(full)
-  require history.replayed(full[..shared]) is some(start) and start.episode is none
+  require history.replayed(full[..shared]) is some(start) and start.has_no_run()
   require lacks_just_the_freaks(without, full, shared)
   require identical(history.replayed(full), some(real))
   require identical(history.replayed(without), some(twin))
@@ -64,7 +66,7 @@ proof fn learns_alike(
   real_after: Learner,
   twin_after: Learner,
 ) {
-  require identical(real.normal, twin.normal), twin.episode is none
+  require identical(real.normal, twin.normal), twin.has_no_run()
   require has_seen_alike(real, twin, lesson.place.slot)
   require lesson.verdict is :ordinary | :unjudged, twin_lesson.verdict is not :planned
   require twin_lesson.place == lesson.place, identical(twin_lesson.load, lesson.load)
@@ -73,6 +75,7 @@ proof fn learns_alike(
   claim twin_lesson.verdict == lesson.verdict
   claim identical(real_after.normal, twin_after.normal)
   claim has_seen_alike(real_after, twin_after, lesson.place.slot)
-  claim twin_after.episode is none
-  claim real_after.episode is none or identical(real_after.episode, real.episode)
+  claim twin_after.has_no_run()
+  claim real_after.rise is none or real_after.rise?.last == real.rise?.last
+  claim real_after.fall is none or real_after.fall?.last == real.fall?.last
 }

@@ -76,8 +76,9 @@ test "short outages, and any dips at quiet times, leave a rise as gaps would" (
       expect is_within(1.0, service.forecast().expected, with_gaps.forecast().expected)
     }
 
-    load = drawn.load(at, F64(times))
-    _ = service.report(dip.map(requests => F64(requests)) else load)
-    if dip is none { _ = with_gaps.report(load) } else { with_gaps.now += 1 }
+    // The loss of a tiny health check is no dip, so both are told of that.
+    load = dip.map(requests => F64(requests)) else drawn.load(at, F64(times))
+    _ = service.report(load)
+    if service.last_verdicts_are(1, :dip) { with_gaps.now += 1 } else { _ = with_gaps.report(load) }
   }
 }
