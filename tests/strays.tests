@@ -1,6 +1,8 @@
 // A few requests out of hours, which say nothing of the open ones.
 
-import ./traffic { Service, doubled_office, mondays_sale, office, time }
+import ./traffic {
+  Office, Service, day, doubled_office, event, hour, is_within, mondays_sale, office, time, week,
+}
 
 const saturday = time(6, :saturday, 16)
 
@@ -32,4 +34,56 @@ test "a few requests on Saturday leave a rise as it was" {
   service.replay_until(saturday + each(1, 12), _ => requests)
   service.replay_until(time(7, :monday, 9), doubled_office)
   expect service.expects_about(8_000.0)
+}
+
+type Times = Int where 2 <= it <= 100
+type FreakLength = Int where 1 <= it <= 2 * hour
+
+// All weekend, the first `length` quarters of each `period` have a few more requests than usual.
+data Strays {
+  requests: Int where 1 <= it <= 10,
+  length: Int where 1 <= it <= 4 * hour,
+  period: Int where 1 <= it <= 2 * day,
+}
+
+// Requests in every quarter are only strays at a closed time. At any other, they're a new level.
+fn Strays.load(self, drawn: Office, at: Int) -> F64 {
+  length = if drawn.check == 0 { Int(@length) } else { min(@length, @period - 1) }
+  drawn.load(at) + if at % @period < length { F64(@requests) } else { 0.0 }
+}
+
+fn Service.expect_next_week(edit self, drawn: Office, strays: Strays, wanted: F64) {
+  opening = @now.round_up(week) + 9 * hour
+  @replay_until(opening, at => strays.load(drawn, at))
+  expect @expects_about(wanted)
+  @forecaster.announce(event(opening, opening + day, 1.0))
+  expect @expects_about(wanted)
+}
+
+test "whatever strays come at the weekend, next week opens without the last one's freak" (
+  drawn: Office,
+  strays: Strays,
+  length: FreakLength,
+  times: Times,
+) {
+  set_time_limit(120s)
+  closing = drawn.settled() + drawn.closing()
+  var service = Service()
+  service.replay_until(closing - length, at => drawn.load(at))
+  service.replay_until(closing, at => drawn.load(at, F64(times)))
+  service.expect_next_week(drawn, strays, 4_000.0)
+}
+
+test "whatever strays come at the weekend, next week opens with the last one's rise" (
+  drawn: Office,
+  strays: Strays,
+  times: Times,
+) {
+  set_time_limit(120s)
+  if drawn.days < 2 { return }
+  closing = drawn.settled() + drawn.closing()
+  var service = Service()
+  service.replay_until(closing - day - hour, at => drawn.load(at))
+  service.replay_until(closing, at => drawn.load(at, F64(times)))
+  service.expect_next_week(drawn, strays, F64(times) * 4_000.0)
 }

@@ -72,6 +72,9 @@ pub fn Office.load(self, at: Int, times: F64 = 1.0) -> F64 {
   if @is_open(at) { times * 1_000.0 } else { F64(@check) }
 }
 
+// Returns the time of the week at which its weekend begins.
+pub fn Office.closing(self) -> Int { (@days - 1) * day + (9 + @hours) * hour }
+
 // Returns the Monday by which its open quarters alone have measured the noise.
 pub fn Office.settled(self) -> Int { (3 + 200.ceil_div(@days * @hours * hour)) * week }
 
