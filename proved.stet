@@ -107,7 +107,12 @@ pub proof fn rise_is_followed(forecaster: Forecaster, now: Moment) {
     parts = forecaster.hour_from(now)
     outside = outside_events(parts)
     planned = forecaster.learner.in_events(quarters.containing(now), parts, forecaster.calendar)
-    forecaster.learner.rise is some(run)
+    forecaster.learner.left_of(
+      forecaster.learner.rise,
+      quarters.containing(now),
+      forecaster.calendar,
+    ) is some(run)
+      and run.has_latest_stretch()
       and identical(hour.expected, forecaster.learner.if_lasting(run, outside) + planned.greater)
   }
 

@@ -5,10 +5,11 @@ import ./calendar { Calendar }
 import ./episode { Episode }
 import ./functions
 import ./misses
-import ./normal { Direction, Normal, departure }
+import ./normal { Activity, Direction, Normal, departure }
 import ./plan { Base, Plan }
 import ./quarters { Load, Quarter, micros_per_quarter }
 import ./sightings { Sightings, Unusual, Vote }
+import ./stretch { Stretch }
 import ./week { Place, Slot }
 
 // With no load measured for longer than this, the level could be anything.
@@ -66,15 +67,19 @@ pub spec fn Learner.may_have_change(self, slot: Slot) -> Bool {
 // Whether a run of spikes has gone on for over a day, and there's a quiet time or an event for it
 // to wait out.
 pub spec fn Learner.has_waiting_rise(self, now: Quarter, announced: Calendar) -> Bool {
-  @rise is some(run)
-    and run.last - run.first > 24 * 4
-    and (@has_quiet_time(now) or not announced.is_free(run.last, now))
+  @rise is some(run) and any each in run.stretches { @is_waiting(each, now, announced) }
+}
+
+spec fn Learner.is_waiting(self, change: Stretch, now: Quarter, announced: Calendar) -> Bool {
+  change.direction is :above
+    and change.last - change.first > 24 * 4
+    and (@has_quiet_time(now) or not announced.is_free(change.last, now))
 }
 
 spec fn Learner.has_quiet_time(self, now: Quarter) -> Bool {
   opaque
 
-  any slot: Slot { @is_quiet(Place { quarter: now, slot }) }
+  any slot: Slot { @activity(Place { quarter: now, slot }) is not :busy }
 }
 
 pub spec fn Learner.has_no_run(self) -> Bool { @rise is none and @fall is none }
@@ -98,22 +103,28 @@ fn Learner.remembered(self, place: Place) -> Sightings? {
 }
 
 // A time that isn't remembered isn't quiet, since a gap is never taken for zero traffic.
-fn Learner.is_quiet(self, place: Place) -> Bool {
-  @remembered(place) is not none and @normal.is_quiet(place)
+fn Learner.activity(self, place: Place) -> Activity {
+  if @remembered(place) is none { :busy } else { @normal.activity(place) }
 }
 
-// Returns the latest quarter of a run that would wait out an event.
+// Returns the first quarter of a run that would wait out an event.
 pub fn Learner.waiting_since(self) -> Quarter? {
-  if @rise is some(run) and run.outlasts_closing() { run.last } else { none }
+  if @rise is some(run) and run.has_lasted() { run.first } else { none }
 }
 
-fn Learner.has_lapsed(self, run: Episode, now: Quarter, announced: Calendar) -> Bool {
-  claim if run.direction is :below
-      or (identical(@rise, some(run)) and not @has_waiting_rise(now, announced)) {
-    result == (now - run.last > 24 * 4)
+// Returns what's left of a run by this quarter, or none if it's over.
+pub fn Learner.left_of(self, take run: Episode?, now: Quarter, announced: Calendar) -> Episode? {
+  (try run).as_of(now, each => @has_lapsed(each, now, announced))
+}
+
+fn Learner.has_lapsed(self, change: Stretch, now: Quarter, announced: Calendar) -> Bool {
+  claim if now - change.last <= 24 * 4 {
+    not result
+  } else if not @is_waiting(change, now, announced) {
+    result
   }
 
-  run.has_lapsed(now, announced, slot => @is_quiet(Place { quarter: now, slot }))
+  change.has_lapsed(now, announced, slot => @activity(Place { quarter: now, slot }) is not :busy)
 }
 
 // Judges a quarter, and learns from it. A spike or a dip is kept out of what's normal altogether.
@@ -141,6 +152,7 @@ pub fn Learner.learn(edit self, place: Place, load: Load, announced: Calendar) -
     @rise is some(run)
       and run.evidence.last() is some(latest)
       and identical(latest.load, load)
+      and run.has_latest_stretch()
       and not run.is_new_level()
       and @sightings[place.slot] is some(seen)
       and seen.was_spike_of(load)
@@ -223,8 +235,8 @@ pub fn Learner.learn(edit self, place: Place, load: Load, announced: Calendar) -
   }
 
   @last_measured = place.quarter
-  if @rise is some(run) and @has_lapsed(run, place.quarter, announced) { @rise = none }
-  if @fall is some(run) and @has_lapsed(run, place.quarter, announced) { @fall = none }
+  @rise = @left_of(@rise.take(), place.quarter, announced)
+  @fall = @left_of(@fall.take(), place.quarter, announced)
 
   var seen = @remembered(place) else {
     @normal.adopt(place, load)
@@ -237,7 +249,7 @@ pub fn Learner.learn(edit self, place: Place, load: Load, announced: Calendar) -
 
   usual = @normal.usual(place)
   tolerance = @normal.tolerance()
-  is_quiet = @is_quiet(place)
+  activity = @activity(place)
   if @unusual(usual, load) is some(direction) {
     is_like_last_week = seen.is_like_last_week(load, tolerance)
     unusual = Unusual {
@@ -248,12 +260,8 @@ pub fn Learner.learn(edit self, place: Place, load: Load, announced: Calendar) -
       usual,
       tolerance,
       is_like_last_week,
-      is_quiet,
-    }
-
-    edit ongoing = if direction is :above { @rise } else { @fall }
-    if edit ongoing is some(run) and seen.has_learned_since(run.changed_at) {
-      run.change_again(unusual)
+      activity,
+      learned: seen.learned,
     }
 
     recurring = seen.add_unusual(unusual)
@@ -261,8 +269,8 @@ pub fn Learner.learn(edit self, place: Place, load: Load, announced: Calendar) -
     return @hold(place, unusual, recurring)
   }
 
-  if @rise is some(run) and not run.is_hidden_in(usual, is_quiet, tolerance) { @rise = none }
-  if @fall is some(run) and not run.is_hidden_in(usual, is_quiet, tolerance) { @fall = none }
+  if @rise.take() is some(run) { @rise = run.after_ordinary(usual, activity, tolerance) }
+  if @fall.take() is some(run) { @fall = run.after_ordinary(usual, activity, tolerance) }
   @normal.learn_noise(usual, seen.last_load, load)
   @normal.smooth(place, load, seen.add_ordinary(place.quarter, load))
   @sightings[place.slot] = seen
@@ -277,7 +285,8 @@ pub fn Learner.pass_over(edit self, quarter: Quarter) -> Verdict {
   :planned
 }
 
-// Half the tolerance is enough to keep a run going, or noise would keep cutting it short.
+// Half the tolerance is enough to keep a run going, or noise would keep cutting it short. But at
+// a closed time, that's just a few stray requests.
 fn Learner.unusual(self, usual: Load, load: Load) -> Direction? {
   spec miss = misses.between(usual, load)
   claim if result == :above { miss > @normal.tolerance() / 2.0 }
@@ -286,7 +295,11 @@ fn Learner.unusual(self, usual: Load, load: Load) -> Direction? {
   tolerance = @normal.tolerance()
   direction = try departure(usual, load, tolerance / 2.0)
   has_run = if direction is :above { @rise is not none } else { @fall is not none }
-  if has_run { direction } else { departure(usual, load, tolerance) }
+  if has_run and not quarters.is_no_traffic(usual) {
+    direction
+  } else {
+    departure(usual, load, tolerance)
+  }
 }
 
 // Adds an unusual quarter to the run of them. It changes the pattern if it has a load that recurs
@@ -343,7 +356,7 @@ fn Learner.change_level(edit self, quarter: Quarter, factor: F64, run: Episode) 
         and (seen.last >= run.changed_at or seen.recurred is not none))
   }
 
-  start = @start_of_run(run, factor, quarter)
+  start = @start_of_run(run, run.changed_at, factor, quarter)
   @normal.multiply_level(quarter, factor)
   for slot in 0..quarters.per_week {
     invariant identical(self, Learner { ..old self, normal: @normal })
@@ -371,16 +384,22 @@ fn Learner.settle(self, edit seen: Sightings, now: Quarter) {
 
   week = seen.recurred else return
   has_freaks = @sightings.any(each => each is some(other) and other.was_freak(week.direction))
-  factor = episode.ratio(week.load, week.usual)
+  factor = sightings.ratio(week.load, week.usual)
   if not has_freaks or @start_of_change(week.direction, factor, now) > seen.last { seen.settle() }
 }
 
 // A run may be the rest of an earlier one that a weekend, a gap or a lull cut short. But if traffic
 // has changed again, what was learned before that is the first change's.
-fn Learner.start_of_run(self, run: Episode, factor: F64, now: Quarter) -> Quarter {
+fn Learner.start_of_run(
+  self,
+  run: Episode,
+  changed_at: Quarter,
+  factor: F64,
+  now: Quarter,
+) -> Quarter {
   proved require 0.0 <= factor <= 1e30
 
-  if run.changed_at > run.first { return run.changed_at }
+  if changed_at > run.first { return changed_at }
   @start_of_change(run.direction, factor, now)
 }
 
@@ -433,10 +452,11 @@ pub fn Learner.forecast(self, now: Quarter, hour: [Part], announced: Calendar) -
 
   // After two hours of spikes, the forecast outside events is of their going on.
   claim if succeeds and @rise is some(run) and run.length >= 8 and now - run.last <= 24 * 4 {
-    identical(
-      result.expected,
-      @if_lasting(run, outside_events(hour)) + @in_events(now, hour, announced).greater,
-    )
+    @left_of(run, now, announced) is some(left)
+      and identical(
+        result.expected,
+        @if_lasting(left, outside_events(hour)) + @in_events(now, hour, announced).greater,
+      )
   }
 
   // Once a run is over, it's in neither the forecast nor the band.
@@ -488,12 +508,7 @@ fn Learner.base(self, place: Place, now: Quarter, announced: Calendar) -> Base {
     identical(result, @normal.expected(place))
   }
 
-  if @rise is some(run)
-      and run.outlasts_closing()
-      and run.is_followed()
-      and not @has_lapsed(run, now, announced) {
-    return @projected(run, place)
-  }
+  if @left_of(@rise, now, announced)?.in_event() is some(run) { return @projected(run, place) }
 
   @normal.expected(place)
 }
@@ -504,11 +519,11 @@ fn Learner.outlook(self, now: Quarter, hour: [Part], announced: Calendar) -> Out
   claim if @is_calm(now, announced) { identical(result, Outlook(load_if_normal(@normal, hour))) }
 
   var outlook = Outlook(load_if_normal(@normal, hour))
-  if @fall is some(run) and not @has_lapsed(run, now, announced) {
+  if @left_of(@fall, now, announced) is some(run) {
     outlook.allow_for(@if_lasting(run, hour), is_likeliest: false)
   }
 
-  if @rise is some(run) and not @has_lapsed(run, now, announced) {
+  if @left_of(@rise, now, announced) is some(run) {
     outlook.allow_for(@if_lasting(run, hour), is_likeliest: run.is_followed())
   }
 
@@ -550,12 +565,12 @@ fn Learner.projected(self, run: Episode, place: Place) -> F64 {
   claim 0.0 <= result <= 1e29
 
   usual = @normal.usual(place)
-  projected = run.projected(usual)
-  seen = @remembered(place) else return projected
-  if seen.has_learned_since(run.changed_at) { return usual }
+  seen = @remembered(place) else return usual
+  change = run.stretch_for(@activity(place), seen) else return usual
+  projected = change.projected(usual)
   if seen.recurred?.direction != run.direction { return projected }
 
-  start = @start_of_run(run, run.recent_ratio(), place.quarter)
+  start = @start_of_run(run, change.changed_at, change.recent_ratio(), place.quarter)
   if seen.has_recurred_since(start, run.direction) {
     seen.load_between(usual, projected)
   } else {

@@ -41,6 +41,9 @@ const typical_miss_rate = 0.005
 
 pub type Direction = above | below
 
+// How much traffic a time of the week usually has. What's said of quiet times goes for closed ones.
+pub type Activity = busy | quiet | closed
+
 // This is before any quarter.
 pub const never_updated = -700_000_001
 
@@ -161,12 +164,13 @@ pub fn Normal.expected(self, place: Place) -> F64 {
   @baseline.expected(place.quarter, @pattern[place.slot], @is_quiet(place))
 }
 
-// Returns the usual load under which a time is quiet. One with no traffic always is.
-pub fn Normal.quiet_under(self, now: Quarter) -> F64 {
-  max(@baseline.usual(now, @busiest) / times_quieter, quarters.least_traffic)
+pub fn Normal.activity(self, place: Place) -> Activity {
+  usual = @usual(place)
+  if quarters.is_no_traffic(usual) { return :closed }
+  if usual * times_quieter < @baseline.usual(place.quarter, @busiest) { :quiet } else { :busy }
 }
 
-pub fn Normal.is_quiet(self, place: Place) -> Bool { @usual(place) < @quiet_under(place.quarter) }
+fn Normal.is_quiet(self, place: Place) -> Bool { @activity(place) is not :busy }
 
 // Returns how far a load may miss the usual one, and still be ordinary.
 pub fn Normal.tolerance(self) -> F64 {

@@ -16,9 +16,7 @@ pub const most_load = 1e28
 pub type Load = F64 where 0.0 <= it <= most_load
 
 // Smoothing never quite brings a load down to zero, so one that rounds to it is no traffic.
-pub const least_traffic = 0.5
-
-pub fn is_no_traffic(expected: F64) -> Bool { expected < least_traffic }
+pub fn is_no_traffic(expected: F64) -> Bool { expected < 0.5 }
 
 // The quarters from `first` up to `end`.
 pub data Span { first: Quarter, end: Quarter }

@@ -1,6 +1,7 @@
 // What has been seen of one slot, week after week.
 
-import ./normal { Direction, departure }
+import ./functions
+import ./normal { Activity, Direction, departure }
 import ./quarters { Load, Quarter }
 import ./week { Slot }
 
@@ -13,6 +14,9 @@ const lifetime = 5 * quarters.per_week
 // Two sightings of a slot only count as different weeks if they're this far apart. When the clocks
 // go back, a slot comes twice in a night.
 const least_spacing = 6 * quarters.per_day
+
+// A quarter's ratio to its usual load is taken as if that were at least this, since it may be zero.
+const least_usual = 0.1
 
 // How many weeks running make an unusual load a part of the pattern. Two aren't enough for a dip,
 // since Christmas and New Year's Day are a week apart.
@@ -31,14 +35,18 @@ pub type Sightings {
   agreeing_weeks: Int where 1 <= it <= pattern_weeks = 1,
   streak: Streak? = none,
 
+  // When it last had a load that the pattern took in.
+  pub readonly learned: Quarter,
+
   // The week that was taken for a weekly peak or dip, while it may yet turn out to have been the
   // start of a change to all traffic.
   pub readonly recurred: Unusual? = none,
 }
+  claim @learned <= @last
   claim if @streak is some(streak) { streak.weeks < weeks_to_recur(streak.direction) }
 
 pub fn Sightings.new(quarter: Quarter, load: Load) -> Sightings {
-  Sightings { last: quarter, last_load: load }
+  Sightings { last: quarter, last_load: load, learned: quarter }
 }
 
 pub fn Sightings.has_lapsed(self, now: Quarter) -> Bool { now - @last > lifetime }
@@ -49,9 +57,7 @@ pub fn Sightings.is_new_week(self, now: Quarter) -> Bool { now - @last >= least_
 pub fn Sightings.is_trusted(self) -> Bool { @agreeing_weeks >= 2 }
 
 // Returns true if the pattern has taken in a load that was seen at or after this quarter.
-pub fn Sightings.has_learned_since(self, quarter: Quarter) -> Bool {
-  @last >= quarter and @streak is none
-}
+pub fn Sightings.has_learned_since(self, quarter: Quarter) -> Bool { @learned >= quarter }
 
 // Returns true if it has a new weekly peak or dip, and was seen at or after this quarter.
 pub fn Sightings.has_recurred_since(self, quarter: Quarter, direction: Direction) -> Bool {
@@ -112,7 +118,14 @@ pub fn Sightings.add_ordinary(edit self, quarter: Quarter, load: Load) -> F64 {
   claim 0.0 <= result <= 0.6
 
   agreeing_weeks = min(@agreeing_weeks + 1, pattern_weeks)
-  self = Sightings { last: quarter, last_load: load, agreeing_weeks, recurred: @recurred }
+  self = Sightings {
+    last: quarter,
+    last_load: load,
+    agreeing_weeks,
+    learned: quarter,
+    recurred: @recurred,
+  }
+
   1.0 / F64(@agreeing_weeks)
 }
 
@@ -125,19 +138,47 @@ pub data Unusual {
   usual: Load,
   tolerance: F64,
   is_like_last_week: Bool,
-  is_quiet: Bool,
+  activity: Activity,
+
+  // When its slot had last had a load that the pattern took in.
+  learned: Quarter,
+}
+
+pub fn Unusual.was_learned_since(self, quarter: Quarter) -> Bool { @learned >= quarter }
+
+pub fn ratio(load: Load, usual: Load) -> F64 {
+  claim 0.0 <= result <= 1e30
+
+  load / max(usual, least_usual)
+}
+
+pub fn median_ratio(evidence: [Unusual]) -> F64 {
+  proved require not evidence.is_empty()
+  claim 0.0 <= result <= 1e30
+
+  ratios = evidence.map(each => ratio(each.load, each.usual))
+  functions.quantiles(ratios, [0.5], 0.0, 1e30)[0]
 }
 
 // Returns the slot's new usual load if it has now been unusual for enough weeks running. That's the
 // mildest of them, so a freak spike on top of a new weekly peak is left out.
 pub fn Sightings.add_unusual(edit self, week: Unusual) -> Load? {
+  proved require week.quarter >= @last
+
   streak = match @streak {
     some(earlier) if earlier.is_continued_by(week) => earlier.extended(week.load)
     else => Streak { direction: week.direction, weeks: 1, mildest: week.load }
   }
 
   if streak.weeks >= weeks_to_recur(week.direction) {
-    self = Sightings { last: week.quarter, last_load: week.load, agreeing_weeks: 2, recurred: week }
+    self = Sightings {
+      last: week.quarter,
+      last_load: week.load,
+      agreeing_weeks: 2,
+      learned: week.quarter,
+      recurred: week,
+    }
+
     return streak.mildest
   }
 

@@ -11,6 +11,7 @@ proof fn run_has_the_spikes(lessons: [Lesson], learner: Learner) {
       and run.last == lessons[lessons.size - 1].place.quarter
       and run.length >= spikes
       and run.evidence.size >= min(spikes, 24 * 4)
+      and run.has_latest_stretch()
       and not run.is_new_level()
       and every back in 1..=min(spikes, 24 * 4) {
         identical(run.evidence[run.evidence.size - back].load, lessons[lessons.size - back].load)

@@ -52,12 +52,13 @@ fn Strays.load(self, drawn: Office, at: Int) -> F64 {
   drawn.load(at) + if at % @period < length { F64(@requests) } else { 0.0 }
 }
 
-fn Service.expect_next_week(edit self, drawn: Office, strays: Strays, wanted: F64) {
+// Returns the forecast of next week's first open hour, and then its base in an event.
+fn Service.next_opening(take self, drawn: Office, strays: Strays) -> [F64; 2] {
   opening = @now.round_up(week) + 9 * hour
   @replay_until(opening, at => strays.load(drawn, at))
-  expect @expects_about(wanted)
+  expected = @forecast().expected
   @forecaster.announce(event(opening, opening + day, 1.0))
-  expect @expects_about(wanted)
+  [expected, @forecast().expected]
 }
 
 test "whatever strays come at the weekend, next week opens without the last one's freak" (
@@ -70,8 +71,11 @@ test "whatever strays come at the weekend, next week opens without the last one'
   closing = drawn.settled() + drawn.closing()
   var service = Service()
   service.replay_until(closing - length, at => drawn.load(at))
+  var without = copy service
+  without.replay_until(closing, at => drawn.load(at))
   service.replay_until(closing, at => drawn.load(at, F64(times)))
-  service.expect_next_week(drawn, strays, 4_000.0)
+  wanted = without.next_opening(drawn, strays)
+  for at, given in service.next_opening(drawn, strays) { expect is_within(1.0, given, wanted[at]) }
 }
 
 test "whatever strays come at the weekend, next week opens with the last one's rise" (
@@ -85,5 +89,7 @@ test "whatever strays come at the weekend, next week opens with the last one's r
   var service = Service()
   service.replay_until(closing - day - hour, at => drawn.load(at))
   service.replay_until(closing, at => drawn.load(at, F64(times)))
-  service.expect_next_week(drawn, strays, F64(times) * 4_000.0)
+  for given in service.next_opening(drawn, strays) {
+    expect is_within(1.0, given, F64(times) * 4_000.0)
+  }
 }
