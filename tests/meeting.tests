@@ -1,6 +1,8 @@
 // Freaks that come before or during a rise, and mustn't change what's made of it.
 
-import ./traffic { Service, doubled_office, event, hour, mondays_sale, time }
+import ./traffic {
+  Office, Service, day, doubled_office, event, hour, is_within, mondays_sale, time, week,
+}
 
 const closing = time(6, :friday, 17)
 
@@ -51,4 +53,64 @@ test "a second rise is followed after two hours, and outlives the weekend if it 
     service.replay_until(now, at => 2.0 * doubled_office(at))
     expect service.expects_about(16_000.0)
   }
+}
+
+test "a freak doesn't tilt the size of a noisy rise either" {
+  var ratios = 0.0
+  for seed in 1..=20 {
+    var service = Service(noise: 0.08, seed)
+    service.replay_until(closing - 2 * hour, doubled_office)
+    service.replay_until(closing, _ => 40_000.0)
+    service.replay_until(time(7, :monday, 9), doubled_office)
+    ratios += service.forecast().expected / 8_000.0
+  }
+
+  expect is_within(3.0, ratios / 20.0, 1.0)
+}
+
+type Times = Int where 2 <= it <= 100
+type Quarters = Int where 0 <= it <= 2 * day
+
+// Two hours touch nine quarters, unless they begin on one.
+data Freak { length: Int where 1 <= it <= 2 * hour + 1, times: Times }
+
+fn Freak.times_at(self, start: Int, at: Int) -> F64 {
+  if start <= at < start + @length { F64(@times) } else { 1.0 }
+}
+
+// The rise has lasted by the freak's end, and then waits out either the weekend or an event.
+test "wherever a freak comes in a rise, the rise is carried on at its own size" (
+  drawn: Office,
+  times: Times,
+  lead: Quarters,
+  freak: Freak,
+  lull: Quarters,
+) {
+  set_time_limit(120s)
+  if drawn.days < 2 { return }
+  closes = drawn.settled() + drawn.closing()
+  rises_at = closes - day - 2 - lead
+  freak_at = closes - freak.length - each(0, lull)
+  if freak_at < max(rises_at, drawn.settled()) { return }
+
+  var service = Service()
+  service.replay_until(max(rises_at, drawn.settled()), at => drawn.load(at))
+  service.replay_until(closes, at => drawn.load(at, F64(times) * freak.times_at(freak_at, at)))
+
+  opens = closes.round_up(week) + 9 * hour
+  has_event = each(false, true)
+  if has_event {
+    service.forecaster.announce(event(closes, opens + 2 * week, 1.0))
+  }
+
+  for at in closes..opens + 2 * week {
+    if at % hour == 0 and drawn.is_open_for_hour(at) {
+      expect service.expects_about(F64(times) * 4_000.0)
+    }
+
+    _ = service.report(drawn.load(at, F64(times)))
+  }
+
+  // A health check that didn't rise may be forecast too high, and that's in an event's base.
+  if has_event and drawn.check == 0 { expect service.has_actual_factors([1.0]) }
 }
