@@ -1,7 +1,7 @@
 # Notes
 
 ## Rules that must always hold
-1. A reading that's judged a freak spike doesn't come back as next week's forecast, whatever my opening hours, and even if it meets stray requests.
+1. A reading that's judged a freak spike doesn't come back as next week's forecast, whatever my opening hours, and even if it meets a rise or stray requests.
 2. A rise that lasts becomes the new normal, and neither quiet times nor a short outage undo it.
 3. A gap in my metrics is never taken for zero traffic.
 4. A gap never shifts the weekly pattern: Monday at nine stays Monday at nine.
@@ -31,6 +31,7 @@
 - The trend is carried at most two days past the last quarter that was learned from.
 - A run of spikes or dips goes on while quarters miss by half the usual test, or by all of it at a closed time. Gaps, planned quarters, and quarters with too little traffic to show it, neither end it nor count toward its lasting, but it's over after a day with nothing added. An ordinary quarter at a quiet time doesn't end a run that has had a spike at a busy one.
 - A run's size, its day with nothing added and its 24 hours are each kept apart for busy times, closed times and other quiet ones. A time is forecast by the part of its own kind, or else by the busiest. A part that an ordinary quarter ends no longer counts toward a new level.
+- A run's size is that of its last few quarters, and starts afresh after a pause of over four hours. In an event, or after a day with nothing added, it's the median of its last 19, less any of the highest nine that are spikes on top of the rest. So a second rise needs ten quarters to be carried on.
 - Any spike ends a run of dips. A run of dips only ends one of spikes once over eight of its quarters were busy ones, and until then counts as a gap in it.
 - Quiet times and events don't count toward that day, measured or not, for a run of spikes whose latest quarter began over 24 hours after its first. If the clocks change meanwhile, the count can be an hour out.
 - A time of the week is closed if under half a request is usual in its quarter, and is then quiet too. One that has never been measured, or not for five weeks, is neither.

@@ -96,6 +96,10 @@ pub fn Episode.has_lasted(self) -> Bool { @stretches.any(each => each.has_lasted
 // Returns what's left of the run by this quarter, or none if it's over.
 pub fn Episode.as_of(take self, now: Quarter, has_lapsed: fn(Stretch) -> Bool) -> Episode? {
   @stretches.retain(each => not has_lapsed(each))
+  for edit each in @stretches {
+    if now - each.last > stretch.lifetime { each.leave_out_freaks() }
+  }
+
   if @stretches.is_empty() and now - @last > stretch.lifetime { none } else { self }
 }
 
@@ -114,6 +118,7 @@ pub fn Episode.after_ordinary(
 // Returns the part of the run that an event's base includes, if there is one.
 pub fn Episode.in_event(take self) -> Episode? {
   @stretches.retain(each => each.has_lasted())
+  for edit each in @stretches { each.leave_out_freaks() }
   if @is_followed() and not @stretches.is_empty() { self } else { none }
 }
 

@@ -384,7 +384,7 @@ fn Learner.settle(self, edit seen: Sightings, now: Quarter) {
 
   week = seen.recurred else return
   has_freaks = @sightings.any(each => each is some(other) and other.was_freak(week.direction))
-  factor = sightings.ratio(week.load, week.usual)
+  factor = week.ratio()
   if not has_freaks or @start_of_change(week.direction, factor, now) > seen.last { seen.settle() }
 }
 

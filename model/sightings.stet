@@ -146,6 +146,8 @@ pub data Unusual {
 
 pub fn Unusual.was_learned_since(self, quarter: Quarter) -> Bool { @learned >= quarter }
 
+pub fn Unusual.ratio(self) -> F64 { ratio(@load, @usual) }
+
 pub fn ratio(load: Load, usual: Load) -> F64 {
   claim 0.0 <= result <= 1e30
 
@@ -156,7 +158,7 @@ pub fn median_ratio(evidence: [Unusual]) -> F64 {
   proved require not evidence.is_empty()
   claim 0.0 <= result <= 1e30
 
-  ratios = evidence.map(each => ratio(each.load, each.usual))
+  ratios = evidence.map(each => each.ratio())
   functions.quantiles(ratios, [0.5], 0.0, 1e30)[0]
 }
 

@@ -12,6 +12,10 @@ pub const lifetime = quarters.per_day
 
 const longest_pause = 4 * quarters.per_hour
 
+// A freak of two hours can touch this many quarters, and it takes one more to outvote it.
+const longest_freak = 2 * quarters.per_hour + 1
+const quarters_kept = 2 * longest_freak + 1
+
 // A small crowd at a dead hour is a huge ratio, and mustn't be multiplied into the morning's rush.
 // So a rise is projected to add at most this many times the most that it has added so far.
 const most_growth = 4.0
@@ -32,7 +36,10 @@ pub type Stretch {
 
   highest_usual: Load,
   highest_excess: Load,
+
+  latest: List<Unusual>,
 }
+  claim 1 <= @latest.size <= quarters_kept
 
 pub fn Stretch.new(first: Unusual, changed_at: Quarter) -> Stretch {
   Stretch {
@@ -46,6 +53,7 @@ pub fn Stretch.new(first: Unusual, changed_at: Quarter) -> Stretch {
     recent_load: first.load,
     highest_usual: first.usual,
     highest_excess: max(first.load - first.usual, 0.0),
+    latest: [first],
   }
 }
 
@@ -62,6 +70,19 @@ pub fn Stretch.add(edit self, next: Unusual) {
   @recent_load = (@recent_load + next.load) / 2.0
   @highest_usual = max(@highest_usual, next.usual)
   @highest_excess = max(@highest_excess, next.load - next.usual)
+  @latest.push(next)
+  if @latest.size > quarters_kept { _ = @latest.remove(0) }
+}
+
+// Sizes the stretch to be carried over a weekend or into an event. It takes the median of its
+// latest quarters, less any that are spikes on top of what it has held for over two hours.
+pub fn Stretch.leave_out_freaks(edit self) {
+  ranked = @latest.sorted_by(each => each.ratio())
+  held = ranked[max(ranked.size - 1 - longest_freak, 0)].ratio()
+  freaks = ranked.count(each => departure(held * each.usual, each.load, each.tolerance) == :above)
+  median = ranked[max(ranked.size - 1 - freaks, 0) / 2]
+  @recent_usual = median.usual
+  @recent_load = median.load
 }
 
 // A rise that has gone on for over a day is no freak, so it waits out quiet times and events.
