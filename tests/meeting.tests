@@ -1,7 +1,7 @@
 // Freaks that come before or during a rise, and mustn't change what's made of it.
 
 import ./traffic {
-  Office, Service, day, doubled_office, event, hour, is_within, mondays_sale, time, week,
+  Office, Service, day, doubled_office, event, hour, is_within, mondays_sale, office, time, week,
 }
 
 const closing = time(6, :friday, 17)
@@ -66,6 +66,24 @@ test "a freak doesn't tilt the size of a noisy rise either" {
   }
 
   expect is_within(3.0, ratios / 20.0, 1.0)
+}
+
+fn three_days(at: Int) -> F64 {
+  if at % week < 3 * day { office(at) } else { 0.0 }
+}
+
+test "a freak a week before a rise is in no later week of an office that opens on three days" {
+  freak = each(3_000.0, 4_500.0, 20_000.0)
+  var service = Service()
+  service.replay_until(time(5, :monday, 10), three_days)
+  service.replay_until(time(5, :monday, 11), _ => freak)
+  service.replay_until(time(6, :monday), three_days)
+  for number in 7..=10 {
+    for hours in 9..=12 {
+      service.replay_until(time(number, :monday, hours), at => 5.0 * three_days(at))
+      expect service.expects_about(20_000.0)
+    }
+  }
 }
 
 type Times = Int where 2 <= it <= 100
