@@ -132,3 +132,38 @@ test "wherever a freak comes in a rise, the rise is carried on at its own size" 
   // A health check that didn't rise may be forecast too high, and that's in an event's base.
   if has_event and drawn.check == 0 { expect service.has_actual_factors([1.0]) }
 }
+
+type TimeOfWeek = Int where 0 <= it < week
+
+// Returns the first open quarter from `start` on.
+fn Office.next_open(self, start: Int) -> Int {
+  var at = start
+  while not @is_open(at) { at += 1 }
+  at
+}
+
+// The freak comes a week before the rise first reaches its time, or a week or two after.
+test "whichever week a freak meets a rise in, every other week is forecast with just the rise" (
+  drawn: Office,
+  start: TimeOfWeek,
+  times: Times,
+  lead: TimeOfWeek,
+  freak: Freak,
+) {
+  set_time_limit(120s)
+  if drawn.days < 2 { return }
+  rises_at = drawn.settled() + week + start
+  freak_at = drawn.next_open(rises_at + lead) + each(-1, 1, 2) * week
+  has_lasted = drawn.has_lasted_by(rises_at)
+
+  var service = Service()
+  for at in 0..rises_at + 4 * week {
+    is_freaks_week = at / week == freak_at / week and at >= freak_at
+    if at >= has_lasted and at % hour == 0 and drawn.is_open_for_hour(at) and not is_freaks_week {
+      expect service.expects_about(F64(times) * 4_000.0)
+    }
+
+    rise = if at < rises_at { 1.0 } else { F64(times) }
+    _ = service.report(drawn.load(at, rise * freak.times_at(freak_at, at)))
+  }
+}
