@@ -257,7 +257,7 @@ pub fn Learner.learn(edit self, place: Place, load: Load, announced: Calendar) -
       slot: place.slot,
       direction,
       load,
-      usual,
+      usual: @usual_before_freak(seen, activity, load) else usual,
       tolerance,
       is_like_last_week,
       activity,
@@ -269,7 +269,10 @@ pub fn Learner.learn(edit self, place: Place, load: Load, announced: Calendar) -
     return @hold(place, unusual, recurring)
   }
 
-  if @rise.take() is some(run) { @rise = run.after_ordinary(usual, activity, tolerance) }
+  if not @is_learned_rise(seen, place, load) and @rise.take() is some(run) {
+    @rise = run.after_ordinary(usual, activity, tolerance)
+  }
+
   if @fall.take() is some(run) { @fall = run.after_ordinary(usual, activity, tolerance) }
   @normal.learn_noise(usual, seen.last_load, load)
   @normal.smooth(place, load, seen.add_ordinary(place.quarter, load))
@@ -300,6 +303,22 @@ fn Learner.unusual(self, usual: Load, load: Load) -> Direction? {
   } else {
     departure(usual, load, tolerance)
   }
+}
+
+// A freak a week before a rise passes for a weekly peak. If the rise explains the slot's load
+// without that peak, this returns what was usual before it, which is what to measure the rise by.
+fn Learner.usual_before_freak(self, seen: Sightings, activity: Activity, load: Load) -> Load? {
+  peak = try seen.new_peak()
+  change = try @rise?.stretch_for(activity, seen)
+  is_explained = departure(change.projected(peak.usual), load, @normal.tolerance() / 2.0) is none
+  if is_explained { peak.usual } else { none }
+}
+
+// Returns true if a quarter is only ordinary because its slot learned the rise ahead of the others.
+fn Learner.is_learned_rise(self, seen: Sightings, place: Place, load: Load) -> Bool {
+  seen.new_peak() is not none
+    and @rise is some(run)
+    and departure(@projected(run, place), load, @normal.tolerance() / 2.0) is none
 }
 
 // Adds an unusual quarter to the run of them. It changes the pattern if it has a load that recurs
@@ -400,18 +419,20 @@ fn Learner.start_of_run(
   proved require 0.0 <= factor <= 1e30
 
   if changed_at > run.first { return changed_at }
-  @start_of_change(run.direction, factor, now)
+  min(@start_of_change(run.direction, factor, now), changed_at)
 }
 
 // Returns the earliest quarter from which the slots' votes for a change add up to the most.
 fn Learner.start_of_change(self, direction: Direction, factor: F64, now: Quarter) -> Quarter {
   proved require 0.0 <= factor <= 1e30
 
+  tolerance = @normal.tolerance()
   var votes = List<(Quarter, Vote)>()
   for slot, each in @sightings {
     if each is some(seen) {
-      usual = @normal.usual(Place { quarter: now, slot })
-      votes.push((seen.last, seen.vote(direction, factor, usual, @normal.tolerance())))
+      place = Place { quarter: now, slot }
+      vote = seen.vote(direction, factor, @normal.usual(place), @activity(place), tolerance)
+      votes.push((seen.last, vote))
     }
   }
 
@@ -571,11 +592,11 @@ fn Learner.projected(self, run: Episode, place: Place) -> F64 {
   if seen.recurred?.direction != run.direction { return projected }
 
   start = @start_of_run(run, change.changed_at, change.recent_ratio(), place.quarter)
-  if seen.has_recurred_since(start, run.direction) {
-    seen.load_between(usual, projected)
-  } else {
-    projected
-  }
+  if not seen.has_recurred_since(start, run.direction) { return projected }
+
+  // Its last load may have been a freak, so that only counts as far as the rise explains it.
+  peak = seen.new_peak() else return seen.load_between(usual, projected)
+  seen.load_between(usual, max(usual, change.projected(peak.usual)))
 }
 
 // The time of the week whose pattern a part is forecast from.

@@ -35,7 +35,7 @@ pub type Sightings {
   agreeing_weeks: Int where 1 <= it <= pattern_weeks = 1,
   streak: Streak? = none,
 
-  // When it last had a load that the pattern took in.
+  // When it had the latest load that the pattern has taken in.
   pub readonly learned: Quarter,
 
   // The week that was taken for a weekly peak or dip, while it may yet turn out to have been the
@@ -64,6 +64,10 @@ pub fn Sightings.has_recurred_since(self, quarter: Quarter, direction: Direction
   @last >= quarter and @recurred?.direction == direction
 }
 
+pub fn Sightings.new_peak(self) -> Unusual? {
+  if @recurred?.direction == :above { @recurred } else { none }
+}
+
 pub fn Sightings.settle(edit self) { @recurred = none }
 
 // Whether they only differ in what's settled.
@@ -83,6 +87,7 @@ pub fn Sightings.vote(
   direction: Direction,
   factor: F64,
   usual: Load,
+  activity: Activity,
   tolerance: F64,
 ) -> Vote {
   proved require 0.0 <= factor <= 1e30
@@ -90,6 +95,9 @@ pub fn Sightings.vote(
   if @streak is not none and departure(usual, @last_load, tolerance / 2.0) is some(way) {
     return if way == direction { 1 } else { 0 }
   }
+
+  // A quiet time may stay as usual all through a rise.
+  if direction is :above and activity is not :busy and @recurred is none { return 0 }
 
   changed = factor * (@recurred?.usual else usual)
   if departure(changed, @last_load, tolerance / 2.0) is none { 0 } else { -1 }
@@ -172,22 +180,34 @@ pub fn Sightings.add_unusual(edit self, week: Unusual) -> Load? {
     else => Streak { direction: week.direction, weeks: 1, mildest: week.load }
   }
 
-  if streak.weeks >= weeks_to_recur(week.direction) {
-    self = Sightings {
-      last: week.quarter,
-      last_load: week.load,
-      agreeing_weeks: 2,
-      learned: week.quarter,
-      recurred: week,
-    }
-
-    return streak.mildest
-  }
+  if streak.weeks >= weeks_to_recur(week.direction) { return @recur(week, streak.mildest) }
 
   @last = week.quarter
   @last_load = week.load
   @streak = streak
   none
+}
+
+// If this week is a spike even on top of the mildest, either of them may be the freak, since this
+// one may be a rise. So only the mildest is learned, and this week starts a streak of its own.
+fn Sightings.recur(edit self, week: Unusual, mildest: Load) -> Load {
+  proved require week.quarter >= @last
+
+  is_higher = departure(mildest, week.load, week.tolerance / 2.0) == :above
+  self = Sightings {
+    last: week.quarter,
+    last_load: week.load,
+    agreeing_weeks: 2,
+    streak: if is_higher {
+      Streak { direction: :above, weeks: 1, mildest: week.load }
+    } else {
+      none
+    },
+    learned: if is_higher { @last } else { week.quarter },
+    recurred: week,
+  }
+
+  if week.direction is :above and not is_higher { week.load } else { mildest }
 }
 
 // The earlier weeks don't count if a change of level has since explained them.

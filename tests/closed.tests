@@ -129,8 +129,10 @@ test "a weekly peak that's learned before a rise begins is multiplied like any o
   (peak, rise) = each((2.0, 2.0), (2.0, 5.0), (5.0, 2.0))
   odd = opening.next_open(4 * week + start)
 
-  // With nothing between them, a peak of the rise's own size can't be told from its start.
-  rises_at = opening.next_open(odd + 1, skipping: if peak == rise { calm + 1 } else { calm })
+  // With no busy quarter between them, a peak of the rise's own size can't be told from its start.
+  var busy = odd + 1
+  while opening.load(busy) < rhythm(13 * hour) / 8.0 { busy += 1 }
+  rises_at = opening.next_open(if peak == rise { busy + 1 } else { odd + 1 }, skipping: calm)
 
   [plain, peaked] = [1.0, peak].map(times => {
     var service = Service()
