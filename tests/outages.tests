@@ -1,6 +1,8 @@
 // Dips that come during a rise.
 
-import ./traffic { Office, Service, doubled_office, hour, is_within, mondays_sale, time, week }
+import ./traffic {
+  Office, Service, day, doubled_office, hour, is_within, mondays_sale, office, time, week,
+}
 
 const noon = time(6, :friday, 12)
 
@@ -80,5 +82,20 @@ test "short outages, and any dips at quiet times, leave a rise as gaps would" (
     load = dip.map(requests => F64(requests)) else drawn.load(at, F64(times))
     _ = service.report(load)
     if service.last_verdicts_are(1, :dip) { with_gaps.now += 1 } else { _ = with_gaps.report(load) }
+  }
+}
+
+fn two_days(at: Int) -> F64 {
+  if at % week < 2 * day { office(at) } else { 0.0 }
+}
+
+test "an outage in a rise's second week doesn't cost its hour the rise in later ones" {
+  var service = Service()
+  service.replay_until(time(7, :monday), two_days)
+  service.replay_until(time(8, :monday, 12), at => 2.0 * two_days(at))
+  service.replay_until(time(8, :monday, 14), _ => 0.0)
+  for number in 9..=11 {
+    service.replay_until(time(number, :monday, 12), at => 2.0 * two_days(at))
+    expect service.expects_about(8_000.0)
   }
 }
