@@ -135,13 +135,6 @@ test "wherever a freak comes in a rise, the rise is carried on at its own size" 
 
 type TimeOfWeek = Int where 0 <= it < week
 
-// Returns the first open quarter from `start` on.
-fn Office.next_open(self, start: Int) -> Int {
-  var at = start
-  while not @is_open(at) { at += 1 }
-  at
-}
-
 // The freak comes a week before the rise first reaches its time, or a week or two after.
 test "whichever week a freak meets a rise in, every other week is forecast with just the rise" (
   drawn: Office,

@@ -99,3 +99,28 @@ test "an outage in a rise's second week doesn't cost its hour the rise in later 
     expect service.expects_about(8_000.0)
   }
 }
+
+test "whichever week of a rise an outage comes in, every open hour is forecast with the rise" (
+  drawn: Office,
+  start: TimeOfWeek,
+  times: Times,
+  lead: TimeOfWeek,
+  outage: Outage,
+) {
+  set_time_limit(120s)
+  if drawn.days < 2 { return }
+  rises_at = drawn.settled() + start
+  has_lasted = drawn.has_lasted_by(rises_at)
+  down = drawn.next_open(has_lasted + lead) + each(0, week)
+
+  var service = Service()
+  for at in 0..down + 3 * week {
+    if at >= has_lasted and at % hour == 0 and drawn.is_open_for_hour(at) {
+      expect service.expects_about(F64(times) * 4_000.0)
+    }
+
+    is_down = down <= at < down + outage.length and drawn.is_open(at)
+    load = drawn.load(at, if at < rises_at { 1.0 } else { F64(times) })
+    _ = service.report(if is_down { F64(outage.requests) } else { load })
+  }
+}

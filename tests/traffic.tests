@@ -67,6 +67,13 @@ pub fn Office.is_open(self, at: Int) -> Bool {
 
 pub fn Office.is_open_for_hour(self, at: Int) -> Bool { @is_open(at) and @is_open(at + hour - 1) }
 
+// Returns the first open quarter from `start` on.
+pub fn Office.next_open(self, start: Int) -> Int {
+  var at = start
+  while not @is_open(at) { at += 1 }
+  at
+}
+
 // `times` only multiplies the open hours.
 pub fn Office.load(self, at: Int, times: F64 = 1.0) -> F64 {
   if @is_open(at) { times * 1_000.0 } else { F64(@check) }
