@@ -38,7 +38,7 @@
 - The load under which a time is quiet moves with the level, and is otherwise worked out once a day. An ordinary quarter at a quiet time teaches its own time of the week, and not the level or the trend. It can raise the next few hours' forecasts, and only lower those of quiet times.
 - A fall's size is the median of its busy quarters, and over two hours of them have to agree with it. Its quiet quarters still count toward its two days.
 - A run isn't added again to a time of the week that has learned it. If such a time is still unusual, traffic has changed again, and that change is followed at once.
-- "Weeks running" skips a week in which that quarter wasn't measured, or was planned. The pattern takes the mildest week of a dip. Of a peak it takes the second, unless that's a spike on top of the first. Then it takes the first, and the second counts as the first week of a higher peak.
+- "Weeks running" skips a week in which that quarter wasn't measured, or was planned. A peak's weeks also skip one in which it was a dip during a run of spikes. The pattern takes the mildest week of a dip. Of a peak it takes the second, unless that's a spike on top of the first. Then it takes the first, and the second counts as the first week of a higher peak.
 - If a rise explains that second week, its time is forecast with the rise, and the first week's load doesn't size the rise. A time that has learned a rise ahead of the others doesn't end it by being ordinary.
 - A time of the week that has learned from a run isn't moved past its last load when that run becomes the new level. Nor is one that took an earlier part of the same change for a weekly peak or dip, before a weekend, a gap or a lull cut the run short.
 - A new weekly peak is taken for the start of a rise if, of the quarters since then that could show the rise, no fewer were spikes than weren't. Quiet ones that stayed as usual don't count. So a real peak of the rise's own size, just before it, isn't multiplied, and has to be learned again.

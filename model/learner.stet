@@ -264,7 +264,7 @@ pub fn Learner.learn(edit self, place: Place, load: Load, announced: Calendar) -
       learned: seen.learned,
     }
 
-    recurring = seen.add_unusual(unusual)
+    recurring = seen.add_unusual(unusual, is_in_rise: @rise is not none)
     @sightings[place.slot] = seen
     return @hold(place, unusual, recurring)
   }

@@ -172,8 +172,14 @@ pub fn median_ratio(evidence: [Unusual]) -> F64 {
 
 // Returns the slot's new usual load if it has now been unusual for enough weeks running. That's the
 // mildest of them, so a freak spike on top of a new weekly peak is left out.
-pub fn Sightings.add_unusual(edit self, week: Unusual) -> Load? {
+pub fn Sightings.add_unusual(edit self, week: Unusual, is_in_rise: Bool) -> Load? {
   proved require week.quarter >= @last
+
+  // Like a gap, an outage doesn't make the slot start learning a rise again.
+  if is_in_rise and week.direction is :below and @was_freak(:above) {
+    @last = week.quarter
+    return none
+  }
 
   streak = match @streak {
     some(earlier) if earlier.is_continued_by(week) => earlier.extended(week.load)
