@@ -34,7 +34,7 @@
 - A run's size is that of its last few quarters, and starts afresh after a pause of over four hours. In an event, or after a day with nothing added, it's the median of its last 19, less any of the highest nine that are spikes on top of the rest. So a second rise needs ten quarters to be carried on.
 - Any spike ends a run of dips. A run of dips only ends one of spikes once over eight of its quarters were busy ones, and until then counts as a gap in it.
 - Quiet times and events don't count toward that day, measured or not, for a run of spikes whose latest quarter began over 24 hours after its first. If the clocks change meanwhile, the count can be an hour out.
-- A time of the week is closed if under half a request is usual in its quarter, and is then quiet too. One that has never been measured, or not for five weeks, is neither.
+- A time of the week is closed if under half a request is usual in its quarter, and is then quiet too. One that has never been measured, or not for five weeks, is neither. A busy time that was a spike or a dip stays busy until it's next read.
 - The load under which a time is quiet moves with the level, and is otherwise worked out once a day. An ordinary quarter at a quiet time teaches its own time of the week, and not the level or the trend. It can raise the next few hours' forecasts, and only lower those of quiet times.
 - A fall's size is the median of its busy quarters, and over two hours of them have to agree with it. Its quiet quarters still count toward its two days.
 - A run isn't added again to a time of the week that has learned it. If such a time is still unusual, traffic has changed again, and that change is followed at once.

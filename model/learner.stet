@@ -102,9 +102,11 @@ fn Learner.remembered(self, place: Place) -> Sightings? {
   if seen.has_lapsed(place.quarter) { none } else { seen }
 }
 
-// A time that isn't remembered isn't quiet, since a gap is never taken for zero traffic.
+// A time that isn't remembered isn't quiet, since a gap is never taken for zero traffic. Nor does
+// a busy one turn quiet just because the others have learned a rise before it.
 fn Learner.activity(self, place: Place) -> Activity {
-  if @remembered(place) is none { :busy } else { @normal.activity(place) }
+  seen = @remembered(place) else return :busy
+  if seen.was_busy_freak() { :busy } else { @normal.activity(place) }
 }
 
 // Returns the first quarter of a run that would wait out an event.

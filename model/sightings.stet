@@ -27,7 +27,16 @@ table weeks_to_recur(direction: Direction) -> Int {
 
 // The latest weeks in a row that were unusual in the same way, and the least unusual of their
 // loads.
-data Streak { direction: Direction, weeks: Int where 1 <= it <= 3, mildest: Load }
+data Streak {
+  direction: Direction,
+  weeks: Int where 1 <= it <= 3,
+  mildest: Load,
+  activity: Activity,
+}
+
+fn Streak.new(week: Unusual) -> Streak {
+  Streak { direction: week.direction, weeks: 1, mildest: week.load, activity: week.activity }
+}
 
 pub type Sightings {
   pub readonly last: Quarter,
@@ -76,6 +85,8 @@ pub spec fn Sightings.is_alike(self, other: Sightings) -> Bool {
 }
 
 pub fn Sightings.was_freak(self, direction: Direction) -> Bool { @streak?.direction == direction }
+
+pub fn Sightings.was_busy_freak(self) -> Bool { @streak?.activity == :busy }
 
 pub type Vote = Int where -1 <= it <= 1
 
@@ -183,7 +194,7 @@ pub fn Sightings.add_unusual(edit self, week: Unusual, is_in_rise: Bool) -> Load
 
   streak = match @streak {
     some(earlier) if earlier.is_continued_by(week) => earlier.extended(week.load)
-    else => Streak { direction: week.direction, weeks: 1, mildest: week.load }
+    else => Streak(week)
   }
 
   if streak.weeks >= weeks_to_recur(week.direction) { return @recur(week, streak.mildest) }
@@ -204,11 +215,7 @@ fn Sightings.recur(edit self, week: Unusual, mildest: Load) -> Load {
     last: week.quarter,
     last_load: week.load,
     agreeing_weeks: 2,
-    streak: if is_higher {
-      Streak { direction: :above, weeks: 1, mildest: week.load }
-    } else {
-      none
-    },
+    streak: if is_higher { Streak(week) } else { none },
     learned: if is_higher { @last } else { week.quarter },
     recurred: week,
   }
@@ -224,5 +231,5 @@ fn Streak.is_continued_by(self, week: Unusual) -> Bool {
 
 fn Streak.extended(self, load: Load) -> Streak {
   mildest = if @direction is :above { min(@mildest, load) } else { max(@mildest, load) }
-  Streak { direction: @direction, weeks: @weeks + 1, mildest }
+  Streak { ..self, weeks: @weeks + 1, mildest }
 }

@@ -100,6 +100,16 @@ test "an outage in a rise's second week doesn't cost its hour the rise in later 
   }
 }
 
+test "open hours that have yet to learn a tenfold rise don't pass for quiet ones" {
+  drawn = Office { days: 3, hours: 8, check: 2 }
+  var service = Service()
+  service.replay_until(time(7, :monday), at => drawn.load(at))
+  service.replay_until(time(7, :tuesday, 10), at => drawn.load(at, 10.0))
+  _ = service.report(0.0)
+  service.replay_until(time(9, :tuesday, 10), at => drawn.load(at, 10.0))
+  expect service.expects_about(40_000.0)
+}
+
 test "whichever week of a rise an outage comes in, every open hour is forecast with the rise" (
   drawn: Office,
   start: TimeOfWeek,
