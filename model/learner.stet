@@ -320,7 +320,7 @@ fn Learner.usual_before_freak(self, seen: Sightings, activity: Activity, load: L
 fn Learner.is_learned_rise(self, seen: Sightings, place: Place, load: Load) -> Bool {
   seen.new_peak() is not none
     and @rise is some(run)
-    and departure(@projected(run, place), load, @normal.tolerance() / 2.0) is none
+    and departure(@projected(run, place), load, @normal.tolerance()) is none
 }
 
 // Adds an unusual quarter to the run of them. It changes the pattern if it has a load that recurs
@@ -364,7 +364,7 @@ fn Learner.keep(edit self, take run: Episode) {
 }
 
 // A slot that has learned a load since traffic changed has taken in some or all of the change
-// already. So the new level only moves it toward that load, and never past it.
+// already, and isn't simply multiplied.
 fn Learner.change_level(edit self, quarter: Quarter, factor: F64, run: Episode) {
   proved require quarter > @normal.updated() and 0.01 <= factor <= 1e30
   proved require @last_measured == quarter
@@ -392,8 +392,8 @@ fn Learner.change_level(edit self, quarter: Quarter, factor: F64, run: Episode) 
         and (seen.has_learned_since(run.changed_at)
           or seen.has_recurred_since(start, run.direction)) {
       place = Place { quarter, slot }
-      after = @normal.usual(place)
-      @normal.adopt(place, seen.load_between(after, after / factor))
+      load = seen.at_new_level(@normal.usual(place), factor, run.changed_at, @normal.tolerance())
+      @normal.adopt(place, load)
     }
   }
 }
@@ -596,9 +596,8 @@ fn Learner.projected(self, run: Episode, place: Place) -> F64 {
   start = @start_of_run(run, change.changed_at, change.recent_ratio(), place.quarter)
   if not seen.has_recurred_since(start, run.direction) { return projected }
 
-  // Its last load may have been a freak, so that only counts as far as the rise explains it.
   peak = seen.new_peak() else return seen.load_between(usual, projected)
-  seen.load_between(usual, max(usual, change.projected(peak.usual)))
+  seen.load_in_rise(usual, change.projected(peak.usual))
 }
 
 // The time of the week whose pattern a part is forecast from.

@@ -121,6 +121,34 @@ pub fn Sightings.load_between(self, usual: Load, other: F64) -> Load {
   @last_load.clamp(min(usual, other), max(usual, other))
 }
 
+// The last load of a new peak may have been a freak. So it only counts up to `risen`, which is what
+// a rise alone would give the slot.
+pub fn Sightings.load_in_rise(self, usual: Load, risen: F64) -> Load {
+  proved require risen >= 0.0
+
+  @load_between(usual, max(usual, risen))
+}
+
+// Returns the usual load of a slot that has taken in some or all of a change already. The new level
+// would make it `after`, but only moves it toward its last load, and never past that.
+pub fn Sightings.at_new_level(
+  self,
+  after: Load,
+  factor: F64,
+  changed_at: Quarter,
+  tolerance: F64,
+) -> Load {
+  proved require 0.01 <= factor <= 1e30
+
+  before = after / factor
+  is_peak_and_rise = not @has_learned_since(changed_at) and @is_like_last_week(after, tolerance)
+  if factor > 1.0 and not is_peak_and_rise and @new_peak() is some(peak) {
+    return @load_in_rise(min(before, after), factor * peak.usual)
+  }
+
+  @load_between(after, before)
+}
+
 pub spec fn Sightings.was_spike_of(self, load: Load) -> Bool {
   @streak is some(streak)
     and streak.direction is :above

@@ -86,6 +86,17 @@ test "a freak a week before a rise is in no later week of an office that opens o
   }
 }
 
+test "a freak in a rise's second week isn't multiplied in when that becomes the level" {
+  var service = Service.announcing([event(time(7, :monday), time(7, :thursday), 1.0)])
+  service.replay_until(time(7, :thursday, 10), doubled_office)
+  freak = each(4_000.0, 40_000.0)
+  service.replay_until(time(7, :thursday, 11), _ => freak)
+  for number in 8..=10 {
+    service.replay_until(time(number, :thursday, 10), doubled_office)
+    expect service.expects_about(8_000.0)
+  }
+}
+
 type Times = Int where 2 <= it <= 100
 type Quarters = Int where 0 <= it <= 2 * day
 
