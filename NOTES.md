@@ -29,7 +29,7 @@
 - A band is drawn from at least 96 hours that had traffic, one for each quarter that ended one, even if some are over a week old. It makes do with fewer until there have been that many, and has no width until there's one.
 - An hour that ended before the last reading did isn't forecast.
 - The trend is carried at most two days past the last quarter that was learned from.
-- A run of spikes or dips goes on while quarters miss by half the usual test, or by all of it at a closed time. Gaps, planned quarters, and quarters with too little traffic to show it, neither end it nor count toward its lasting, but it's over after a day with nothing added. An ordinary quarter at a quiet time doesn't end a run that has had a spike at a busy one.
+- A run of spikes or dips goes on while quarters miss by half the usual test, or by all of it at a closed time or one that learned the rise ahead of others. Gaps, planned quarters, and quarters with too little traffic to show it, neither end it nor count toward its lasting, but it's over after a day with nothing added. An ordinary quarter at a quiet time doesn't end a run that has had a spike at a busy one.
 - A run's size, its day with nothing added and its 24 hours are each kept apart for busy times, closed times and other quiet ones. A time is forecast by the part of its own kind, or else by the busiest. A part that an ordinary quarter ends no longer counts toward a new level.
 - A run's size is that of its last few quarters, and starts afresh after a pause of over four hours. In an event, or after a day with nothing added, it's the median of its last 19, less any of the highest nine that are spikes on top of the rest. So a second rise needs ten quarters to be carried on.
 - Any spike ends a run of dips. A run of dips only ends one of spikes once over eight of its quarters were busy ones, and until then counts as a gap in it.

@@ -252,7 +252,7 @@ pub fn Learner.learn(edit self, place: Place, load: Load, announced: Calendar) -
   usual = @normal.usual(place)
   tolerance = @normal.tolerance()
   activity = @activity(place)
-  if @unusual(usual, load) is some(direction) {
+  if @unusual(seen, usual, load) is some(direction) {
     is_like_last_week = seen.is_like_last_week(load, tolerance)
     unusual = Unusual {
       quarter: place.quarter,
@@ -291,15 +291,20 @@ pub fn Learner.pass_over(edit self, quarter: Quarter) -> Verdict {
 }
 
 // Half the tolerance is enough to keep a run going, or noise would keep cutting it short. But at
-// a closed time, that's just a few stray requests.
-fn Learner.unusual(self, usual: Load, load: Load) -> Direction? {
+// a closed time that's just a few stray requests, and in a slot that learned a rise early it's
+// noise.
+fn Learner.unusual(self, seen: Sightings, usual: Load, load: Load) -> Direction? {
   spec miss = misses.between(usual, load)
   claim if result == :above { miss > @normal.tolerance() / 2.0 }
   claim if result == :below { miss < -(@normal.tolerance() / 2.0) }
 
   tolerance = @normal.tolerance()
   direction = try departure(usual, load, tolerance / 2.0)
-  has_run = if direction is :above { @rise is not none } else { @fall is not none }
+  has_run = match direction {
+    :above => @rise is some(run) and not seen.has_peak_from(run.changed_at)
+    :below => @fall is not none
+  }
+
   if has_run and not quarters.is_no_traffic(usual) {
     direction
   } else {
@@ -405,8 +410,10 @@ fn Learner.settle(self, edit seen: Sightings, now: Quarter) {
 
   week = seen.recurred else return
   has_freaks = @sightings.any(each => each is some(other) and other.was_freak(week.direction))
-  factor = week.ratio()
-  if not has_freaks or @start_of_change(week.direction, factor, now) > seen.last { seen.settle() }
+  is_in_rise = week.direction is :above and @rise is some(run) and week.quarter >= run.first
+  is_in_change =
+    has_freaks and (is_in_rise or @start_of_change(week.direction, week.ratio(), now) <= seen.last)
+  if not is_in_change { seen.settle() }
 }
 
 // A run may be the rest of an earlier one that a weekend, a gap or a lull cut short. But if traffic

@@ -77,6 +77,11 @@ pub fn Sightings.new_peak(self) -> Unusual? {
   if @recurred?.direction == :above { @recurred } else { none }
 }
 
+// Returns true if it has a new weekly peak, which it learned from a load at or after this quarter.
+pub fn Sightings.has_peak_from(self, quarter: Quarter) -> Bool {
+  @new_peak() is not none and @has_learned_since(quarter)
+}
+
 pub fn Sightings.settle(edit self) { @recurred = none }
 
 // Whether they only differ in what's settled.

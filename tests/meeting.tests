@@ -86,6 +86,19 @@ test "a freak a week before a rise is in no later week of an office that opens o
   }
 }
 
+test "noise in an hour that learned a rise early, after a freak, doesn't end the rise" {
+  var service = Service()
+  service.replay_until(time(5, :monday, 9), three_days)
+  service.replay_until(time(5, :monday, 10), _ => 20_000.0)
+  service.replay_until(time(6, :monday), three_days)
+  low = time(6, :monday, 9) + each(0..hour)
+  service.replay_until(
+    time(7, :monday, 10),
+    at => three_days(at) * if at == low { 4.0 } else { 5.0 },
+  )
+  expect service.expects_about(20_000.0)
+}
+
 test "a freak in a rise's second week isn't multiplied in when that becomes the level" {
   var service = Service.announcing([event(time(7, :monday), time(7, :thursday), 1.0)])
   service.replay_until(time(7, :thursday, 10), doubled_office)
