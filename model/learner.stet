@@ -512,13 +512,14 @@ pub fn Learner.in_events(self, now: Quarter, hour: [Part], announced: Calendar) 
   claim if every part in hour { part.plan is none } { identical(result, Planned {}) }
   claim if @is_calm(now, announced) { identical(result, calm_events(@normal, hour)) }
 
+  rise = if hour.any(part => part.plan is not none) { @rise_in_event(now, announced) } else { none }
   var total = Planned {}
   for at, part in hour {
     invariant total.fits_in(at)
     invariant if @is_calm(now, announced) { identical(total, calm_events(@normal, hour[..at])) }
 
     planned = part.plan else continue
-    base = @base(Place { ..part.place, slot: planned.slot }, now, announced)
+    base = @base(Place { ..part.place, slot: planned.slot }, rise)
     total = total.plus(part.share(), planned.loads(base))
   }
 
@@ -528,19 +529,22 @@ pub fn Learner.in_events(self, now: Quarter, hour: [Part], announced: Calendar) 
 // Returns the base of an event's quarter as it's judged, or none if there's too little history.
 pub fn Learner.known_base(self, place: Place, planned: Plan, announced: Calendar) -> Base? {
   if not @can_forecast(place, planned) { return none }
-  @base(Place { ..place, slot: planned.slot }, place.quarter, announced)
+  @base(Place { ..place, slot: planned.slot }, @rise_in_event(place.quarter, announced))
 }
 
-// Returns the load that would be expected without an event. A run of a day or less is left out,
-// since it may be the event's own crowd come early, which the factor would multiply again.
-fn Learner.base(self, place: Place, now: Quarter, announced: Calendar) -> Base {
-  claim if @is_calm(now, announced) or @waiting_since() is none {
-    identical(result, @normal.expected(place))
-  }
+// Returns the rise that an event's base includes. A run of a day or less is left out, since it may
+// be the event's own crowd come early, which the factor would multiply again.
+fn Learner.rise_in_event(self, now: Quarter, announced: Calendar) -> Episode? {
+  claim if @is_calm(now, announced) or @waiting_since() is none { result is none }
 
-  if @left_of(@rise, now, announced)?.in_event() is some(run) { return @projected(run, place) }
+  @left_of(@rise, now, announced)?.in_event()
+}
 
-  @normal.expected(place)
+// Returns the load that would be expected without an event.
+fn Learner.base(self, place: Place, rise: Episode?) -> Base {
+  claim if rise is none { identical(result, @normal.expected(place)) }
+
+  if rise is some(run) { @projected(run, place) } else { @normal.expected(place) }
 }
 
 // Its loads only differ during a run of spikes or dips, which may either go on or end.
