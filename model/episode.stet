@@ -110,6 +110,8 @@ pub fn Episode.after_ordinary(
   activity: Activity,
   tolerance: F64,
 ) -> Episode? {
+  claim if result is some(left) { left.last == (old self).last }
+
   @stretches.retain(each => each.is_hidden_in(usual, activity, tolerance))
   @evidence.retain(quarter => @stretches.any(each => each.activity == quarter.activity))
   if @stretches.is_empty() { none } else { self }
@@ -173,6 +175,11 @@ fn misfits(evidence: [Unusual], factor: F64) -> Int {
   proved require 0.0 <= factor <= 1e30
 
   evidence.count(each => departure(factor * each.usual, each.load, each.tolerance) is not none)
+}
+
+// Whether they only differ in their stretches.
+pub spec fn Episode.is_like(self, other: Episode) -> Bool {
+  identical(self, Episode { ..other, stretches: @stretches })
 }
 
 // Whether the stretch that its latest quarter was added to is still going on.

@@ -116,6 +116,12 @@ pub fn Learner.waiting_since(self) -> Quarter? {
 
 // Returns what's left of a run by this quarter, or none if it's over.
 pub fn Learner.left_of(self, take run: Episode?, now: Quarter, announced: Calendar) -> Episode? {
+  claim if result is some(left) { old run is some(open) and left.is_like(open) }
+
+  claim if old run is some(open) and now - open.last <= 24 * 4 {
+    result is some(left) and (left.has_latest_stretch() or not open.has_latest_stretch())
+  }
+
   (try run).as_of(now, each => @has_lapsed(each, now, announced))
 }
 
@@ -259,16 +265,17 @@ pub fn Learner.learn(edit self, place: Place, load: Load, announced: Calendar) -
       slot: place.slot,
       direction,
       load,
-      usual: @usual_before_freak(seen, activity, load) else usual,
+      usual,
       tolerance,
       is_like_last_week,
       activity,
       learned: seen.learned,
     }
 
+    measured = Unusual { ..unusual, usual: @usual_before_freak(seen, activity, load) else usual }
     recurring = seen.add_unusual(unusual, is_in_rise: @rise is not none)
     @sightings[place.slot] = seen
-    return @hold(place, unusual, recurring)
+    return @hold(place, measured, recurring)
   }
 
   if not @is_learned_rise(seen, place, load) and @rise.take() is some(run) {

@@ -95,10 +95,16 @@ fn Baseline.stepped(self, quarter: Quarter, error: F64, say: F64, busy_say: F64)
   claim result.updated == quarter and result.age() >= @age() + 0.9
 
   level_step = functions.log1p(level_rate * busy_say * error)
-  prove F64(quarter - never_updated) >= @age() + 0.9
+  level = @level_at(quarter) + level_step
+  trend = @trend + trend_rate * level_step
+
+  spec age = F64(quarter - never_updated)
+  prove age >= @age() + 0.9 and level_step.abs() <= 100.0
+  prove trend.abs() <= age * 0.1
+  prove level.abs() <= age * 1e11
   Baseline {
-    level: @level_at(quarter) + level_step,
-    trend: @trend + trend_rate * level_step,
+    level,
+    trend,
     swing: swung(@faded(@swing, quarter), error, say),
     busy_swing: swung(@faded(@busy_swing, quarter), error, busy_say),
     updated: quarter,

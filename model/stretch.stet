@@ -59,19 +59,21 @@ pub fn Stretch.new(first: Unusual, changed_at: Quarter) -> Stretch {
 
 pub fn Stretch.add(edit self, next: Unusual) {
   // What was seen before a night or a weekend isn't recent any more.
-  if next.quarter - @last > longest_pause {
-    @recent_usual = next.usual
-    @recent_load = next.load
-  }
-
+  has_paused = next.quarter - @last > longest_pause
+  @recent_usual = if has_paused { next.usual } else { halfway(@recent_usual, next.usual) }
+  @recent_load = if has_paused { next.load } else { halfway(@recent_load, next.load) }
   @last = next.quarter
   @last_slot = next.slot
-  @recent_usual = (@recent_usual + next.usual) / 2.0
-  @recent_load = (@recent_load + next.load) / 2.0
   @highest_usual = max(@highest_usual, next.usual)
   @highest_excess = max(@highest_excess, next.load - next.usual)
   @latest.push(next)
   if @latest.size > quarters_kept { _ = @latest.remove(0) }
+}
+
+fn halfway(from: Load, to: Load) -> Load {
+  claim never panics
+
+  (from + to) / 2.0
 }
 
 // Sizes the stretch to be carried over a weekend or into an event. It takes the median of its
