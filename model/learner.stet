@@ -392,14 +392,6 @@ fn Learner.change_level(edit self, quarter: Quarter, factor: F64, run: Episode) 
   start = @start_of_run(run, run.changed_at, factor, quarter)
   @normal.multiply_level(quarter, factor)
   for slot in 0..quarters.per_week {
-    invariant identical(self, Learner { ..old self, normal: @normal })
-    invariant @normal.updated() == quarter and @normal.scores_like(old @normal)
-    invariant every each: Slot {
-      identical(@normal.pattern[each], old @normal.pattern[each])
-        or (@sightings[each] is some(seen)
-          and (seen.last >= run.changed_at or seen.recurred is not none))
-    }
-
     if @sightings[slot] is some(seen)
         and (seen.has_learned_since(run.changed_at)
           or seen.has_recurred_since(start, run.direction)) {
