@@ -1,5 +1,8 @@
 # Notes
 
+## Open question
+- Which should win when a freak looks just like a new weekly peak under a rise? Say that an hour doubles in one week, in a run that an event or a gap cuts short. A week later all traffic has doubled, and that hour has four times its old load. That may be a rise and then a freak, or a peak and then a rise. It's taken for the peak, which costs spare servers if it's wrong, and not missing ones. That's an exception to rule 1.
+
 ## Rules that must always hold
 1. A reading that's judged a freak spike doesn't come back as next week's forecast, whatever my opening hours, and even if it meets a rise or stray requests.
 2. A rise that lasts becomes the new normal, and neither quiet times nor a short outage undo it.

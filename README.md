@@ -15,7 +15,7 @@ The demo replays seven invented weeks, and sizes a fleet just before each Monday
 ```
 Mon Jan 05 08:50  not enough history, so keep the servers as they are
 Mon Jan 12 08:50  not enough history, so keep the servers as they are
-Mon Jan 19 08:50  expect 138k requests (130k to 147k), so run 8 servers
+Mon Jan 19 08:50  expect 139k requests (130k to 147k), so run 8 servers
 Mon Jan 19 09:00  judged: spike
 Mon Jan 26 08:50  expect 140k requests (133k to 147k), so run 8 servers
 Mon Feb 02 08:50  expect 141k requests (128k to 154k), so run 8 servers
@@ -142,24 +142,40 @@ An event is finished once readings reach its end. The latest 100 are listed, old
 | A gap | Nothing is learned from it. Forecasts go on, and the band widens. |
 | A spike or a dip | That's a quarter that misses the usual load by seven times the typical miss, and by a factor of at least 1.35, or more at small counts. Nothing is learned from it, but the band stretches to cover it while it goes on. |
 | A rise that lasts | The forecast follows it after two hours, and after a day it's the new level. If it changes the shape of the day, it's followed until the pattern learns it, in its second week. |
-| A fall that lasts | It's the new level after two days. |
+| An outage in a rise | After up to two hours of dips, the rise stands as it would after a gap. A longer outage ends it. |
+| A freak in a rise | One of up to two hours isn't in the size that's carried over a weekend or into an event. |
+| A fall that lasts | It's the new level after two days, or about three weeks if you close at weekends. One that's only seen at quiet times never is, and is learned as weekly dips are. |
 | A new weekly peak | It joins the pattern on its second week running. A weekly dip takes three. |
 | A smaller change | It's followed within hours, and smoothed into the level over days. |
 
-Those hours and days only count quarters with enough traffic to show the change, so a service that's closed at night takes longer. A run of spikes ends when traffic is back to usual, or after a day with no more of them. Once it has gone on for over 24 hours by the clock, events and times that usually have no traffic don't count toward that day, so a holiday or a closed weekend doesn't undo a rise. Report zeros while you're closed, since a time that's never measured isn't known to be closed.
+Those hours and days only count quarters with enough traffic to show the change, so a service that's closed at night takes longer. A run of spikes ends when traffic is back to usual, or after a day with no more of them. Once it has gone on for over 24 hours by the clock, events and quiet times don't count toward that day, so a holiday or a weekend doesn't undo a rise. Spikes at quiet times are counted and sized apart, so stray requests neither make a freak last nor resize a rise.
+
+**A time of the week is quiet if its usual load is under an eighth of what the week's busiest eight hours all reach,** or is no traffic at all. So 60 requests a quarter are quiet beside open hours of 1,000, and 200 aren't. A quiet time that stays as usual doesn't end a rise at busy ones. Report your counts while you're closed, zeros too, since a time that's never measured isn't quiet.
 
 The band runs from the 2.5th to the 97.5th percentile of the last week's hour-ahead errors, so about 95% of ordinary hours fall in it. Times at which no traffic was expected and none came count toward neither the band nor the typical miss. If the week had few others, the band reaches further back. It doesn't allow for a spike that hasn't begun.
 
 ## What its limits cost you
-- **A rise is followed after two hours, and believed after a day.** Expected is too low for those two hours, though High covers the rise once its first quarter is in. A surge that lasts a day becomes the level, and keeps spare servers for two days after it.
+- **A rise is followed after two hours, and believed after a day.** Expected is too low for those two hours, though High covers the rise once its first quarter is in. A surge that lasts a day becomes the level, and keeps spare servers for as long as a fall takes.
+- **Quiet times say nothing of busy ones.** A freak that lasts until closing keeps spare servers when you open the next day, until the first ordinary quarter, but not after a weekend. After a rise by day alone, quiet times are forecast too high for three weeks, and that can lower the actual factor of an event that covers them.
+- **Nights that have an eighth of the day's load or more aren't quiet.** If they alone fall, a weekend of them can become the level, and mornings are forecast too low for up to two weeks. If they stay as usual while the days rise, each morning's first two hours are missed for as long.
+- **An outage of over two hours ends a rise** that isn't yet the level, and it then has to begin again. Announce maintenance, or report nothing while you're down.
 - **A surge of over 24 hours is a rise,** even if you then close. If you only open on Mondays and Tuesdays, and surge on both, you start next Monday with servers for the surge, until its first ordinary quarter.
 - **A rise that begins on Friday is still missed early on Monday,** if you close at weekends. It can't be told from a freak, so Monday's first two hours are forecast at the old load.
-- **Two freaks exactly a week apart are taken for a weekly peak.** You run spare servers at that time for the next three weeks.
-- **Dips are kept out, and a fall takes two days.** You keep spare servers for that long. A longer holiday that you don't announce becomes the level, so the first two hours after it are forecast too low, and the first quarter has a narrow band too.
+- **Two freaks exactly a week apart are taken for a weekly peak.** You run spare servers at that time for the next three weeks. So are two that only have events or gaps at that time in the weeks between them, up to five weeks apart.
+- **A freak can pass for a weekly peak in a rise's second week,** if it multiplies traffic by about as much as the rise did, and an event or a gap cut the rise short in its first. That hour then keeps spare servers for three weeks.
+- **Dips are kept out, and a fall takes two days, or about three weeks if you close at weekends.** You keep spare servers for that long, and an event's actual factor reads too low. A holiday of over two days that you don't announce can become the level, so the first two hours after it are forecast too low, and the first quarter has a narrow band too.
+- **A closure that you don't announce costs mornings once it covers the same weekday three times.** That weekday then opens with a forecast of zero, High too, for two weeks. Announce it, with a factor of 0.
+- **A whole day of spikes at quiet times can become the level of the busy ones.** A crawler that takes a Saturday from 2 requests a quarter to 100 has Monday morning forecast at 50 times its traffic, and keeps spare servers for three weeks. Leave crawlers out of your counts, or replay your history without that day.
+- **A rise of about tenfold that's spread over a week is learned unevenly.** In its third and fourth weeks, one morning can be forecast at a sixth of its traffic, High too, and another at twice. Keep a floor under your fleet until then.
+- **After six weeks or more of very fast growth, the forecast may never settle.** If steady traffic doubles each week and then stops growing, the forecast can stay at 1.4 to 4 times the load for good. Start a new Forecaster, and replay the weeks since growth stopped.
+- **A steady health check narrows the band of the busy hours.** With 10% noise in those, the band holds about 80% of them, and with 20% about two thirds. Leave the check out of your counts, or allow more room than High.
+- **One reading ends a long silence, even a zero at a closed time.** You then get the old forecast, however traffic has changed meanwhile. After a week without metrics, wait for two open hours before you shut servers down.
 - **The second week may move the level.** A holiday of over a day in the first week makes the second look like a rise, and those hours are forecast too low for a while in the fourth. Start from ordinary weeks if you can.
 - **If the daemon's own clock jumps ahead,** and it reports a reading from then, every true reading after it is refused and there's no forecast. Start a new Forecaster, and replay your history.
 - **A new weekly peak grows with the level.** So a freak can still inflate a noisy service's hour, if a rise that's near the size of the noise begins just a week later. That hour can be forecast at about twice its traffic for a few weeks.
 - **After a restart, announce your events again before you replay, past ones too.** Otherwise their traffic is learned from. Neither list survives a restart, so keep your own. If you cancelled one partway, announce just the quarters that it had finished. Actual factors are worked out afresh, so an event in the first two weeks that you replay has none.
+- **Maintenance at the same time for five weeks running costs that time its forecast** for the two weeks after. Move it to another hour at least once a month.
+- **An entry doesn't say how much of its event was measured.** If your metrics were down for a sale's open hours, its actual factor only tells of the night, so keep your own note of such gaps.
 - **A factor alone gives a closed time no traffic.** A sale on a closed Saturday opens with no servers, until its own quarters correct it. Say that it's like a day when you're open.
 - **A sale that's announced as one event a day can get its factor twice,** if its crowd spills past those events. Their time counts toward the 24 hours that make a run a rise, so the crowd passes for one, and the next day's event multiplies it. At a factor of 3 you run servers for up to nine times the usual traffic, and that day's actual factor reads as low as 1. Announce it as one event.
 - **A lasting change that begins during an event is only noticed after it.** A rise is then forecast too low for the first two hours, like any other.
@@ -172,11 +188,11 @@ These are proved of the Stet code that Go calls, after any series of readings, a
 - **Loads and gaps.** A quarter is judged just when the readings have passed it and cover at least five minutes of it, and only once. Its load is its share of each reading's requests, scaled up from the time that was read. So a gap is given no load, and no request is counted twice, apart from rounding. The judgments that `Observe` returns are all that's learned from.
 - **The week.** A quarter's place in the week is the weekday and time that the zone's clocks show, from the year 1 until mid-December 9999. The pattern only changes at the times of the week that were just read. A new normal may also change those that were read during the rise or fall, or that have a newly learned weekly peak or dip. The zone's rules are taken on trust, and that a forecast uses the right part of the pattern is only tested.
 - **Freaks.** A quarter that's judged a spike or a dip leaves the level, trend, pattern and recorded errors as they were. Once the last run of them has ended, or has had nothing added for over a day, you get any forecast and band that you'd have got with gaps in their place. That includes next week's forecast of the freak's own time. The proof leaves out three cases:
-  - A rise of over 24 hours that has a closed time or an event to wait out. A freak during such a rise can come back, after the weekend or all through the event (see REVIEWS.md).
-  - Anything after a new normal is accepted, or after the freak's time of the week is next read and isn't a freak. From then on the freak can count toward a weekly peak, and toward the measure of noise.
+  - A rise of over 24 hours that has a quiet time or an event to wait out. That a freak isn't carried on with such a rise, and that stray requests don't make one, is only tested.
+  - Anything after a new normal is accepted, or after the freak's time of the week is next read and isn't a freak. From then on the freak can count toward a weekly peak, and toward the measure of noise. That it stays out of a rise a week later is only tested.
   - An event whose correction the freaks changed.
-- **Rises.** If the latest eight judged quarters were all spikes, the forecast outside events assumes that they go on, for up to a day. A whole day of spikes in a row becomes the new normal, unless it's like last week or no one factor explains three quarters of it. A time of the week isn't a spike two weeks running, unless its usual load has meanwhile risen to near the first week's. The rest is only tested:
-  - That a rise carries on through nights, closed weekends and events, and which times are closed.
+- **Rises.** If the latest eight judged quarters were all spikes, each within a day of the last, the forecast outside events assumes that they go on, for up to a day. A day's worth of such spikes becomes the new normal, unless it's like last week or no one factor explains three quarters of it. A time of the week isn't a spike two weeks running, unless its usual load has meanwhile risen to near the first week's. The rest is only tested:
+  - That a rise carries on through quiet times, short outages and events, at what size, and which times are quiet.
   - That the forecast then rises at all, what level or pattern a new normal leads to, and that a rise is only counted once.
   - What counts as "like last week" and "explains".
 - **No forecast too soon.** There's none unless each quarter of the hour has been measured twice, at least six days apart, and last within five weeks, all outside events. The same goes for a time of the week that an event borrows. Something has to have been measured in the last week. And 96 hours have to have been scored for the band, where any four ordinary quarters in a row count as one.
@@ -187,4 +203,4 @@ These are proved of the Stet code that Go calls, after any series of readings, a
 - **The band.** 0 ≤ low ≤ expected ≤ high, and all three are finite. No hour is scored across a gap, a freak or an event. The band's width is only tested, and so is leaving empty hours out of it.
 - **No panics.** `Observe`, `Forecast`, `Announce`, `Cancel` and `FinishedEvents` never panic, on a NaN or anything else, unless memory runs out or one of Stet's own functions, such as a logarithm or a quantile, gives an answer outside its range. The prover can't follow those, so their answers are checked on every call. A clock that jumps ahead can still cost you the history, as above.
 
-Also only tested, mostly on invented weeks: the usual load and the tolerance that a spike is judged by, how accurate a forecast is, how far the trend is carried, when a fall is accepted, how often the band holds, and all of the Go code. It hasn't been tried on real traffic.
+Also only tested, mostly on invented weeks: the usual load and the tolerance that a spike is judged by, how accurate a forecast is, how far the trend is carried, when a fall is accepted, that one at quiet times leaves the busy ones alone, how often the band holds, and all of the Go code. It hasn't been tried on real traffic.
