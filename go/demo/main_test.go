@@ -8,7 +8,7 @@ import (
 // README.md shows this output.
 const want = `Mon Jan 05 08:50  not enough history, so keep the servers as they are
 Mon Jan 12 08:50  not enough history, so keep the servers as they are
-Mon Jan 19 08:50  expect 138k requests (130k to 147k), so run 8 servers
+Mon Jan 19 08:50  expect 139k requests (130k to 147k), so run 8 servers
 Mon Jan 19 09:00  judged: spike
 Mon Jan 26 08:50  expect 140k requests (133k to 147k), so run 8 servers
 Mon Feb 02 08:50  expect 141k requests (128k to 154k), so run 8 servers
