@@ -1,23 +1,17 @@
 # Notes
 
-## Open question
-- Which should win when a freak looks just like a new weekly peak under a rise? Say that an hour doubles in one week, in a run that an event or a gap cuts short. A week later all traffic has doubled, and that hour has four times its old load. That may be a rise and then a freak, or a peak and then a rise. It's taken for the peak, which costs spare servers if it's wrong, and not missing ones. That's an exception to rule 1.
-
 ## Rules that must always hold
-1. A reading that's judged a freak spike doesn't come back as next week's forecast, whatever my opening hours, and even if it meets a rise or stray requests.
+1. A reading that's judged a freak spike doesn't come back as next week's forecast, whatever my opening hours, and even if it meets a rise or stray requests. The exception is a freak that looks just like a new weekly peak under a rise, which is taken for that peak. It comes in the rise's second week, after an event or a gap cut the first short, and multiplies traffic by about as much as the rise did.
 2. A rise that lasts becomes the new normal, and neither quiet times nor a short outage undo it.
-3. A gap in my metrics is never taken for zero traffic.
-4. A gap never shifts the weekly pattern: Monday at nine stays Monday at nine.
-5. Until it has enough history, it tells me so, and gives me no number to act on.
+3. A fall that's only seen at my quiet times never becomes the level of my busy ones.
+4. A gap in my metrics is never taken for zero traffic, and never shifts the weekly pattern: Monday at nine stays Monday at nine.
+5. Until it has enough history, it tells me so, and gives me no number to act on, even in an event.
 6. The band holds the expected load, never goes below zero, and is as wide as the recent errors of the hours that have traffic.
-7. A reading that's refused changes nothing, and no request is counted twice.
-8. No reading, however wild, costs me the history or gives me an infinite forecast.
-9. How much traffic came in an event's quarters makes no difference to any forecast or verdict for a time after it. That traffic is their even share of each reading.
-10. An event never gets me a number without enough history.
-11. If I announce nothing, events change no answer. An announcement or a cancellation that's refused changes nothing.
-12. Each finished event is listed once, and its entry never changes, until 100 later ones push it out.
-13. The list of finished events makes no difference to any forecast, verdict or refusal.
-14. A fall that's only seen at my quiet times never becomes the level of my busy ones.
+7. A reading, an announcement or a cancellation that's refused changes nothing.
+8. No request is counted twice.
+9. No reading, however wild, costs me the history or gives me an infinite forecast.
+10. How much traffic came in an event's quarters makes no difference to any forecast or verdict for a time after it. That traffic is their even share of each reading.
+11. Each finished event is listed once, and its entry never changes, until 100 later ones push it out.
 
 ## Other rules
 - A quarter with under five minutes of readings is a gap. One with more is scaled up to the whole quarter.
