@@ -1,14 +1,11 @@
 // Generated events, against a plain model of the rules and against a twin with other traffic.
 
-import ./traffic { Service, Weekday, day, event, hour, moment, office, shop, time }
+import ./traffic { Service, Weekday, day, event, hour, kiosk, moment, office, shop, time }
 
 type Few = Int where 0 <= it <= 9
 type Third = Int where 0 <= it < 3
 
 data Booked { start: Int, end: Int, factor: F64, like: Weekday?, judged: List<(Int, F64)> = [] }
-
-// The nights are quiet enough that three quarters' base is under 20, and four quarters' isn't.
-fn kiosk(at: Int) -> F64 { max(office(at), 6.0) }
 
 fn Booked.base(self, at: Int) -> F64 {
   kiosk(if @like is some(weekday) { Int(weekday) * day + at % day } else { at })

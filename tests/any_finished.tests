@@ -1,13 +1,10 @@
 // Generated events, cancellations and ragged readings, against a plain model of the finished list.
 
 import ../model/meter { Reading }
-import ./traffic { Service, Weekday, day, event, moment, office, time }
+import ./traffic { Service, Weekday, day, event, kiosk, moment, time }
 
 type Few = Int where 0 <= it <= 4
 type Minutes = Int where 1 <= it <= 60
-
-// The nights are quiet enough that three quarters' base is under 20, and four quarters' isn't.
-fn kiosk(at: Int) -> F64 { max(office(at), 6.0) }
 
 data Booked { start: Int, end: Int, like: Weekday? }
 

@@ -1,6 +1,6 @@
 // Rises and falls that last, and what's forecast while it's too early to tell.
 
-import ./traffic { Service, day, hour, is_within, rhythm, rhythm_of_hour, rush, week }
+import ./traffic { Service, Timetable, day, hour, is_within, rhythm, rhythm_of_hour, rush, week }
 
 test "a rise is in the band at once, followed after two hours, and normal after a day" {
   var service = Service.trained()
@@ -136,27 +136,25 @@ test "a few busy hours fade from the forecast, and aren't multiplied into a new 
 
 test "nights with no traffic don't interrupt a rise" {
   var service = Service()
-  service.replay_until(4 * week, office)
-  service.replay_until(4 * week + 3 * day, at => 2.0 * office(at))
+  service.replay_until(4 * week, at => every_day.load(at))
+  service.replay_until(4 * week + 3 * day, at => 2.0 * every_day.load(at))
   expect service.verdicts.has(:new_normal)
   expect is_within(0.1, service.forecast_at(5 * week + rush).expected, 8_000.0)
   expect service.forecast_at(5 * week).expected < 5.0
 }
 
-fn office(at: Int) -> F64 {
-  if 9 * hour <= at % day < 17 * hour { 1_000.0 } else { 0.0 }
-}
+const every_day = Timetable { days: 7, hours: 8 }
 
 test "a night at half its load hardly lowers the morning's forecast" {
   var service = Service()
-  service.replay_until(4 * week, at => office(at) + 20.0)
+  service.replay_until(4 * week, at => every_day.load(at) + 20.0)
   service.replay_until(4 * week + 9 * hour, _ => 10.0)
   expect is_within(5.0, service.forecast().expected, 4_080.0)
 }
 
 test "a crowd at a dead hour isn't multiplied into the morning" {
   var service = Service()
-  service.replay_until(4 * week + 6 * hour, office)
+  service.replay_until(4 * week + 6 * hour, at => every_day.load(at))
   service.replay_until(4 * week + 9 * hour, _ => 100.0)
   expect 4_400.0 <= service.forecast().expected < 6_000.0
 }
@@ -180,21 +178,19 @@ test "the pattern survives three days of true zeros" {
 
 test "a large rise is accepted, though the nights have no traffic" {
   var service = Service()
-  service.replay_until(4 * week, office)
-  service.replay_until(5 * week + rush, at => 20.0 * office(at))
+  service.replay_until(4 * week, at => every_day.load(at))
+  service.replay_until(5 * week + rush, at => 20.0 * every_day.load(at))
   expect is_within(0.1, service.forecast().expected, 80_000.0)
 }
 
 test "a weekend with no traffic doesn't undo a large rise" {
   var service = Service()
-  service.replay_until(4 * week, weekdays)
-  service.replay_until(5 * week, at => 20.0 * weekdays(at))
+  service.replay_until(4 * week, at => no_weekends.load(at))
+  service.replay_until(5 * week, at => 20.0 * no_weekends.load(at))
   expect service.expects(20.0, percent: 0.1)
 }
 
-fn weekdays(at: Int) -> F64 {
-  if at % week < 5 * day { rhythm(at) } else { 0.0 }
-}
+const no_weekends = Timetable { days: 5, hours: 24, opens: 0, has_rhythm: true }
 
 test "a few requests are learned after a decline and half a year of none" {
   var service = Service()

@@ -1,7 +1,8 @@
 // Freaks that come before or during a rise, and mustn't change what's made of it.
 
 import ./traffic {
-  Office, Service, day, doubled_office, event, hour, is_within, mondays_sale, office, time, week,
+  OfficeHours, Service, TimeOfWeek, Times, Timetable, day, doubled_office, event, hour, is_within,
+  mondays_sale, time, week,
 }
 
 const closing = time(6, :friday, 17)
@@ -68,19 +69,17 @@ test "a freak doesn't tilt the size of a noisy rise either" {
   expect is_within(3.0, ratios / 20.0, 1.0)
 }
 
-fn three_days(at: Int) -> F64 {
-  if at % week < 3 * day { office(at) } else { 0.0 }
-}
+const three_days = Timetable { days: 3, hours: 8 }
 
 test "a freak a week before a rise is in no later week of an office that opens on three days" {
   freak = each(3_000.0, 4_500.0, 20_000.0)
   var service = Service()
-  service.replay_until(time(5, :monday, 10), three_days)
+  service.replay_until(time(5, :monday, 10), at => three_days.load(at))
   service.replay_until(time(5, :monday, 11), _ => freak)
-  service.replay_until(time(6, :monday), three_days)
+  service.replay_until(time(6, :monday), at => three_days.load(at))
   for number in 7..=10 {
     for hours in 9..=12 {
-      service.replay_until(time(number, :monday, hours), at => 5.0 * three_days(at))
+      service.replay_until(time(number, :monday, hours), at => 5.0 * three_days.load(at))
       expect service.expects_about(20_000.0)
     }
   }
@@ -88,13 +87,13 @@ test "a freak a week before a rise is in no later week of an office that opens o
 
 test "noise in an hour that learned a rise early, after a freak, doesn't end the rise" {
   var service = Service()
-  service.replay_until(time(5, :monday, 9), three_days)
+  service.replay_until(time(5, :monday, 9), at => three_days.load(at))
   service.replay_until(time(5, :monday, 10), _ => 20_000.0)
-  service.replay_until(time(6, :monday), three_days)
+  service.replay_until(time(6, :monday), at => three_days.load(at))
   low = time(6, :monday, 9) + each(0..hour)
   service.replay_until(
     time(7, :monday, 10),
-    at => three_days(at) * if at == low { 4.0 } else { 5.0 },
+    at => three_days.load(at) * if at == low { 4.0 } else { 5.0 },
   )
   expect service.expects_about(20_000.0)
 }
@@ -110,7 +109,6 @@ test "a freak in a rise's second week isn't multiplied in when that becomes the 
   }
 }
 
-type Times = Int where 2 <= it <= 100
 type Quarters = Int where 0 <= it <= 2 * day
 
 // Two hours touch nine quarters, unless they begin on one.
@@ -122,22 +120,23 @@ fn Freak.times_at(self, start: Int, at: Int) -> F64 {
 
 // The rise has lasted by the freak's end, and then waits out either the weekend or an event.
 test "wherever a freak comes in a rise, the rise is carried on at its own size" (
-  drawn: Office,
+  drawn: OfficeHours,
   times: Times,
   lead: Quarters,
   freak: Freak,
   lull: Quarters,
 ) {
   set_time_limit(120s)
-  if drawn.days < 2 { return }
-  closes = drawn.settled() + drawn.closing()
+  timetable = drawn.timetable()
+  if timetable.days < 2 { return }
+  closes = timetable.settled() + timetable.closing()
   rises_at = closes - day - 2 - lead
   freak_at = closes - freak.length - each(0, lull)
-  if freak_at < max(rises_at, drawn.settled()) { return }
+  if freak_at < max(rises_at, timetable.settled()) { return }
 
   var service = Service()
-  service.replay_until(max(rises_at, drawn.settled()), at => drawn.load(at))
-  service.replay_until(closes, at => drawn.load(at, F64(times) * freak.times_at(freak_at, at)))
+  service.replay_until(max(rises_at, timetable.settled()), at => timetable.load(at))
+  service.replay_until(closes, at => timetable.load(at, F64(times) * freak.times_at(freak_at, at)))
 
   opens = closes.round_up(week) + 9 * hour
   has_event = each(false, true)
@@ -146,41 +145,43 @@ test "wherever a freak comes in a rise, the rise is carried on at its own size" 
   }
 
   for at in closes..opens + 2 * week {
-    if at % hour == 0 and drawn.is_open_for_hour(at) {
+    if at % hour == 0 and timetable.is_open_for_hour(at) {
       expect service.expects_about(F64(times) * 4_000.0)
     }
 
-    _ = service.report(drawn.load(at, F64(times)))
+    _ = service.report(timetable.load(at, F64(times)))
   }
 
   // A health check that didn't rise may be forecast too high, and that's in an event's base.
-  if has_event and drawn.check == 0 { expect service.has_actual_factors([1.0]) }
+  if has_event and timetable.check == 0 { expect service.has_actual_factors([1.0]) }
 }
-
-type TimeOfWeek = Int where 0 <= it < week
 
 // The freak comes a week before the rise first reaches its time, or a week or two after.
 test "whichever week a freak meets a rise in, every other week is forecast with just the rise" (
-  drawn: Office,
+  drawn: OfficeHours,
   start: TimeOfWeek,
   times: Times,
   lead: TimeOfWeek,
   freak: Freak,
 ) {
   set_time_limit(120s)
-  if drawn.days < 2 { return }
-  rises_at = drawn.settled() + week + start
-  freak_at = drawn.next_open(rises_at + lead) + each(-1, 1, 2) * week
-  has_lasted = drawn.has_lasted_by(rises_at)
+  timetable = drawn.timetable()
+  if timetable.days < 2 { return }
+  rises_at = timetable.settled() + week + start
+  freak_at = timetable.next_open(rises_at + lead) + each(-1, 1, 2) * week
+  over_a_day = timetable.over_a_day_by(rises_at)
 
   var service = Service()
   for at in 0..rises_at + 4 * week {
     is_freaks_week = at / week == freak_at / week and at >= freak_at
-    if at >= has_lasted and at % hour == 0 and drawn.is_open_for_hour(at) and not is_freaks_week {
+    if at >= over_a_day
+        and at % hour == 0
+        and timetable.is_open_for_hour(at)
+        and not is_freaks_week {
       expect service.expects_about(F64(times) * 4_000.0)
     }
 
     rise = if at < rises_at { 1.0 } else { F64(times) }
-    _ = service.report(drawn.load(at, rise * freak.times_at(freak_at, at)))
+    _ = service.report(timetable.load(at, rise * freak.times_at(freak_at, at)))
   }
 }

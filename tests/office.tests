@@ -1,8 +1,6 @@
 // An office that has 1,000 requests a quarter from 09:00 to 17:00 on weekdays, and otherwise none.
 
-import ./traffic { Service, Weekday, day, hour, is_within, office, time, week }
-
-const weekdays = Weekday.all[..5]
+import ./traffic { Service, Timetable, day, hour, is_within, office, time, weekdays }
 
 fn Service.work_until(edit self, end: Int, times: F64 = 1.0) {
   @replay_until(end, at => times * office(at))
@@ -96,16 +94,14 @@ test "a run of dips doesn't outlive the weekend" {
 
 test "a freak doesn't double the level of a half-day office whose rise has just been learned" {
   var service = Service()
-  service.replay_until(time(4, :monday), mornings)
-  service.replay_until(time(6, :monday), at => 2.0 * mornings(at))
-  service.replay_until(time(6, :tuesday), at => 40.0 * mornings(at))
-  service.replay_until(time(7, :monday, 9), at => 2.0 * mornings(at))
+  service.replay_until(time(4, :monday), at => mornings.load(at))
+  service.replay_until(time(6, :monday), at => 2.0 * mornings.load(at))
+  service.replay_until(time(6, :tuesday), at => 40.0 * mornings.load(at))
+  service.replay_until(time(7, :monday, 9), at => 2.0 * mornings.load(at))
   expect service.expects_about(8_000.0)
 }
 
-fn mornings(at: Int) -> F64 {
-  if at % day < 13 * hour { office(at) } else { 0.0 }
-}
+const mornings = Timetable { days: 5, hours: 4 }
 
 test "a noisy office's band holds about 95% of its open hours, and its noise isn't judged freaks" {
   var service = Service(seed: each(1..=5))
@@ -117,14 +113,12 @@ test "a noisy office's band holds about 95% of its open hours, and its noise isn
 }
 
 test "a service that's seldom or never open is still forecast from the third week" {
-  load = each(1_000.0, 0.0)
+  times = each(1.0, 0.0)
   var service = Service()
-  service.replay_until(time(2, :monday, 9), at => load * monday_mornings(at))
+  service.replay_until(time(2, :monday, 9), at => monday_mornings.load(at, times))
   expect service.forecast() fails :not_enough_history
-  service.replay_until(time(3, :monday, 9), at => load * monday_mornings(at))
-  expect service.expects_about(4.0 * load)
+  service.replay_until(time(3, :monday, 9), at => monday_mornings.load(at, times))
+  expect service.expects_about(times * 4_000.0)
 }
 
-fn monday_mornings(at: Int) -> F64 {
-  if 9 * hour <= at % week < 11 * hour { 1.0 } else { 0.0 }
-}
+const monday_mornings = Timetable { days: 1, hours: 2 }

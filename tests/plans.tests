@@ -1,6 +1,6 @@
 // An event is forecast at its factor times the load that would be expected without it.
 
-import ./traffic { Service, Weekday, day, event, hour, is_within, moment, office, shop, time, week }
+import ./traffic { Service, Weekday, day, event, hour, is_within, office, shop, time, week }
 
 const sale = event(time(6, :friday), time(7, :monday), 3.0)
 const holiday = event(time(6, :monday), time(6, :tuesday), 1.0, like: :sunday)

@@ -1,8 +1,9 @@
 // Services whose nights and weekends have a little traffic, which says little about their days.
 
-import ./traffic { Office, Service, Weekday, day, event, hour, office, time, watched, week }
-
-const weekdays = Weekday.all[..5]
+import ./traffic {
+  OfficeHours, Service, TimeOfWeek, Times, Weekday, day, event, hour, office, time, watched, week,
+  weekdays,
+}
 
 // From week 6 on, the watched office's days are multiplied, and its health check is `check`.
 fn changed(at: Int, times: F64, check: F64) -> F64 {
@@ -65,51 +66,50 @@ test "a freak that lasts until closing doesn't outlive a quiet weekend" {
 }
 
 type Percent = Int where 0 <= it <= 100
-type TimeOfWeek = Int where 0 <= it < week
 type Outage = Int where 0 <= it <= 2 * hour
 
 // The outage comes as the office opens after a weekend, so it joins any run of quiet dips.
 test "however far the quiet times fall, no open hour is forecast under its own traffic" (
-  drawn: Office,
+  drawn: OfficeHours,
   start: TimeOfWeek,
   nights: Percent,
   outage: Outage,
 ) {
   set_time_limit(120s)
+  timetable = drawn.timetable()
   days = each(1.0, 0.35)
   down = time(7, :monday, 9)
   var service = Service()
-  service.replay_until(time(5, :monday) + start, at => drawn.load(at))
+  service.replay_until(time(5, :monday) + start, at => timetable.load(at))
 
   // From its third week, a fall of the days themselves can be both smoothed in and learned as
   // weekly dips, which overshoots it a little.
   for at in service.now..service.now + (if days < 1.0 { 2 } else { 5 }) * week {
-    if at % hour == 0 and drawn.is_open_for_hour(at) {
+    if at % hour == 0 and timetable.is_open_for_hour(at) {
       expect service.forecast().expected >= 0.99 * days * 4_000.0
     }
 
-    share = if drawn.is_open(at) { days } else { F64(nights) / 100.0 }
-    _ = service.report(if down <= at < down + outage { 0.0 } else { share * drawn.load(at) })
+    share = if timetable.is_open(at) { days } else { F64(nights) / 100.0 }
+    _ = service.report(if down <= at < down + outage { 0.0 } else { share * timetable.load(at) })
   }
 }
 
-type Times = Int where 2 <= it <= 100
-
 test "once a rise by day has gone on for over a day, every open hour is forecast with it" (
-  drawn: Office,
+  drawn: OfficeHours,
   start: TimeOfWeek,
   times: Times,
 ) {
   set_time_limit(120s)
-  if drawn.days < 2 { return }
+  timetable = drawn.timetable()
+  if timetable.days < 2 { return }
   var service = Service()
-  service.replay_until(drawn.settled() + start, at => drawn.load(at))
-  service.replay_until(drawn.has_lasted_by(service.now), at => drawn.load(at, F64(times)))
+  service.replay_until(timetable.settled() + start, at => timetable.load(at))
+  service.replay_until(timetable.over_a_day_by(service.now), at => timetable.load(at, F64(times)))
   for at in service.now..service.now + 4 * week {
-    if at % hour == 0 and drawn.is_open_for_hour(at) {
+    if at % hour == 0 and timetable.is_open_for_hour(at) {
       expect service.expects_about(F64(times) * 4_000.0)
     }
 
-    _ = service.report(drawn.load(at, F64(times)))
+    _ = service.report(timetable.load(at, F64(times)))
   }
 }

@@ -1,6 +1,8 @@
 // Changes that come back each week, and so belong in the pattern.
 
-import ./traffic { Service, day, hour, is_within, rhythm, rhythm_of_hour, rush, week }
+import ./traffic {
+  PartOfDay, Service, TimeOfWeek, day, hour, is_within, rhythm, rhythm_of_hour, rush, week,
+}
 
 const noon = 2 * day + 12 * hour
 
@@ -144,10 +146,15 @@ test "a second rise is followed, though the first has only just been learned" {
 }
 
 // What a service's load did for good, at the start of its fifth week.
-type FirstChange = none_at_all | launch | extra(Thousands) | busier_days(Times) | multiplied(Times)
+type FirstChange =
+  | none_at_all
+  | launch
+  | extra(Thousands)
+  | busier_days(FewTimes)
+  | multiplied(FewTimes)
+
 type Thousands = Int where 5 <= it <= 100
-type Times = Int where 2 <= it <= 4
-type TimeOfWeek = Int where 0 <= it < week
+type FewTimes = Int where 2 <= it <= 4
 
 fn changed(first: FirstChange, at: Int) -> F64 {
   if at < 4 * week {
@@ -167,7 +174,7 @@ fn changed(first: FirstChange, at: Int) -> F64 {
 test "whatever changed before it, a rise is in the band at once and followed after two hours" (
   first: FirstChange,
   offset: TimeOfWeek,
-  drawn: Times,
+  drawn: FewTimes,
 ) {
   set_time_limit(120s)
   var service = Service()
@@ -207,10 +214,8 @@ test "a spike doesn't come back on top of a rise that begins a week later" {
   expect service.expects_at_noon(5.0)
 }
 
-type PartOfDay = Int where 0 <= it < day
-
 // What some hours were like, in as many weeks as it takes for the next to be learned.
-type Earlier = freaks(Times) | start_of_peak(Times) | never_measured
+type Earlier = freaks(FewTimes) | start_of_peak(FewTimes) | never_measured
 
 // Returns what to multiply those hours by in this week, or none for a gap. The change is in week 5.
 fn oddity(earlier: Earlier, is_rise: Bool, week_number: Int) -> F64? {
@@ -229,7 +234,7 @@ test "a lasting change is counted once, whatever its first hours were like in ea
   earlier: Earlier,
   start: PartOfDay,
   length: PartOfDay,
-  times: Times,
+  times: FewTimes,
 ) {
   set_time_limit(120s)
   is_rise = each(true, false)

@@ -1,7 +1,8 @@
 // A few requests out of hours, which say nothing of the open ones.
 
 import ./traffic {
-  Office, Service, day, doubled_office, event, hour, is_within, mondays_sale, office, time, week,
+  OfficeHours, Service, Times, Timetable, day, doubled_office, event, hour, is_within, mondays_sale,
+  office, time, week,
 }
 
 const saturday = time(6, :saturday, 16)
@@ -36,7 +37,6 @@ test "a few requests on Saturday leave a rise as it was" {
   expect service.expects_about(8_000.0)
 }
 
-type Times = Int where 2 <= it <= 100
 type FreakLength = Int where 1 <= it <= 2 * hour
 
 // All weekend, the first `length` quarters of each `period` have a few more requests than usual.
@@ -47,49 +47,53 @@ data Strays {
 }
 
 // Requests in every quarter are only strays at a closed time. At any other, they're a new level.
-fn Strays.load(self, drawn: Office, at: Int) -> F64 {
-  length = if drawn.check == 0 { Int(@length) } else { min(@length, @period - 1) }
-  drawn.load(at) + if at % @period < length { F64(@requests) } else { 0.0 }
+fn Strays.load(self, timetable: Timetable, at: Int) -> F64 {
+  length = if timetable.check == 0 { Int(@length) } else { min(@length, @period - 1) }
+  timetable.load(at) + if at % @period < length { F64(@requests) } else { 0.0 }
 }
 
 // Returns the forecast of next week's first open hour, and then its base in an event.
-fn Service.next_opening(take self, drawn: Office, strays: Strays) -> [F64; 2] {
+fn Service.next_opening(take self, timetable: Timetable, strays: Strays) -> [F64; 2] {
   opening = @now.round_up(week) + 9 * hour
-  @replay_until(opening, at => strays.load(drawn, at))
+  @replay_until(opening, at => strays.load(timetable, at))
   expected = @forecast().expected
   @forecaster.announce(event(opening, opening + day, 1.0))
   [expected, @forecast().expected]
 }
 
 test "whatever strays come at the weekend, next week opens without the last one's freak" (
-  drawn: Office,
+  drawn: OfficeHours,
   strays: Strays,
   length: FreakLength,
   times: Times,
 ) {
   set_time_limit(120s)
-  closing = drawn.settled() + drawn.closing()
+  timetable = drawn.timetable()
+  closing = timetable.settled() + timetable.closing()
   var service = Service()
-  service.replay_until(closing - length, at => drawn.load(at))
+  service.replay_until(closing - length, at => timetable.load(at))
   var without = copy service
-  without.replay_until(closing, at => drawn.load(at))
-  service.replay_until(closing, at => drawn.load(at, F64(times)))
-  wanted = without.next_opening(drawn, strays)
-  for at, given in service.next_opening(drawn, strays) { expect is_within(1.0, given, wanted[at]) }
+  without.replay_until(closing, at => timetable.load(at))
+  service.replay_until(closing, at => timetable.load(at, F64(times)))
+  wanted = without.next_opening(timetable, strays)
+  for at, given in service.next_opening(timetable, strays) {
+    expect is_within(1.0, given, wanted[at])
+  }
 }
 
 test "whatever strays come at the weekend, next week opens with the last one's rise" (
-  drawn: Office,
+  drawn: OfficeHours,
   strays: Strays,
   times: Times,
 ) {
   set_time_limit(120s)
-  if drawn.days < 2 { return }
-  closing = drawn.settled() + drawn.closing()
+  timetable = drawn.timetable()
+  if timetable.days < 2 { return }
+  closing = timetable.settled() + timetable.closing()
   var service = Service()
-  service.replay_until(closing - day - hour, at => drawn.load(at))
-  service.replay_until(closing, at => drawn.load(at, F64(times)))
-  for given in service.next_opening(drawn, strays) {
+  service.replay_until(closing - day - hour, at => timetable.load(at))
+  service.replay_until(closing, at => timetable.load(at, F64(times)))
+  for given in service.next_opening(timetable, strays) {
     expect is_within(1.0, given, F64(times) * 4_000.0)
   }
 }

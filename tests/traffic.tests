@@ -19,6 +19,13 @@ pub const rush = 9 * hour
 
 pub type Weekday = monday | tuesday | wednesday | thursday | friday | saturday | sunday
 
+pub const weekdays = Weekday.all[..5]
+
+// These are for tests to draw.
+pub type TimeOfWeek = Int where 0 <= it < week
+pub type PartOfDay = Int where 0 <= it < day
+pub type Times = Int where 2 <= it <= 100
+
 // The first week is week 1.
 pub fn time(week_number: Int, weekday: Weekday, hours: Int = 0) -> Int {
   (week_number - 1) * week + Int(weekday) * day + hours * hour
@@ -39,12 +46,89 @@ pub fn rhythm_of_hour(at: Int) -> F64 {
   rhythm(at) + rhythm(at + 1) + rhythm(at + 2) + rhythm(at + 3)
 }
 
-pub fn office(at: Int) -> F64 {
-  if at % week < 5 * day and 9 * hour <= at % day < 17 * hour { 1_000.0 } else { 0.0 }
+// A service that opens at `opens` o'clock on the week's first days, for so many hours. It has 1,000
+// requests a quarter then, or else the rhythm's, and `check` otherwise, as from a health check.
+pub data Timetable {
+  days: Int,
+  hours: Int,
+  opens: Int = 9,
+  check: Int = 0,
+  has_rhythm: Bool = false,
 }
+
+pub fn Timetable.is_open(self, at: Int) -> Bool {
+  at % week < @days * day and (at - @opens * hour).floor_mod(day) < @hours * hour
+}
+
+pub fn Timetable.is_open_for_hour(self, at: Int) -> Bool {
+  @is_open(at) and @is_open(at + hour - 1)
+}
+
+// Returns the first open quarter from `start` on, after skipping this many of them.
+pub fn Timetable.next_open(self, start: Int, skipping: Int = 0) -> Int {
+  var at = start - 1
+  for _ in 0..=skipping {
+    at += 1
+    while not @is_open(at) { at += 1 }
+  }
+
+  at
+}
+
+// `times` only multiplies the open hours.
+pub fn Timetable.load(self, at: Int, times: F64 = 1.0) -> F64 {
+  if not @is_open(at) { return F64(@check) }
+  times * if @has_rhythm { rhythm(at) } else { 1_000.0 }
+}
+
+pub fn Timetable.load_of_hour(self, at: Int) -> F64 {
+  @load(at) + @load(at + 1) + @load(at + 2) + @load(at + 3)
+}
+
+// Returns the time of the week at which its weekend begins.
+pub fn Timetable.closing(self) -> Int { (@days - 1) * day + (@opens + @hours) * hour }
+
+// Returns the Monday by which its open quarters alone have measured the noise, with weeks to spare.
+pub fn Timetable.settled(self, spare_weeks: Int = 1) -> Int {
+  (2 + 200.ceil_div(@days * @hours * hour) + spare_weeks) * week
+}
+
+// Returns the end of the first quarter by which a rise from `start` has gone on for over a day,
+// with no weekend in it. The service has to be open on two days.
+pub fn Timetable.over_a_day_by(self, start: Int) -> Int {
+  var at = start
+  while not (@is_open(at) and @is_open(at + day + 1)) { at += 1 }
+  at + day + 2
+}
+
+// A test draws its timetable from one of these three ranges. They aren't a `where` on Timetable,
+// since Stet would then draw few of the values that they allow.
+pub data OfficeHours {
+  days: Int where 1 <= it <= 6,
+  hours: Int where 4 <= it <= 12,
+  check: Int where 0 <= it <= 120,
+} where days * hours >= 8
+
+pub data LongHours { days: Int where 5 <= it <= 7, hours: Int where 8 <= it <= 24 }
+pub data AnyHours { days: Int where 1 <= it <= 7, hours: Int where 1 <= it <= 24 }
+
+pub fn OfficeHours.timetable(self) -> Timetable {
+  Timetable { days: @days, hours: @hours, check: @check }
+}
+
+pub fn LongHours.timetable(self) -> Timetable {
+  Timetable { days: @days, hours: @hours, has_rhythm: true }
+}
+
+pub fn AnyHours.timetable(self) -> Timetable { Timetable { days: @days, hours: @hours, opens: 0 } }
+
+pub fn office(at: Int) -> F64 { Timetable { days: 5, hours: 8 }.load(at) }
 
 // The office, with a health check out of hours.
 pub fn watched(at: Int) -> F64 { max(office(at), 60.0) }
+
+// Its nights are quiet enough that three quarters' base is under 20, and four quarters' isn't.
+pub fn kiosk(at: Int) -> F64 { max(office(at), 6.0) }
 
 // The office, with twice its traffic from Thursday of week 6 on.
 pub fn doubled_office(at: Int) -> F64 {
@@ -52,46 +136,6 @@ pub fn doubled_office(at: Int) -> F64 {
 }
 
 pub const mondays_sale = event(time(7, :monday), time(7, :tuesday), 3.0)
-
-// Any office that's open for eight hours a week or more, from 09:00 on the week's first days. It
-// has 1,000 requests a quarter then, and `check` otherwise.
-pub data Office {
-  days: Int where 1 <= it <= 6,
-  hours: Int where 4 <= it <= 12,
-  check: Int where 0 <= it <= 120,
-} where days * hours >= 8
-
-pub fn Office.is_open(self, at: Int) -> Bool {
-  at % week < @days * day and 9 * hour <= at % day < (9 + @hours) * hour
-}
-
-pub fn Office.is_open_for_hour(self, at: Int) -> Bool { @is_open(at) and @is_open(at + hour - 1) }
-
-// Returns the first open quarter from `start` on.
-pub fn Office.next_open(self, start: Int) -> Int {
-  var at = start
-  while not @is_open(at) { at += 1 }
-  at
-}
-
-// `times` only multiplies the open hours.
-pub fn Office.load(self, at: Int, times: F64 = 1.0) -> F64 {
-  if @is_open(at) { times * 1_000.0 } else { F64(@check) }
-}
-
-// Returns the time of the week at which its weekend begins.
-pub fn Office.closing(self) -> Int { (@days - 1) * day + (9 + @hours) * hour }
-
-// Returns the Monday by which its open quarters alone have measured the noise.
-pub fn Office.settled(self) -> Int { (3 + 200.ceil_div(@days * @hours * hour)) * week }
-
-// Returns the end of the first quarter by which a rise from `start` has gone on for over a day,
-// with no weekend in it. The office has to be open on two days.
-pub fn Office.has_lasted_by(self, start: Int) -> Int {
-  var at = start
-  while not (@is_open(at) and @is_open(at + day + 1)) { at += 1 }
-  at + day + 2
-}
 
 pub fn shop(at: Int) -> F64 {
   if not (9 * hour <= at % day < 17 * hour) { return 200.0 }
