@@ -40,28 +40,6 @@ test "a rise of any size is accepted through noise" {
   }
 }
 
-test "a spike on top of a lasting rise is left out of the new normal" {
-  var service = Service.trained()
-  service.run_until(4 * week + rush, times: 2.0)
-  service.run_until(4 * week + rush + 3 * hour, times: 500.0)
-  service.run_until(5 * week, times: 2.0)
-  service.track_until(5 * week + day, 2.0, percent: 0.1)
-}
-
-test "a surge that was followed is dropped as soon as it ends" {
-  var service = Service.trained()
-  service.run_until(4 * week + 6 * hour, times: 5.0)
-  service.run_until(service.now + 1)
-  service.track_until(5 * week + day, 1.0, percent: 0.1)
-}
-
-test "a surge that's cut off by a gap isn't next week's forecast" {
-  var service = Service.trained()
-  service.run_until(4 * week + 6 * hour, times: 5.0)
-  service.now = 5 * week
-  service.track_until(5 * week + day, 1.0, percent: 0.1)
-}
-
 test "a surge that was accepted and then ends is gone by next week" {
   var service = Service.trained()
   service.run_until(4 * week + day + hour, times: each(3.0, 100.0))
@@ -90,18 +68,6 @@ test "while a rise is followed, the band reaches down to the old load" {
   var service = Service.trained()
   service.run_until(4 * week + 3 * hour, times: 5.0)
   expect is_within(0.1, service.forecast().low, rhythm_of_hour(service.now))
-}
-
-test "a surge ends at an ordinary quarter as busy as its own, however slight it was" {
-  var service = Service()
-  service.replay_until(4 * week, _ => 1_000.0)
-
-  // It tails off until the next quarter of it wouldn't have stood out.
-  service.replay_until(service.now + 2 * hour, _ => 2_000.0)
-  service.replay_until(service.now + 2 * hour, _ => 1_300.0)
-  expect service.last_verdicts_are(4 * hour, :spike)
-  service.replay_until(service.now + 1, _ => 1_000.0)
-  expect is_within(0.1, service.forecast().expected, 4_000.0)
 }
 
 test "the new level is the median of the day that earned it" {

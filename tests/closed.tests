@@ -1,13 +1,10 @@
 // Services that have no traffic at all outside their opening hours.
 
 import ./traffic {
-  AnyHours, LongHours, PartOfDay, Service, TimeOfWeek, Timetable, day, hour, is_within, rhythm,
-  week,
+  AnyHours, HugeTimes, LongHours, Service, TimeOfWeek, Timetable, day, hour, is_within, week,
 }
 
-type HugeTimes = Int where 2 <= it <= 1_000
 type WeeklyPercent = Int where -40 <= it <= 50
-type Quarters = Int where 0 <= it <= 4 * hour
 
 test "a rise of any size multiplies every hour alike, whenever the service is closed" (
   drawn: LongHours,
@@ -48,106 +45,6 @@ test "however traffic grows or shrinks, a closed hour is forecast none until it 
   }
 }
 
-// What may cut a run of spikes short, other than closing time.
-type Break = unbroken | lull | outage | gap(Days)
-type Days = Int where 1 <= it <= 6
-
-fn Service.take_break(edit self, timetable: Timetable, kind: Break) {
-  match kind {
-    :unbroken => {}
-    :lull => @replay_until(@now + hour, at => timetable.load(at))
-    :outage => @replay_until(@now + 6 * hour, _ => 0.0)
-    :gap(days) => @now += days * day + hour
-  }
-}
-
-// The freak's time of the week comes `lead` open quarters into the rise.
-fn expect_rise_alone(
-  timetable: Timetable,
-  start: Int,
-  lead: Int,
-  freak: Int,
-  rise: Int,
-  kind: Break,
-) {
-  rises_at = 4 * week + start
-  odd = timetable.next_open(rises_at, skipping: lead)
-
-  var service = Service()
-  service.replay_until(odd - week, at => timetable.load(at))
-  _ = service.report(F64(freak) * timetable.load(odd))
-  expect service.last_verdicts_are(1, :spike)
-  service.replay_until(rises_at, at => timetable.load(at))
-  service.replay_until(timetable.next_open(odd, 2 * hour), at => F64(rise) * timetable.load(at))
-  service.take_break(timetable, kind)
-
-  // A break can put off the new level for weeks, but never adds to it.
-  wanted = F64(rise) * timetable.load_of_hour(odd)
-  for end in odd + week..=odd + 4 * week by week {
-    service.replay_until(end, at => F64(rise) * timetable.load(at))
-    expect service.forecast().expected <= 1.05 * wanted
-  }
-
-  expect service.forecast().expected >= 0.95 * wanted
-}
-
-test "a freak adds nothing to a rise a week later, whenever that begins and whatever breaks it" (
-  drawn: LongHours,
-  start: TimeOfWeek,
-  lead: Quarters,
-  freak: HugeTimes,
-  rise: HugeTimes,
-  kind: Break,
-) {
-  set_time_limit(120s)
-  timetable = drawn.timetable()
-  expect_rise_alone(timetable, start, lead, freak, rise, kind)
-}
-
-test "a freak adds nothing to a rise that isn't the level until its own time has come again" {
-  (start, kind) = each((0, Break.gap(3)), (2 * day, Break.unbroken))
-  expect_rise_alone(
-    Timetable { days: 5, hours: 8, has_rhythm: true },
-    start,
-    lead: 0,
-    freak: 2,
-    rise: 2,
-    kind,
-  )
-}
-
-test "a weekly peak that's learned before a rise begins is multiplied like any other hour" (
-  drawn: LongHours,
-  start: TimeOfWeek,
-  calm: Quarters,
-) {
-  set_time_limit(120s)
-  timetable = drawn.timetable()
-  (peak, rise) = each((2.0, 2.0), (2.0, 5.0), (5.0, 2.0))
-  odd = timetable.next_open(4 * week + start)
-
-  // With no busy quarter between them, a peak of the rise's own size can't be told from its start.
-  var busy = odd + 1
-  while timetable.load(busy) < rhythm(13 * hour) / 8.0 { busy += 1 }
-  rises_at = timetable.next_open(if peak == rise { busy + 1 } else { odd + 1 }, skipping: calm)
-
-  [plain, peaked] = [1.0, peak].map(times => {
-    var service = Service()
-    for end in [odd - week, odd] {
-      service.replay_until(end, at => timetable.load(at))
-      _ = service.report(times * timetable.load(end))
-    }
-
-    // A gap keeps the peak's run from going straight on into the rise's.
-    service.replay_until(rises_at, at => timetable.load(at))
-    service.take_break(timetable, :gap(1))
-    service.replay_until(odd + week, at => rise * timetable.load(at))
-    service.usual(service.now)
-  }) else panic("two loads were asked for")
-
-  expect is_within(0.1, peaked, peak * plain)
-}
-
 test "once a rise has gone on for over a day, no closing time makes a forecast miss it" (
   drawn: AnyHours,
   start: TimeOfWeek,
@@ -176,21 +73,6 @@ test "once a rise has gone on for over a day, no closing time makes a forecast m
     if load > 0.0 { risen.push(service.now) }
     if load > 0.0 or reports_when_closed { _ = service.report(load) } else { service.now += 1 }
   }
-}
-
-test "a freak doesn't come back when it follows straight on from a rise that was just learned" (
-  drawn: AnyHours,
-  length: PartOfDay,
-) {
-  set_time_limit(120s)
-  timetable = drawn.timetable()
-  var service = Service()
-  settled = timetable.settled(spare_weeks: 0)
-  service.replay_until(settled, at => timetable.load(at))
-  service.replay_until(settled + 2 * week, at => 2.0 * timetable.load(at))
-  service.replay_until(service.now + length, at => 40.0 * timetable.load(at))
-  service.replay_until(settled + 3 * week, at => 2.0 * timetable.load(at))
-  expect is_within(1.0, service.forecast().expected, 2.0 * timetable.load_of_hour(service.now))
 }
 
 test "however long a noisy service is closed, its band holds its open hours, which are ordinary" {

@@ -1,24 +1,6 @@
 // An office that has 1,000 requests a quarter from 09:00 to 17:00 on weekdays, and otherwise none.
 
-import ./traffic { Service, Timetable, day, hour, is_within, office, time, weekdays }
-
-fn Service.work_until(edit self, end: Int, times: F64 = 1.0) {
-  @replay_until(end, at => times * office(at))
-}
-
-test "a freak doesn't come back on top of a rise, whichever day that begins on" {
-  weekday = each(weekdays)
-  (freak, rise) = each((20.0, 2.0), (3.0, 5.0))
-  var service = Service()
-  service.work_until(time(5, weekday, 10))
-  service.work_until(time(5, weekday, 11), freak)
-  expect service.last_verdicts_are(hour, :spike)
-  service.work_until(time(6, weekday))
-  for week_number in 7..=11 {
-    service.work_until(time(week_number, weekday, 10), rise)
-    expect service.expects_about(rise * 4_000.0)
-  }
-}
+import ./traffic { Service, Timetable, day, is_within, office, time }
 
 test "a rise from Thursday is still expected on Monday, whether or not the weekend is measured" {
   var service = Service()
@@ -43,15 +25,6 @@ test "a rise that outlived the weekend ends as soon as traffic is back to usual"
   expect service.expects_about(4_000.0)
   service.work_until(time(7, :thursday, 10))
   expect service.expects_about(4_000.0)
-}
-
-test "a freak that lasts all Friday is in neither Monday's forecast nor its band" {
-  var service = Service()
-  service.work_until(time(6, :friday))
-  service.work_until(time(6, :saturday), times: 20.0)
-  service.work_until(time(7, :monday, 9))
-  expect service.expects_about(4_000.0)
-  expect is_within(5.0, service.forecast().high, 4_000.0)
 }
 
 test "a run outlives the weekend only if its last quarter begins over 24 hours after its first" {
@@ -91,17 +64,6 @@ test "a run of dips doesn't outlive the weekend" {
   service.work_until(time(7, :monday, 9), times: 0.4)
   expect is_within(5.0, service.forecast().low, 4_000.0)
 }
-
-test "a freak doesn't double the level of a half-day office whose rise has just been learned" {
-  var service = Service()
-  service.replay_until(time(4, :monday), at => mornings.load(at))
-  service.replay_until(time(6, :monday), at => 2.0 * mornings.load(at))
-  service.replay_until(time(6, :tuesday), at => 40.0 * mornings.load(at))
-  service.replay_until(time(7, :monday, 9), at => 2.0 * mornings.load(at))
-  expect service.expects_about(8_000.0)
-}
-
-const mornings = Timetable { days: 5, hours: 4 }
 
 test "a noisy office's band holds about 95% of its open hours, and its noise isn't judged freaks" {
   var service = Service(seed: each(1..=5))

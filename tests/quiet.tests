@@ -55,16 +55,6 @@ test "a rise by day alone is only missed on its first morning, and its nights ar
   expect service.expects_about(240.0)
 }
 
-test "a freak that lasts until closing doesn't outlive a quiet weekend" {
-  var service = Service()
-  service.replay_until(time(6, :friday, 15), watched)
-  service.replay_until(time(6, :friday, 17), _ => 20_000.0)
-  for now in [time(7, :monday, 9), time(7, :friday, 15)] {
-    service.replay_until(now, watched)
-    expect service.expects_band(4_000.0, 4_000.0)
-  }
-}
-
 type Percent = Int where 0 <= it <= 100
 type Outage = Int where 0 <= it <= 2 * hour
 

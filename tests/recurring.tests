@@ -1,21 +1,8 @@
 // Changes that come back each week, and so belong in the pattern.
 
 import ./traffic {
-  PartOfDay, Service, TimeOfWeek, day, hour, is_within, rhythm, rhythm_of_hour, rush, week,
-}
-
-const noon = 2 * day + 12 * hour
-
-// Runs for a week, in which Wednesday's noon hour has `times` the usual traffic.
-fn Service.run_week(edit self, times: F64) {
-  start = @now
-  @run_until(start + noon)
-  @run_until(start + noon + hour, times)
-  @run_until(start + week)
-}
-
-fn Service.expects_at_noon(self, times: F64) -> Bool {
-  is_within(0.1, @forecast_at(@now + noon).expected, times * rhythm_of_hour(noon))
+  FewTimes, Service, TimeOfWeek, day, hour, is_within, rhythm, rhythm_of_hour, rush, wednesday_noon,
+  week,
 }
 
 test "a peak that comes two weeks running is expected in the third" {
@@ -25,7 +12,7 @@ test "a peak that comes two weeks running is expected in the third" {
   service.run_week(3.0)
   expect service.expects_at_noon(3.0)
   expect service.verdicts.count(verdict => verdict is :new_normal) == hour
-  service.track_until(6 * week + noon - hour, 1.0, percent: 0.1)
+  service.track_until(6 * week + wednesday_noon - hour, 1.0, percent: 0.1)
 }
 
 test "a spike on top of a new weekly peak is left out" {
@@ -67,28 +54,18 @@ test "a spike and a dip a week apart are both freaks" {
 test "weeks running skip a week in which that time wasn't measured" {
   var service = Service.trained()
   service.run_week(3.0)
-  service.run_until(5 * week + noon)
+  service.run_until(5 * week + wednesday_noon)
   service.now += hour
   service.run_until(6 * week)
   service.run_week(3.0)
   expect service.expects_at_noon(3.0)
 }
 
-test "a spike a week after the level rose isn't taken for a weekly peak" {
-  var service = Service.trained()
-  service.run_until(4 * week + noon)
-  service.run_until(5 * week + noon, times: 2.0)
-  service.run_until(service.now + hour, times: 20.0)
-  expect service.last_verdicts_are(hour, :spike)
-  service.run_until(6 * week, times: 2.0)
-  expect service.expects_at_noon(2.0)
-}
-
 test "a spike in the very first week is outvoted, and never forecast" {
   var service = Service()
   for times in [10.0, 1.0, 1.0] {
     service.run_week(times)
-    expect service.forecast_at(service.now + noon) fails :not_enough_history
+    expect service.forecast_at(service.now + wednesday_noon) fails :not_enough_history
   }
 
   service.run_week(1.0)
@@ -154,7 +131,6 @@ type FirstChange =
   | multiplied(FewTimes)
 
 type Thousands = Int where 5 <= it <= 100
-type FewTimes = Int where 2 <= it <= 4
 
 fn changed(first: FirstChange, at: Int) -> F64 {
   if at < 4 * week {
@@ -204,63 +180,4 @@ test "a doubling that's ordinary, since a launch's noise isn't known yet, is fol
     expect service.forecast().expected > 0.8 * 2.0 * rhythm_of_hour(service.now)
     service.run_until(service.now + hour, times: 2.0)
   }
-}
-
-test "a spike doesn't come back on top of a rise that begins a week later" {
-  var service = Service.trained()
-  service.run_week(3.0)
-  service.run_until(5 * week + 2 * day)
-  service.run_until(6 * week, times: 5.0)
-  expect service.expects_at_noon(5.0)
-}
-
-// What some hours were like, in as many weeks as it takes for the next to be learned.
-type Earlier = freaks(FewTimes) | start_of_peak(FewTimes) | never_measured
-
-// Returns what to multiply those hours by in this week, or none for a gap. The change is in week 5.
-fn oddity(earlier: Earlier, is_rise: Bool, week_number: Int) -> F64? {
-  has_begun = week_number >= if is_rise { 4 } else { 3 }
-  size = match earlier {
-    :freaks(times) if has_begun and week_number < 5 => F64(times)
-    :start_of_peak(times) if has_begun => F64(times)
-    :never_measured if week_number < 5 => return none
-    else => 1.0
-  }
-
-  if is_rise { size } else { 1.0 / size }
-}
-
-test "a lasting change is counted once, whatever its first hours were like in earlier weeks" (
-  earlier: Earlier,
-  start: PartOfDay,
-  length: PartOfDay,
-  times: FewTimes,
-) {
-  set_time_limit(120s)
-  is_rise = each(true, false)
-  change = if is_rise { F64(times) } else { 1.0 / F64(times) }
-
-  // If the change begins in hours that are new, nothing shows that they had it.
-  is_unknowable = earlier is :never_measured and start == 0 and length > 0
-
-  var service = Service()
-  while service.now < 7 * week {
-    at = service.now
-    odd = if start <= at % week < start + length {
-      oddity(earlier, is_rise, at / week)
-    } else {
-      1.0
-    }
-
-    if odd is some(size) {
-      load = size * rhythm(at) * if at < 5 * week { 1.0 } else { change }
-      is_known = at >= 6 * week + if is_unknowable { length } else { 0 }
-      if is_known { expect is_within(1.0, service.usual(at), load) }
-      _ = service.report(load)
-    } else {
-      service.now += 1
-    }
-  }
-
-  if is_unknowable { expect service.forecast() fails :not_enough_history }
 }

@@ -24,7 +24,9 @@ pub const weekdays = Weekday.all[..5]
 // These are for tests to draw.
 pub type TimeOfWeek = Int where 0 <= it < week
 pub type PartOfDay = Int where 0 <= it < day
+pub type FewTimes = Int where 2 <= it <= 4
 pub type Times = Int where 2 <= it <= 100
+pub type HugeTimes = Int where 2 <= it <= 1_000
 
 // The first week is week 1.
 pub fn time(week_number: Int, weekday: Weekday, hours: Int = 0) -> Int {
@@ -282,4 +284,27 @@ pub fn Service.track_until(edit self, end: Int, times: F64, percent: F64) {
     expect @expects(times, percent)
     @run_until(@now + 1, times)
   }
+}
+
+// Reports the office's traffic, multiplied by `times`.
+pub fn Service.work_until(edit self, end: Int, times: F64 = 1.0) {
+  @replay_until(end, at => times * office(at))
+}
+
+pub const wednesday_noon = 2 * day + 12 * hour
+
+// Runs for a week, in which Wednesday's noon hour has `times` the usual traffic.
+pub fn Service.run_week(edit self, times: F64) {
+  start = @now
+  @run_until(start + wednesday_noon)
+  @run_until(start + wednesday_noon + hour, times)
+  @run_until(start + week)
+}
+
+pub fn Service.expects_at_noon(self, times: F64) -> Bool {
+  is_within(
+    0.1,
+    @forecast_at(@now + wednesday_noon).expected,
+    times * rhythm_of_hour(wednesday_noon),
+  )
 }

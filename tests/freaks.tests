@@ -1,6 +1,6 @@
 // Freak spikes and dips, which mustn't come back.
 
-import ./traffic { Service, day, hour, rush, week }
+import ./traffic { Service, day, hour, is_within, rush, time, watched, week }
 
 test "ordinary noise is hardly ever judged a freak" {
   var service = Service(noise: each(0.02, 0.1, 0.3), seed: each(1, 2))
@@ -47,4 +47,49 @@ test "a third week settles which of the first two had the spike" {
   service.run_until(service.now + hour, times: 10.0)
   service.run_until(3 * week)
   service.track_until(4 * week, 1.0, percent: 5.0)
+}
+
+test "a surge that was followed is dropped as soon as it ends" {
+  var service = Service.trained()
+  service.run_until(4 * week + 6 * hour, times: 5.0)
+  service.run_until(service.now + 1)
+  service.track_until(5 * week + day, 1.0, percent: 0.1)
+}
+
+test "a surge that's cut off by a gap isn't next week's forecast" {
+  var service = Service.trained()
+  service.run_until(4 * week + 6 * hour, times: 5.0)
+  service.now = 5 * week
+  service.track_until(5 * week + day, 1.0, percent: 0.1)
+}
+
+test "a surge ends at an ordinary quarter as busy as its own, however slight it was" {
+  var service = Service()
+  service.replay_until(4 * week, _ => 1_000.0)
+
+  // It tails off until the next quarter of it wouldn't have stood out.
+  service.replay_until(service.now + 2 * hour, _ => 2_000.0)
+  service.replay_until(service.now + 2 * hour, _ => 1_300.0)
+  expect service.last_verdicts_are(4 * hour, :spike)
+  service.replay_until(service.now + 1, _ => 1_000.0)
+  expect is_within(0.1, service.forecast().expected, 4_000.0)
+}
+
+test "a freak that lasts all Friday is in neither Monday's forecast nor its band" {
+  var service = Service()
+  service.work_until(time(6, :friday))
+  service.work_until(time(6, :saturday), times: 20.0)
+  service.work_until(time(7, :monday, 9))
+  expect service.expects_about(4_000.0)
+  expect is_within(5.0, service.forecast().high, 4_000.0)
+}
+
+test "a freak that lasts until closing doesn't outlive a quiet weekend" {
+  var service = Service()
+  service.replay_until(time(6, :friday, 15), watched)
+  service.replay_until(time(6, :friday, 17), _ => 20_000.0)
+  for now in [time(7, :monday, 9), time(7, :friday, 15)] {
+    service.replay_until(now, watched)
+    expect service.expects_band(4_000.0, 4_000.0)
+  }
 }

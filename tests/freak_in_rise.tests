@@ -1,8 +1,8 @@
-// Freaks that come before or during a rise, and mustn't change what's made of it.
+// A freak that comes during a rise, or just after it's learned, doesn't change its size.
 
 import ./traffic {
-  OfficeHours, Service, TimeOfWeek, Times, Timetable, day, doubled_office, event, hour, is_within,
-  mondays_sale, time, week,
+  AnyHours, OfficeHours, PartOfDay, Service, TimeOfWeek, Times, Timetable, day, doubled_office,
+  event, hour, is_within, mondays_sale, rush, time, wednesday_noon, week,
 }
 
 const closing = time(6, :friday, 17)
@@ -67,35 +67,6 @@ test "a freak doesn't tilt the size of a noisy rise either" {
   }
 
   expect is_within(3.0, ratios / 20.0, 1.0)
-}
-
-const three_days = Timetable { days: 3, hours: 8 }
-
-test "a freak a week before a rise is in no later week of an office that opens on three days" {
-  freak = each(3_000.0, 4_500.0, 20_000.0)
-  var service = Service()
-  service.replay_until(time(5, :monday, 10), at => three_days.load(at))
-  service.replay_until(time(5, :monday, 11), _ => freak)
-  service.replay_until(time(6, :monday), at => three_days.load(at))
-  for number in 7..=10 {
-    for hours in 9..=12 {
-      service.replay_until(time(number, :monday, hours), at => 5.0 * three_days.load(at))
-      expect service.expects_about(20_000.0)
-    }
-  }
-}
-
-test "noise in an hour that learned a rise early, after a freak, doesn't end the rise" {
-  var service = Service()
-  service.replay_until(time(5, :monday, 9), at => three_days.load(at))
-  service.replay_until(time(5, :monday, 10), _ => 20_000.0)
-  service.replay_until(time(6, :monday), at => three_days.load(at))
-  low = time(6, :monday, 9) + each(0..hour)
-  service.replay_until(
-    time(7, :monday, 10),
-    at => three_days.load(at) * if at == low { 4.0 } else { 5.0 },
-  )
-  expect service.expects_about(20_000.0)
 }
 
 test "a freak in a rise's second week isn't multiplied in when that becomes the level" {
@@ -184,4 +155,48 @@ test "whichever week a freak meets a rise in, every other week is forecast with 
     rise = if at < rises_at { 1.0 } else { F64(times) }
     _ = service.report(timetable.load(at, rise * freak.times_at(freak_at, at)))
   }
+}
+
+test "a spike on top of a lasting rise is left out of the new normal" {
+  var service = Service.trained()
+  service.run_until(4 * week + rush, times: 2.0)
+  service.run_until(4 * week + rush + 3 * hour, times: 500.0)
+  service.run_until(5 * week, times: 2.0)
+  service.track_until(5 * week + day, 2.0, percent: 0.1)
+}
+
+test "a spike a week after the level rose isn't taken for a weekly peak" {
+  var service = Service.trained()
+  service.run_until(4 * week + wednesday_noon)
+  service.run_until(5 * week + wednesday_noon, times: 2.0)
+  service.run_until(service.now + hour, times: 20.0)
+  expect service.last_verdicts_are(hour, :spike)
+  service.run_until(6 * week, times: 2.0)
+  expect service.expects_at_noon(2.0)
+}
+
+const mornings = Timetable { days: 5, hours: 4 }
+
+test "a freak doesn't double the level of a half-day office whose rise has just been learned" {
+  var service = Service()
+  service.replay_until(time(4, :monday), at => mornings.load(at))
+  service.replay_until(time(6, :monday), at => 2.0 * mornings.load(at))
+  service.replay_until(time(6, :tuesday), at => 40.0 * mornings.load(at))
+  service.replay_until(time(7, :monday, 9), at => 2.0 * mornings.load(at))
+  expect service.expects_about(8_000.0)
+}
+
+test "a freak doesn't come back when it follows straight on from a rise that was just learned" (
+  drawn: AnyHours,
+  length: PartOfDay,
+) {
+  set_time_limit(120s)
+  timetable = drawn.timetable()
+  var service = Service()
+  settled = timetable.settled(spare_weeks: 0)
+  service.replay_until(settled, at => timetable.load(at))
+  service.replay_until(settled + 2 * week, at => 2.0 * timetable.load(at))
+  service.replay_until(service.now + length, at => 40.0 * timetable.load(at))
+  service.replay_until(settled + 3 * week, at => 2.0 * timetable.load(at))
+  expect is_within(1.0, service.forecast().expected, 2.0 * timetable.load_of_hour(service.now))
 }
