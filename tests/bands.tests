@@ -1,4 +1,6 @@
-import ./traffic { Service, day, hour, rhythm, week }
+// The band is as wide as the recent errors of the hours that have traffic.
+
+import ./traffic { Service, Timetable, day, hour, office, rhythm, time, week }
 
 // Runs for four weeks, and returns the share of hours that fell in their bands.
 fn coverage(edit service: Service, load_at: fn(Int) -> F64) -> F64 {
@@ -89,4 +91,52 @@ test "quarters on two sides of a gap aren't scored as one hour" {
   expect service.forecast() fails :not_enough_history
   service.run_until(service.now + 1)
   expect service.expects(1.0, percent: 0.1)
+}
+
+test "a noisy office's band holds about 95% of its open hours, and its noise isn't judged freaks" {
+  var service = Service(seed: each(1..=5))
+  _ = service.scatter_until(time(5, :monday), office)
+  record = service.keep_record_until(time(15, :monday), office)
+  expect 0.9 <= record.held <= 0.98
+  expect record.above <= 0.05
+  expect record.ordinary >= 0.99
+}
+
+test "however long a noisy service is closed, its band holds its open hours, which are ordinary" {
+  set_time_limit(120s)
+  timetable = Timetable { days: each(1, 3, 5, 7), hours: each(2, 4, 8, 16, 23), opens: 0 }
+  var service = Service()
+  _ = service.scatter_until(timetable.settled(spare_weeks: 0), at => timetable.load(at))
+
+  // Hours overlap, so it takes hundreds of them to measure a share.
+  weeks = 300.ceil_div(timetable.days * timetable.hours)
+  record = service.keep_record_until(service.now + weeks * week, at => timetable.load(at))
+
+  // The band also allows for hours that are partly open, which are the noisier ones.
+  expect 0.9 <= record.held <= 0.99 and record.above <= 0.05
+  expect record.ordinary >= 0.99
+}
+
+test "an office's band widens with recent errors, and narrows once they're old" {
+  timetable = Timetable { days: 5, hours: 8, opens: 0 }
+  var service = Service()
+  service.replay_until(4 * week, at => timetable.load(at))
+  service.noise = 0.08
+  service.replay_until(4 * week + 2 * day, at => timetable.load(at))
+  service.noise = 0.0
+  service.replay_until(5 * week, at => timetable.load(at))
+  expect service.width(service.now) > 0.1
+  service.replay_until(6 * week, at => timetable.load(at))
+  expect service.width(service.now) < 0.06
+}
+
+test "a week of empty hours, with all the open ones missed, leaves the band its width" {
+  timetable = Timetable { days: each(1, 5), hours: each(2, 8), opens: 0 }
+  var service = Service()
+  _ = service.scatter_until(6 * week, at => timetable.load(at))
+  while service.now < 8 * week {
+    if timetable.load(service.now) == 0.0 { _ = service.report(0.0) } else { service.now += 1 }
+  }
+
+  expect service.width(service.now) > 0.3
 }

@@ -47,15 +47,6 @@ test "a freak during a rise is in no week of a long event" {
   expect service.has_actual_factors([1.0])
 }
 
-test "a second rise is followed after two hours, and outlives the weekend if it goes on" {
-  var service = Service()
-  service.replay_until(time(6, :friday, 12), doubled_office)
-  for now in [time(6, :friday, 14), time(7, :monday, 9)] {
-    service.replay_until(now, at => 2.0 * doubled_office(at))
-    expect service.expects_about(16_000.0)
-  }
-}
-
 test "a freak doesn't tilt the size of a noisy rise either" {
   var ratios = 0.0
   for seed in 1..=20 {

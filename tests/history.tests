@@ -1,6 +1,8 @@
 // Gaps in the metrics, and forecasts that there's too little history for.
 
-import ./traffic { Service, day, hour, is_within, moment, rhythm, rhythm_of_hour, rush, week }
+import ./traffic {
+  Service, Timetable, day, hour, is_within, moment, rhythm, rhythm_of_hour, rush, time, week,
+}
 
 test "there's no forecast for the first two weeks" {
   var service = Service(noise: 0.05)
@@ -138,4 +140,15 @@ test "an hour that's over isn't forecast" {
   expect service.forecast_at(service.now - hour - 1) fails :hour_is_past
   expect service.forecaster.forecast(moment(service.now - hour) - 1us) fails :hour_is_past
   expect service.forecast_at(service.now - hour).expected > 0.0
+}
+
+const monday_mornings = Timetable { days: 1, hours: 2 }
+
+test "a service that's seldom or never open is still forecast from the third week" {
+  times = each(1.0, 0.0)
+  var service = Service()
+  service.replay_until(time(2, :monday, 9), at => monday_mornings.load(at, times))
+  expect service.forecast() fails :not_enough_history
+  service.replay_until(time(3, :monday, 9), at => monday_mornings.load(at, times))
+  expect service.expects_about(times * 4_000.0)
 }

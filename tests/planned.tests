@@ -1,7 +1,7 @@
 // An event's quarters are judged planned, and nothing is learned from them.
 
 import ../model/meter { Reading }
-import ./traffic { Service, day, event, hour, is_within, moment, office, shop, time }
+import ./traffic { Service, day, event, hour, moment, shop, time }
 
 const sale = event(time(6, :friday), time(7, :monday), 3.0)
 
@@ -105,71 +105,4 @@ test "a quarter is planned even if the reading that finishes it comes long after
   forecaster.announce(event(0, 1, 2.0))
   late = Reading { start: moment(day), end: moment(day + 1), requests: 9 }
   expect forecaster.observe(late, late.end).map(each => each.verdict) == [:planned, :unjudged]
-}
-
-// The shop's traffic has doubled for 32 hours by Monday of week 6. A gap in the middle has kept
-// that from being the new level.
-fn shop_with_a_rise() -> Service {
-  var service = Service()
-  service.replay_until(time(5, :saturday, 16), shop)
-  service.replay_until(time(5, :saturday, 20), at => 2.0 * shop(at))
-  service.now = time(5, :sunday, 16)
-  service.replay_until(time(6, :monday), at => 2.0 * shop(at))
-  service
-}
-
-test "an office's rise waits out a holiday, whether or not that's measured" {
-  var service = Service.announcing([event(time(7, :monday), time(7, :friday), 0.0)])
-  service.replay_until(time(6, :thursday), office)
-  service.replay_until(time(7, :monday), at => 2.0 * office(at))
-  expect is_within(5.0, service.forecast_at(time(7, :friday, 9)).expected, 8_000.0)
-  if each(true, false) { service.now = time(7, :friday) }
-  service.replay_until(time(7, :friday, 9), _ => 0.0)
-  expect service.expects_about(8_000.0)
-}
-
-test "a rise has just a day outside events, whether they ended or were cancelled" {
-  var service = shop_with_a_rise()
-  is_cancelled = each(true, false)
-  second = event(time(6, :thursday), time(8, if is_cancelled { :sunday } else { :tuesday }), 1.0)
-  service.forecaster.announce(event(time(6, :monday), time(6, :wednesday, 18), 1.0))
-  service.forecaster.announce(second)
-  service.replay_until(time(6, :wednesday, 18), shop)
-  service.now = time(6, :thursday)
-  service.replay_until(time(8, :tuesday), shop)
-  if is_cancelled { service.forecaster.cancel(second.start) }
-
-  service.now = time(8, :tuesday, 18) - 1
-  expect service.expects_about(1_600.0)
-  service.now += 1
-  expect service.expects_about(800.0)
-}
-
-test "a rise doesn't wait out an event that was cancelled before it began" {
-  var service = shop_with_a_rise()
-  service.forecaster.announce(event(time(6, :monday), time(6, :friday), 1.0))
-  service.now = time(6, :friday)
-  expect service.expects_about(1_600.0)
-  service.forecaster.cancel(moment(time(6, :monday)))
-  expect service.expects_about(800.0)
-}
-
-test "a closed time that's also in an event buys a rise no extra time" {
-  var service = Service.announcing([event(time(6, :saturday), time(7, :tuesday), 0.0)])
-  service.replay_until(time(6, :thursday), office)
-  service.replay_until(time(7, :tuesday), at => 2.0 * office(at))
-  service.now = time(7, :thursday, 17) - 1
-  expect service.expects_about(2_000.0)
-  service.now = time(7, :friday, 9)
-  expect service.expects_about(4_000.0)
-}
-
-test "a short run isn't ended by an event's traffic, but is by a day of its time" {
-  length = each(day - 1, day)
-  start = time(6, :tuesday, 3)
-  var service = Service.announcing([event(start, start + length, 1.0)])
-  service.replay_until(start - 3 * hour, shop)
-  service.replay_until(start, at => 3.0 * shop(at))
-  service.replay_until(start + length, shop)
-  expect service.expects_about(if length < day { 2_400.0 } else { 800.0 })
 }

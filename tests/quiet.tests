@@ -1,8 +1,8 @@
-// Services whose nights and weekends have a little traffic, which says little about their days.
+// Nights and weekends that have little traffic say little about the days.
 
 import ./traffic {
-  OfficeHours, Service, TimeOfWeek, Times, Weekday, day, event, hour, office, time, watched, week,
-  weekdays,
+  OfficeHours, Service, TimeOfWeek, Times, Weekday, day, event, every_day, hour, is_within, office,
+  time, watched, week, weekdays,
 }
 
 // From week 6 on, the watched office's days are multiplied, and its health check is `check`.
@@ -102,4 +102,18 @@ test "once a rise by day has gone on for over a day, every open hour is forecast
 
     _ = service.report(timetable.load(at, F64(times)))
   }
+}
+
+test "a night at half its load hardly lowers the morning's forecast" {
+  var service = Service()
+  service.replay_until(4 * week, at => every_day.load(at) + 20.0)
+  service.replay_until(4 * week + 9 * hour, _ => 10.0)
+  expect is_within(5.0, service.forecast().expected, 4_080.0)
+}
+
+test "a crowd at a dead hour isn't multiplied into the morning" {
+  var service = Service()
+  service.replay_until(4 * week + 6 * hour, at => every_day.load(at))
+  service.replay_until(4 * week + 9 * hour, _ => 100.0)
+  expect 4_400.0 <= service.forecast().expected < 6_000.0
 }

@@ -1,5 +1,9 @@
+// Ordinary traffic is forecast from its level, trend and weekly pattern.
+
 import ../forecaster { Forecaster }
-import ./traffic { Service, day, hour, is_within, moment, rhythm, rhythm_of_hour, rush, week }
+import ./traffic {
+  LongHours, Service, day, hour, is_within, moment, rhythm, rhythm_of_hour, rush, week,
+}
 
 expect Forecaster("Mars/Olympus_Mons") is none
 
@@ -82,4 +86,41 @@ test "a service with no traffic is forecast none" {
   var service = Service()
   service.run_until(3 * week, times: 0.0)
   expect service.forecast().expected == 0.0
+}
+
+test "a few busy hours fade from the forecast, and aren't multiplied into a new level" {
+  var service = Service.trained()
+  service.run_until(4 * week + 10 * hour)
+  service.run_until(4 * week + 14 * hour, times: 1.2)
+  expect service.expects(1.2, percent: 3.0)
+  later = service.now + 2 * day
+  expect is_within(4.0, service.forecast_at(later).expected, rhythm_of_hour(later))
+
+  service.run_until(service.now + day, times: 3.0)
+  expect service.expects(3.0, percent: 1.0)
+}
+
+type WeeklyPercent = Int where -40 <= it <= 50
+
+test "however traffic grows or shrinks, a closed hour is forecast none until it has some" (
+  drawn: LongHours,
+  percent: WeeklyPercent,
+) {
+  set_time_limit(120s)
+  timetable = drawn.timetable()
+  weekly = 1.0 + F64(percent) / 100.0
+  var service = Service()
+  service.replay_until(10 * week, at => weekly.pow(F64(at) / F64(week)) * timetable.load(at))
+
+  // From here the traffic is steady, and the closed hours have too few requests to be spikes. They
+  // move the pattern a quarter of the way, as any ordinary load does.
+  reached = weekly.pow(10.0)
+  while service.now < 11 * week {
+    is_closed = timetable.load_of_hour(service.now) == 0.0
+    if is_closed { expect service.forecast().expected < 0.5 }
+    service.replay_until(service.now + hour, at => max(reached * timetable.load(at), 5.0))
+    if is_closed {
+      expect is_within(1.0, service.usual(service.now - 1), 5.0 / 4.0)
+    }
+  }
 }

@@ -126,6 +126,9 @@ pub fn AnyHours.timetable(self) -> Timetable { Timetable { days: @days, hours: @
 
 pub fn office(at: Int) -> F64 { Timetable { days: 5, hours: 8 }.load(at) }
 
+// The office, if it opened at weekends too.
+pub const every_day = Timetable { days: 7, hours: 8 }
+
 // The office, with a health check out of hours.
 pub fn watched(at: Int) -> F64 { max(office(at), 60.0) }
 

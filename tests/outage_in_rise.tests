@@ -1,4 +1,4 @@
-// Dips that come during a rise.
+// A short outage doesn't undo a rise, and a long one does.
 
 import ./traffic {
   OfficeHours, Service, TimeOfWeek, Times, Timetable, doubled_office, hour, is_within, mondays_sale,
