@@ -1,6 +1,6 @@
 // A fall takes longer to believe than a rise.
 
-import ./traffic { Service, day, hour, is_within, rhythm_of_hour, time, week }
+import ./traffic { Service, day, event, hour, is_within, rhythm_of_hour, time, week, weekdays }
 
 test "a fall only lowers the band, until it has lasted two days" {
   var service = Service.trained()
@@ -32,4 +32,36 @@ test "a run of dips doesn't outlive the weekend" {
   service.work_until(time(6, :wednesday))
   service.work_until(time(7, :monday, 9), times: 0.4)
   expect is_within(5.0, service.forecast().low, 4_000.0)
+}
+
+test "an office's fall takes three weeks" {
+  var service = Service()
+  service.work_until(time(6, :monday))
+  for number in 6..=9 {
+    for weekday in weekdays {
+      service.work_until(time(number, weekday, 9), times: 0.3)
+      expect service.expects_about(if number < 9 { 4_000.0 } else { 1_200.0 })
+    }
+  }
+}
+
+test "a closure of three weeks costs two Mondays, unless it's announced" {
+  is_announced = each(false, true)
+  var service = Service()
+  if is_announced {
+    service.forecaster.announce(event(time(6, :monday), time(9, :monday), 0.0))
+  }
+
+  service.work_until(time(6, :monday))
+  service.work_until(time(9, :monday), times: 0.0)
+  for number in 9..=11 {
+    service.work_until(time(number, :monday, 9))
+    if is_announced or number == 11 {
+      expect service.expects_about(4_000.0)
+    } else {
+      expect service.expects_band(0.0, 0.0)
+    }
+  }
+
+  if is_announced { expect service.has_actual_factors([0.0]) }
 }

@@ -93,3 +93,15 @@ test "a freak that lasts until closing doesn't outlive a quiet weekend" {
     expect service.expects_band(4_000.0, 4_000.0)
   }
 }
+
+test "a freak that lasts until closing in midweek is only expected until an ordinary quarter" {
+  var service = Service()
+  service.replay_until(time(6, :tuesday, 15), watched)
+  service.replay_until(time(6, :tuesday, 17), _ => 20_000.0)
+  service.replay_until(time(6, :wednesday, 9), watched)
+  expect service.expects_band(4_000.0, 80_000.0)
+  for now in [time(6, :wednesday, 9) + 1, time(7, :tuesday, 15)] {
+    service.replay_until(now, watched)
+    expect service.expects_band(4_000.0, 4_000.0)
+  }
+}

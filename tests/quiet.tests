@@ -117,3 +117,34 @@ test "a crowd at a dead hour isn't multiplied into the morning" {
   service.replay_until(4 * week + 9 * hour, _ => 100.0)
   expect 4_400.0 <= service.forecast().expected < 6_000.0
 }
+
+// From week 6 on, the office's days are multiplied by `times`, and its `check` by `nights`.
+fn Service.change_until(edit self, end: Int, check: F64, times: F64, nights: F64) {
+  @replay_until(time(6, :monday), at => max(office(at), check))
+  @replay_until(end, at => max(times * office(at), nights * check))
+}
+
+test "nights of under an eighth of the day don't end a rise by day, and busier ones do" {
+  (check, wanted) = each((124.0, 12_000.0), (128.0, 4_000.0))
+  var service = Service()
+  service.change_until(time(6, :tuesday, 9), check, times: 3.0, nights: 1.0)
+  expect service.expects_about(wanted)
+}
+
+test "a fall of nights that had under an eighth of the day lowers no morning, unlike busier ones" {
+  (check, wanted) = each((124.0, 4_000.0), (128.0, 1_000.0))
+  var service = Service()
+  service.change_until(time(7, :monday, 9), check, times: 1.0, nights: 0.25)
+  expect service.expects_about(wanted)
+}
+
+test "a weekly batch job only makes the open hours quiet if it fills the busiest eight hours" {
+  (hours, wanted) = each((7, 12_000.0), (9, 4_000.0))
+  var service = Service()
+  service.replay_until(time(6, :tuesday, 9), at => {
+    is_in_job = time(1, :saturday) <= at % week < time(1, :saturday, hours)
+    if is_in_job { 20_000.0 } else { changed(at, 3.0, 60.0) }
+  })
+
+  expect service.expects_about(wanted)
+}

@@ -1,8 +1,8 @@
 // A rise waits out closed times and events, once it has gone on for over a day.
 
 import ./traffic {
-  AnyHours, HugeTimes, Service, TimeOfWeek, Timetable, day, event, every_day, hour, is_within,
-  moment, office, rush, shop, time, week,
+  AnyHours, HugeTimes, Service, TimeOfWeek, Timetable, day, doubled_office, event, every_day, hour,
+  is_within, moment, office, rush, shop, time, week,
 }
 
 test "nights with no traffic don't interrupt a rise" {
@@ -181,4 +181,14 @@ test "a short run isn't ended by an event's traffic, but is by a day of its time
   service.replay_until(start, at => 3.0 * shop(at))
   service.replay_until(start + length, shop)
   expect service.expects_about(if length < day { 2_400.0 } else { 800.0 })
+}
+
+test "a second rise needs ten quarters to be carried over the weekend" {
+  (quarters, wanted) = each((10, 16_000.0), (9, 8_000.0))
+  var service = Service()
+  service.replay_until(time(6, :friday, 17) - quarters, doubled_office)
+  service.work_until(time(7, :monday, 9), times: 4.0)
+  expect service.expects_about(wanted)
+  service.work_until(service.now + 1, times: 4.0)
+  expect service.expects_about(16_000.0)
 }

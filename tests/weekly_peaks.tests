@@ -1,6 +1,6 @@
 // Peaks and dips that come back each week, and so belong in the pattern.
 
-import ./traffic { Service, day, hour, rhythm, rhythm_of_hour, wednesday_noon, week }
+import ./traffic { Service, day, event, hour, rhythm, rhythm_of_hour, time, wednesday_noon, week }
 
 test "a peak that comes two weeks running is expected in the third" {
   var service = Service.trained()
@@ -108,5 +108,23 @@ test "days that change every week are learned, though they look like a new level
       service.track_until(start + week - hour, 1.0, percent: 1.0)
       service.run_until(start + week)
     }
+  }
+}
+
+test "freaks on each side of a long event are taken for a weekly peak, for three weeks" {
+  has_event = each(true, false)
+  var service = Service()
+  if has_event {
+    service.forecaster.announce(event(time(6, :monday), time(9, :monday), 1.0))
+  }
+
+  for number in [5, 9] {
+    service.work_until(time(number, :tuesday, 10))
+    _ = service.report(20_000.0)
+  }
+
+  for number in 10..=13 {
+    service.work_until(time(number, :tuesday, 10))
+    expect service.expects_about(if has_event and number < 13 { 23_000.0 } else { 4_000.0 })
   }
 }
