@@ -4,7 +4,7 @@ part proofs/events, proofs/freaks, proofs/rises
 
 import ./forecaster { Forecaster }
 import ./model/calendar { Calendar }
-import ./model/episode { Episode }
+import ./model/run { Run }
 import ./model/history { Lesson }
 import ./model/learner { Learner, Part, outside_events }
 import ./model/meter
@@ -16,7 +16,7 @@ import ./model/week { Place, Slot }
 // a gap wherever `real` judged a spike or a dip. Once those are over, `real` gives any forecast
 // that `twin` does, band and all. That lasts until a freak's time of the week is next read, so it
 // covers next week's forecast of that time, however the readings were cut.
-pub proof fn freaks_are_forgotten(real: Forecaster, twin: Forecaster, shared: Int, now: Moment) {
+pub proof fn freaks_count_as_gaps(real: Forecaster, twin: Forecaster, shared: Int, now: Moment) {
   require identical(real.local, twin.local)
   require identical(real.calendar.events, twin.calendar.events)
   require real.calendar.events.is_empty() or identical(real.turnout, twin.turnout)
@@ -71,7 +71,7 @@ spec fn has_freak_at(slot: Slot, lessons: [Lesson], shared: Int) -> Bool {
 // Once a spike or a dip is over a day old, the forecast and its band are what they'd have been if
 // that quarter had never been reported. That holds even if a run was open already, unless it's a
 // rise that waits out a quiet time or an event.
-pub proof fn freak_is_forgotten(
+pub proof fn day_old_freak_changes_no_forecast(
   before: Learner,
   lesson: Lesson,
   after: Learner,
@@ -113,7 +113,10 @@ pub proof fn rise_is_followed(forecaster: Forecaster, now: Moment) {
       forecaster.calendar,
     ) is some(run)
       and run.has_latest_stretch()
-      and identical(hour.expected, forecaster.learner.if_lasting(run, outside) + planned.greater)
+      and identical(
+        hour.expected,
+        forecaster.learner.load_if_it_goes_on(run, outside) + planned.greater,
+      )
   }
 
   run_has_the_spikes(forecaster.lessons, forecaster.learner)

@@ -35,12 +35,12 @@ pub spec fn is_in_order(lessons: [Lesson]) -> Bool {
 }
 
 // How many ordinary quarters in a row the lessons end with, if they lead up to this quarter.
-spec fn calm_before(quarter: Int, lessons: [Lesson]) -> Int {
+spec fn ordinary_before(quarter: Int, lessons: [Lesson]) -> Int {
   claim result >= 0
 
   last = lessons.last() else return 0
   if last.verdict is not :ordinary or last.place.quarter != quarter - 1 { return 0 }
-  calm_before(quarter - 1, lessons[..lessons.size - 1]) + 1
+  ordinary_before(quarter - 1, lessons[..lessons.size - 1]) + 1
 }
 
 // How many times an ordinary quarter has ended an hour of them.
@@ -49,7 +49,7 @@ pub spec fn ordinary_hours(lessons: [Lesson]) -> Int {
 
   last = lessons.last() else return 0
   earlier = ordinary_hours(lessons[..lessons.size - 1])
-  if calm_before(last.place.quarter + 1, lessons) >= 4 { earlier + 1 } else { earlier }
+  if ordinary_before(last.place.quarter + 1, lessons) >= 4 { earlier + 1 } else { earlier }
 }
 
 // Whether a slot was taught twice outside events, at least six days apart, and the second time
@@ -73,7 +73,7 @@ pub proof fn band_follows(lessons: [Lesson], learner: Learner) {
   claim learner.normal.band.recent.size == min(ordinary_hours(lessons), 7 * 24 * 4)
   claim every quarter: Int {
     if every lesson in lessons { lesson.place.quarter < quarter } {
-      learner.normal.calm_before(quarter) == min(calm_before(quarter, lessons), 3)
+      learner.normal.ordinary_before(quarter) == min(ordinary_before(quarter, lessons), 3)
     }
   }
 

@@ -2,7 +2,7 @@
 
 import ./band { Forecast, Outlook, Planned }
 import ./calendar { Calendar }
-import ./episode { Episode }
+import ./run { Run }
 import ./functions
 import ./misses
 import ./normal { Activity, Direction, Normal, departure }
@@ -29,8 +29,8 @@ pub type Learner {
   pub readonly last_measured: Quarter? = none,
 
   // The open runs of spikes and of dips. There are both while a rise waits out some dips.
-  pub readonly rise: Episode? = none,
-  pub readonly fall: Episode? = none,
+  pub readonly rise: Run? = none,
+  pub readonly fall: Run? = none,
 
   // When the level last jumped for traffic that was unlike the week before.
   last_novel_jump: Quarter? = none,
@@ -70,10 +70,10 @@ pub spec fn Learner.has_waiting_rise(self, now: Quarter, announced: Calendar) ->
   @rise is some(run) and any each in run.stretches { @is_waiting(each, now, announced) }
 }
 
-spec fn Learner.is_waiting(self, change: Stretch, now: Quarter, announced: Calendar) -> Bool {
-  change.direction is :above
-    and change.last - change.first > 24 * 4
-    and (@has_quiet_time(now) or not announced.is_free(change.last, now))
+spec fn Learner.is_waiting(self, stretch: Stretch, now: Quarter, announced: Calendar) -> Bool {
+  stretch.direction is :above
+    and stretch.last - stretch.first > 24 * 4
+    and (@has_quiet_time(now) or not announced.is_free(stretch.last, now))
 }
 
 spec fn Learner.has_quiet_time(self, now: Quarter) -> Bool {
@@ -85,7 +85,7 @@ spec fn Learner.has_quiet_time(self, now: Quarter) -> Bool {
 pub spec fn Learner.has_no_run(self) -> Bool { @rise is none and @fall is none }
 
 // Whether any run is over a day old, and isn't waiting.
-pub spec fn Learner.is_calm(self, now: Quarter, announced: Calendar) -> Bool {
+pub spec fn Learner.runs_are_over(self, now: Quarter, announced: Calendar) -> Bool {
   (if @rise is some(run) { now - run.last > 24 * 4 } else { true })
     and (if @fall is some(run) { now - run.last > 24 * 4 } else { true })
     and not @has_waiting_rise(now, announced)
@@ -102,20 +102,21 @@ fn Learner.remembered(self, place: Place) -> Sightings? {
   if seen.has_lapsed(place.quarter) { none } else { seen }
 }
 
-// A time that isn't remembered isn't quiet, since a gap is never taken for zero traffic. Nor does
-// a busy one turn quiet just because the others have learned a rise before it.
+// Returns the kind of time that a run counts this as. It's busy in two cases where the usual load
+// says otherwise. A time that isn't remembered isn't quiet, since a gap is never taken for zero
+// traffic. Nor does a busy one turn quiet just because the others have learned a rise before it.
 fn Learner.activity(self, place: Place) -> Activity {
   seen = @remembered(place) else return :busy
-  if seen.was_busy_freak() { :busy } else { @normal.activity(place) }
+  if seen.was_busy_freak() { :busy } else { @normal.activity_by_load(place) }
 }
 
 // Returns the first quarter of a run that would wait out an event.
 pub fn Learner.waiting_since(self) -> Quarter? {
-  if @rise is some(run) and run.has_lasted() { run.first } else { none }
+  if @rise is some(run) and run.can_wait() { run.first } else { none }
 }
 
 // Returns what's left of a run by this quarter, or none if it's over.
-pub fn Learner.left_of(self, take run: Episode?, now: Quarter, announced: Calendar) -> Episode? {
+pub fn Learner.left_of(self, take run: Run?, now: Quarter, announced: Calendar) -> Run? {
   claim if result is some(left) { old run is some(open) and left.is_like(open) }
 
   claim if old run is some(open) and now - open.last <= 24 * 4 {
@@ -125,14 +126,14 @@ pub fn Learner.left_of(self, take run: Episode?, now: Quarter, announced: Calend
   (try run).as_of(now, each => @has_lapsed(each, now, announced))
 }
 
-fn Learner.has_lapsed(self, change: Stretch, now: Quarter, announced: Calendar) -> Bool {
-  claim if now - change.last <= 24 * 4 {
+fn Learner.has_lapsed(self, stretch: Stretch, now: Quarter, announced: Calendar) -> Bool {
+  claim if now - stretch.last <= 24 * 4 {
     not result
-  } else if not @is_waiting(change, now, announced) {
+  } else if not @is_waiting(stretch, now, announced) {
     result
   }
 
-  change.has_lapsed(now, announced, slot => @activity(Place { quarter: now, slot }) is not :busy)
+  stretch.has_lapsed(now, announced, slot => @activity(Place { quarter: now, slot }) is not :busy)
 }
 
 // Judges a quarter, and learns from it. A spike or a dip is kept out of what's normal altogether.
@@ -223,20 +224,20 @@ pub fn Learner.learn(edit self, place: Place, load: Load, announced: Calendar) -
   }
 
   // Only ordinary quarters are scored for the band.
-  spec calm = (old @normal).calm_before(place.quarter) + 1
+  spec in_a_row = (old @normal).ordinary_before(place.quarter) + 1
   claim @normal.band.recent.size
     == if result is :ordinary {
-      min(old @normal.band.recent.size + calm / 4, 7 * 24 * 4)
+      min(old @normal.band.recent.size + in_a_row / 4, 7 * 24 * 4)
     } else {
       old @normal.band.recent.size
     }
 
   claim every quarter: Int {
-    @normal.calm_before(quarter)
+    @normal.ordinary_before(quarter)
       == if result is not :ordinary {
-        (old @normal).calm_before(quarter)
+        (old @normal).ordinary_before(quarter)
       } else if quarter == place.quarter + 1 {
-        min(calm, 3)
+        min(in_a_row, 3)
       } else {
         0
       }
@@ -323,8 +324,8 @@ fn Learner.unusual(self, seen: Sightings, usual: Load, load: Load) -> Direction?
 // without that peak, this returns what was usual before it, which is what to measure the rise by.
 fn Learner.usual_before_freak(self, seen: Sightings, activity: Activity, load: Load) -> Load? {
   peak = try seen.new_peak()
-  change = try @rise?.stretch_for(activity, seen)
-  is_explained = departure(change.projected(peak.usual), load, @normal.tolerance() / 2.0) is none
+  stretch = try @rise?.stretch_for(activity, seen)
+  is_explained = departure(stretch.projected(peak.usual), load, @normal.tolerance() / 2.0) is none
   if is_explained { peak.usual } else { none }
 }
 
@@ -344,7 +345,7 @@ fn Learner.hold(edit self, place: Place, unusual: Unusual, recurring: Load?) -> 
   proved require if @fall is some(run) { run.last < place.quarter } else { true }
 
   ongoing = if unusual.direction is :above { @rise.take() } else { @fall.take() }
-  var run = ongoing else Episode(unusual)
+  var run = ongoing else Run(unusual)
   run.add(unusual, is_explained: recurring is not none)
 
   // Any spike ends a fall, but it takes a long outage to end a rise.
@@ -359,7 +360,7 @@ fn Learner.hold(edit self, place: Place, unusual: Unusual, recurring: Load?) -> 
   // A run that's like last week is a fault in the pattern, and moving the level for it would only
   // put other days out, week after week. But it may also be the end of a change that didn't last.
   may_be_undoing = @last_novel_jump is some(jump) and place.quarter - jump < quarters.per_week
-  if (run.is_novel() or may_be_undoing) and run.lasting_change() is some(factor) {
+  if (run.is_novel() or may_be_undoing) and run.level_factor() is some(factor) {
     if run.is_novel() { @last_novel_jump = place.quarter }
     @change_level(place.quarter, factor, run)
     return :new_normal
@@ -369,7 +370,7 @@ fn Learner.hold(edit self, place: Place, unusual: Unusual, recurring: Load?) -> 
   if unusual.direction is :above { :spike } else { :dip }
 }
 
-fn Learner.keep(edit self, take run: Episode) {
+fn Learner.keep(edit self, take run: Run) {
   proved require @last_measured == run.last
 
   if run.direction is :above { @rise = run } else { @fall = run }
@@ -377,7 +378,7 @@ fn Learner.keep(edit self, take run: Episode) {
 
 // A slot that has learned a load since traffic changed has taken in some or all of the change
 // already, and isn't simply multiplied.
-fn Learner.change_level(edit self, quarter: Quarter, factor: F64, run: Episode) {
+fn Learner.change_level(edit self, quarter: Quarter, factor: F64, run: Run) {
   proved require quarter > @normal.updated() and 0.01 <= factor <= 1e30
   proved require @last_measured == quarter
   claim never panics except [functions.library_is_wrong]
@@ -417,13 +418,7 @@ fn Learner.settle(self, edit seen: Sightings, now: Quarter) {
 
 // A run may be the rest of an earlier one that a weekend, a gap or a lull cut short. But if traffic
 // has changed again, what was learned before that is the first change's.
-fn Learner.start_of_run(
-  self,
-  run: Episode,
-  changed_at: Quarter,
-  factor: F64,
-  now: Quarter,
-) -> Quarter {
+fn Learner.start_of_run(self, run: Run, changed_at: Quarter, factor: F64, now: Quarter) -> Quarter {
   proved require 0.0 <= factor <= 1e30
 
   if changed_at > run.first { return changed_at }
@@ -484,13 +479,13 @@ pub fn Learner.forecast(self, now: Quarter, hour: [Part], announced: Calendar) -
     @left_of(run, now, announced) is some(left)
       and identical(
         result.expected,
-        @if_lasting(left, outside_events(hour)) + @in_events(now, hour, announced).greater,
+        @load_if_it_goes_on(left, outside_events(hour)) + @in_events(now, hour, announced).greater,
       )
   }
 
   // Once a run is over, it's in neither the forecast nor the band.
-  claim if succeeds and @is_calm(now, announced) {
-    identical(some(result), calm_forecast(@normal, now, hour))
+  claim if succeeds and @runs_are_over(now, announced) {
+    identical(some(result), forecast_without_runs(@normal, now, hour))
   }
 
   last_measured = @last_measured else fail :not_enough_history
@@ -509,13 +504,15 @@ pub fn Learner.in_events(self, now: Quarter, hour: [Part], announced: Calendar) 
   proved require hour.size <= 5
   claim 0.0 <= result.lesser <= result.greater <= 1e29
   claim if every part in hour { part.plan is none } { identical(result, Planned {}) }
-  claim if @is_calm(now, announced) { identical(result, calm_events(@normal, hour)) }
+  claim if @runs_are_over(now, announced) { identical(result, events_without_runs(@normal, hour)) }
 
   rise = if hour.any(part => part.plan is not none) { @rise_in_event(now, announced) } else { none }
   var total = Planned {}
   for at, part in hour {
     invariant total.fits_in(at)
-    invariant if @is_calm(now, announced) { identical(total, calm_events(@normal, hour[..at])) }
+    invariant if @runs_are_over(now, announced) {
+      identical(total, events_without_runs(@normal, hour[..at]))
+    }
 
     planned = part.plan else continue
     base = @base(Place { ..part.place, slot: planned.slot }, rise)
@@ -533,14 +530,14 @@ pub fn Learner.known_base(self, place: Place, planned: Plan, announced: Calendar
 
 // Returns the rise that an event's base includes. A run of a day or less is left out, since it may
 // be the event's own crowd come early, which the factor would multiply again.
-fn Learner.rise_in_event(self, now: Quarter, announced: Calendar) -> Episode? {
-  claim if @is_calm(now, announced) or @waiting_since() is none { result is none }
+fn Learner.rise_in_event(self, now: Quarter, announced: Calendar) -> Run? {
+  claim if @runs_are_over(now, announced) or @waiting_since() is none { result is none }
 
   @left_of(@rise, now, announced)?.in_event()
 }
 
 // Returns the load that would be expected without an event.
-fn Learner.base(self, place: Place, rise: Episode?) -> Base {
+fn Learner.base(self, place: Place, rise: Run?) -> Base {
   claim if rise is none { identical(result, @normal.expected(place)) }
 
   if rise is some(run) { @projected(run, place) } else { @normal.expected(place) }
@@ -549,15 +546,17 @@ fn Learner.base(self, place: Place, rise: Episode?) -> Base {
 // Its loads only differ during a run of spikes or dips, which may either go on or end.
 fn Learner.outlook(self, now: Quarter, hour: [Part], announced: Calendar) -> Outlook {
   proved require hour.size <= 5
-  claim if @is_calm(now, announced) { identical(result, Outlook(load_if_normal(@normal, hour))) }
+  claim if @runs_are_over(now, announced) {
+    identical(result, Outlook(load_if_normal(@normal, hour)))
+  }
 
   var outlook = Outlook(load_if_normal(@normal, hour))
   if @left_of(@fall, now, announced) is some(run) {
-    outlook.allow_for(@if_lasting(run, hour), is_likeliest: false)
+    outlook.allow_for(@load_if_it_goes_on(run, hour), is_likeliest: false)
   }
 
   if @left_of(@rise, now, announced) is some(run) {
-    outlook.allow_for(@if_lasting(run, hour), is_likeliest: run.is_followed())
+    outlook.allow_for(@load_if_it_goes_on(run, hour), is_likeliest: run.is_followed())
   }
 
   outlook
@@ -572,20 +571,20 @@ fn load_if_normal(learned: Normal, hour: [Part]) -> F64 {
   hour.sum(part => part.share() * learned.expected(part.place))
 }
 
-spec fn calm_forecast(learned: Normal, now: Quarter, hour: [Part]) -> Forecast? {
+spec fn forecast_without_runs(learned: Normal, now: Quarter, hour: [Part]) -> Forecast? {
   outside = load_if_normal(learned, outside_events(hour))
-  learned.band_around(Outlook(outside), calm_events(learned, hour), now)
+  learned.band_around(Outlook(outside), events_without_runs(learned, hour), now)
 }
 
-spec fn calm_events(learned: Normal, hour: [Part]) -> Planned {
+spec fn events_without_runs(learned: Normal, hour: [Part]) -> Planned {
   part = hour.last() else return Planned {}
-  earlier = calm_events(learned, hour[..hour.size - 1])
+  earlier = events_without_runs(learned, hour[..hour.size - 1])
   planned = part.plan else return earlier
   earlier.plus(part.share(), planned.loads(learned.expected(part.source())))
 }
 
 // Returns the hour's load if the run goes on.
-pub fn Learner.if_lasting(self, run: Episode, hour: [Part]) -> F64 {
+pub fn Learner.load_if_it_goes_on(self, run: Run, hour: [Part]) -> F64 {
   proved require hour.size <= 5
   claim 0.0 <= result <= 1e59
 
@@ -594,20 +593,20 @@ pub fn Learner.if_lasting(self, run: Episode, hour: [Part]) -> F64 {
 }
 
 // A change that has gone on for a week may be in a slot's pattern already.
-fn Learner.projected(self, run: Episode, place: Place) -> F64 {
+fn Learner.projected(self, run: Run, place: Place) -> F64 {
   claim 0.0 <= result <= 1e29
 
   usual = @normal.usual(place)
   seen = @remembered(place) else return usual
-  change = run.stretch_for(@activity(place), seen) else return usual
-  projected = change.projected(usual)
+  stretch = run.stretch_for(@activity(place), seen) else return usual
+  projected = stretch.projected(usual)
   if seen.recurred?.direction != run.direction { return projected }
 
-  start = @start_of_run(run, change.changed_at, change.recent_ratio(), place.quarter)
+  start = @start_of_run(run, stretch.changed_at, stretch.recent_ratio(), place.quarter)
   if not seen.has_recurred_since(start, run.direction) { return projected }
 
   peak = seen.new_peak() else return seen.load_between(usual, projected)
-  seen.load_in_rise(usual, change.projected(peak.usual))
+  seen.load_in_rise(usual, stretch.projected(peak.usual))
 }
 
 // The time of the week whose pattern a part is forecast from.

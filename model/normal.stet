@@ -144,7 +144,7 @@ pub type Normal {
   claim every index, each in @unscored { each.quarter == @unscored[0].quarter + index }
 
 // How many ordinary quarters in a row, up to three, lead up to this one.
-pub spec fn Normal.calm_before(self, quarter: Int) -> Int {
+pub spec fn Normal.ordinary_before(self, quarter: Int) -> Int {
   if @unscored.last() is some(last) and last.quarter == quarter - 1 { @unscored.size } else { 0 }
 }
 
@@ -170,13 +170,15 @@ pub fn Normal.expected(self, place: Place) -> F64 {
   @baseline.expected(place.quarter, @pattern[place.slot], @is_quiet(place))
 }
 
-pub fn Normal.activity(self, place: Place) -> Activity {
+// Goes by the usual load alone, which is all that smoothing needs. Anything to do with a run should
+// ask `Learner.activity`, which also knows whether that load can be believed.
+pub fn Normal.activity_by_load(self, place: Place) -> Activity {
   usual = @usual(place)
   if quarters.is_no_traffic(usual) { return :closed }
   if usual * times_quieter < @baseline.usual(place.quarter, @busiest) { :quiet } else { :busy }
 }
 
-fn Normal.is_quiet(self, place: Place) -> Bool { @activity(place) is not :busy }
+fn Normal.is_quiet(self, place: Place) -> Bool { @activity_by_load(place) is not :busy }
 
 // Returns how far a load may miss the usual one, and still be ordinary.
 pub fn Normal.tolerance(self) -> F64 {
@@ -239,10 +241,10 @@ pub fn Normal.smooth(edit self, place: Place, load: Load, pattern_rate: F64) {
   claim never panics except [functions.library_is_wrong]
 
   // An hour is scored just when its four quarters were ordinary, with no gap among them.
-  spec calm = (old self).calm_before(place.quarter) + 1
-  claim @band.recent.size == min(old @band.recent.size + calm / 4, 7 * 24 * 4)
+  spec in_a_row = (old self).ordinary_before(place.quarter) + 1
+  claim @band.recent.size == min(old @band.recent.size + in_a_row / 4, 7 * 24 * 4)
   claim every quarter: Int {
-    @calm_before(quarter) == if quarter == place.quarter + 1 { min(calm, 3) } else { 0 }
+    @ordinary_before(quarter) == if quarter == place.quarter + 1 { min(in_a_row, 3) } else { 0 }
   }
 
   is_quiet = @is_quiet(place)

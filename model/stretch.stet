@@ -87,10 +87,9 @@ pub fn Stretch.leave_out_freaks(edit self) {
   @recent_load = median.load
 }
 
-// A rise that has gone on for over a day is no freak, so it waits out quiet times and events.
-pub fn Stretch.has_lasted(self) -> Bool {
-  @direction is :above and @last - @first > quarters.per_day
-}
+// A rise that has gone on for over 24 hours by the clock is no freak, so it waits out quiet times
+// and events. It can still be far short of the day's worth of quarters that makes a new level.
+pub fn Stretch.can_wait(self) -> Bool { @direction is :above and @last - @first > quarters.per_day }
 
 pub fn Stretch.has_lapsed(
   self,
@@ -99,12 +98,12 @@ pub fn Stretch.has_lapsed(
   is_quiet: fn(Slot) -> Bool,
 ) -> Bool {
   spec is_all_busy = (every slot: Slot { not is_quiet(slot) }) and announced.is_free(@last, now)
-  claim if now - @last <= 24 * 4 { not result } else if not @has_lasted() { result }
+  claim if now - @last <= 24 * 4 { not result } else if not @can_wait() { result }
   claim if now - @last > 24 * 4 and is_all_busy { result }
 
   passed = now - @last
   if passed <= lifetime { return false }
-  if not @has_lasted() { return true }
+  if not @can_wait() { return true }
 
   var busy = 0
   for ahead in 1..=min(passed, quarters.per_week) {

@@ -1,4 +1,4 @@
-// The steps of `freaks_are_forgotten`.
+// The steps of `freaks_count_as_gaps`.
 
 part of proved
 
@@ -7,8 +7,8 @@ spec fn has_seen_alike(real: Learner, twin: Learner, slot: Slot) -> Bool {
   twin.sightings[slot] is some(other) and seen.is_alike(other)
 }
 
-spec fn ends_in_freak(episode: Episode?, full: [Lesson], shared: Int) -> Bool {
-  run = episode else return true
+spec fn ends_in_freak(open: Run?, full: [Lesson], shared: Int) -> Bool {
+  run = open else return true
   any index, lesson in full {
     index >= shared and lesson.is_freak() and lesson.place.quarter == run.last
   }

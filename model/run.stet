@@ -21,7 +21,7 @@ const longest_outage = 2 * quarters.per_hour
 // The level falls to no less than this share at a time, since a level of zero could never rise.
 const deepest_fall = 0.05
 
-pub type Episode {
+pub type Run {
   pub readonly direction: Direction,
   pub readonly first: Quarter,
   pub readonly last: Quarter,
@@ -43,8 +43,8 @@ pub type Episode {
   }
 
 // Starts a run at this quarter, which then has to be added like any other.
-pub fn Episode.new(first: Unusual) -> Episode {
-  Episode {
+pub fn Run.new(first: Unusual) -> Run {
+  Run {
     direction: first.direction,
     first: first.quarter,
     last: first.quarter,
@@ -55,7 +55,7 @@ pub fn Episode.new(first: Unusual) -> Episode {
 // A quarter that the weekly pattern has been changed to explain doesn't also count toward a change
 // of level. Nor does that time last week, if the run is still short of evidence, as it stays for a
 // service that's seldom open. A later freak could make up the rest.
-pub fn Episode.add(edit self, next: Unusual, is_explained: Bool) {
+pub fn Run.add(edit self, next: Unusual, is_explained: Bool) {
   proved require next.quarter >= max(@first + @length, @last) and next.direction == @direction
 
   @last = next.quarter
@@ -76,7 +76,7 @@ pub fn Episode.add(edit self, next: Unusual, is_explained: Bool) {
 // Traffic has changed again if a slot that has learned the run is still unusual. The run goes on,
 // but it's measured from here, and no slot has learned it yet. A quiet time only speaks for its own
 // stretch, since it may just have stayed as usual all through a rise.
-fn Episode.measure(edit self, next: Unusual) {
+fn Run.measure(edit self, next: Unusual) {
   proved require next.quarter == @last and next.direction == @direction
   claim @has_latest_stretch()
 
@@ -91,10 +91,10 @@ fn Episode.measure(edit self, next: Unusual) {
   }
 }
 
-pub fn Episode.has_lasted(self) -> Bool { @stretches.any(each => each.has_lasted()) }
+pub fn Run.can_wait(self) -> Bool { @stretches.any(each => each.can_wait()) }
 
 // Returns what's left of the run by this quarter, or none if it's over.
-pub fn Episode.as_of(take self, now: Quarter, has_lapsed: fn(Stretch) -> Bool) -> Episode? {
+pub fn Run.as_of(take self, now: Quarter, has_lapsed: fn(Stretch) -> Bool) -> Run? {
   @stretches.retain(each => not has_lapsed(each))
   for edit each in @stretches {
     if now - each.last > stretch.lifetime { each.leave_out_freaks() }
@@ -104,12 +104,7 @@ pub fn Episode.as_of(take self, now: Quarter, has_lapsed: fn(Stretch) -> Bool) -
 }
 
 // Returns what's left of the run after an ordinary quarter, or none if that ends it.
-pub fn Episode.after_ordinary(
-  take self,
-  usual: Load,
-  activity: Activity,
-  tolerance: F64,
-) -> Episode? {
+pub fn Run.after_ordinary(take self, usual: Load, activity: Activity, tolerance: F64) -> Run? {
   claim if result is some(left) { left.last == (old self).last }
 
   @stretches.retain(each => each.is_hidden_in(usual, activity, tolerance))
@@ -118,15 +113,15 @@ pub fn Episode.after_ordinary(
 }
 
 // Returns the part of the run that an event's base includes, if there is one.
-pub fn Episode.in_event(take self) -> Episode? {
-  @stretches.retain(each => each.has_lasted())
+pub fn Run.in_event(take self) -> Run? {
+  @stretches.retain(each => each.can_wait())
   for edit each in @stretches { each.leave_out_freaks() }
   if @is_followed() and not @stretches.is_empty() { self } else { none }
 }
 
 // Returns the stretch that a slot is forecast by. Of those that its pattern hasn't learned, that's
 // the one of its own kind, or else the busiest.
-pub fn Episode.stretch_for(self, activity: Activity, seen: Sightings) -> read Stretch? {
+pub fn Run.stretch_for(self, activity: Activity, seen: Sightings) -> read Stretch? {
   for kind in [activity, :busy, :quiet, :closed] {
     for each in @stretches {
       if each.activity == kind and not seen.has_learned_since(each.changed_at) { return each }
@@ -136,21 +131,21 @@ pub fn Episode.stretch_for(self, activity: Activity, seen: Sightings) -> read St
   none
 }
 
-pub fn Episode.is_followed(self) -> Bool { @direction is :above and @length >= followed_after }
+pub fn Run.is_followed(self) -> Bool { @direction is :above and @length >= followed_after }
 
-pub fn Episode.is_long_outage(self) -> Bool {
+pub fn Run.is_long_outage(self) -> Bool {
   @evidence.count(each => each.activity is :busy) > longest_outage
 }
 
 // Returns true if the run mostly differs from the same time last week.
-pub fn Episode.is_novel(self) -> Bool {
+pub fn Run.is_novel(self) -> Bool {
   @evidence.count(each => each.is_like_last_week) < @evidence.size / 2
 }
 
-// Returns what to multiply the level by, once the run has lasted. It's the median, so that a freak
-// spike on top of a lasting rise is left out. If one factor doesn't explain most of the run, the
+// Returns what to multiply the level by, once the run has enough evidence. It's the median, so that
+// a freak spike on top of a rise is left out. If one factor doesn't explain most of the run, the
 // traffic has changed its shape, and that's for the pattern to learn.
-pub fn Episode.lasting_change(self) -> F64? {
+pub fn Run.level_factor(self) -> F64? {
   claim if result is some(factor) { 0.01 <= factor <= 1e30 }
 
   if @evidence.size < accepted_after(@direction) { return none }
@@ -160,7 +155,7 @@ pub fn Episode.lasting_change(self) -> F64? {
 }
 
 // Only busy times show how far traffic has fallen, and it takes more of them than a short outage.
-fn Episode.fall_when_busy(self) -> F64? {
+fn Run.fall_when_busy(self) -> F64? {
   claim if result is some(factor) { 0.0 <= factor <= 1e30 }
 
   busy = @evidence.filter(each => each.activity is :busy)
@@ -178,18 +173,18 @@ fn misfits(evidence: [Unusual], factor: F64) -> Int {
 }
 
 // Whether they only differ in their stretches.
-pub spec fn Episode.is_like(self, other: Episode) -> Bool {
-  identical(self, Episode { ..other, stretches: @stretches })
+pub spec fn Run.is_like(self, other: Run) -> Bool {
+  identical(self, Run { ..other, stretches: @stretches })
 }
 
 // Whether the stretch that its latest quarter was added to is still going on.
-pub spec fn Episode.has_latest_stretch(self) -> Bool {
+pub spec fn Run.has_latest_stretch(self) -> Bool {
   any each in @stretches { each.last == @last }
 }
 
 // Whether a rise has a day of quarters, most of them unlike last week, and one factor explains
 // three in four of them.
-pub spec fn Episode.is_new_level(self) -> Bool {
+pub spec fn Run.is_new_level(self) -> Bool {
   @evidence.size >= 24 * 4
     and @evidence.count(each => each.is_like_last_week) < 48
     and misfits(@evidence, median_ratio(@evidence)) <= 24
