@@ -8,9 +8,10 @@ import ./misses
 import ./normal { Activity, Direction, Normal, departure }
 import ./plan { Base, Plan }
 import ./quarters { Load, Quarter, micros_per_quarter }
-import ./sightings { Sightings, Unusual, Vote }
+import ./sightings { Sightings, Vote }
 import ./stretch { Stretch }
 import ./week { Place, Slot }
+import ./unusual { Unusual }
 
 // With no load measured for longer than this, the level could be anything.
 const longest_silence = quarters.per_week
@@ -274,6 +275,7 @@ pub fn Learner.learn(edit self, place: Place, load: Load, announced: Calendar) -
     }
 
     measured = Unusual { ..unusual, usual: @usual_before_freak(seen, activity, load) else usual }
+
     recurring = seen.add_unusual(unusual, is_in_rise: @rise is not none)
     @sightings[place.slot] = seen
     return @hold(place, measured, recurring)

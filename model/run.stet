@@ -3,8 +3,9 @@
 
 import ./normal { Activity, Direction, departure }
 import ./quarters { Load, Quarter }
-import ./sightings { Sightings, Unusual, median_ratio }
+import ./sightings { Sightings }
 import ./stretch { Stretch }
+import ./unusual { Unusual, median_ratio }
 
 // The forecast follows a rise after this many quarters, which is more than one reading can touch.
 const followed_after = 2 * quarters.per_hour
@@ -151,6 +152,7 @@ pub fn Run.level_factor(self) -> F64? {
   if @evidence.size < accepted_after(@direction) { return none }
 
   factor = if @direction is :above { median_ratio(@evidence) } else { try @fall_when_busy() }
+
   if misfits(@evidence, factor) > @evidence.size / 4 { none } else { max(factor, deepest_fall) }
 }
 

@@ -1,9 +1,8 @@
 // What has been seen of one slot, week after week.
 
-import ./functions
 import ./normal { Activity, Direction, departure }
 import ./quarters { Load, Quarter }
-import ./week { Slot }
+import ./unusual { Unusual }
 
 // A slot's pattern is the mean of its first four weeks, and then moves a quarter of the way.
 const pattern_weeks = 4
@@ -14,9 +13,6 @@ const lifetime = 5 * quarters.per_week
 // Two sightings of a slot only count as different weeks if they're this far apart. When the clocks
 // go back, a slot comes twice in a night.
 const least_spacing = 6 * quarters.per_day
-
-// A quarter's ratio to its usual load is taken as if that were at least this, since it may be zero.
-const least_usual = 0.1
 
 // How many weeks running make an unusual load a part of the pattern. Two aren't enough for a dip,
 // since Christmas and New Year's Day are a week apart.
@@ -179,39 +175,6 @@ pub fn Sightings.add_ordinary(edit self, quarter: Quarter, load: Load) -> F64 {
   }
 
   1.0 / F64(@agreeing_weeks)
-}
-
-// An unusual quarter, and what it was judged by.
-pub data Unusual {
-  quarter: Quarter,
-  slot: Slot,
-  direction: Direction,
-  load: Load,
-  usual: Load,
-  tolerance: F64,
-  is_like_last_week: Bool,
-  activity: Activity,
-
-  // When its slot had last had a load that the pattern took in.
-  learned: Quarter,
-}
-
-pub fn Unusual.was_learned_since(self, quarter: Quarter) -> Bool { @learned >= quarter }
-
-pub fn Unusual.ratio(self) -> F64 { ratio(@load, @usual) }
-
-pub fn ratio(load: Load, usual: Load) -> F64 {
-  claim 0.0 <= result <= 1e30
-
-  load / max(usual, least_usual)
-}
-
-pub fn median_ratio(evidence: [Unusual]) -> F64 {
-  proved require not evidence.is_empty()
-  claim 0.0 <= result <= 1e30
-
-  ratios = evidence.map(each => each.ratio())
-  functions.quantiles(ratios, [0.5], 0.0, 1e30)[0]
 }
 
 // Returns the slot's new usual load if it has now been unusual for enough weeks running. That's the

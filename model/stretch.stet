@@ -4,8 +4,8 @@
 import ./calendar { Calendar }
 import ./normal { Activity, Direction, departure }
 import ./quarters { Load, Quarter }
-import ./sightings { Unusual }
 import ./week { Slot }
+import ./unusual { Unusual }
 
 // A stretch is over if a day passes with nothing added to it.
 pub const lifetime = quarters.per_day
@@ -139,7 +139,7 @@ fn Stretch.added_to(self, usual: Load) -> F64 {
   (@recent_load - @recent_usual) * (usual + (base - @recent_usual)) / base
 }
 
-pub fn Stretch.recent_ratio(self) -> F64 { sightings.ratio(@recent_load, @recent_usual) }
+pub fn Stretch.recent_ratio(self) -> F64 { unusual.ratio(@recent_load, @recent_usual) }
 
 // Returns true if an ordinary quarter doesn't end the stretch. A quiet time says nothing of a rise
 // at busy ones, and any load may be too small for a change to show in it.
