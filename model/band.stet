@@ -87,7 +87,8 @@ fn next_to_forget(hours: [F64?]) -> Int {
 // Draws a band that holds every load that the outlook has allowed for, or returns none until
 // enough hours have been scored. The scores are of forecasts that had fresh readings to go on, so
 // the band widens with the time that has passed without any. The hour's parts that are in events
-// add `planned` to either load.
+// add the lesser of `planned` to the low end, and the greater to the expected load and the high
+// end.
 pub fn Band.around(self, outlook: Outlook, planned: Planned, blind_quarters: Int) -> Forecast? {
   proved require 0.0 <= planned.lesser <= planned.greater <= 1e29
   proved require 0 <= blind_quarters <= 2_000_000_000

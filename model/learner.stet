@@ -5,7 +5,7 @@ import ./calendar { Calendar }
 import ./run { Run }
 import ./functions
 import ./misses
-import ./normal { Activity, Direction, Normal, departure }
+import ./normal { Activity, Direction, Normal, departure, slight_departure }
 import ./plan { Base, Plan }
 import ./quarters { Load, Quarter, micros_per_quarter }
 import ./sightings { Sightings, Vote }
@@ -300,7 +300,7 @@ pub fn Learner.pass_over(edit self, quarter: Quarter) -> Verdict {
   :planned
 }
 
-// Half the tolerance is enough to keep a run going, or noise would keep cutting it short. But at
+// A slight departure is enough to keep a run going, or noise would keep cutting it short. But at
 // a closed time that's just a few stray requests, and in a slot that learned a rise early it's
 // noise.
 fn Learner.unusual(self, seen: Sightings, usual: Load, load: Load) -> Direction? {
@@ -309,7 +309,7 @@ fn Learner.unusual(self, seen: Sightings, usual: Load, load: Load) -> Direction?
   claim if result == :below { miss < -(@normal.tolerance() / 2.0) }
 
   tolerance = @normal.tolerance()
-  direction = try departure(usual, load, tolerance / 2.0)
+  direction = try slight_departure(usual, load, tolerance)
   has_run = match direction {
     :above => @rise is some(run) and not seen.has_peak_from(run.changed_at)
     :below => @fall is not none
@@ -327,7 +327,7 @@ fn Learner.unusual(self, seen: Sightings, usual: Load, load: Load) -> Direction?
 fn Learner.usual_before_freak(self, seen: Sightings, activity: Activity, load: Load) -> Load? {
   peak = try seen.new_peak()
   stretch = try @rise?.stretch_for(activity, seen)
-  is_explained = departure(stretch.projected(peak.usual), load, @normal.tolerance() / 2.0) is none
+  is_explained = slight_departure(stretch.projected(peak.usual), load, @normal.tolerance()) is none
   if is_explained { peak.usual } else { none }
 }
 

@@ -193,6 +193,15 @@ pub fn departure(usual: F64, load: F64, tolerance: F64) -> Direction? {
   if miss > tolerance { :above } else if miss < -tolerance { :below } else { none }
 }
 
+// The whole tolerance is wide, so that noise is hardly ever taken for a freak. This is the keener
+// test, by half of it. It's for asking whether a departure that has been seen is still there, or
+// whether two loads agree. By the whole tolerance, noise would keep hiding a small change.
+pub fn slight_departure(usual: F64, load: F64, tolerance: F64) -> Direction? {
+  proved require 0.0 <= usual <= 1e59 and 0.0 <= load <= 1e59
+
+  departure(usual, load, tolerance / 2.0)
+}
+
 // Returns none if too few hours have been scored to draw a band.
 pub fn Normal.band_around(self, outlook: Outlook, planned: Planned, now: Quarter) -> Forecast? {
   proved require 0.0 <= planned.lesser <= planned.greater <= 1e29
@@ -200,7 +209,8 @@ pub fn Normal.band_around(self, outlook: Outlook, planned: Planned, now: Quarter
   @band.around(outlook, planned, max(now - @baseline.updated - 1, 0))
 }
 
-// Sets a slot's pattern so that this load is just what's usual.
+// Sets a slot's pattern so that this load is just what's usual. Every change to the pattern comes
+// through here, so this also finds the week's busiest load again, if that's a day old.
 pub fn Normal.adopt(edit self, place: Place, load: Load) {
   level = @baseline.level_at(place.quarter)
   @pattern[place.slot] = Sample { load, level }

@@ -1,6 +1,6 @@
 // What has been seen of one slot, week after week.
 
-import ./normal { Activity, Direction, departure }
+import ./normal { Activity, Direction, slight_departure }
 import ./quarters { Load, Quarter }
 import ./unusual { Unusual }
 
@@ -104,7 +104,7 @@ pub fn Sightings.vote(
 ) -> Vote {
   proved require 0.0 <= factor <= 1e30
 
-  if @streak is not none and departure(usual, @last_load, tolerance / 2.0) is some(way) {
+  if @streak is not none and slight_departure(usual, @last_load, tolerance) is some(way) {
     return if way == direction { 1 } else { 0 }
   }
 
@@ -112,7 +112,7 @@ pub fn Sightings.vote(
   if direction is :above and activity is not :busy and @recurred is none { return 0 }
 
   changed = factor * (@recurred?.usual else usual)
-  if departure(changed, @last_load, tolerance / 2.0) is none { 0 } else { -1 }
+  if slight_departure(changed, @last_load, tolerance) is none { 0 } else { -1 }
 }
 
 // Returns the load from `usual` to `other` that's nearest to the last one.
@@ -158,7 +158,7 @@ pub spec fn Sightings.was_spike_of(self, load: Load) -> Bool {
 }
 
 pub fn Sightings.is_like_last_week(self, load: Load, tolerance: F64) -> Bool {
-  departure(@last_load, load, tolerance / 2.0) is none
+  slight_departure(@last_load, load, tolerance) is none
 }
 
 // Returns the share of the way that the pattern should move toward this week's load.
@@ -177,8 +177,7 @@ pub fn Sightings.add_ordinary(edit self, quarter: Quarter, load: Load) -> F64 {
   1.0 / F64(@agreeing_weeks)
 }
 
-// Returns the slot's new usual load if it has now been unusual for enough weeks running. That's the
-// mildest of them, so a freak spike on top of a new weekly peak is left out.
+// Returns the slot's new usual load if it has now been unusual for enough weeks running.
 pub fn Sightings.add_unusual(edit self, week: Unusual, is_in_rise: Bool) -> Load? {
   proved require week.quarter >= @last
 
@@ -201,12 +200,14 @@ pub fn Sightings.add_unusual(edit self, week: Unusual, is_in_rise: Bool) -> Load
   none
 }
 
-// If this week is a spike even on top of the mildest, either of them may be the freak, since this
-// one may be a rise. So only the mildest is learned, and this week starts a streak of its own.
+// Returns the load to learn, which is the mildest week of a dip, and usually this week of a peak.
+// But if this week is a spike even on top of the mildest, either of them may be the freak, since
+// this one may be a rise. Then only the mildest is learned, and this week starts a streak of its
+// own.
 fn Sightings.recur(edit self, week: Unusual, mildest: Load) -> Load {
   proved require week.quarter >= @last
 
-  is_higher = departure(mildest, week.load, week.tolerance / 2.0) == :above
+  is_higher = slight_departure(mildest, week.load, week.tolerance) == :above
   self = Sightings {
     last: week.quarter,
     last_load: week.load,
@@ -222,7 +223,7 @@ fn Sightings.recur(edit self, week: Unusual, mildest: Load) -> Load {
 // The earlier weeks don't count if a change of level has since explained them.
 fn Streak.is_continued_by(self, week: Unusual) -> Bool {
   @direction == week.direction
-    and departure(week.usual, @mildest, week.tolerance / 2.0) == @direction
+    and slight_departure(week.usual, @mildest, week.tolerance) == @direction
 }
 
 fn Streak.extended(self, load: Load) -> Streak {

@@ -20,6 +20,11 @@ const quarters_kept = 2 * longest_freak + 1
 // So a rise is projected to add at most this many times the most that it has added so far.
 const most_growth = 4.0
 
+// A change is only taken to be too small to show at a time with under this share of the highest
+// load that it was seen at. Otherwise one that had tailed off would hide in every ordinary quarter,
+// and never end.
+const share_to_hide = 0.25
+
 pub type Stretch {
   pub readonly direction: Direction,
   pub readonly activity: Activity,
@@ -91,6 +96,8 @@ pub fn Stretch.leave_out_freaks(edit self) {
 // and events. It can still be far short of the day's worth of quarters that makes a new level.
 pub fn Stretch.can_wait(self) -> Bool { @direction is :above and @last - @first > quarters.per_day }
 
+// Returns true if over a day has passed with nothing added. For a stretch that can wait, only busy
+// quarters outside events count toward that day.
 pub fn Stretch.has_lapsed(
   self,
   now: Quarter,
@@ -105,6 +112,9 @@ pub fn Stretch.has_lapsed(
   if passed <= lifetime { return false }
   if not @can_wait() { return true }
 
+  // Asking whether a slot is quiet is slow, and the answer is the same in every week. So the outer
+  // loop asks once for each slot. Events differ from week to week, so the inner loop goes through
+  // each time that the slot has come round.
   var busy = 0
   for ahead in 1..=min(passed, quarters.per_week) {
     invariant busy <= lifetime
@@ -145,5 +155,5 @@ pub fn Stretch.recent_ratio(self) -> F64 { unusual.ratio(@recent_load, @recent_u
 // at busy ones, and any load may be too small for a change to show in it.
 pub fn Stretch.is_hidden_in(self, usual: Load, activity: Activity, tolerance: F64) -> Bool {
   if @direction is :above and @activity is :busy and activity is not :busy { return true }
-  usual < @highest_usual / 4.0 and departure(usual, @projected(usual), tolerance) is none
+  usual < share_to_hide * @highest_usual and departure(usual, @projected(usual), tolerance) is none
 }

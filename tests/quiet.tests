@@ -72,8 +72,9 @@ test "however far the quiet times fall, no open hour is forecast under its own t
   var service = Service()
   service.replay_until(time(5, :monday) + start, at => timetable.load(at))
 
-  // From its third week, a fall of the days themselves can be both smoothed in and learned as
-  // weekly dips, which overshoots it a little.
+  // A fall of the days themselves is only checked for two weeks. Once it's learned, the nights may
+  // no longer be quiet, and their own fall can then leave mornings up to 40% too low. README.md
+  // lists that limit.
   for at in service.now..service.now + (if days < 1.0 { 2 } else { 5 }) * week {
     if at % hour == 0 and timetable.is_open_for_hour(at) {
       expect service.forecast().expected >= 0.99 * days * 4_000.0
