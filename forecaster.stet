@@ -4,9 +4,10 @@ import tzdata
 import zone { Zone }
 import ./model/band { Forecast }
 import ./model/calendar { Calendar, Event, EventRefusal }
+import ./model/forecasting { NoForecast, Part }
 import ./model/functions
 import ./model/history { Lesson }
-import ./model/learner { Learner, NoForecast, Part, Verdict }
+import ./model/learner { Learner, Verdict }
 import ./model/ledger { Finished, Ledger }
 import ./model/meter { Meter, Reading, Refusal }
 import ./model/plan { Judged, Plan, Turnout }
@@ -170,7 +171,7 @@ export fn Forecaster.observe(edit self, reading: Reading, now: Moment) -> List<J
     place = week.place(measured.quarter, @local)
     verdict = if @calendar.event_at(place.quarter) is some(event) {
       planned = Plan(event, place.slot, @turnout)
-      if @learner.known_base(place, planned, @calendar) is some(base) {
+      if forecasting.known_base(@learner, place, planned, @calendar) is some(base) {
         judged = Judged { quarter: place.quarter, base, load: measured.load }
         @turnout.add(judged)
         @ledger.add(event, judged)
@@ -297,7 +298,7 @@ export fn Forecaster.forecast(self, now: Moment) -> Forecast fails NoForecast {
 
   if @meter.read_until is some(until) and now + 1h < until { fail :hour_is_past }
 
-  @learner.forecast(quarters.containing(now), @hour_from(now), @calendar)
+  forecasting.forecast(@learner, quarters.containing(now), @hour_from(now), @calendar)
 }
 
 pub fn Forecaster.hour_from(self, now: Moment) -> List<Part> {

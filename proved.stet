@@ -5,8 +5,9 @@ part proofs/events, proofs/freaks, proofs/rises
 import ./forecaster { Forecaster }
 import ./model/calendar { Calendar }
 import ./model/run { Run }
+import ./model/forecasting { Part, in_events, load_if_it_goes_on, outside_events }
 import ./model/history { Lesson }
-import ./model/learner { Learner, Part, outside_events }
+import ./model/learner { Learner }
 import ./model/meter
 import ./model/misses
 import ./model/quarters { Load, Quarter }
@@ -86,13 +87,13 @@ pub proof fn day_old_freak_changes_no_forecast(
   // The meter gives out quarters in order.
   require if before.last_measured is some(last) { last < lesson.place.quarter } else { true }
 
-  claim if before.forecast(now, hour, announced) returns wanted
-      and after.forecast(now, hour, announced) returns given {
+  claim if forecasting.forecast(before, now, hour, announced) returns wanted
+      and forecasting.forecast(after, now, hour, announced) returns given {
     identical(given, wanted)
   }
 
-  claim if before.forecast(now, hour, announced) returns _
-      and after.forecast(now, hour, announced) fails {
+  claim if forecasting.forecast(before, now, hour, announced) returns _
+      and forecasting.forecast(after, now, hour, announced) fails {
     false
   }
 }
@@ -106,7 +107,7 @@ pub proof fn rise_is_followed(forecaster: Forecaster, now: Moment) {
   claim if forecaster.forecast(now) returns hour {
     parts = forecaster.hour_from(now)
     outside = outside_events(parts)
-    planned = forecaster.learner.in_events(quarters.containing(now), parts, forecaster.calendar)
+    planned = in_events(forecaster.learner, quarters.containing(now), parts, forecaster.calendar)
     forecaster.learner.left_of(
       forecaster.learner.rise,
       quarters.containing(now),
@@ -115,7 +116,7 @@ pub proof fn rise_is_followed(forecaster: Forecaster, now: Moment) {
       and run.has_latest_stretch()
       and identical(
         hour.expected,
-        forecaster.learner.load_if_it_goes_on(run, outside) + planned.greater,
+        load_if_it_goes_on(forecaster.learner, run, outside) + planned.greater,
       )
   }
 

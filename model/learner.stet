@@ -1,28 +1,17 @@
-// Decides what each finished quarter teaches, and whether enough is known to forecast.
+// Judges each finished quarter, and decides what it teaches.
 
-import ./band { Forecast, Outlook, Planned }
 import ./calendar { Calendar }
 import ./run { Run }
 import ./functions
 import ./misses
 import ./normal { Activity, Direction, Normal, departure, slight_departure }
-import ./plan { Base, Plan }
-import ./quarters { Load, Quarter, micros_per_quarter }
+import ./quarters { Load, Quarter }
 import ./sightings { Sightings, Vote }
 import ./stretch { Stretch }
 import ./week { Place, Slot }
 import ./unusual { Unusual }
 
-// With no load measured for longer than this, the level could be anything.
-const longest_silence = quarters.per_week
-
 pub type Verdict = unjudged | ordinary | spike | dip | new_normal | planned
-
-pub type NoForecast = not_enough_history | history_too_old | hour_is_past
-
-// A part of the hour to forecast, which is this many microseconds of one quarter. It has a plan
-// if it's in an event.
-pub data Part { place: Place, micros: Int where 0 <= it <= micros_per_quarter, plan: Plan? = none }
 
 pub type Learner {
   pub readonly normal: Normal,
@@ -49,12 +38,6 @@ pub type Learner {
 
 pub spec fn Learner.trusts(self, slot: Slot) -> Bool {
   @sightings[slot] is some(seen) and seen.is_trusted()
-}
-
-pub spec fn Learner.is_ready_for(self, place: Place) -> Bool {
-  @trusts(place.slot)
-    and @sightings[place.slot] is some(seen)
-    and place.quarter - seen.last <= 35 * 24 * 4
 }
 
 // Whether a slot was last read during an open run, or has a weekly peak or dip that isn't settled.
@@ -98,7 +81,7 @@ pub fn Learner.new() -> Learner {
   Learner { normal: Normal(), sightings: [none; quarters.per_week] }
 }
 
-fn Learner.remembered(self, place: Place) -> Sightings? {
+pub fn Learner.remembered(self, place: Place) -> Sightings? {
   seen = try @sightings[place.slot]
   if seen.has_lapsed(place.quarter) { none } else { seen }
 }
@@ -454,148 +437,8 @@ fn Learner.start_of_change(self, direction: Direction, factor: F64, now: Quarter
   start
 }
 
-fn Learner.knows(self, place: Place) -> Bool {
-  @remembered(place) is some(seen) and seen.is_trusted()
-}
-
-// A borrowed time of the week needs history as well as the quarter's own.
-fn Learner.can_forecast(self, place: Place, plan: Plan?) -> Bool {
-  if plan is some(planned) and not @knows(Place { ..place, slot: planned.slot }) { return false }
-  @knows(place)
-}
-
-// Forecasts the hour that begins in the quarter `now`.
-pub fn Learner.forecast(self, now: Quarter, hour: [Part], announced: Calendar) -> Forecast
-    fails NoForecast {
-  require hour.size <= 5
-  claim never panics except [functions.library_is_wrong]
-  claim if succeeds { result.high <= 2e59 }
-  claim succeeds
-    == (@last_measured is some(last)
-      and now - last <= 7 * 24 * 4
-      and @normal.band.recent.size >= 24 * 4
-      and every part in hour { @is_ready_for(part.place) and @is_ready_for(part.source()) })
-
-  // After two hours of spikes, the forecast outside events is of their going on.
-  claim if succeeds and @rise is some(run) and run.length >= 8 and now - run.last <= 24 * 4 {
-    @left_of(run, now, announced) is some(left)
-      and identical(
-        result.expected,
-        @load_if_it_goes_on(left, outside_events(hour)) + @in_events(now, hour, announced).greater,
-      )
-  }
-
-  // Once a run is over, it's in neither the forecast nor the band.
-  claim if succeeds and @runs_are_over(now, announced) {
-    identical(some(result), forecast_without_runs(@normal, now, hour))
-  }
-
-  last_measured = @last_measured else fail :not_enough_history
-  if now - last_measured > longest_silence { fail :history_too_old }
-  if not hour.all(part => @can_forecast(part.place, part.plan)) { fail :not_enough_history }
-
-  outlook = @outlook(now, outside_events(hour), announced)
-  planned = @in_events(now, hour, announced)
-  @normal.band_around(outlook, planned, now) else fail :not_enough_history
-}
-
-pub fn outside_events(hour: [Part]) -> List<Part> { hour.filter(part => part.plan is none) }
-
-// Returns the load of the hour's parts that are in events.
-pub fn Learner.in_events(self, now: Quarter, hour: [Part], announced: Calendar) -> Planned {
-  proved require hour.size <= 5
-  claim 0.0 <= result.lesser <= result.greater <= 1e29
-  claim if every part in hour { part.plan is none } { identical(result, Planned {}) }
-  claim if @runs_are_over(now, announced) { identical(result, events_without_runs(@normal, hour)) }
-
-  rise = if hour.any(part => part.plan is not none) { @rise_in_event(now, announced) } else { none }
-  var total = Planned {}
-  for at, part in hour {
-    invariant total.fits_in(at)
-    invariant if @runs_are_over(now, announced) {
-      identical(total, events_without_runs(@normal, hour[..at]))
-    }
-
-    planned = part.plan else continue
-    base = @base(Place { ..part.place, slot: planned.slot }, rise)
-    total = total.plus(part.share(), planned.loads(base))
-  }
-
-  total
-}
-
-// Returns the base of an event's quarter as it's judged, or none if there's too little history.
-pub fn Learner.known_base(self, place: Place, planned: Plan, announced: Calendar) -> Base? {
-  if not @can_forecast(place, planned) { return none }
-  @base(Place { ..place, slot: planned.slot }, @rise_in_event(place.quarter, announced))
-}
-
-// Returns the rise that an event's base includes. A run of a day or less is left out, since it may
-// be the event's own crowd come early, which the factor would multiply again.
-fn Learner.rise_in_event(self, now: Quarter, announced: Calendar) -> Run? {
-  claim if @runs_are_over(now, announced) or @waiting_since() is none { result is none }
-
-  @left_of(@rise, now, announced)?.in_event()
-}
-
-// Returns the load that would be expected without an event.
-fn Learner.base(self, place: Place, rise: Run?) -> Base {
-  claim if rise is none { identical(result, @normal.expected(place)) }
-
-  if rise is some(run) { @projected(run, place) } else { @normal.expected(place) }
-}
-
-// Its loads only differ during a run of spikes or dips, which may either go on or end.
-fn Learner.outlook(self, now: Quarter, hour: [Part], announced: Calendar) -> Outlook {
-  proved require hour.size <= 5
-  claim if @runs_are_over(now, announced) {
-    identical(result, Outlook(load_if_normal(@normal, hour)))
-  }
-
-  var outlook = Outlook(load_if_normal(@normal, hour))
-  if @left_of(@fall, now, announced) is some(run) {
-    outlook.allow_for(@load_if_it_goes_on(run, hour), is_likeliest: false)
-  }
-
-  if @left_of(@rise, now, announced) is some(run) {
-    outlook.allow_for(@load_if_it_goes_on(run, hour), is_likeliest: run.is_followed())
-  }
-
-  outlook
-}
-
-// Returns the hour's load if there's no run, or it ends.
-fn load_if_normal(learned: Normal, hour: [Part]) -> F64 {
-  proved require hour.size <= 5
-  claim 0.0 <= result <= 1e59
-
-  prove every part in hour { 0.0 <= part.share() * learned.expected(part.place) <= 1.2e58 }
-  hour.sum(part => part.share() * learned.expected(part.place))
-}
-
-spec fn forecast_without_runs(learned: Normal, now: Quarter, hour: [Part]) -> Forecast? {
-  outside = load_if_normal(learned, outside_events(hour))
-  learned.band_around(Outlook(outside), events_without_runs(learned, hour), now)
-}
-
-spec fn events_without_runs(learned: Normal, hour: [Part]) -> Planned {
-  part = hour.last() else return Planned {}
-  earlier = events_without_runs(learned, hour[..hour.size - 1])
-  planned = part.plan else return earlier
-  earlier.plus(part.share(), planned.loads(learned.expected(part.source())))
-}
-
-// Returns the hour's load if the run goes on.
-pub fn Learner.load_if_it_goes_on(self, run: Run, hour: [Part]) -> F64 {
-  proved require hour.size <= 5
-  claim 0.0 <= result <= 1e59
-
-  prove every part in hour { 0.0 <= part.share() * @projected(run, part.place) <= 1.2e58 }
-  hour.sum(part => part.share() * @projected(run, part.place))
-}
-
 // A change that has gone on for a week may be in a slot's pattern already.
-fn Learner.projected(self, run: Run, place: Place) -> F64 {
+pub fn Learner.projected(self, run: Run, place: Place) -> F64 {
   claim 0.0 <= result <= 1e29
 
   usual = @normal.usual(place)
@@ -609,13 +452,4 @@ fn Learner.projected(self, run: Run, place: Place) -> F64 {
 
   peak = seen.new_peak() else return seen.load_between(usual, projected)
   seen.load_in_rise(usual, stretch.projected(peak.usual))
-}
-
-// The time of the week whose pattern a part is forecast from.
-pub spec fn Part.source(self) -> Place { Place { ..@place, slot: @plan?.slot else @place.slot } }
-
-fn Part.share(self) -> F64 {
-  claim 0.0 <= result <= 1.001
-
-  F64(@micros) / F64(micros_per_quarter)
 }

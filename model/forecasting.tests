@@ -38,10 +38,10 @@ test "a level that's pumped up further than a float can hold still gives a finit
   now = 16 * per_week
   hour =
     List.filled_by(per_hour, index => Part { place: place_of(now + index), micros: 900_000_000 })
-  before_dip = learner.forecast(now, hour, Calendar())
+  before_dip = forecast(learner, now, hour, Calendar())
 
   // With a run open, an infinite load would be divided by another, and the NaN would be a panic.
   _ = learner.learn(place_of(now), 10.0, Calendar())
-  expect learner.forecast(now, hour, Calendar()).high.is_finite()
+  expect forecast(learner, now, hour, Calendar()).high.is_finite()
   expect before_dip.high.is_finite()
 }
