@@ -5,8 +5,9 @@ import ./run { Run }
 import ./functions
 import ./misses
 import ./normal { Activity, Direction, Normal, departure, slight_departure }
+import ./onset
 import ./quarters { Load, Quarter }
-import ./sightings { Sightings, Vote }
+import ./sightings { Sightings }
 import ./stretch { Stretch }
 import ./week { Place, Slot }
 import ./unusual { Unusual }
@@ -89,7 +90,7 @@ pub fn Learner.remembered(self, place: Place) -> Sightings? {
 // Returns the kind of time that a run counts this as. It's busy in two cases where the usual load
 // says otherwise. A time that isn't remembered isn't quiet, since a gap is never taken for zero
 // traffic. Nor does a busy one turn quiet just because the others have learned a rise before it.
-fn Learner.activity(self, place: Place) -> Activity {
+pub fn Learner.activity(self, place: Place) -> Activity {
   seen = @remembered(place) else return :busy
   if seen.was_busy_freak() { :busy } else { @normal.activity_by_load(place) }
 }
@@ -375,7 +376,7 @@ fn Learner.change_level(edit self, quarter: Quarter, factor: F64, run: Run) {
         and (seen.last >= run.changed_at or seen.recurred is not none))
   }
 
-  start = @start_of_run(run, run.changed_at, factor, quarter)
+  start = onset.start_of_run(self, run, run.changed_at, factor, quarter)
   @normal.multiply_level(quarter, factor)
   for slot in 0..quarters.per_week {
     if @sightings[slot] is some(seen)
@@ -388,53 +389,12 @@ fn Learner.change_level(edit self, quarter: Quarter, factor: F64, run: Run) {
   }
 }
 
-// A slot's new weekly peak or dip is settled unless it was part of a change to all traffic, which
-// would have left freaks in other slots.
+// A slot's new weekly peak or dip is settled unless it was part of a change to all traffic.
 fn Learner.settle(self, edit seen: Sightings, now: Quarter) {
   claim seen.is_alike(old seen)
 
   week = seen.recurred else return
-  has_freaks = @sightings.any(each => each is some(other) and other.was_freak(week.direction))
-  is_in_rise = week.direction is :above and @rise is some(run) and week.quarter >= run.first
-  is_in_change =
-    has_freaks and (is_in_rise or @start_of_change(week.direction, week.ratio(), now) <= seen.last)
-  if not is_in_change { seen.settle() }
-}
-
-// A run may be the rest of an earlier one that a weekend, a gap or a lull cut short. But if traffic
-// has changed again, what was learned before that is the first change's.
-fn Learner.start_of_run(self, run: Run, changed_at: Quarter, factor: F64, now: Quarter) -> Quarter {
-  proved require 0.0 <= factor <= 1e30
-
-  if changed_at > run.first { return changed_at }
-  min(@start_of_change(run.direction, factor, now), changed_at)
-}
-
-// Returns the earliest quarter from which the slots' votes for a change add up to the most.
-fn Learner.start_of_change(self, direction: Direction, factor: F64, now: Quarter) -> Quarter {
-  proved require 0.0 <= factor <= 1e30
-
-  tolerance = @normal.tolerance()
-  var votes = List<(Quarter, Vote)>()
-  for slot, each in @sightings {
-    if each is some(seen) {
-      place = Place { quarter: now, slot }
-      vote = seen.vote(direction, factor, @normal.usual(place), @activity(place), tolerance)
-      votes.push((seen.last, vote))
-    }
-  }
-
-  votes.sort_by(each => each.0)
-  var start = now, lead = 0
-  for (quarter, vote) in reverse votes {
-    lead += vote
-    if lead >= 0 {
-      start = quarter
-      lead = 0
-    }
-  }
-
-  start
+  if not onset.is_part_of_change(self, week, seen.last, now) { seen.settle() }
 }
 
 // A change that has gone on for a week may be in a slot's pattern already.
@@ -447,7 +407,7 @@ pub fn Learner.projected(self, run: Run, place: Place) -> F64 {
   projected = stretch.projected(usual)
   if seen.recurred?.direction != run.direction { return projected }
 
-  start = @start_of_run(run, stretch.changed_at, stretch.recent_ratio(), place.quarter)
+  start = onset.start_of_run(self, run, stretch.changed_at, stretch.recent_ratio(), place.quarter)
   if not seen.has_recurred_since(start, run.direction) { return projected }
 
   peak = seen.new_peak() else return seen.load_between(usual, projected)

@@ -87,33 +87,9 @@ pub spec fn Sightings.is_alike(self, other: Sightings) -> Bool {
 
 pub fn Sightings.was_freak(self, direction: Direction) -> Bool { @streak?.direction == direction }
 
+pub fn Sightings.was_any_freak(self) -> Bool { @streak is not none }
+
 pub fn Sightings.was_busy_freak(self) -> Bool { @streak?.activity == :busy }
-
-pub type Vote = Int where -1 <= it <= 1
-
-// Says whether all traffic had changed by this factor when the slot was last seen: 1 for yes, -1
-// for no, and 0 if it can't tell. That's so if it was a freak the other way, if it's too quiet to
-// show the change, or if it took a change of just that size for a weekly peak or dip.
-pub fn Sightings.vote(
-  self,
-  direction: Direction,
-  factor: F64,
-  usual: Load,
-  activity: Activity,
-  tolerance: F64,
-) -> Vote {
-  proved require 0.0 <= factor <= 1e30
-
-  if @streak is not none and slight_departure(usual, @last_load, tolerance) is some(way) {
-    return if way == direction { 1 } else { 0 }
-  }
-
-  // A quiet time may stay as usual all through a rise.
-  if direction is :above and activity is not :busy and @recurred is none { return 0 }
-
-  changed = factor * (@recurred?.usual else usual)
-  if slight_departure(changed, @last_load, tolerance) is none { 0 } else { -1 }
-}
 
 // Returns the load from `usual` to `other` that's nearest to the last one.
 pub fn Sightings.load_between(self, usual: Load, other: F64) -> Load {
