@@ -255,14 +255,11 @@ pub fn Learner.learn(edit self, place: Place, load: Load, announced: Calendar) -
       tolerance,
       is_like_last_week,
       activity,
-      learned: seen.learned,
     }
 
     measured = Unusual { ..unusual, usual: @usual_before_freak(seen, activity, load) else usual }
 
-    recurring = seen.add_unusual(unusual, is_in_rise: @rise is not none)
-    @sightings[place.slot] = seen
-    return @hold(place, measured, recurring)
+    return @hold(place, seen, unusual, measured)
   }
 
   if not @is_learned_rise(seen, place, load) and @rise.take() is some(run) {
@@ -295,7 +292,7 @@ fn Learner.unusual(self, seen: Sightings, usual: Load, load: Load) -> Direction?
   tolerance = @normal.tolerance()
   direction = try slight_departure(usual, load, tolerance)
   has_run = match direction {
-    :above => @rise is some(run) and not seen.has_peak_from(run.changed_at)
+    :above => @rise is some(run) and not seen.has_peak_from(run.changed_at(:busy))
     :below => @fall is not none
   }
 
@@ -324,15 +321,27 @@ fn Learner.is_learned_rise(self, seen: Sightings, place: Place, load: Load) -> B
 
 // Adds an unusual quarter to the run of them. It changes the pattern if it has a load that recurs
 // each week, and otherwise the level if the run has now lasted.
-fn Learner.hold(edit self, place: Place, unusual: Unusual, recurring: Load?) -> Verdict {
+fn Learner.hold(
+  edit self,
+  place: Place,
+  seen: Sightings,
+  unusual: Unusual,
+  measured: Unusual,
+) -> Verdict {
   proved require @last_measured == place.quarter and unusual.quarter == place.quarter
+  proved require identical(measured, Unusual { ..unusual, usual: measured.usual })
+    and seen.last <= place.quarter
   proved require @normal.updated() < place.quarter
   proved require if @rise is some(run) { run.last < place.quarter } else { true }
   proved require if @fall is some(run) { run.last < place.quarter } else { true }
 
+  var updated = seen
+  recurring = updated.add_unusual(unusual, is_in_rise: @rise is not none)
+  @sightings[place.slot] = updated
+
   ongoing = if unusual.direction is :above { @rise.take() } else { @fall.take() }
-  var run = ongoing else Run(unusual)
-  run.add(unusual, is_explained: recurring is not none)
+  var run = ongoing else Run(measured)
+  run.add(measured, seen, is_explained: recurring is not none)
 
   // Any spike ends a fall, but it takes a long outage to end a rise.
   if run.direction is :above { @fall = none } else if run.is_long_outage() { @rise = none }
@@ -373,17 +382,18 @@ fn Learner.change_level(edit self, quarter: Quarter, factor: F64, run: Run) {
   claim every slot: Slot {
     identical(@normal.pattern[slot], old @normal.pattern[slot])
       or (@sightings[slot] is some(seen)
-        and (seen.last >= run.changed_at or seen.recurred is not none))
+        and (seen.last >= run.changed_at(:busy) or seen.recurred is not none))
   }
 
-  start = onset.start_of_run(self, run, run.changed_at, factor, quarter)
+  start = onset.start_of_run(self, run, run.changed_at(:busy), factor, quarter)
   @normal.multiply_level(quarter, factor)
   for slot in 0..quarters.per_week {
     if @sightings[slot] is some(seen)
-        and (seen.has_learned_since(run.changed_at)
+        and (seen.has_learned_since(run.changed_at(:busy))
           or seen.has_recurred_since(start, run.direction)) {
       place = Place { quarter, slot }
-      load = seen.at_new_level(@normal.usual(place), factor, run.changed_at, @normal.tolerance())
+      load =
+        seen.at_new_level(@normal.usual(place), factor, run.changed_at(:busy), @normal.tolerance())
       @normal.adopt(place, load)
     }
   }
@@ -407,7 +417,13 @@ pub fn Learner.projected(self, run: Run, place: Place) -> F64 {
   projected = stretch.projected(usual)
   if seen.recurred?.direction != run.direction { return projected }
 
-  start = onset.start_of_run(self, run, stretch.changed_at, stretch.recent_ratio(), place.quarter)
+  start = onset.start_of_run(
+    self,
+    run,
+    run.changed_at(stretch.activity),
+    stretch.recent_ratio(),
+    place.quarter,
+  )
   if not seen.has_recurred_since(start, run.direction) { return projected }
 
   peak = seen.new_peak() else return seen.load_between(usual, projected)

@@ -28,8 +28,9 @@ pub type Run {
   pub readonly last: Quarter,
   pub readonly length: Int = 0,
 
-  // A slot that has learned a load since this quarter already has the run's change in its pattern.
-  pub readonly changed_at: Quarter,
+  // When traffic last changed, as each kind of time saw it. A slot that has learned a load since
+  // then already has the change in its pattern. The level goes by the busy times.
+  changes: [Quarter; 3],
 
   // There's at most one for each kind of time.
   pub readonly stretches: List<Stretch> = [],
@@ -38,7 +39,8 @@ pub type Run {
   pub readonly evidence: List<Unusual> = [],
 }
   claim @evidence.size <= accepted_after(@direction) and @evidence.size <= @length
-  claim @length <= @last - @first + 1 and @first <= @last and @first <= @changed_at
+  claim @length <= @last - @first + 1 and @first <= @last
+  claim every quarter in @changes { @first <= quarter }
   claim every each in @stretches {
     each.direction == @direction and @first <= each.first and each.last <= @last
   }
@@ -49,19 +51,22 @@ pub fn Run.new(first: Unusual) -> Run {
     direction: first.direction,
     first: first.quarter,
     last: first.quarter,
-    changed_at: first.quarter,
+    changes: [first.quarter; 3],
   }
 }
 
+pub fn Run.changed_at(self, activity: Activity) -> Quarter { @changes[Int(activity)] }
+
 // A quarter that the weekly pattern has been changed to explain doesn't also count toward a change
 // of level. Nor does that time last week, if the run is still short of evidence, as it stays for a
-// service that's seldom open. A later freak could make up the rest.
-pub fn Run.add(edit self, next: Unusual, is_explained: Bool) {
+// service that's seldom open. A later freak could make up the rest. `seen` is the quarter's slot as
+// it was before it.
+pub fn Run.add(edit self, next: Unusual, seen: Sightings, is_explained: Bool) {
   proved require next.quarter >= max(@first + @length, @last) and next.direction == @direction
 
   @last = next.quarter
   @length += 1
-  @measure(next)
+  @measure(next, seen)
   if is_explained {
     if @evidence.size < accepted_after(@direction) {
       @evidence.retain(each => each.slot != next.slot)
@@ -77,17 +82,19 @@ pub fn Run.add(edit self, next: Unusual, is_explained: Bool) {
 // Traffic has changed again if a slot that has learned the run is still unusual. The run goes on,
 // but it's measured from here, and no slot has learned it yet. A quiet time only speaks for its own
 // stretch, since it may just have stayed as usual all through a rise.
-fn Run.measure(edit self, next: Unusual) {
+fn Run.measure(edit self, next: Unusual, seen: Sightings) {
   proved require next.quarter == @last and next.direction == @direction
   claim @has_latest_stretch()
 
-  changed_at = if next.was_learned_since(@changed_at) { next.quarter } else { @changed_at }
-  if next.activity is :busy { @changed_at = changed_at }
+  // A new stretch joins the change that the busy times last saw.
+  found = @stretches.find_where(each => each.activity == next.activity)
+  changed_at = @changed_at(if found is none { :busy } else { next.activity })
+  has_changed_again = seen.has_learned_since(changed_at)
+  @changes[Int(next.activity)] = if has_changed_again { next.quarter } else { changed_at }
 
-  match @stretches.find_where(each => each.activity == next.activity) {
-    none => @stretches.push(Stretch(next, changed_at))
-    some(at) if next.was_learned_since(@stretches[at].changed_at) =>
-      @stretches[at] = Stretch(next, next.quarter)
+  match found {
+    none => @stretches.push(Stretch(next))
+    some(at) if has_changed_again => @stretches[at] = Stretch(next)
     some(at) => @stretches[at].add(next)
   }
 }
@@ -125,7 +132,7 @@ pub fn Run.in_event(take self) -> Run? {
 pub fn Run.stretch_for(self, activity: Activity, seen: Sightings) -> read Stretch? {
   for kind in [activity, :busy, :quiet, :closed] {
     for each in @stretches {
-      if each.activity == kind and not seen.has_learned_since(each.changed_at) { return each }
+      if each.activity == kind and not seen.has_learned_since(@changed_at(kind)) { return each }
     }
   }
 

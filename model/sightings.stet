@@ -41,7 +41,7 @@ pub type Sightings {
   streak: Streak? = none,
 
   // When it had the latest load that the pattern has taken in.
-  pub readonly learned: Quarter,
+  learned: Quarter,
 
   // The week that was taken for a weekly peak or dip, while it may yet turn out to have been the
   // start of a change to all traffic.

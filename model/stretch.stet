@@ -32,9 +32,6 @@ pub type Stretch {
   pub readonly last: Quarter,
   last_slot: Slot,
 
-  // A slot that has learned a load since this quarter already has this change in its pattern.
-  pub readonly changed_at: Quarter,
-
   // The usual and the actual load of the last few quarters, smoothed.
   recent_usual: Load,
   recent_load: Load,
@@ -46,14 +43,13 @@ pub type Stretch {
 }
   claim 1 <= @latest.size <= quarters_kept
 
-pub fn Stretch.new(first: Unusual, changed_at: Quarter) -> Stretch {
+pub fn Stretch.new(first: Unusual) -> Stretch {
   Stretch {
     direction: first.direction,
     activity: first.activity,
     first: first.quarter,
     last: first.quarter,
     last_slot: first.slot,
-    changed_at,
     recent_usual: first.usual,
     recent_load: first.load,
     highest_usual: first.usual,

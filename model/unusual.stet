@@ -18,12 +18,7 @@ pub data Unusual {
   tolerance: F64,
   is_like_last_week: Bool,
   activity: Activity,
-
-  // When its slot had last had a load that the pattern took in.
-  learned: Quarter,
 }
-
-pub fn Unusual.was_learned_since(self, quarter: Quarter) -> Bool { @learned >= quarter }
 
 pub fn Unusual.ratio(self) -> F64 { ratio(@load, @usual) }
 
