@@ -2,6 +2,7 @@
 
 import ./band { Forecast, Outlook, Planned }
 import ./calendar { Calendar }
+import ./head_start
 import ./learner { Learner }
 import ./normal { Normal }
 import ./plan { Base, Plan }
@@ -140,7 +141,11 @@ fn rise_in_event(learner: Learner, now: Quarter, announced: Calendar) -> Run? {
 fn base_of(learner: Learner, place: Place, rise: Run?) -> Base {
   claim if rise is none { identical(result, learner.normal.expected(place)) }
 
-  if rise is some(run) { learner.projected(run, place) } else { learner.normal.expected(place) }
+  if rise is some(run) {
+    head_start.projected(learner, run, place)
+  } else {
+    learner.normal.expected(place)
+  }
 }
 
 // Its loads only differ during a run of spikes or dips, which may either go on or end.
@@ -189,8 +194,8 @@ pub fn load_if_it_goes_on(learner: Learner, run: Run, hour: [Part]) -> F64 {
   claim 0.0 <= result <= 1e59
 
   prove every part in hour {
-    0.0 <= part.share() * learner.projected(run, part.place) <= 1.2e58
+    0.0 <= part.share() * head_start.projected(learner, run, part.place) <= 1.2e58
   }
 
-  hour.sum(part => part.share() * learner.projected(run, part.place))
+  hour.sum(part => part.share() * head_start.projected(learner, run, part.place))
 }

@@ -3,6 +3,7 @@
 import ./calendar { Calendar }
 import ./run { Run }
 import ./functions
+import ./head_start
 import ./misses
 import ./normal { Activity, Direction, Normal, departure, slight_departure }
 import ./onset
@@ -244,7 +245,7 @@ pub fn Learner.learn(edit self, place: Place, load: Load, announced: Calendar) -
   usual = @normal.usual(place)
   tolerance = @normal.tolerance()
   activity = @activity(place)
-  if @unusual(seen, usual, load) is some(direction) {
+  if @departure_of(seen, usual, load) is some(direction) {
     is_like_last_week = seen.is_like_last_week(load, tolerance)
     unusual = Unusual {
       quarter: place.quarter,
@@ -257,12 +258,10 @@ pub fn Learner.learn(edit self, place: Place, load: Load, announced: Calendar) -
       activity,
     }
 
-    measured = Unusual { ..unusual, usual: @usual_before_freak(seen, activity, load) else usual }
-
-    return @hold(place, seen, unusual, measured)
+    return @hold(place, seen, unusual)
   }
 
-  if not @is_learned_rise(seen, place, load) and @rise.take() is some(run) {
+  if not head_start.hides_rise(self, seen, place, load) and @rise.take() is some(run) {
     @rise = run.after_ordinary(usual, activity, tolerance)
   }
 
@@ -284,7 +283,7 @@ pub fn Learner.pass_over(edit self, quarter: Quarter) -> Verdict {
 // A slight departure is enough to keep a run going, or noise would keep cutting it short. But at
 // a closed time that's just a few stray requests, and in a slot that learned a rise early it's
 // noise.
-fn Learner.unusual(self, seen: Sightings, usual: Load, load: Load) -> Direction? {
+fn Learner.departure_of(self, seen: Sightings, usual: Load, load: Load) -> Direction? {
   spec miss = misses.between(usual, load)
   claim if result == :above { miss > @normal.tolerance() / 2.0 }
   claim if result == :below { miss < -(@normal.tolerance() / 2.0) }
@@ -292,7 +291,7 @@ fn Learner.unusual(self, seen: Sightings, usual: Load, load: Load) -> Direction?
   tolerance = @normal.tolerance()
   direction = try slight_departure(usual, load, tolerance)
   has_run = match direction {
-    :above => @rise is some(run) and not seen.has_peak_from(run.changed_at(:busy))
+    :above => @rise is some(run) and not head_start.has_learned_as_peak(seen, run)
     :below => @fall is not none
   }
 
@@ -303,35 +302,11 @@ fn Learner.unusual(self, seen: Sightings, usual: Load, load: Load) -> Direction?
   }
 }
 
-// A freak a week before a rise passes for a weekly peak. If the rise explains the slot's load
-// without that peak, this returns what was usual before it, which is what to measure the rise by.
-fn Learner.usual_before_freak(self, seen: Sightings, activity: Activity, load: Load) -> Load? {
-  peak = try seen.new_peak()
-  stretch = try @rise?.stretch_for(activity, seen)
-  is_explained = slight_departure(stretch.projected(peak.usual), load, @normal.tolerance()) is none
-  if is_explained { peak.usual } else { none }
-}
-
-// Returns true if a quarter is only ordinary because its slot learned the rise ahead of the others.
-fn Learner.is_learned_rise(self, seen: Sightings, place: Place, load: Load) -> Bool {
-  seen.new_peak() is not none
-    and @rise is some(run)
-    and departure(@projected(run, place), load, @normal.tolerance()) is none
-}
-
 // Adds an unusual quarter to the run of them. It changes the pattern if it has a load that recurs
 // each week, and otherwise the level if the run has now lasted.
-fn Learner.hold(
-  edit self,
-  place: Place,
-  seen: Sightings,
-  unusual: Unusual,
-  measured: Unusual,
-) -> Verdict {
+fn Learner.hold(edit self, place: Place, seen: Sightings, unusual: Unusual) -> Verdict {
   proved require @last_measured == place.quarter and unusual.quarter == place.quarter
-  proved require identical(measured, Unusual { ..unusual, usual: measured.usual })
-    and seen.last <= place.quarter
-  proved require @normal.updated() < place.quarter
+  proved require @normal.updated() < place.quarter and seen.last <= place.quarter
   proved require if @rise is some(run) { run.last < place.quarter } else { true }
   proved require if @fall is some(run) { run.last < place.quarter } else { true }
 
@@ -339,6 +314,10 @@ fn Learner.hold(
   recurring = updated.add_unusual(unusual, is_in_rise: @rise is not none)
   @sightings[place.slot] = updated
 
+  // The slot's streak of weeks has to go by the pattern as it is, since that's what it may replace.
+  // But if last week's freak is in that pattern, it would make the rise look smaller to the run.
+  usual = head_start.usual_before_freak(seen, @rise, unusual) else unusual.usual
+  measured = Unusual { ..unusual, usual }
   ongoing = if unusual.direction is :above { @rise.take() } else { @fall.take() }
   var run = ongoing else Run(measured)
   run.add(measured, seen, is_explained: recurring is not none)
@@ -371,8 +350,7 @@ fn Learner.keep(edit self, take run: Run) {
   if run.direction is :above { @rise = run } else { @fall = run }
 }
 
-// A slot that has learned a load since traffic changed has taken in some or all of the change
-// already, and isn't simply multiplied.
+// A slot that has a head start on the change isn't simply multiplied.
 fn Learner.change_level(edit self, quarter: Quarter, factor: F64, run: Run) {
   proved require quarter > @normal.updated() and 0.01 <= factor <= 1e30
   proved require @last_measured == quarter
@@ -388,12 +366,9 @@ fn Learner.change_level(edit self, quarter: Quarter, factor: F64, run: Run) {
   start = onset.start_of_run(self, run, run.changed_at(:busy), factor, quarter)
   @normal.multiply_level(quarter, factor)
   for slot in 0..quarters.per_week {
+    place = Place { quarter, slot }
     if @sightings[slot] is some(seen)
-        and (seen.has_learned_since(run.changed_at(:busy))
-          or seen.has_recurred_since(start, run.direction)) {
-      place = Place { quarter, slot }
-      load =
-        seen.at_new_level(@normal.usual(place), factor, run.changed_at(:busy), @normal.tolerance())
+        and head_start.at_new_level(@normal, run, factor, start, seen, place) is some(load) {
       @normal.adopt(place, load)
     }
   }
@@ -405,27 +380,4 @@ fn Learner.settle(self, edit seen: Sightings, now: Quarter) {
 
   week = seen.recurred else return
   if not onset.is_part_of_change(self, week, seen.last, now) { seen.settle() }
-}
-
-// A change that has gone on for a week may be in a slot's pattern already.
-pub fn Learner.projected(self, run: Run, place: Place) -> F64 {
-  claim 0.0 <= result <= 1e29
-
-  usual = @normal.usual(place)
-  seen = @remembered(place) else return usual
-  stretch = run.stretch_for(@activity(place), seen) else return usual
-  projected = stretch.projected(usual)
-  if seen.recurred?.direction != run.direction { return projected }
-
-  start = onset.start_of_run(
-    self,
-    run,
-    run.changed_at(stretch.activity),
-    stretch.recent_ratio(),
-    place.quarter,
-  )
-  if not seen.has_recurred_since(start, run.direction) { return projected }
-
-  peak = seen.new_peak() else return seen.load_between(usual, projected)
-  seen.load_in_rise(usual, stretch.projected(peak.usual))
 }

@@ -127,18 +127,6 @@ pub fn Run.in_event(take self) -> Run? {
   if @is_followed() and not @stretches.is_empty() { self } else { none }
 }
 
-// Returns the stretch that a slot is forecast by. Of those that its pattern hasn't learned, that's
-// the one of its own kind, or else the busiest.
-pub fn Run.stretch_for(self, activity: Activity, seen: Sightings) -> read Stretch? {
-  for kind in [activity, :busy, :quiet, :closed] {
-    for each in @stretches {
-      if each.activity == kind and not seen.has_learned_since(@changed_at(kind)) { return each }
-    }
-  }
-
-  none
-}
-
 pub fn Run.is_followed(self) -> Bool { @direction is :above and @length >= followed_after }
 
 pub fn Run.is_long_outage(self) -> Bool {

@@ -64,20 +64,6 @@ pub fn Sightings.is_trusted(self) -> Bool { @agreeing_weeks >= 2 }
 // Returns true if the pattern has taken in a load that was seen at or after this quarter.
 pub fn Sightings.has_learned_since(self, quarter: Quarter) -> Bool { @learned >= quarter }
 
-// Returns true if it has a new weekly peak or dip, and was seen at or after this quarter.
-pub fn Sightings.has_recurred_since(self, quarter: Quarter, direction: Direction) -> Bool {
-  @last >= quarter and @recurred?.direction == direction
-}
-
-pub fn Sightings.new_peak(self) -> Unusual? {
-  if @recurred?.direction == :above { @recurred } else { none }
-}
-
-// Returns true if it has a new weekly peak, which it learned from a load at or after this quarter.
-pub fn Sightings.has_peak_from(self, quarter: Quarter) -> Bool {
-  @new_peak() is not none and @has_learned_since(quarter)
-}
-
 pub fn Sightings.settle(edit self) { @recurred = none }
 
 // Whether they only differ in what's settled.
@@ -90,41 +76,6 @@ pub fn Sightings.was_freak(self, direction: Direction) -> Bool { @streak?.direct
 pub fn Sightings.was_any_freak(self) -> Bool { @streak is not none }
 
 pub fn Sightings.was_busy_freak(self) -> Bool { @streak?.activity == :busy }
-
-// Returns the load from `usual` to `other` that's nearest to the last one.
-pub fn Sightings.load_between(self, usual: Load, other: F64) -> Load {
-  proved require other >= 0.0
-
-  @last_load.clamp(min(usual, other), max(usual, other))
-}
-
-// The last load of a new peak may have been a freak. So it only counts up to `risen`, which is what
-// a rise alone would give the slot.
-pub fn Sightings.load_in_rise(self, usual: Load, risen: F64) -> Load {
-  proved require risen >= 0.0
-
-  @load_between(usual, max(usual, risen))
-}
-
-// Returns the usual load of a slot that has taken in some or all of a change already. The new level
-// would make it `after`, but only moves it toward its last load, and never past that.
-pub fn Sightings.at_new_level(
-  self,
-  after: Load,
-  factor: F64,
-  changed_at: Quarter,
-  tolerance: F64,
-) -> Load {
-  proved require 0.01 <= factor <= 1e30
-
-  before = after / factor
-  is_peak_and_rise = not @has_learned_since(changed_at) and @is_like_last_week(after, tolerance)
-  if factor > 1.0 and not is_peak_and_rise and @new_peak() is some(peak) {
-    return @load_in_rise(min(before, after), factor * peak.usual)
-  }
-
-  @load_between(after, before)
-}
 
 pub spec fn Sightings.was_spike_of(self, load: Load) -> Bool {
   @streak is some(streak)
