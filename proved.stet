@@ -10,6 +10,7 @@ import ./model/history { Lesson }
 import ./model/learner { Learner }
 import ./model/meter
 import ./model/misses
+import ./model/normal { Direction }
 import ./model/quarters { Load, Quarter }
 import ./model/week { Place, Slot }
 
@@ -109,7 +110,7 @@ pub proof fn rise_is_followed(forecaster: Forecaster, now: Moment) {
     outside = outside_events(parts)
     planned = in_events(forecaster.learner, quarters.containing(now), parts, forecaster.calendar)
     forecaster.learner.left_of(
-      forecaster.learner.rise,
+      forecaster.learner.runs.rise(),
       quarters.containing(now),
       forecaster.calendar,
     ) is some(run)
@@ -130,7 +131,7 @@ pub proof fn day_of_spikes_is_no_new_level(forecaster: Forecaster) {
 
   require history.spikes_in_a_row(forecaster.lessons) >= 24 * 4
 
-  claim forecaster.learner.rise is some(run)
+  claim forecaster.learner.runs.rise() is some(run)
     and run.evidence.size == 24 * 4
     and (every back in 1..=24 * 4 {
       identical(run.evidence[24 * 4 - back].load, lessons[lessons.size - back].load)

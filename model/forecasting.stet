@@ -4,7 +4,7 @@ import ./band { Forecast, Outlook, Planned }
 import ./calendar { Calendar }
 import ./head_start
 import ./learner { Learner }
-import ./normal { Normal }
+import ./normal { Direction, Normal }
 import ./plan { Base, Plan }
 import ./quarters { Quarter, micros_per_quarter }
 import ./run { Run }
@@ -62,7 +62,10 @@ pub fn forecast(learner: Learner, now: Quarter, hour: [Part], announced: Calenda
       })
 
   // After two hours of spikes, the forecast outside events is of their going on.
-  claim if succeeds and learner.rise is some(run) and run.length >= 8 and now - run.last <= 24 * 4 {
+  claim if succeeds
+      and learner.runs.rise() is some(run)
+      and run.length >= 8
+      and now - run.last <= 24 * 4 {
     learner.left_of(run, now, announced) is some(left)
       and identical(
         result.expected,
@@ -134,7 +137,7 @@ fn rise_in_event(learner: Learner, now: Quarter, announced: Calendar) -> Run? {
     result is none
   }
 
-  learner.left_of(learner.rise, now, announced)?.in_event()
+  learner.left_of(learner.runs.rise(), now, announced)?.in_event()
 }
 
 // Returns the load that would be expected without an event.
@@ -156,12 +159,10 @@ fn outlook_for(learner: Learner, now: Quarter, hour: [Part], announced: Calendar
   }
 
   var outlook = Outlook(load_if_normal(learner.normal, hour))
-  if learner.left_of(learner.fall, now, announced) is some(run) {
-    outlook.allow_for(load_if_it_goes_on(learner, run, hour), is_likeliest: false)
-  }
-
-  if learner.left_of(learner.rise, now, announced) is some(run) {
-    outlook.allow_for(load_if_it_goes_on(learner, run, hour), is_likeliest: run.is_followed())
+  for direction in Direction.all {
+    if learner.left_of(learner.runs.going(direction), now, announced) is some(run) {
+      outlook.allow_for(load_if_it_goes_on(learner, run, hour), is_likeliest: run.is_followed())
+    }
   }
 
   outlook

@@ -123,14 +123,15 @@ pub fn at_new_level(
   ahead.load(seen, usual, changed, before => factor * before)
 }
 
-pub fn has_learned_as_peak(seen: Sightings, rise: Run) -> Bool {
-  HeadStart(seen, rise.changed_at(:busy)) is :learned_as_peak(_)
+// Returns true if the slot has taken this run for a weekly peak, as it only can with a rise.
+pub fn has_learned_as_peak(seen: Sightings, run: Run) -> Bool {
+  run.direction is :above and HeadStart(seen, run.changed_at(:busy)) is :learned_as_peak(_)
 }
 
 // Returns true if a quarter is only ordinary because its slot has the rise as a peak. It's then no
 // sign that the rise has ended.
 pub fn hides_rise(learner: Learner, seen: Sightings, place: Place, load: Load) -> Bool {
-  rise = learner.rise else return false
+  rise = learner.runs.rise() else return false
   HeadStart(seen, rise.changed_at(:busy)) is :learned_as_peak(_) | :earlier_peak(_)
     and departure(projected(learner, rise, place), load, learner.normal.tolerance()) is none
 }

@@ -7,6 +7,7 @@ import ./head_start
 import ./misses
 import ./normal { Activity, Direction, Normal, departure, slight_departure }
 import ./onset
+import ./open_runs { OpenRuns }
 import ./quarters { Load, Quarter }
 import ./sightings { Sightings }
 import ./stretch { Stretch }
@@ -15,25 +16,27 @@ import ./unusual { Unusual }
 
 pub type Verdict = unjudged | ordinary | spike | dip | new_normal | planned
 
+table freak_verdict(direction: Direction) -> Verdict {
+  :above => :spike
+  :below => :dip
+}
+
 pub type Learner {
   pub readonly normal: Normal,
   pub readonly sightings: [Sightings?; quarters.per_week],
   pub readonly last_measured: Quarter? = none,
-
-  // The open runs of spikes and of dips. There are both while a rise waits out some dips.
-  pub readonly rise: Run? = none,
-  pub readonly fall: Run? = none,
+  pub readonly runs: OpenRuns = OpenRuns(),
 
   // When the level last jumped for traffic that was unlike the week before.
   last_novel_jump: Quarter? = none,
 }
-  claim @rise?.direction != :below and @fall?.direction != :above
-
   // Nothing in it is dated after the last quarter that was measured.
   claim @normal.updated()
     <= (if @last_measured is some(last) { Int(last) } else { normal.never_updated })
-  claim if @rise is some(run) { @last_measured is some(last) and run.last <= last }
-  claim if @fall is some(run) { @last_measured is some(last) and run.last <= last }
+  claim every direction: Direction {
+    if @runs.going(direction) is some(run) { @last_measured is some(last) and run.last <= last }
+  }
+
   claim every slot: Slot {
     if @sightings[slot] is some(seen) { @last_measured is some(last) and seen.last <= last }
   }
@@ -45,15 +48,15 @@ pub spec fn Learner.trusts(self, slot: Slot) -> Bool {
 // Whether a slot was last read during an open run, or has a weekly peak or dip that isn't settled.
 pub spec fn Learner.may_have_change(self, slot: Slot) -> Bool {
   @sightings[slot] is some(seen)
-    and (seen.recurred is not none
-      or (@rise is some(run) and seen.last >= run.first)
-      or (@fall is some(run) and seen.last >= run.first))
+    and (seen.recurred is not none or any direction: Direction {
+      @runs.going(direction) is some(run) and seen.last >= run.first
+    })
 }
 
 // Whether a run of spikes has gone on for over a day, and there's a quiet time or an event for it
 // to wait out.
 pub spec fn Learner.has_waiting_rise(self, now: Quarter, announced: Calendar) -> Bool {
-  @rise is some(run) and any each in run.stretches { @is_waiting(each, now, announced) }
+  @runs.rise() is some(run) and any each in run.stretches { @is_waiting(each, now, announced) }
 }
 
 spec fn Learner.is_waiting(self, stretch: Stretch, now: Quarter, announced: Calendar) -> Bool {
@@ -68,13 +71,15 @@ spec fn Learner.has_quiet_time(self, now: Quarter) -> Bool {
   any slot: Slot { @activity(Place { quarter: now, slot }) is not :busy }
 }
 
-pub spec fn Learner.has_no_run(self) -> Bool { @rise is none and @fall is none }
+pub spec fn Learner.has_no_run(self) -> Bool {
+  every direction: Direction { @runs.going(direction) is none }
+}
 
 // Whether any run is over a day old, and isn't waiting.
 pub spec fn Learner.runs_are_over(self, now: Quarter, announced: Calendar) -> Bool {
-  (if @rise is some(run) { now - run.last > 24 * 4 } else { true })
-    and (if @fall is some(run) { now - run.last > 24 * 4 } else { true })
-    and not @has_waiting_rise(now, announced)
+  not @has_waiting_rise(now, announced) and every direction: Direction {
+    if @runs.going(direction) is some(run) { now - run.last > 24 * 4 }
+  }
 }
 
 pub fn Learner.new() -> Learner {
@@ -98,7 +103,7 @@ pub fn Learner.activity(self, place: Place) -> Activity {
 
 // Returns the first quarter of a run that would wait out an event.
 pub fn Learner.waiting_since(self) -> Quarter? {
-  if @rise is some(run) and run.can_wait() { run.first } else { none }
+  if @runs.rise() is some(run) and run.can_wait() { run.first } else { none }
 }
 
 // Returns what's left of a run by this quarter, or none if it's over.
@@ -131,7 +136,7 @@ pub fn Learner.learn(edit self, place: Place, load: Load, announced: Calendar) -
 
   // A freak leaves a run open, and neither earns its slot trust nor loses it.
   claim if result is :spike | :dip {
-    (if result is :spike { @rise } else { @fall })?.last == place.quarter
+    @runs.going(if result is :spike { :above } else { :below })?.last == place.quarter
       and @trusts(place.slot) == (old self).trusts(place.slot)
   }
 
@@ -144,7 +149,7 @@ pub fn Learner.learn(edit self, place: Place, load: Load, announced: Calendar) -
 
   // A spike is added to the run of them, and is remembered for next week.
   claim if result is :spike {
-    @rise is some(run)
+    @runs.rise() is some(run)
       and run.evidence.last() is some(latest)
       and identical(latest.load, load)
       and run.has_latest_stretch()
@@ -154,9 +159,9 @@ pub fn Learner.learn(edit self, place: Place, load: Load, announced: Calendar) -
   }
 
   claim if result is :spike
-      and old @rise is some(earlier)
+      and old @runs.rise() is some(earlier)
       and place.quarter - earlier.last <= 24 * 4 {
-    @rise is some(run)
+    @runs.rise() is some(run)
       and run.length == earlier.length + 1
       and run.evidence.size == min(earlier.evidence.size + 1, 24 * 4)
       and every back in 1..run.evidence.size {
@@ -230,8 +235,9 @@ pub fn Learner.learn(edit self, place: Place, load: Load, announced: Calendar) -
   }
 
   @last_measured = place.quarter
-  @rise = @left_of(@rise.take(), place.quarter, announced)
-  @fall = @left_of(@fall.take(), place.quarter, announced)
+  var runs = replace(edit @runs, OpenRuns())
+  runs.update(run => @left_of(run, place.quarter, announced))
+  @runs = runs
 
   var seen = @remembered(place) else {
     @normal.adopt(place, load)
@@ -261,11 +267,12 @@ pub fn Learner.learn(edit self, place: Place, load: Load, announced: Calendar) -
     return @hold(place, seen, unusual)
   }
 
-  if not head_start.hides_rise(self, seen, place, load) and @rise.take() is some(run) {
-    @rise = run.after_ordinary(usual, activity, tolerance)
-  }
+  hides_rise = head_start.hides_rise(self, seen, place, load)
+  @runs.update(run => {
+    if hides_rise and run.direction is :above { return run }
+    run.after_ordinary(usual, activity, tolerance)
+  })
 
-  if @fall.take() is some(run) { @fall = run.after_ordinary(usual, activity, tolerance) }
   @normal.learn_noise(usual, seen.last_load, load)
   @normal.smooth(place, load, seen.add_ordinary(place.quarter, load))
   @sightings[place.slot] = seen
@@ -290,11 +297,7 @@ fn Learner.departure_of(self, seen: Sightings, usual: Load, load: Load) -> Direc
 
   tolerance = @normal.tolerance()
   direction = try slight_departure(usual, load, tolerance)
-  has_run = match direction {
-    :above => @rise is some(run) and not head_start.has_learned_as_peak(seen, run)
-    :below => @fall is not none
-  }
-
+  has_run = @runs.going(direction) is some(run) and not head_start.has_learned_as_peak(seen, run)
   if has_run and not quarters.is_no_traffic(usual) {
     direction
   } else {
@@ -303,31 +306,25 @@ fn Learner.departure_of(self, seen: Sightings, usual: Load, load: Load) -> Direc
 }
 
 // Adds an unusual quarter to the run of them. It changes the pattern if it has a load that recurs
-// each week, and otherwise the level if the run has now lasted.
+// each week, and otherwise the level if the run now has enough evidence.
 fn Learner.hold(edit self, place: Place, seen: Sightings, unusual: Unusual) -> Verdict {
   proved require @last_measured == place.quarter and unusual.quarter == place.quarter
   proved require @normal.updated() < place.quarter and seen.last <= place.quarter
-  proved require if @rise is some(run) { run.last < place.quarter } else { true }
-  proved require if @fall is some(run) { run.last < place.quarter } else { true }
+  proved require every direction: Direction {
+    if @runs.going(direction) is some(run) { run.last < place.quarter }
+  }
 
   var updated = seen
-  recurring = updated.add_unusual(unusual, is_in_rise: @rise is not none)
+  recurring = updated.add_unusual(unusual, is_in_rise: @runs.rise() is not none)
   @sightings[place.slot] = updated
 
   // The slot's streak of weeks has to go by the pattern as it is, since that's what it may replace.
   // But if last week's freak is in that pattern, it would make the rise look smaller to the run.
-  usual = head_start.usual_before_freak(seen, @rise, unusual) else unusual.usual
-  measured = Unusual { ..unusual, usual }
-  ongoing = if unusual.direction is :above { @rise.take() } else { @fall.take() }
-  var run = ongoing else Run(measured)
-  run.add(measured, seen, is_explained: recurring is not none)
-
-  // Any spike ends a fall, but it takes a long outage to end a rise.
-  if run.direction is :above { @fall = none } else if run.is_long_outage() { @rise = none }
-
+  usual = head_start.usual_before_freak(seen, @runs.rise(), unusual) else unusual.usual
+  run = @runs.take_extended(Unusual { ..unusual, usual }, seen, is_explained: recurring is not none)
   if recurring is some(load) {
     @normal.adopt(place, load)
-    @keep(run)
+    @runs.keep(run)
     return :new_normal
   }
 
@@ -340,14 +337,8 @@ fn Learner.hold(edit self, place: Place, seen: Sightings, unusual: Unusual) -> V
     return :new_normal
   }
 
-  @keep(run)
-  if unusual.direction is :above { :spike } else { :dip }
-}
-
-fn Learner.keep(edit self, take run: Run) {
-  proved require @last_measured == run.last
-
-  if run.direction is :above { @rise = run } else { @fall = run }
+  @runs.keep(run)
+  freak_verdict(unusual.direction)
 }
 
 // A slot that has a head start on the change isn't simply multiplied.

@@ -36,7 +36,8 @@ pub fn is_part_of_change(
     return false
   }
 
-  is_in_rise = week.direction is :above and learner.rise is some(run) and week.quarter >= run.first
+  is_in_rise =
+    week.direction is :above and learner.runs.rise() is some(run) and week.quarter >= run.first
   is_in_rise or start_of_change(learner, week.direction, week.ratio(), now) <= last_seen
 }
 

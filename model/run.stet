@@ -129,8 +129,9 @@ pub fn Run.in_event(take self) -> Run? {
 
 pub fn Run.is_followed(self) -> Bool { @direction is :above and @length >= followed_after }
 
-pub fn Run.is_long_outage(self) -> Bool {
-  @evidence.count(each => each.activity is :busy) > longest_outage
+// Any spike ends a fall, but it takes a long outage to end a rise.
+pub fn Run.ends_opposite_run(self) -> Bool {
+  @direction is :above or @evidence.count(each => each.activity is :busy) > longest_outage
 }
 
 // Returns true if the run mostly differs from the same time last week.

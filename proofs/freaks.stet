@@ -19,8 +19,7 @@ spec fn ends_in_freak(open: Run?, full: [Lesson], shared: Int) -> Bool {
 spec fn is_alike(real: Learner, twin: Learner, full: [Lesson], shared: Int) -> Bool {
   identical(real.normal, twin.normal)
     and twin.has_no_run()
-    and ends_in_freak(real.rise, full, shared)
-    and ends_in_freak(real.fall, full, shared)
+    and (every direction: Direction { ends_in_freak(real.runs.going(direction), full, shared) })
     and (if twin.last_measured is some(last) {
       real.last_measured is some(later) and last <= later
     } else {
@@ -76,6 +75,9 @@ proof fn learns_alike(
   claim identical(real_after.normal, twin_after.normal)
   claim has_seen_alike(real_after, twin_after, lesson.place.slot)
   claim twin_after.has_no_run()
-  claim real_after.rise is none or real_after.rise?.last == real.rise?.last
-  claim real_after.fall is none or real_after.fall?.last == real.fall?.last
+  claim every direction: Direction {
+    if real_after.runs.going(direction) is some(run) {
+      real.runs.going(direction)?.last == run.last
+    }
+  }
 }

@@ -7,7 +7,7 @@ proof fn run_has_the_spikes(lessons: [Lesson], learner: Learner) {
 
   spec spikes = history.spikes_in_a_row(lessons)
   claim if spikes > 0 {
-    learner.rise is some(run)
+    learner.runs.rise() is some(run)
       and run.last == lessons[lessons.size - 1].place.quarter
       and run.length >= spikes
       and run.evidence.size >= min(spikes, 24 * 4)
