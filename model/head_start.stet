@@ -128,12 +128,12 @@ pub fn has_learned_as_peak(seen: Sightings, run: Run) -> Bool {
   run.direction is :above and HeadStart(seen, run.changed_at(:busy)) is :learned_as_peak(_)
 }
 
-// Returns true if a quarter is only ordinary because its slot has the rise as a peak. It's then no
+// Returns true if a quarter is only ordinary because its slot has this rise as a peak. It's then no
 // sign that the rise has ended.
-pub fn hides_rise(learner: Learner, seen: Sightings, place: Place, load: Load) -> Bool {
-  rise = learner.runs.rise() else return false
-  HeadStart(seen, rise.changed_at(:busy)) is :learned_as_peak(_) | :earlier_peak(_)
-    and departure(projected(learner, rise, place), load, learner.normal.tolerance()) is none
+pub fn hides(learner: Learner, run: Run, seen: Sightings, place: Place, load: Load) -> Bool {
+  run.direction is :above
+    and HeadStart(seen, run.changed_at(:busy)) is :learned_as_peak(_) | :earlier_peak(_)
+    and departure(projected(learner, run, place), load, learner.normal.tolerance()) is none
 }
 
 // A freak a week before a rise passes for a weekly peak. If the rise explains a quarter's load

@@ -147,6 +147,11 @@ pub fn Learner.learn(edit self, place: Place, load: Load, announced: Calendar) -
   claim if result is :spike { miss > allowed / 2.0 }
   claim if result is :dip { miss < -(allowed / 2.0) }
 
+  // With no run open, it takes the whole tolerance to be anything but ordinary.
+  spec is_beyond = miss > allowed or miss < -allowed
+  claim if result is :ordinary { not is_beyond }
+  claim if (old self).has_no_run() and not is_beyond { result is :ordinary | :unjudged }
+
   // A spike is added to the run of them, and is remembered for next week.
   claim if result is :spike {
     @runs.rise() is some(run)
@@ -170,6 +175,14 @@ pub fn Learner.learn(edit self, place: Place, load: Load, announced: Calendar) -
           earlier.evidence[earlier.evidence.size - back],
         )
       }
+  }
+
+  // Only an unusual quarter adds to a run.
+  claim every direction: Direction {
+    if @runs.going(direction) is some(run) {
+      (old @runs).going(direction)?.last == run.last
+        or (result is :spike | :dip | :new_normal and run.last == place.quarter)
+    }
   }
 
   // A quarter only changes its own slot, except that a new level may correct the pattern of those
@@ -214,6 +227,10 @@ pub fn Learner.learn(edit self, place: Place, load: Load, announced: Calendar) -
     @trusts(place.slot)
   }
 
+  claim if result is :ordinary and old @sightings[place.slot] is some(earlier) {
+    @sightings[place.slot] is some(seen) and seen.is_after_ordinary(earlier, place.quarter, load)
+  }
+
   // Only ordinary quarters are scored for the band.
   spec in_a_row = (old @normal).ordinary_before(place.quarter) + 1
   claim @normal.band.recent.size
@@ -235,9 +252,7 @@ pub fn Learner.learn(edit self, place: Place, load: Load, announced: Calendar) -
   }
 
   @last_measured = place.quarter
-  var runs = replace(edit @runs, OpenRuns())
-  runs.update(run => @left_of(run, place.quarter, announced))
-  @runs = runs
+  @end_lapsed_runs(place.quarter, announced)
 
   var seen = @remembered(place) else {
     @normal.adopt(place, load)
@@ -249,9 +264,8 @@ pub fn Learner.learn(edit self, place: Place, load: Load, announced: Calendar) -
   @settle(edit seen, place.quarter)
 
   usual = @normal.usual(place)
-  tolerance = @normal.tolerance()
-  activity = @activity(place)
   if @departure_of(seen, usual, load) is some(direction) {
+    tolerance = @normal.tolerance()
     is_like_last_week = seen.is_like_last_week(load, tolerance)
     unusual = Unusual {
       quarter: place.quarter,
@@ -261,18 +275,13 @@ pub fn Learner.learn(edit self, place: Place, load: Load, announced: Calendar) -
       usual,
       tolerance,
       is_like_last_week,
-      activity,
+      activity: @activity(place),
     }
 
     return @hold(place, seen, unusual)
   }
 
-  hides_rise = head_start.hides_rise(self, seen, place, load)
-  @runs.update(run => {
-    if hides_rise and run.direction is :above { return run }
-    run.after_ordinary(usual, activity, tolerance)
-  })
-
+  @end_runs_by(seen, place, usual, load)
   @normal.learn_noise(usual, seen.last_load, load)
   @normal.smooth(place, load, seen.add_ordinary(place.quarter, load))
   @sightings[place.slot] = seen
@@ -287,6 +296,48 @@ pub fn Learner.pass_over(edit self, quarter: Quarter) -> Verdict {
   :planned
 }
 
+fn Learner.end_lapsed_runs(edit self, now: Quarter, announced: Calendar) {
+  claim identical(self, Learner { ..old self, runs: @runs })
+  claim every direction: Direction {
+    if @runs.going(direction) is some(left) {
+      (old @runs).going(direction) is some(open) and left.is_like(open)
+    } else if (old @runs).going(direction) is some(open) {
+      now - open.last > 24 * 4
+    } else {
+      true
+    }
+  }
+
+  for direction in Direction.all {
+    if @runs.take_out(direction) is some(run) and @left_of(run, now, announced) is some(left) {
+      @runs.keep(left)
+    }
+  }
+}
+
+// An ordinary quarter ends whatever part of a run would have shown in it.
+fn Learner.end_runs_by(edit self, seen: Sightings, place: Place, usual: Load, load: Load) {
+  claim identical(self, Learner { ..old self, runs: @runs })
+  claim every direction: Direction {
+    if @runs.going(direction) is some(left) {
+      (old @runs).going(direction) is some(open)
+        and left.first == open.first
+        and left.last == open.last
+    }
+  }
+
+  for direction in Direction.all {
+    if @runs.going(direction) is some(run) and head_start.hides(self, run, seen, place, load) {
+      continue
+    }
+
+    run = @runs.take_out(direction) else continue
+    if run.after_ordinary(usual, @activity(place), @normal.tolerance()) is some(left) {
+      @runs.keep(left)
+    }
+  }
+}
+
 // A slight departure is enough to keep a run going, or noise would keep cutting it short. But at
 // a closed time that's just a few stray requests, and in a slot that learned a rise early it's
 // noise.
@@ -294,6 +345,7 @@ fn Learner.departure_of(self, seen: Sightings, usual: Load, load: Load) -> Direc
   spec miss = misses.between(usual, load)
   claim if result == :above { miss > @normal.tolerance() / 2.0 }
   claim if result == :below { miss < -(@normal.tolerance() / 2.0) }
+  claim if result is none or @has_no_run() { result == departure(usual, load, @normal.tolerance()) }
 
   tolerance = @normal.tolerance()
   direction = try slight_departure(usual, load, tolerance)
@@ -313,6 +365,8 @@ fn Learner.hold(edit self, place: Place, seen: Sightings, unusual: Unusual) -> V
   proved require every direction: Direction {
     if @runs.going(direction) is some(run) { run.last < place.quarter }
   }
+
+  claim result is :spike | :dip | :new_normal
 
   var updated = seen
   recurring = updated.add_unusual(unusual, is_in_rise: @runs.rise() is not none)

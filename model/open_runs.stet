@@ -17,15 +17,12 @@ pub fn OpenRuns.going(self, direction: Direction) -> read Run? { @by_direction[I
 
 pub fn OpenRuns.rise(self) -> read Run? { @going(:above) }
 
-// Replaces each run with what's left of it, or ends it if that's none.
-pub fn OpenRuns.update(edit self, left_of: fn(take Run) -> Run?) {
-  for edit open in @by_direction {
-    if open.take() is some(run) { open = left_of(run) }
-  }
+// A run that's taken out is over, unless it's given back to `keep`.
+pub fn OpenRuns.take_out(edit self, direction: Direction) -> Run? {
+  @by_direction[Int(direction)].take()
 }
 
-// Adds a quarter to the run that goes its way, or starts one, and takes that run out. It's over
-// unless it's given back to `keep`.
+// Adds a quarter to the run that goes its way, or starts one, and takes that run out.
 pub fn OpenRuns.take_extended(
   edit self,
   next: Unusual,
@@ -34,7 +31,7 @@ pub fn OpenRuns.take_extended(
 ) -> Run {
   proved require if @going(next.direction) is some(run) { run.last < next.quarter } else { true }
 
-  var run = @by_direction[Int(next.direction)].take() else Run(next)
+  var run = @take_out(next.direction) else Run(next)
   run.add(next, seen, is_explained)
   if run.ends_opposite_run() { @by_direction[1 - Int(run.direction)] = none }
   run

@@ -84,6 +84,20 @@ pub spec fn Sightings.was_spike_of(self, load: Load) -> Bool {
     and identical(streak.mildest, load)
 }
 
+// Whether this is `earlier` after an ordinary week, whatever has been settled meanwhile.
+pub spec fn Sightings.is_after_ordinary(
+  self,
+  earlier: Sightings,
+  quarter: Quarter,
+  load: Load,
+) -> Bool {
+  @last == quarter
+    and @learned == quarter
+    and identical(@last_load, load)
+    and @streak is none
+    and @agreeing_weeks == min(earlier.agreeing_weeks + 1, 4)
+}
+
 pub fn Sightings.is_like_last_week(self, load: Load, tolerance: F64) -> Bool {
   slight_departure(@last_load, load, tolerance) is none
 }

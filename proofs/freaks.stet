@@ -80,4 +80,14 @@ proof fn learns_alike(
       real.runs.going(direction)?.last == run.last
     }
   }
+
+  prove twin_lesson.verdict == lesson.verdict
+
+  if lesson.verdict is :unjudged {
+    prove identical(real_after.normal, twin_after.normal)
+    prove has_seen_alike(real_after, twin_after, lesson.place.slot)
+  } else {
+    prove has_seen_alike(real_after, twin_after, lesson.place.slot)
+    prove identical(real_after.normal, twin_after.normal)
+  }
 }
