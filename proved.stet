@@ -4,7 +4,6 @@ part proofs/events, proofs/freaks, proofs/rises
 
 import ./forecaster { Forecaster }
 import ./model/calendar { Calendar }
-import ./model/run { Run }
 import ./model/forecasting { Part, in_events, load_if_it_goes_on, outside_events }
 import ./model/history { Lesson }
 import ./model/learner { Learner }
@@ -12,6 +11,7 @@ import ./model/meter
 import ./model/misses
 import ./model/normal { Direction }
 import ./model/quarters { Load, Quarter }
+import ./model/run { Run }
 import ./model/week { Place, Slot }
 
 // Two forecasters have the same history, except that from a time when no run was open, `twin` had

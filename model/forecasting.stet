@@ -123,11 +123,8 @@ pub fn in_events(learner: Learner, now: Quarter, hour: [Part], announced: Calend
 // Returns the base of an event's quarter as it's judged, or none if there's too little history.
 pub fn known_base(learner: Learner, place: Place, planned: Plan, announced: Calendar) -> Base? {
   if not can_forecast(learner, place, planned) { return none }
-  base_of(
-    learner,
-    Place { ..place, slot: planned.slot },
-    rise_in_event(learner, place.quarter, announced),
-  )
+  rise = rise_in_event(learner, place.quarter, announced)
+  base_of(learner, Place { ..place, slot: planned.slot }, rise)
 }
 
 // Returns the rise that an event's base includes. A run of a day or less is left out, since it may

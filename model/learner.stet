@@ -1,7 +1,6 @@
 // Judges each finished quarter, and decides what it teaches.
 
 import ./calendar { Calendar }
-import ./run { Run }
 import ./functions
 import ./head_start
 import ./misses
@@ -9,10 +8,11 @@ import ./normal { Activity, Direction, Normal, departure, slight_departure }
 import ./onset
 import ./open_runs { OpenRuns }
 import ./quarters { Load, Quarter }
+import ./run { Run }
 import ./sightings { Sightings }
 import ./stretch { Stretch }
-import ./week { Place, Slot }
 import ./unusual { Unusual }
+import ./week { Place, Slot }
 
 pub type Verdict = unjudged | ordinary | spike | dip | new_normal | planned
 
@@ -75,7 +75,7 @@ pub spec fn Learner.has_no_run(self) -> Bool {
   every direction: Direction { @runs.going(direction) is none }
 }
 
-// Whether any run is over a day old, and isn't waiting.
+// Whether each open run is over a day old, and isn't waiting.
 pub spec fn Learner.runs_are_over(self, now: Quarter, announced: Calendar) -> Bool {
   not @has_waiting_rise(now, announced) and every direction: Direction {
     if @runs.going(direction) is some(run) { now - run.last > 24 * 4 }
@@ -281,7 +281,7 @@ pub fn Learner.learn(edit self, place: Place, load: Load, announced: Calendar) -
     return @hold(place, seen, unusual)
   }
 
-  @end_runs_by(seen, place, usual, load)
+  @end_disproved_runs(seen, place, usual, load)
   @normal.learn_noise(usual, seen.last_load, load)
   @normal.smooth(place, load, seen.add_ordinary(place.quarter, load))
   @sightings[place.slot] = seen
@@ -316,7 +316,7 @@ fn Learner.end_lapsed_runs(edit self, now: Quarter, announced: Calendar) {
 }
 
 // An ordinary quarter ends whatever part of a run would have shown in it.
-fn Learner.end_runs_by(edit self, seen: Sightings, place: Place, usual: Load, load: Load) {
+fn Learner.end_disproved_runs(edit self, seen: Sightings, place: Place, usual: Load, load: Load) {
   claim identical(self, Learner { ..old self, runs: @runs })
   claim every direction: Direction {
     if @runs.going(direction) is some(left) {

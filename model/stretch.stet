@@ -4,8 +4,8 @@
 import ./calendar { Calendar }
 import ./normal { Activity, Direction, departure }
 import ./quarters { Load, Quarter }
-import ./week { Slot }
 import ./unusual { Unusual }
+import ./week { Slot }
 
 // A stretch is over if a day passes with nothing added to it.
 pub const lifetime = quarters.per_day

@@ -81,6 +81,7 @@ proof fn learns_alike(
     }
   }
 
+  // The search is far shorter if it takes the two verdicts apart.
   prove twin_lesson.verdict == lesson.verdict
 
   if lesson.verdict is :unjudged {
